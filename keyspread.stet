@@ -1,0 +1,3 @@
+// Examines how well a table hash spreads structured keys.
+
+pub module
