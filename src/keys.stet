@@ -1,0 +1,78 @@
+// Keys with their hashes. This is the only module that calls the user's hash, and the only one that
+// can make a Pair, so no other code can pass off equal keys as a collision.
+
+pub type HashBits = Int where 1 <= it <= 64
+
+// The hash returned a number with more bits than it was said to have. Dropping the extra bits would
+// show collisions between keys whose hashes differ.
+pub data HashTooWide { hash: u64, hash_bits: HashBits }
+
+HashTooWide is Shown {
+  fn text(self) -> Text {
+    "the hash 0x{@hash.hex(1)} is wider than hash_bits, which is {@hash_bits}"
+  }
+}
+
+pub data Hashed<K: Key + Copy + Owned> { key: K, hash: u64 }
+
+// Two unequal keys, with their hashes.
+pub type Pair<K: Key + Copy + Owned> {
+  pub readonly first: Hashed<K>,
+  pub readonly second: Hashed<K>,
+}
+  claim @first.key != @second.key
+
+// Keys that all differ, in the order that they were first seen.
+pub type DistinctKeys<K: Key + Copy + Owned> { pub readonly items: List<Hashed<K>> }
+  claim every i in 0..@items.size {
+    every j in 0..i { @items[j].key != @items[i].key }
+  }
+
+fn hashed<K: Key + Copy + Owned>(
+  key: K,
+  hash: pure fn(K) -> u64,
+  hash_bits: HashBits,
+) -> Hashed<K> {
+  value = hash(key)
+  if hash_bits < 64 and value >> hash_bits != 0 { fail HashTooWide { hash: value, hash_bits } }
+  Hashed { key, hash: value }
+}
+
+pub fn Pair.has_same_hash(self) -> Bool { @first.hash == @second.hash }
+
+pub fn distinct<K: Key + Copy + Owned>(
+  keys: [K],
+  hash: pure fn(K) -> u64,
+  hash_bits: HashBits,
+) -> DistinctKeys<K> {
+  claim if succeeds { result.items.size == Set.of(keys).size }
+  claim if succeeds {
+    every item in result.items { keys.has(item.key) and item.hash == hash(item.key) }
+  }
+
+  DistinctKeys { items: Set.of(keys).keys().map(key => hashed(key, hash, hash_bits)) }
+}
+
+// Returns the first two keys whose hashes pass a test, if there are two.
+pub fn DistinctKeys.pair_where(self, matches: pure fn(u64) -> Bool) -> Pair<K>? {
+  claim if result is some(pair) { matches(pair.first.hash) and matches(pair.second.hash) }
+  claim if result is some(pair) { @items.has(pair.first) and @items.has(pair.second) }
+
+  first = try @items.find_where(item => matches(item.hash))
+  gap = try @items[first + 1..].find_where(item => matches(item.hash))
+  Pair { first: @items[first], second: @items[first + 1 + gap] }
+}
+
+// Counts the keys whose hash an earlier key already has, and finds two keys with the same hash.
+pub fn DistinctKeys.hash_collisions(self) -> (Int, Pair<K>?) {
+  claim if result.1 is some(pair) { pair.first.hash == pair.second.hash }
+  claim if result.1 is some(pair) { @items.has(pair.first) and @items.has(pair.second) }
+
+  var seen = Set<u64>(), first_repeat: u64? = none
+  for item in @items {
+    if not seen.add(item.hash) and first_repeat is none { first_repeat = item.hash }
+  }
+
+  repeated = first_repeat else return (0, none)
+  (@items.size - seen.size, @pair_where(hash => hash == repeated))
+}
