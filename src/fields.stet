@@ -1,0 +1,75 @@
+// The integer fields that a user's keys are built from.
+
+import random
+
+pub type FieldBits = Int where 1 <= it <= 64
+
+// The values that an integer of some width can hold.
+pub data Width { bits: FieldBits, is_signed: Bool } where is_signed or bits < 64
+
+pub data Field { name: Text, width: Width }
+
+// A field that holds 0 to 2^bits - 1. Values are passed as Ints, so describe a u64 as a signed
+// field of 64 bits, and convert its value with `u64.wrap`.
+pub fn Field.unsigned(name: Str, bits: FieldBits) -> Field {
+  require bits < 64
+
+  Field { name, width: Width { bits, is_signed: false } }
+}
+
+// A field that holds -2^(bits - 1) to 2^(bits - 1) - 1.
+pub fn Field.signed(name: Str, bits: FieldBits) -> Field {
+  Field { name, width: Width { bits, is_signed: true } }
+}
+
+pub spec fn Width.holds(self, value: Int) -> Bool {
+  if @is_signed { -(1 << (@bits - 1)) <= value < 1 << (@bits - 1) } else { 0 <= value < 1 << @bits }
+}
+
+// Reads the low bits of `raw` as a value of this width.
+pub fn Width.wrap(self, raw: u64) -> Int {
+  claim @holds(result)
+
+  unused = 64 - @bits
+  at_top = raw <<% unused
+  if @is_signed { Int.wrap(at_top) >> unused } else { Int(at_top >> unused) }
+}
+
+pub fn Width.largest(self) -> Int { Int.max_value() >> (63 - @magnitude_bits()) }
+
+fn Width.magnitude_bits(self) -> Int {
+  if @is_signed { @bits - 1 } else { @bits }
+}
+
+// Counts outward from 0, as 0, 1, 2 or as 0, -1, 1, -2. Returns none once every value is used.
+pub fn Width.nth(self, position: Size) -> Int? {
+  claim if result is some(value) { @holds(value) }
+
+  magnitude = if @is_signed { position / 2 } else { position }
+  if magnitude > @largest() { return none }
+  if @is_signed and position % 2 == 1 { -magnitude - 1 } else { magnitude }
+}
+
+// Draws a value that both widths hold.
+pub fn shared_value(a: Width, b: Width, edit rng: random.Rng) -> Int {
+  claim a.holds(result) and b.holds(result)
+
+  is_signed = a.is_signed and b.is_signed
+  bits = if is_signed { min(a.bits, b.bits) } else { min(a.magnitude_bits(), b.magnitude_bits()) }
+  if bits == 0 { 0 } else { Width { bits, is_signed }.wrap(rng.next()) }
+}
+
+// Draws a value for each field.
+pub fn random_values(fields: [Field], edit rng: random.Rng) -> List<Int> {
+  fields.map(field => field.width.wrap(rng.next()))
+}
+
+// Lists the positions of every two fields, with the earlier one first.
+pub fn field_pairs(fields: [Field]) -> List<(Int, Int)> {
+  var pairs = List<(Int, Int)>()
+  for first in 0..fields.size {
+    for second in first + 1..fields.size { pairs.push((first, second)) }
+  }
+
+  pairs
+}
