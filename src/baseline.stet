@@ -1,0 +1,120 @@
+// What random placement would give, and how unlikely it is to do as badly as a hash did.
+
+// A report makes tens of thousands of comparisons. With a level this low, a random hash is blamed
+// in fewer than one report in ten thousand.
+pub const false_alarm_chance = 1e-9
+
+// With enough keys a tiny excess is no accident either, but nobody would feel it.
+const excessive_ratio = 1.5
+
+// A number that's better when it's smaller, beside its average under random placement. `chance`
+// estimates, from above, how often random placement gives at least the observed number.
+pub data Measure { observed: F64, expected: F64, chance: F64 }
+
+// Whether the number is well above random placement's, by more than luck explains.
+pub fn Measure.is_excessive(self) -> Bool {
+  @chance < false_alarm_chance and @observed >= excessive_ratio * @expected
+}
+
+// Measures a count of independent events, by the Chernoff bound.
+pub fn event_count(count: Int, expected: F64) -> Measure {
+  observed = F64(count)
+  chance = if observed <= expected {
+    1.0
+  } else {
+    (observed - expected - observed * (observed / expected).ln()).exp()
+  }
+
+  Measure { observed, expected, chance }
+}
+
+// Measures how many keys landed in a place that an earlier key had taken. Those events aren't
+// independent, but their count is distributed like a count of independent ones (Vatutin and
+// Mikhailov, 1982).
+pub fn collisions(count: Int, keys: Int, places: F64) -> Measure {
+  // The closed form, keys - places * (1 - (1 - 1/places)^keys), cancels to 0 for 2^64 places.
+  var expected = 0.0, share_taken = 0.0
+  for _ in 0..keys {
+    expected += share_taken
+    share_taken += (1.0 - share_taken) / places
+  }
+
+  event_count(count, expected)
+}
+
+// Measures the number of keys in the fullest bucket.
+pub fn fullest_bucket(count: Int, keys: Int, buckets: Int) -> Measure {
+  one_bucket = event_count(count, F64(keys) / F64(buckets))
+  Measure {
+    observed: F64(count),
+    expected: expected_fullest(keys, F64(buckets)),
+    chance: min(1.0, F64(buckets) * one_bucket.chance),
+  }
+}
+
+// Adds up, for each count, the chance that some bucket holds more. It treats the buckets as
+// independent, which they nearly are.
+fn expected_fullest(keys: Int, buckets: F64) -> F64 {
+  var holds_exactly = (1.0 - 1.0 / buckets).powi(keys), holds_at_most = 0.0, expected = 0.0
+  for count in 0..keys {
+    holds_at_most += holds_exactly
+    some_holds_more = if count == 0 { 1.0 } else { 1.0 - holds_at_most.pow(buckets) }
+    expected += some_holds_more
+    holds_exactly *= F64(keys - count) / (F64(count + 1) * (buckets - 1.0))
+    if holds_exactly * buckets < 1e-4 { break }
+  }
+
+  expected
+}
+
+// Measures the mean probes to find a key in a chained table, from the number of pairs of keys that
+// share a bucket. That number's variance is below its mean, which gives Chebyshev's bound.
+pub fn chained_probes(pairs: Int, keys: Int, buckets: Int) -> Measure {
+  expected_pairs = F64(keys) * F64(keys - 1) / (2.0 * F64(buckets))
+  excess = F64(pairs) - expected_pairs
+  chance = if excess <= 0.0 { 1.0 } else { min(1.0, expected_pairs / (excess * excess)) }
+  mean_probes(pairs, expected_pairs, keys, chance)
+}
+
+// Measures the mean probes to find a key by linear probing, from the total distance that the keys
+// were pushed past their own buckets.
+pub fn linear_probes(displacement: Int, keys: Int, buckets: Int) -> Measure {
+  expected = expected_displacement(keys, F64(buckets))
+  chance = displacement_chance(F64(displacement) - expected, F64(keys), F64(keys) / F64(buckets))
+  mean_probes(displacement, expected, keys, chance)
+}
+
+// Every key takes one probe, and its share of the extra ones.
+fn mean_probes(extra: Int, expected_extra: F64, keys: Int, chance: F64) -> Measure {
+  if keys == 0 { return Measure { observed: 0.0, expected: 0.0, chance } }
+  Measure {
+    observed: 1.0 + F64(extra) / F64(keys),
+    expected: 1.0 + expected_extra / F64(keys),
+    chance,
+  }
+}
+
+// Knuth's exact formula (The Art of Computer Programming, 6.4, Theorem K).
+fn expected_displacement(keys: Int, buckets: F64) -> F64 {
+  var term = 1.0, total = 0.0
+  for step in 1..keys {
+    term *= F64(keys - step) / buckets
+    total += term
+    if term < F64.epsilon() { break }
+  }
+
+  F64(keys) * total / 2.0
+}
+
+// A small excess is close to normal (Flajolet, Poblete and Viola, 1998). A large one is likelier
+// than that suggests, since one long run of full buckets can supply all of it. This blends the two
+// tails. It's an approximation, which the tests compare with random tables.
+fn displacement_chance(excess: F64, keys: F64, load: F64) -> F64 {
+  if excess <= 0.0 { return 1.0 }
+  free = 1.0 - load
+  variance =
+    keys * load * (6.0 - 6.0 * load + 4.0 * load.powi(2) - load.powi(3)) / (12.0 * free.powi(4))
+  normal_exponent = excess * excess / (2.0 * variance)
+  long_run_exponent = (8.0 / 3.0 * free.powi(3) * excess).sqrt()
+  (-1.0 / (1.0 / normal_exponent + 1.0 / long_run_exponent)).exp()
+}

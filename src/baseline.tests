@@ -1,0 +1,65 @@
+import random
+
+// Places keys at random, one at a time, and returns each measure of the table.
+fn random_table(keys: Size, buckets: Size, edit rng: random.Rng) -> List<Measure> {
+  var counts = List.filled(buckets, 0), is_taken = List.filled(buckets, false)
+  var repeats = 0, pairs = 0, displacement = 0, fullest = 0
+  for _ in 0..keys {
+    var at = rng.below(buckets)
+    if counts[at] > 0 { repeats += 1 }
+    pairs += counts[at]
+    counts[at] += 1
+    fullest = max(fullest, counts[at])
+    while is_taken[at] {
+      at = (at + 1) % buckets
+      displacement += 1
+    }
+
+    is_taken[at] = true
+  }
+
+  [
+    collisions(repeats, keys, F64(buckets)),
+    fullest_bucket(fullest, keys, buckets),
+    chained_probes(pairs, keys, buckets),
+    linear_probes(displacement, keys, buckets),
+  ]
+}
+
+test "random tables average what's expected, and are unlucky no more often than the chance says" {
+  (keys, buckets) = each((64, 512), (64, 128), (96, 128), (768, 1024), (768, 4096))
+  var rng = random.new(1)
+  tables = List.filled_by(1000, _ => random_table(keys, buckets, edit rng))
+  for kind in 0..4 {
+    measures = tables.map(measured => measured[kind])
+    mean = measures.sum(measure => measure.observed) / 1000.0
+    expect mean.is_near(measures[0].expected, 0.04 * mean)
+    expect measures.count(measure => measure.chance <= 0.1) <= 100
+    expect measures.count(measure => measure.chance <= 0.01) <= 10
+  }
+}
+
+test "three keys in four buckets give what can be worked out by hand" {
+  expect collisions(0, 3, 4.0).expected == 11.0 / 16.0
+  expect chained_probes(0, 3, 4).expected == 1.25
+  expect linear_probes(0, 3, 4).expected == 1.3125
+}
+
+test "one collision is too many for 64 bits, and is luck for 32" {
+  wide = collisions(1, 3000, 2.0.powi(64))
+  expect wide.expected.is_near(3000.0 * 2999.0 / 2.0.powi(65), 1e-20) and wide.is_excessive()
+  expect not collisions(1, 3000, 2.0.powi(32)).is_excessive()
+}
+
+test "a slight excess isn't excessive, however many keys show it" {
+  measure = event_count(1_100_000, 1e6)
+  expect measure.chance < false_alarm_chance and not measure.is_excessive()
+}
+
+test "a table with no keys, or one, is just as expected" {
+  keys = each(0, 1)
+  var rng = random.new(1)
+  for measure in random_table(keys, 2, edit rng) {
+    expect measure.observed == measure.expected and measure.chance == 1.0
+  }
+}
