@@ -1,0 +1,61 @@
+// The sizes of the simulated tables, and how each picks a bucket.
+
+import ./keys { HashBits }
+
+// How a table turns a hash into a bucket. The first two have a power of two buckets.
+pub table Indexing | title: Str {
+  low_bits         | "low bits"
+  high_bits        | "high bits"
+  prime_modulo     | "prime modulo"
+}
+
+pub type BucketCount = Int where 2 <= it <= 1 << 56
+
+pub data Shape { indexing: Indexing, buckets: BucketCount, hash_bits: HashBits }
+
+Shape is Shown {
+  fn text(self) -> Text { "{@buckets} buckets by {@indexing.title}" }
+}
+
+pub fn Shape.bucket_of(self, hash: u64) -> Int {
+  claim 0 <= result < @buckets
+
+  match @indexing {
+    :low_bits | :prime_modulo => Int(hash % u64(@buckets))
+    :high_bits => Int((hash <<% (64 - @hash_bits)).mul_high(u64(@buckets)))
+  }
+}
+
+// Lists the tables that a growing map might keep these keys in. The first is the smallest that's
+// at most three quarters full, and each of the others is about twice the one before.
+pub fn shapes_for(
+  key_count: Size,
+  indexing: Indexing,
+  sizes: Size,
+  hash_bits: HashBits,
+) -> List<Shape> {
+  var smallest = 2
+  while 3 * smallest < 4 * key_count { smallest *= 2 }
+
+  List.filled_by(sizes, doublings => {
+    power = smallest << doublings
+    buckets = if indexing is :prime_modulo { next_prime(power) } else { power }
+    Shape { indexing, buckets, hash_bits }
+  })
+}
+
+fn next_prime(at_least: Int) -> Int {
+  var candidate = at_least
+  while not is_prime(candidate) { candidate += 1 }
+  candidate
+}
+
+fn is_prime(number: Int) -> Bool {
+  require number >= 2
+
+  for divisor in 2..=number.isqrt() {
+    if number % divisor == 0 { return false }
+  }
+
+  true
+}
