@@ -1,0 +1,104 @@
+// Fills a simulated table with keys, and compares it with random placement.
+
+import ./baseline { Measure }
+import ./keys { DistinctKeys, Hashed, Pair }
+import ./shapes { Shape }
+
+// Says that `buckets` of a table's buckets hold exactly `keys` keys each.
+pub data Occupancy { keys: Int, buckets: Int }
+
+pub type Table<K: Key + Copy + Owned> {
+  pub readonly shape: Shape,
+  pub readonly key_count: Size,
+  // The bucket counts, from the emptiest buckets to the fullest.
+  pub readonly occupancy: List<Occupancy>,
+  // The keys that went to a bucket which already had one.
+  pub readonly collisions: Measure,
+  pub readonly fullest_bucket: Measure,
+  // The mean number of probes to find a key, with chaining and with linear probing.
+  pub readonly chained_probes: Measure,
+  pub readonly linear_probes: Measure,
+  // Two keys from the fullest bucket, unless every key has a bucket to itself.
+  pub readonly example: Pair<K>?,
+}
+  claim @occupancy.sum(row => row.keys * row.buckets) == @key_count
+  claim @occupancy.sum(row => row.buckets) == @shape.buckets
+  claim if @example is some(pair) {
+    @shape.bucket_of(pair.first.hash) == @shape.bucket_of(pair.second.hash)
+  }
+
+pub fn Table.is_crowded(self) -> Bool {
+  [@collisions, @fullest_bucket, @chained_probes, @linear_probes].any(
+    measure => measure.is_excessive()
+  )
+}
+
+// How many times as many linear probes a lookup takes as it would under random placement.
+pub fn Table.slowdown(self) -> F64 {
+  if @key_count == 0 { 1.0 } else { @linear_probes.observed / @linear_probes.expected }
+}
+
+pub fn fill<K: Key + Copy + Owned>(distinct: DistinctKeys<K>, shape: Shape) -> Table<K> {
+  require distinct.items.size < shape.buckets
+  claim result.key_count == distinct.items.size and result.shape == shape
+  claim if result.example is some(pair) {
+    distinct.items.has(pair.first) and distinct.items.has(pair.second)
+  }
+
+  key_count = distinct.items.size
+  counts = bucket_counts(distinct.items, shape)
+  occupancy = tally(counts)
+  fullest = counts.find_max_by(count => count) else panic("a table has buckets")
+  repeats = occupancy.sum(row => row.buckets * max(row.keys - 1, 0))
+  pairs = occupancy.sum(row => row.buckets * row.keys * (row.keys - 1) / 2)
+  Table {
+    shape,
+    key_count,
+    occupancy,
+    collisions: baseline.collisions(repeats, key_count, F64(shape.buckets)),
+    fullest_bucket: baseline.fullest_bucket(counts[fullest], key_count, shape.buckets),
+    chained_probes: baseline.chained_probes(pairs, key_count, shape.buckets),
+    linear_probes: baseline.linear_probes(displacement(counts), key_count, shape.buckets),
+    example: distinct.pair_where(hash => shape.bucket_of(hash) == fullest),
+  }
+}
+
+fn bucket_counts<K: Key + Copy + Owned>(items: [Hashed<K>], shape: Shape) -> List<Int> {
+  claim result.size == shape.buckets and result.sum() == items.size
+
+  var counts = List.filled(shape.buckets, 0)
+  for item in items { counts[shape.bucket_of(item.hash)] += 1 }
+  counts
+}
+
+fn tally(counts: [Int]) -> List<Occupancy> {
+  claim result.sum(row => row.keys * row.buckets) == counts.sum()
+  claim result.sum(row => row.buckets) == counts.size
+
+  most = counts.max() else return []
+  var rows = List.filled_by(most + 1, count => Occupancy { keys: count, buckets: 0 })
+  for at, count in counts {
+    invariant every i, row in rows { row.keys == i }
+    invariant rows.sum(row => row.keys * row.buckets) == counts[..at].sum()
+    invariant rows.sum(row => row.buckets) == at
+
+    rows[count].buckets += 1
+  }
+
+  rows.filter(row => row.buckets != 0)
+}
+
+// Returns the total distance that linear probing pushes the keys past their own buckets. That total
+// is the same in any order of insertion, so it's enough to count the keys that spill over each
+// bucket. Inserting them one by one would take quadratic time on just the hashes that matter.
+fn displacement(counts: [Int]) -> Int {
+  // The first lap finds how many keys wrap around from the last bucket to the first.
+  var spilled = 0, total = 0
+  for count in counts { spilled = max(spilled + count - 1, 0) }
+  for count in counts {
+    spilled = max(spilled + count - 1, 0)
+    total += spilled
+  }
+
+  total
+}
