@@ -53,10 +53,15 @@ pub fn distinct<K: Key + Copy + Owned>(
   DistinctKeys { items: Set.of(keys).keys().map(key => hashed(key, hash, hash_bits)) }
 }
 
+// Whether an example, if there is one, was taken from these keys.
+pub spec fn DistinctKeys.has_pair(self, example: Pair<K>?) -> Bool {
+  if example is some(pair) { @items.has(pair.first) and @items.has(pair.second) }
+}
+
 // Returns the first two keys whose hashes pass a test, if there are two.
 pub fn DistinctKeys.pair_where(self, matches: pure fn(u64) -> Bool) -> Pair<K>? {
   claim if result is some(pair) { matches(pair.first.hash) and matches(pair.second.hash) }
-  claim if result is some(pair) { @items.has(pair.first) and @items.has(pair.second) }
+  claim @has_pair(result)
 
   first = try @items.find_where(item => matches(item.hash))
   gap = try @items[first + 1..].find_where(item => matches(item.hash))
@@ -66,7 +71,7 @@ pub fn DistinctKeys.pair_where(self, matches: pure fn(u64) -> Bool) -> Pair<K>? 
 // Counts the keys whose hash an earlier key already has, and finds two keys with the same hash.
 pub fn DistinctKeys.hash_collisions(self) -> (Int, Pair<K>?) {
   claim if result.1 is some(pair) { pair.first.hash == pair.second.hash }
-  claim if result.1 is some(pair) { @items.has(pair.first) and @items.has(pair.second) }
+  claim @has_pair(result.1)
 
   var seen = Set<u64>(), first_repeat: u64? = none
   for item in @items {

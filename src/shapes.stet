@@ -26,22 +26,21 @@ pub fn Shape.bucket_of(self, hash: u64) -> Int {
   }
 }
 
-// Lists the tables that a growing map might keep these keys in. The first is the smallest that's
-// at most three quarters full, and each of the others is about twice the one before.
-pub fn shapes_for(
-  key_count: Size,
-  indexing: Indexing,
-  sizes: Size,
-  hash_bits: HashBits,
-) -> List<Shape> {
+// Lists the tables that a growing map might keep these keys in. For each indexing, those are the
+// smallest that's at most three quarters full, and the next two sizes.
+pub fn shapes_for(key_count: Size, indexings: [Indexing], hash_bits: HashBits) -> List<Shape> {
   var smallest = 2
   while 3 * smallest < 4 * key_count { smallest *= 2 }
 
-  List.filled_by(sizes, doublings => {
-    power = smallest << doublings
-    buckets = if indexing is :prime_modulo { next_prime(power) } else { power }
-    Shape { indexing, buckets, hash_bits }
-  })
+  var shapes = List<Shape>()
+  for indexing in indexings {
+    for power in [smallest, 2 * smallest, 4 * smallest] {
+      buckets = if indexing is :prime_modulo { next_prime(power) } else { power }
+      shapes.push(Shape { indexing, buckets, hash_bits })
+    }
+  }
+
+  shapes
 }
 
 fn next_prime(at_least: Int) -> Int {

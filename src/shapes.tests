@@ -1,5 +1,5 @@
 fn sizes(key_count: Size, indexing: Indexing) -> List<Int> {
-  shapes_for(key_count, indexing, 3, 64).map(shape => Int(shape.buckets))
+  shapes_for(key_count, [indexing], 64).map(shape => Int(shape.buckets))
 }
 
 test sizes {

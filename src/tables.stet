@@ -41,9 +41,7 @@ pub fn Table.slowdown(self) -> F64 {
 pub fn fill<K: Key + Copy + Owned>(distinct: DistinctKeys<K>, shape: Shape) -> Table<K> {
   require distinct.items.size < shape.buckets
   claim result.key_count == distinct.items.size and result.shape == shape
-  claim if result.example is some(pair) {
-    distinct.items.has(pair.first) and distinct.items.has(pair.second)
-  }
+  claim distinct.has_pair(result.example)
 
   key_count = distinct.items.size
   counts = bucket_counts(distinct.items, shape)

@@ -1,0 +1,51 @@
+// The rules that users rely on, stated about the public functions. Nothing imports this file.
+//
+// A generic function is proved for the types and closures that it's given. Here a hash is a lookup
+// in an arbitrary map, so the proofs cover every hash of these keys.
+
+import ./keyspread { Options, Pair, Spread }
+
+pub data Record { id: Int, name: Text }
+
+fn hash_in(hashes: Map<Record, u64>, key: Record) -> u64 { hashes.get(key) else 0 }
+
+// Whether a pair holds two unequal keys, with the hashes that the user's function gives them.
+spec fn is_genuine(pair: Pair<Record>, hashes: Map<Record, u64>) -> Bool {
+  pair.first.key != pair.second.key
+    and pair.first.hash == hash_in(hashes, pair.first.key)
+    and pair.second.hash == hash_in(hashes, pair.second.key)
+}
+
+spec fn examples_collide(spread: Spread<Record>, hashes: Map<Record, u64>) -> Bool {
+  (if spread.example is some(pair) {
+    is_genuine(pair, hashes) and pair.first.hash == pair.second.hash
+  })
+    and every filled in spread.tables {
+      if filled.example is some(pair) {
+        is_genuine(pair, hashes)
+          and filled.shape.bucket_of(pair.first.hash) == filled.shape.bucket_of(pair.second.hash)
+      }
+    }
+}
+
+spec fn buckets_add_up(spread: Spread<Record>) -> Bool {
+  every filled in spread.tables {
+    filled.occupancy.sum(row => row.keys * row.buckets) == spread.key_count
+  }
+}
+
+pub fn examine_any_keys(
+  sample: [Record],
+  hashes: Map<Record, u64>,
+  options: Options,
+) -> Spread<Record> {
+  claim fails == any key in sample { hash_in(hashes, key) >= 1 << options.hash_bits }
+  claim if succeeds { result.key_count == Set.of(sample).size }
+  claim if succeeds { examples_collide(result, hashes) }
+  claim if succeeds { buckets_add_up(result) }
+  claim if succeeds {
+    (result.grade is none) == (Set.of(sample).size < options.min_keys)
+  }
+
+  keyspread.examine_keys(sample, key => hash_in(hashes, key), options)
+}

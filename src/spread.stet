@@ -1,0 +1,69 @@
+// Measures and grades how one set of keys spreads.
+
+import ./baseline { Measure }
+import ./keys { DistinctKeys, Pair }
+import ./options { Options }
+import ./shapes
+import ./tables { Table }
+
+const poor_slowdown = 3.0
+
+// `good` is no worse than random placement, `fair` is measurably worse, and `poor` is bad enough to
+// make a map crawl.
+pub type Grade = good | fair | poor
+
+pub type Spread<K: Key + Copy + Owned> {
+  // The number of distinct keys.
+  pub readonly key_count: Size,
+  // The keys whose whole hash an earlier key already had.
+  pub readonly hash_collisions: Measure,
+  // Two keys with the same hash, if there are any.
+  pub readonly example: Pair<K>?,
+  pub readonly tables: List<Table<K>>,
+  // This is none if there are too few keys to judge by.
+  pub readonly grade: Grade?,
+}
+  claim if @example is some(pair) { pair.first.hash == pair.second.hash }
+  claim every filled in @tables { filled.key_count == @key_count }
+
+// Returns the crowded table that slows lookups the most, if any table is crowded.
+pub fn Spread.worst_table(self) -> Table<K>? { worst_of(@tables) }
+
+fn worst_of<K: Key + Copy + Owned>(filled: [Table<K>]) -> Table<K>? {
+  filled.filter(one => one.is_crowded()).max_by(one => one.slowdown())
+}
+
+pub fn measure<K: Key + Copy + Owned>(distinct: DistinctKeys<K>, options: Options) -> Spread<K> {
+  claim result.key_count == distinct.items.size
+  claim (result.grade is none) == (distinct.items.size < options.min_keys)
+  claim distinct.has_pair(result.example)
+  claim every one in result.tables { distinct.has_pair(one.example) }
+
+  key_count = distinct.items.size
+  (repeats, example) = distinct.hash_collisions()
+  hash_collisions = baseline.collisions(repeats, key_count, 2.0.powi(options.hash_bits))
+  var filled = List<Table<K>>()
+  for shape in shapes.shapes_for(key_count, options.indexings, options.hash_bits) {
+    invariant every one in filled {
+      one.key_count == key_count and distinct.has_pair(one.example)
+    }
+
+    filled.push(tables.fill(distinct, shape))
+  }
+
+  grade: Grade? = if key_count < options.min_keys {
+    none
+  } else {
+    grade_of(hash_collisions, filled)
+  }
+
+  Spread { key_count, hash_collisions, example, tables: filled, grade }
+}
+
+fn grade_of<K: Key + Copy + Owned>(hash_collisions: Measure, filled: [Table<K>]) -> Grade {
+  if worst_of(filled) is some(worst) {
+    return if worst.slowdown() >= poor_slowdown { :poor } else { :fair }
+  }
+
+  if hash_collisions.is_excessive() { :fair } else { :good }
+}
