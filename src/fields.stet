@@ -41,13 +41,22 @@ fn Width.magnitude_bits(self) -> Int {
   if @is_signed { @bits - 1 } else { @bits }
 }
 
-// Counts outward from 0, as 0, 1, 2 or as 0, -1, 1, -2. Returns none once every value is used.
-pub fn Width.nth(self, position: Size) -> Int? {
+// Counts outward from 0 in steps, as 0, 1, 2 or as 0, -1, 1, -2. Returns none once that no longer
+// fits.
+pub fn Width.nth(self, position: Size, step: Int = 1) -> Int? {
+  require step >= 1
   claim if result is some(value) { @holds(value) }
 
-  magnitude = if @is_signed { position / 2 } else { position }
-  if magnitude > @largest() { return none }
-  if @is_signed and position % 2 == 1 { -magnitude - 1 } else { magnitude }
+  steps = if not @is_signed {
+    position
+  } else if position % 2 == 0 {
+    position / 2
+  } else {
+    -(position + 1) / 2
+  }
+
+  value = try steps.checked_mul(step)
+  if -@largest() - 1 <= value <= @largest() { value } else { none }
 }
 
 // Draws a value that both widths hold.
@@ -62,6 +71,10 @@ pub fn shared_value(a: Width, b: Width, edit rng: random.Rng) -> Int {
 // Draws a value for each field.
 pub fn random_values(fields: [Field], edit rng: random.Rng) -> List<Int> {
   fields.map(field => field.width.wrap(rng.next()))
+}
+
+pub fn position_of(fields: [Field], name: Str) -> Int {
+  fields.find_where(field => field.name == name) else panic("the name came from these fields")
 }
 
 // Lists the positions of every two fields, with the earlier one first.

@@ -2,6 +2,7 @@ import ./keys { HashBits }
 import ./shapes { Indexing }
 
 pub type Count = Size where it >= 1
+pub type Stride = Int where it >= 1
 pub type Indexings = List<Indexing> where not it.is_empty()
 
 pub data Options {

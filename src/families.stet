@@ -1,0 +1,163 @@
+// The families of structured keys. Each is a list of rows, with one value for each field.
+
+import random
+import ./fields { Field, field_pairs, position_of, random_values, shared_value }
+import ./options { Count, Stride }
+
+// A case's text is the name of a field.
+pub type Family =
+  // One field counts outward from 0, and the rest are 0.
+  | counter(Text)
+  // One field counts in steps of this size, and the rest are 0.
+  | stride(Text, Stride)
+  // Every combination of a few small values of each field.
+  | grid
+  // No more than two bits are set, in all the fields together.
+  | sparse_bits
+  // Random keys, each with a twin that has two of its fields exchanged.
+  | swapped_fields
+  // Two fields, or all of them, count together, and the rest are 0.
+  | repeated_fields
+
+Family is Shown {
+  fn text(self) -> Text {
+    match self {
+      :counter(name) => "counter in {name}"
+      :stride(name, step) => "stride {step_text(step)} in {name}"
+      :grid => "grid of counters"
+      :sparse_bits => "sparse bits"
+      :swapped_fields => "swapped fields"
+      :repeated_fields => "repeated fields"
+    }
+  }
+}
+
+fn step_text(step: Stride) -> Text {
+  if step > 4096 and step.count_ones() == 1 { "2^{step.trailing_zeros()}" } else { "{step}" }
+}
+
+// Lists the families that make sense for these fields.
+pub fn families_for(fields: [Field], strides: [Stride]) -> List<Family> {
+  var families = List<Family>()
+  for field in fields {
+    families.push(:counter(field.name))
+    for step in strides {
+      if step <= field.width.largest() { families.push(:stride(field.name, step)) }
+    }
+  }
+
+  families.push(:sparse_bits)
+  if fields.size >= 2 { families.extend([:grid, :swapped_fields, :repeated_fields]) }
+  families
+}
+
+// Returns `count` rows, or fewer if the family runs out. Rows may repeat.
+pub fn Family.rows(self, fields: [Field], count: Count, edit rng: random.Rng) -> List<List<Int>> {
+  match self {
+    :counter(name) => stride_rows(fields, position_of(fields, name), 1, count)
+    :stride(name, step) => stride_rows(fields, position_of(fields, name), step, count)
+    :grid => grid_rows(fields, count)
+    :sparse_bits => sparse_rows(fields, count)
+    :swapped_fields => swapped_rows(fields, count, edit rng)
+    :repeated_fields => repeated_rows(fields, count)
+  }
+}
+
+// Returns a row that has a value in some fields, and 0 in the others.
+fn row_with(fields: [Field], positions: [Int], value: Int) -> List<Int> {
+  List.filled_by(fields.size, at => if positions.has(at) { value } else { 0 })
+}
+
+fn stride_rows(fields: [Field], at: Int, step: Stride, count: Count) -> List<List<Int>> {
+  var rows = List<List<Int>>()
+  for position in 0..count {
+    value = fields[at].width.nth(position, step) else break
+    rows.push(row_with(fields, [at], value))
+  }
+
+  rows
+}
+
+fn grid_rows(fields: [Field], count: Count) -> List<List<Int>> {
+  // The fields take turns to gain a value, so that wide ones make up for narrow ones.
+  var axes = fields.map(_ => List.filled(1, 0)), cells = 1
+  for position in 1..count {
+    for at, field in fields {
+      if cells < count and field.width.nth(position) is some(value) {
+        cells += cells / axes[at].size
+        axes[at].push(value)
+      }
+    }
+  }
+
+  List.filled_by(min(cells, count), cell => {
+    var rest = cell, row = List<Int>()
+    for axis in axes {
+      row.push(axis[rest % axis.size])
+      rest /= axis.size
+    }
+
+    row
+  })
+}
+
+fn sparse_rows(fields: [Field], count: Count) -> List<List<Int>> {
+  // There may not be room for every two bits, so near ones in this order are paired first. That
+  // favors the same bit of different fields, which is what most often cancels out.
+  var singles = List<List<Int>>()
+  for bit in 0..64 {
+    for at, field in fields {
+      if bit < field.width.bits {
+        singles.push(row_with(fields, [at], field.width.wrap(1 << bit)))
+      }
+    }
+  }
+
+  var rows: List<List<Int>> = [row_with(fields, [], 0)]
+  rows.extend(singles.first_items(count - 1))
+  for distance in 1..singles.size {
+    for first in 0..singles.size - distance {
+      if rows.size == count { return rows }
+      rows.push(
+        List.filled_by(fields.size, at => singles[first][at] + singles[first + distance][at])
+      )
+    }
+  }
+
+  rows
+}
+
+fn swapped_rows(fields: [Field], count: Count, edit rng: random.Rng) -> List<List<Int>> {
+  pairs = field_pairs(fields)
+  var rows = List<List<Int>>()
+  for _ in 0..count / 2 {
+    (first, second) = rng.choice(pairs) else break
+    var row = random_values(fields, edit rng)
+    for at in [first, second] {
+      row[at] = shared_value(fields[first].width, fields[second].width, edit rng)
+    }
+
+    rows.push(row)
+    row.swap(first, second)
+    rows.push(row)
+  }
+
+  rows
+}
+
+fn repeated_rows(fields: [Field], count: Count) -> List<List<Int>> {
+  var groups = List<List<Int>>()
+  if fields.size > 2 { groups.push(List.filled_by(fields.size, at => at)) }
+  for (first, second) in field_pairs(fields) { groups.push([first, second]) }
+
+  var rows: List<List<Int>> = [row_with(fields, [], 0)]
+  for value in 1..count {
+    groups.retain(group => group.all(at => value <= fields[at].width.largest()))
+    for group in groups {
+      if rows.size == count { return rows }
+      rows.push(row_with(fields, group, value))
+    }
+  }
+
+  rows
+}

@@ -1,0 +1,55 @@
+import ./fields { Width }
+
+const small: List<Field> = [Field.signed("x", 3), Field.unsigned("flag", 1)]
+
+fn rows_of(family: Family, count: Count) -> List<List<Int>> {
+  var rng = random.new(1)
+  family.rows(small, count, edit rng)
+}
+
+test rows_of {
+  :counter("x"), 4    => [[0, 0], [-1, 0], [1, 0], [-2, 0]]
+  :counter("flag"), 9 => [[0, 0], [0, 1]]
+  :stride("x", 2), 9  => [[0, 0], [-2, 0], [2, 0], [-4, 0]]
+  :stride("x", 3), 9  => [[0, 0], [-3, 0], [3, 0]]
+  :grid, 6            => [[0, 0], [-1, 0], [1, 0], [0, 1], [-1, 1], [1, 1]]
+  :sparse_bits, 8     => [[0, 0], [1, 0], [0, 1], [2, 0], [-4, 0], [1, 1], [2, 1], [-2, 0]]
+  :repeated_fields, 9 => [[0, 0], [1, 1]]
+}
+
+test "with room to spare, the grid has every key, and sparse bits have every two bits" {
+  expect Set.of(rows_of(:grid, 99)).size == 16
+  expect Set.of(rows_of(:sparse_bits, 99)).size == 1 + 4 + 6
+}
+
+test "each swapped row has its twin" {
+  rows = rows_of(:swapped_fields, 20)
+  expect rows.size == 20 and rows.has([0, 1])
+  for twins in rows.chunks(2) { expect twins[1] == twins[0].reversed() }
+}
+
+test "three fields are repeated all together, and two at a time" {
+  three = ["a", "b", "c"].map(name => Field.unsigned(name, 8))
+  expect repeated_rows(three, 6)[1..] == [[1, 1, 1], [1, 1, 0], [1, 0, 1], [0, 1, 1], [2, 2, 2]]
+}
+
+test "a lone field gets no swaps, and no stride that's too long for it" {
+  families = families_for([Field.unsigned("id", 20)], [1000, 1 << 16, 1 << 20])
+  expect families.map(family => "{family}")
+    == ["counter in id", "stride 1000 in id", "stride 2^16 in id", "sparse bits"]
+}
+
+type Widths = List<Width> where 1 <= it.size <= 5
+
+test "every value fits its field" (widths: Widths, step: Stride, extra: u8, seed: u64) {
+  fields = List.filled_by(widths.size, at => Field { name: "f{at}", width: widths[at] })
+  var rng = random.new(seed)
+  for family in families_for(fields, [step]) {
+    rows = family.rows(fields, 1 + Int(extra), edit rng)
+    expect rows.size <= 1 + Int(extra)
+    for row in rows {
+      expect row.size == widths.size
+      for at, value in row { expect widths[at].wrap(u64.wrap(value)) == value }
+    }
+  }
+}
