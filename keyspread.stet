@@ -3,23 +3,33 @@
 pub module
 
 import ./src/baseline
+import ./src/families
+import ./src/fields { validate }
 import ./src/keys
 import ./src/options
+import ./src/report
 import ./src/shapes
 import ./src/spread
 import ./src/tables
 
 // What a caller provides.
+pub type Field = fields.Field
+pub type Width = fields.Width
+pub type FieldBits = fields.FieldBits
 pub type Options = options.Options
 pub type Count = options.Count
+pub type Stride = options.Stride
 pub type HashBits = keys.HashBits
 pub type Indexing = shapes.Indexing
 pub type Indexings = options.Indexings
 
 // What a caller gets back.
+pub type Report<K: Key + Copy + Owned> = report.Report<K>
 pub type Grade = spread.Grade
 pub type Pair<K: Key + Copy + Owned> = keys.Pair<K>
 pub type Hashed<K: Key + Copy + Owned> = keys.Hashed<K>
+pub type Family = families.Family
+pub type FamilySpread<K: Key + Copy + Owned> = report.FamilySpread<K>
 pub type Spread<K: Key + Copy + Owned> = spread.Spread<K>
 pub type Table<K: Key + Copy + Owned> = tables.Table<K>
 pub type Shape = shapes.Shape
@@ -29,6 +39,19 @@ pub type Measure = baseline.Measure
 
 // Why a call may fail.
 pub type HashTooWide = keys.HashTooWide
+pub type InvalidFields = fields.InvalidFields
+
+// Examines a hash on structured keys. `build` makes a key from one value for each field, in the
+// order of `fields`. It may build equal keys from different values.
+pub fn examine<K: Key + Copy + Owned>(
+  fields: [Field],
+  build: pure fn([Int]) -> K,
+  hash: pure fn(K) -> u64,
+  options: Options = Options {},
+) -> Report<K> fails InvalidFields | HashTooWide {
+  validate(fields)
+  report.examine(fields, build, hash, options)
+}
 
 // Measures how a hash spreads keys of your own, such as a sample of real ones.
 pub fn examine_keys<K: Key + Copy + Owned>(

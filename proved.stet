@@ -1,13 +1,18 @@
 // The rules that users rely on, stated about the public functions. Nothing imports this file.
 //
-// A generic function is proved for the types and closures that it's given. Here a hash is a lookup
-// in an arbitrary map, so the proofs cover every hash of these keys.
+// A generic function is proved for the types and closures that it's given. Here the hash and the
+// key builder are lookups in arbitrary maps, so the proofs cover every hash and builder of these
+// keys.
 
-import ./keyspread { Options, Pair, Spread }
+import ./keyspread { Field, Options, Pair, Report, Spread }
 
 pub data Record { id: Int, name: Text }
 
 fn hash_in(hashes: Map<Record, u64>, key: Record) -> u64 { hashes.get(key) else 0 }
+
+fn record_in(records: Map<List<Int>, Record>, values: [Int]) -> Record {
+  records.get(values) else Record { id: 0, name: "" }
+}
 
 // Whether a pair holds two unequal keys, with the hashes that the user's function gives them.
 spec fn is_genuine(pair: Pair<Record>, hashes: Map<Record, u64>) -> Bool {
@@ -48,4 +53,26 @@ pub fn examine_any_keys(
   }
 
   keyspread.examine_keys(sample, key => hash_in(hashes, key), options)
+}
+
+pub fn examine_any_hash(
+  fields: [Field],
+  records: Map<List<Int>, Record>,
+  hashes: Map<Record, u64>,
+  options: Options,
+) -> Report<Record> {
+  claim if succeeds {
+    every one in result.families {
+      examples_collide(one.spread, hashes)
+        and buckets_add_up(one.spread)
+        and (one.spread.grade is none) == (one.spread.key_count < options.min_keys)
+    }
+  }
+
+  keyspread.examine(
+    fields,
+    values => record_in(records, values),
+    key => hash_in(hashes, key),
+    options,
+  )
 }

@@ -9,6 +9,18 @@ pub data Width { bits: FieldBits, is_signed: Bool } where is_signed or bits < 64
 
 pub data Field { name: Text, width: Width }
 
+// A report refers to fields by name, so no two can have the same one.
+pub type InvalidFields = no_fields | duplicate_name(Text)
+
+InvalidFields is Shown {
+  fn text(self) -> Text {
+    match self {
+      :no_fields => "a key needs at least one field"
+      :duplicate_name(name) => "two fields are named {name}"
+    }
+  }
+}
+
 // A field that holds 0 to 2^bits - 1. Values are passed as Ints, so describe a u64 as a signed
 // field of 64 bits, and convert its value with `u64.wrap`.
 pub fn Field.unsigned(name: Str, bits: FieldBits) -> Field {
@@ -71,6 +83,14 @@ pub fn shared_value(a: Width, b: Width, edit rng: random.Rng) -> Int {
 // Draws a value for each field.
 pub fn random_values(fields: [Field], edit rng: random.Rng) -> List<Int> {
   fields.map(field => field.width.wrap(rng.next()))
+}
+
+pub fn validate(fields: [Field]) fails InvalidFields {
+  if fields.is_empty() { fail :no_fields }
+  var names = Set<Text>()
+  for field in fields {
+    if not names.add(field.name) { fail :duplicate_name(field.name) }
+  }
 }
 
 pub fn position_of(fields: [Field], name: Str) -> Int {

@@ -12,4 +12,11 @@ pub data Options {
   indexings: Indexings = [:low_bits, :high_bits, :prime_modulo],
   // A family with fewer distinct keys than this gets no grade.
   min_keys: Count = 64,
+  // How many keys to build for a family. The default fills 4,096 buckets to three quarters.
+  keys_per_family: Count = 3072,
+  // The defaults stand for aligned addresses, round numbers, and ids packed into a word's high
+  // bits.
+  strides: List<Stride> = [8, 1000, 4096, 1 << 20, 1 << 32, 1 << 48],
+  // The same seed gives the same keys, and so the same report.
+  seed: u64 = 0,
 }

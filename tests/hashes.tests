@@ -1,5 +1,18 @@
 // Hashes for the tests to examine.
 
+import keyspread { Field, Options, Report }
+
+pub const xy: List<Field> = [Field.signed("x", 32), Field.signed("y", 32)]
+
+// Examines a hash whose key is just the list of its fields' values.
+pub fn report_on(
+  fields: [Field],
+  hash: pure fn([Int]) -> u64,
+  options: Options = Options {},
+) -> Report<List<Int>> {
+  keyspread.examine(fields, values => values.list(), key => hash(key), options)
+}
+
 // SplitMix64's finalizer, which passes for random.
 pub fn mix(value: u64) -> u64 {
   var state = value +% 0x9e37_79b9_7f4a_7c15

@@ -1,0 +1,45 @@
+// Runs every experiment on a hash, and collects the results.
+
+import random
+import ./families { Family, families_for }
+import ./fields { Field }
+import ./keys
+import ./options { Options }
+import ./spread { Spread, measure }
+
+pub data FamilySpread<K: Key + Copy + Owned> { family: Family, spread: Spread<K> }
+
+pub type Report<K: Key + Copy + Owned> {
+  pub readonly options: Options,
+  pub readonly families: List<FamilySpread<K>>,
+}
+
+// Returns a family's measurements, or none if that family doesn't apply to the fields.
+pub fn Report.spread_of(self, family: Family) -> read Spread<K>? {
+  @families.first_where(one => one.family == family)?.spread
+}
+
+pub fn examine<K: Key + Copy + Owned>(
+  fields: [Field],
+  build: pure fn([Int]) -> K,
+  hash: pure fn(K) -> u64,
+  options: Options,
+) -> Report<K> {
+  Report { options, families: spread_families(fields, build, hash, options) }
+}
+
+fn spread_families<K: Key + Copy + Owned>(
+  fields: [Field],
+  build: pure fn([Int]) -> K,
+  hash: pure fn(K) -> u64,
+  options: Options,
+) -> List<FamilySpread<K>> {
+  var rng = random.new(options.seed), results = List<FamilySpread<K>>()
+  for family in families_for(fields, options.strides) {
+    built = family.rows(fields, options.keys_per_family, edit rng).map(row => build(row))
+    distinct = keys.distinct(built, hash, options.hash_bits)
+    results.push(FamilySpread { family, spread: measure(distinct, options) })
+  }
+
+  results
+}

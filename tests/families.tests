@@ -1,0 +1,41 @@
+import keyspread { Field, HashTooWide, InvalidFields, Options }
+import ./hashes { mix_int, report_on, sound, xy }
+
+test "a sound hash is good on every family" {
+  report = report_on(xy, key => sound(key))
+  expect report.families.size == 14
+  expect report.families.all(one => one.spread.grade == :good)
+}
+
+test "a hash that cuts a field to 32 bits fails only the long strides" {
+  report = report_on([Field.signed("id", 64)], key => mix_int(key[0] & 0xffff_ffff))
+  expect report.spread_of(:counter("id"))?.grade == :good
+  expect report.spread_of(:stride("id", 1 << 20))?.grade == :good
+  expect report.spread_of(:stride("id", 1 << 32))?.grade == :poor
+  expect report.spread_of(:swapped_fields) is none
+}
+
+test "a small multiplier passes each counter, and collides on a grid" {
+  report = report_on(xy, key => mix_int(31 * key[0] + key[1]))
+  expect report.spread_of(:counter("x"))?.grade == :good
+  expect report.spread_of(:grid) is some(grid) and grid.hash_collisions.is_excessive()
+}
+
+test "values that build equal keys are counted once, and aren't collisions" {
+  report = keyspread.examine(
+    xy,
+    values => (values[0].floor_mod(12), values[1]),
+    key => sound([key.0, key.1]),
+  )
+  expect report.spread_of(:counter("x")) is some(months)
+    and months.key_count == 12
+    and months.grade is none
+  expect report.spread_of(:counter("y"))?.key_count == 3072
+  expect report.families.all(one => one.spread.example is none)
+}
+
+test "fields and hashes that can't be examined are refused" {
+  expect report_on([], _ => 0) fails InvalidFields.no_fields
+  expect report_on(xy + xy, _ => 0) fails InvalidFields.duplicate_name("x")
+  expect report_on(xy, _ => 1 << 32, Options { hash_bits: 32 }) fails HashTooWide { .. }
+}
