@@ -7,6 +7,7 @@ import ./src/families
 import ./src/fields { validate }
 import ./src/keys
 import ./src/options
+import ./src/patterns
 import ./src/report
 import ./src/shapes
 import ./src/spread
@@ -35,6 +36,8 @@ pub type Table<K: Key + Copy + Owned> = tables.Table<K>
 pub type Shape = shapes.Shape
 pub type BucketCount = shapes.BucketCount
 pub type Occupancy = tables.Occupancy
+pub type Pattern = patterns.Pattern
+pub type PatternResult<K: Key + Copy + Owned> = patterns.PatternResult<K>
 pub type Measure = baseline.Measure
 
 // Why a call may fail.

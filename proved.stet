@@ -69,6 +69,14 @@ pub fn examine_any_hash(
     }
   }
 
+  claim if succeeds {
+    every one in result.patterns {
+      if one.example is some(pair) {
+        is_genuine(pair, hashes) and pair.first.hash == pair.second.hash
+      }
+    }
+  }
+
   keyspread.examine(
     fields,
     values => record_in(records, values),

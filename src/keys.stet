@@ -81,3 +81,30 @@ pub fn DistinctKeys.hash_collisions(self) -> (Int, Pair<K>?) {
   repeated = first_repeat else return (0, none)
   (@items.size - seen.size, @pair_where(hash => hash == repeated))
 }
+
+// Hashes pairs of keys, leaving out each pair that's equal or reuses a key of an earlier pair. That
+// makes the pairs independent trials, even if the user has only a few different keys.
+pub fn disjoint_pairs<K: Key + Copy + Owned>(
+  candidates: [(K, K)],
+  hash: pure fn(K) -> u64,
+  hash_bits: HashBits,
+) -> List<Pair<K>> {
+  claim if succeeds {
+    every pair in result {
+      pair.first.hash == hash(pair.first.key) and pair.second.hash == hash(pair.second.key)
+    }
+  }
+
+  var used = Set<K>(), pairs = List<Pair<K>>()
+  for (first, second) in candidates {
+    if first == second or used.has(first) or used.has(second) { continue }
+    used.add(first)
+    used.add(second)
+    pairs.push(Pair {
+      first: hashed(first, hash, hash_bits),
+      second: hashed(second, hash, hash_bits),
+    })
+  }
+
+  pairs
+}

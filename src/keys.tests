@@ -27,3 +27,8 @@ test "a hash that's wider than it was said to be is refused" {
   expect distinct([255, 256], key => u64(key), 8) fails HashTooWide { hash: 256, hash_bits: 8 }
   expect distinct([0], _ => u64.max_value(), 64) succeeds
 }
+
+test "no key is paired with itself, or used twice" {
+  pairs = disjoint_pairs([(1, 1), (1, 2), (2, 1), (3, 2), (1, 4), (3, 4)], _ => 0, 64)
+  expect pairs.map(pair => (pair.first.key, pair.second.key)) == [(1, 2), (3, 4)]
+}

@@ -5,6 +5,7 @@ import ./families { Family, families_for }
 import ./fields { Field }
 import ./keys
 import ./options { Options }
+import ./patterns { PatternResult, try_patterns }
 import ./spread { Spread, measure }
 
 pub data FamilySpread<K: Key + Copy + Owned> { family: Family, spread: Spread<K> }
@@ -12,6 +13,7 @@ pub data FamilySpread<K: Key + Copy + Owned> { family: Family, spread: Spread<K>
 pub type Report<K: Key + Copy + Owned> {
   pub readonly options: Options,
   pub readonly families: List<FamilySpread<K>>,
+  pub readonly patterns: List<PatternResult<K>>,
 }
 
 // Returns a family's measurements, or none if that family doesn't apply to the fields.
@@ -25,7 +27,11 @@ pub fn examine<K: Key + Copy + Owned>(
   hash: pure fn(K) -> u64,
   options: Options,
 ) -> Report<K> {
-  Report { options, families: spread_families(fields, build, hash, options) }
+  Report {
+    options,
+    families: spread_families(fields, build, hash, options),
+    patterns: try_patterns(fields, build, hash, options),
+  }
 }
 
 fn spread_families<K: Key + Copy + Owned>(

@@ -1,0 +1,141 @@
+// Looks for ways to change a key that leave its hash the same.
+
+import random
+import ./baseline { Measure }
+import ./fields { Field, field_pairs, position_of, random_values, shared_value }
+import ./keys { Pair }
+import ./options { Options }
+
+// How the two keys of a pair are related. The texts name fields, and all the other fields are the
+// same in both keys.
+pub type Pattern =
+  // a and b
+  | changed(Text)
+  // (a, b) and (b, a)
+  | swapped(Text, Text)
+  // (a, a) and (b, b)
+  | repeated(Text, Text)
+  // (a + c, b) and (a, b + c)
+  | same_sum(Text, Text)
+  // (a, b) and (a + c, b + c)
+  | same_difference(Text, Text)
+  // (a, b) and (-a, -b)
+  | negated(Text, Text)
+
+Pattern is Shown {
+  fn text(self) -> Text {
+    match self {
+      :changed(name) => "keys that differ only in {name}"
+      :swapped(a, b) => "keys with {a} and {b} swapped"
+      :repeated(a, b) => "keys with {a} equal to {b}"
+      :same_sum(a, b) => "keys with the same {a} + {b}"
+      :same_difference(a, b) => "keys with the same {a} - {b}"
+      :negated(a, b) => "keys with {a} and {b} negated"
+    }
+  }
+}
+
+pub type PatternResult<K: Key + Copy + Owned> {
+  pub readonly pattern: Pattern,
+  // How many pairs of unequal keys were tried.
+  pub readonly pairs: Size,
+  // How many of those had the same hash.
+  pub readonly collisions: Measure,
+  // One of the pairs that did.
+  pub readonly example: Pair<K>?,
+}
+  claim if @example is some(pair) { pair.first.hash == pair.second.hash }
+
+// Whether every pair that was tried collided.
+pub fn PatternResult.always_collides(self) -> Bool {
+  @pairs > 0 and @collisions.observed == F64(@pairs)
+}
+
+pub fn Pattern.field_names(self) -> List<Text> {
+  match self {
+    :changed(name) => [name]
+    :swapped(a, b)
+      | :repeated(a, b)
+      | :same_sum(a, b)
+      | :same_difference(a, b)
+      | :negated(a, b) => [a, b]
+  }
+}
+
+pub fn try_patterns<K: Key + Copy + Owned>(
+  fields: [Field],
+  build: pure fn([Int]) -> K,
+  hash: pure fn(K) -> u64,
+  options: Options,
+) -> List<PatternResult<K>> {
+  var rng = random.new(options.seed), results = List<PatternResult<K>>()
+  for pattern in patterns_for(fields) {
+    positions = pattern.field_names().map(name => position_of(fields, name))
+    candidates = List.filled_by(options.trials, _ => {
+      (first, second) = related_rows(pattern, fields, positions, edit rng)
+      (build(first), build(second))
+    })
+
+    pairs = keys.disjoint_pairs(candidates, hash, options.hash_bits)
+    expected = F64(pairs.size) / 2.0.powi(options.hash_bits)
+    results.push(PatternResult {
+      pattern,
+      pairs: pairs.size,
+      collisions: baseline.event_count(pairs.count(pair => pair.has_same_hash()), expected),
+      example: pairs.first_where(pair => pair.has_same_hash()),
+    })
+  }
+
+  results
+}
+
+fn patterns_for(fields: [Field]) -> List<Pattern> {
+  var patterns = fields.map(field => Pattern.changed(field.name))
+  for (first, second) in field_pairs(fields) {
+    a = fields[first].name
+    b = fields[second].name
+    patterns.extend([:swapped(a, b), :repeated(a, b), :same_sum(a, b), :same_difference(a, b)])
+    if fields[first].width.is_signed and fields[second].width.is_signed {
+      patterns.push(:negated(a, b))
+    }
+  }
+
+  patterns
+}
+
+// Draws two rows of values that follow a pattern, whose fields are at these positions.
+fn related_rows(
+  pattern: Pattern,
+  fields: [Field],
+  positions: [Int],
+  edit rng: random.Rng,
+) -> (List<Int>, List<Int>) {
+  left = fields[positions[0]].width
+  right = fields[positions[positions.size - 1]].width
+
+  // Half of the pairs have smaller values, so that "always" isn't said of a hash that only
+  // mishandles huge ones.
+  shift = if rng.chance(0.5) { 0 } else { rng.below(min(left.bits, right.bits)) }
+  a = shared_value(left, right, edit rng) >> shift
+  b = shared_value(left, right, edit rng) >> shift
+  c = shared_value(left, right, edit rng) >> shift
+
+  // Values are halved where a sum or a negation might not fit.
+  (before, after): (List<Int>, List<Int>) = match pattern {
+    :changed(_) => ([a], [b])
+    :swapped(_, _) => ([a, b], [b, a])
+    :repeated(_, _) => ([a, a], [b, b])
+    :same_sum(_, _) => ([a / 2 + c / 2, b / 2], [a / 2, b / 2 + c / 2])
+    :same_difference(_, _) => ([a / 2, b / 2], [a / 2 + c / 2, b / 2 + c / 2])
+    :negated(_, _) => ([a / 2, b / 2], [-(a / 2), -(b / 2)])
+  }
+
+  var first = random_values(fields, edit rng)
+  var second = copy first
+  for index, at in positions {
+    first[at] = before[index]
+    second[at] = after[index]
+  }
+
+  (first, second)
+}

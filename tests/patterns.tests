@@ -1,0 +1,45 @@
+import keyspread { Field, Options, Pattern, Report }
+import ./hashes { mix_int, report_on, sound, xy }
+
+const few_keys = Options { keys_per_family: 1 }
+
+fn always_colliding(fields: [Field], hash: pure fn([Int]) -> u64) -> List<Pattern> {
+  report_on(fields, hash, few_keys).patterns
+    .filter(one => one.always_collides())
+    .map(one => one.pattern)
+}
+
+test "no pattern collides under a sound hash" {
+  report = report_on(xy, key => sound(key), few_keys)
+  expect report.patterns.size == 7
+  expect report.patterns.all(one => one.pairs > 800 and one.example is none)
+}
+
+test "each careless way to combine two fields has its own patterns" {
+  expect always_colliding(xy, key => mix_int(key[0])) == [:changed("y")]
+  expect always_colliding(xy, key => mix_int(key[0]) +% mix_int(key[1])) == [:swapped("x", "y")]
+  expect always_colliding(xy, key => mix_int(key[0]) ^ mix_int(key[1]))
+    == [:swapped("x", "y"), :repeated("x", "y")]
+  expect always_colliding(xy, key => mix_int(key[0] + key[1]))
+    == [:swapped("x", "y"), :same_sum("x", "y")]
+  expect always_colliding(xy, key => mix_int(key[0] - key[1]))
+    == [:repeated("x", "y"), :same_difference("x", "y")]
+  expect always_colliding(xy, key => mix_int(key[0] * key[1]))
+    == [:swapped("x", "y"), :negated("x", "y")]
+}
+
+test "the two fields that can be swapped are picked out, though their widths differ" {
+  fields = [Field.unsigned("from", 8), Field.signed("time", 64), Field.signed("to", 32)]
+  expect always_colliding(fields, key => sound([min(key[0], key[2]), key[1], max(key[0], key[2])]))
+    == [:swapped("from", "to")]
+}
+
+test "a field that's only capped isn't said to always collide" {
+  expect always_colliding([Field.unsigned("age", 60)], key => mix_int(min(key[0], 1000))).is_empty()
+}
+
+test "swapping the ends of an undirected edge isn't a collision" {
+  report = keyspread.examine(xy, values => values.sorted(), edge => sound(edge), few_keys)
+  expect report.patterns.first_where(one => one.pattern == :swapped("x", "y"))?.pairs == 0
+  expect report.patterns.all(one => one.example is none and not one.always_collides())
+}
