@@ -6,6 +6,7 @@ import ./src/baseline
 import ./src/families
 import ./src/fields { validate }
 import ./src/keys
+import ./src/mixing
 import ./src/options
 import ./src/patterns
 import ./src/report
@@ -38,6 +39,7 @@ pub type BucketCount = shapes.BucketCount
 pub type Occupancy = tables.Occupancy
 pub type Pattern = patterns.Pattern
 pub type PatternResult<K: Key + Copy + Owned> = patterns.PatternResult<K>
+pub type InputBit<K: Key + Copy + Owned> = mixing.InputBit<K>
 pub type Measure = baseline.Measure
 
 // Why a call may fail.

@@ -6,6 +6,7 @@ pub const false_alarm_chance = 1e-9
 
 // With enough keys a tiny excess is no accident either, but nobody would feel it.
 const excessive_ratio = 1.5
+const excessive_bias = 0.1
 
 // A number that's better when it's smaller, beside its average under random placement. `chance`
 // estimates, from above, how often random placement gives at least the observed number.
@@ -17,7 +18,7 @@ pub fn Measure.is_excessive(self) -> Bool {
 }
 
 // Measures a count of independent events, by the Chernoff bound.
-pub fn event_count(count: Int, expected: F64) -> Measure {
+fn event_count(count: Int, expected: F64) -> Measure {
   observed = F64(count)
   chance = if observed <= expected {
     1.0
@@ -26,6 +27,18 @@ pub fn event_count(count: Int, expected: F64) -> Measure {
   }
 
   Measure { observed, expected, chance }
+}
+
+// Whether a bit flipped in a share of the pairs that's too far from half, by Hoeffding's bound.
+pub fn is_biased(flips: Int, pairs: Int) -> Bool {
+  if pairs == 0 { return false }
+  bias = (F64(flips) / F64(pairs) - 0.5).abs()
+  bias >= excessive_bias and 2.0 * (-2.0 * F64(pairs) * bias * bias).exp() < false_alarm_chance
+}
+
+// Measures how many of some independent pairs of keys had the same hash.
+pub fn colliding_pairs(count: Int, pairs: Int, hash_bits: Int) -> Measure {
+  event_count(count, F64(pairs) / 2.0.powi(hash_bits))
 }
 
 // Measures how many keys landed in a place that an earlier key had taken. Those events aren't

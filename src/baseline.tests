@@ -63,3 +63,13 @@ test "a table with no keys, or one, is just as expected" {
     expect measure.observed == measure.expected and measure.chance == 1.0
   }
 }
+
+test is_biased {
+  0, 0               => false
+  0, 42              => false
+  0, 43              => true
+  43, 43             => true
+  420, 1024          => false
+  400, 1024          => true
+  490_000, 1_000_000 => false
+}

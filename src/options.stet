@@ -14,7 +14,7 @@ pub data Options {
   min_keys: Count = 64,
   // How many keys to build for a family. The default fills 4,096 buckets to three quarters.
   keys_per_family: Count = 3072,
-  // How many pairs of keys to build for each pattern.
+  // How many pairs of keys to build for each pattern, and for each bit of each field.
   trials: Count = 1024,
   // The defaults stand for aligned addresses, round numbers, and ids packed into a word's high
   // bits.

@@ -77,11 +77,11 @@ pub fn try_patterns<K: Key + Copy + Owned>(
     })
 
     pairs = keys.disjoint_pairs(candidates, hash, options.hash_bits)
-    expected = F64(pairs.size) / 2.0.powi(options.hash_bits)
+    colliding = pairs.count(pair => pair.has_same_hash())
     results.push(PatternResult {
       pattern,
       pairs: pairs.size,
-      collisions: baseline.event_count(pairs.count(pair => pair.has_same_hash()), expected),
+      collisions: baseline.colliding_pairs(colliding, pairs.size, options.hash_bits),
       example: pairs.first_where(pair => pair.has_same_hash()),
     })
   }

@@ -4,6 +4,7 @@ import random
 import ./families { Family, families_for }
 import ./fields { Field }
 import ./keys
+import ./mixing { InputBit, measure_mixing }
 import ./options { Options }
 import ./patterns { PatternResult, try_patterns }
 import ./spread { Spread, measure }
@@ -14,6 +15,7 @@ pub type Report<K: Key + Copy + Owned> {
   pub readonly options: Options,
   pub readonly families: List<FamilySpread<K>>,
   pub readonly patterns: List<PatternResult<K>>,
+  pub readonly mixing: List<InputBit<K>>,
 }
 
 // Returns a family's measurements, or none if that family doesn't apply to the fields.
@@ -31,6 +33,7 @@ pub fn examine<K: Key + Copy + Owned>(
     options,
     families: spread_families(fields, build, hash, options),
     patterns: try_patterns(fields, build, hash, options),
+    mixing: measure_mixing(fields, build, hash, options),
   }
 }
 
