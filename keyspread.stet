@@ -5,6 +5,7 @@ pub module
 import ./src/baseline
 import ./src/families
 import ./src/fields { validate }
+import ./src/findings
 import ./src/keys
 import ./src/mixing
 import ./src/options
@@ -28,6 +29,8 @@ pub type Indexings = options.Indexings
 // What a caller gets back.
 pub type Report<K: Key + Copy + Owned> = report.Report<K>
 pub type Grade = spread.Grade
+pub type Finding<K: Key + Copy + Owned> = findings.Finding<K>
+pub type Flaw = findings.Flaw
 pub type Pair<K: Key + Copy + Owned> = keys.Pair<K>
 pub type Hashed<K: Key + Copy + Owned> = keys.Hashed<K>
 pub type Family = families.Family

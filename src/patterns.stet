@@ -46,10 +46,13 @@ pub type PatternResult<K: Key + Copy + Owned> {
 }
   claim if @example is some(pair) { pair.first.hash == pair.second.hash }
 
-// Whether every pair that was tried collided.
-pub fn PatternResult.always_collides(self) -> Bool {
-  @pairs > 0 and @collisions.observed == F64(@pairs)
+// Returns the share of the pairs that collided, from 0 to 1.
+pub fn PatternResult.collision_rate(self) -> F64 {
+  if @pairs == 0 { 0.0 } else { @collisions.observed / F64(@pairs) }
 }
+
+// Whether some pairs were tried, and every one of them collided.
+pub fn PatternResult.always_collides(self) -> Bool { @collision_rate() == 1.0 }
 
 pub fn Pattern.field_names(self) -> List<Text> {
   match self {

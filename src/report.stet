@@ -3,19 +3,29 @@
 import random
 import ./families { Family, families_for }
 import ./fields { Field }
+import ./findings { Finding, of_family, of_patterns }
 import ./keys
 import ./mixing { InputBit, measure_mixing }
 import ./options { Options }
 import ./patterns { PatternResult, try_patterns }
-import ./spread { Spread, measure }
+import ./spread { Grade, Spread, measure }
 
 pub data FamilySpread<K: Key + Copy + Owned> { family: Family, spread: Spread<K> }
 
 pub type Report<K: Key + Copy + Owned> {
   pub readonly options: Options,
+  // What's wrong with the hash, with the poor findings first. The other fields are the evidence.
+  pub readonly findings: List<Finding<K>>,
   pub readonly families: List<FamilySpread<K>>,
   pub readonly patterns: List<PatternResult<K>>,
   pub readonly mixing: List<InputBit<K>>,
+}
+
+// Returns the grade of the worst finding. With no findings it's good, or none if every family had
+// too few keys.
+pub fn Report.grade(self) -> Grade? {
+  if @findings.first() is some(worst) { return worst.grade }
+  if @families.any(one => one.spread.grade is not none) { :good } else { none }
 }
 
 // Returns a family's measurements, or none if that family doesn't apply to the fields.
@@ -29,12 +39,14 @@ pub fn examine<K: Key + Copy + Owned>(
   hash: pure fn(K) -> u64,
   options: Options,
 ) -> Report<K> {
-  Report {
-    options,
-    families: spread_families(fields, build, hash, options),
-    patterns: try_patterns(fields, build, hash, options),
-    mixing: measure_mixing(fields, build, hash, options),
-  }
+  families = spread_families(fields, build, hash, options)
+  patterns = try_patterns(fields, build, hash, options)
+  mixing = measure_mixing(fields, build, hash, options)
+
+  var findings = of_patterns(patterns)
+  for one in families { findings.append(of_family(one.family, one.spread)) }
+  findings.sort_by(finding => finding.grade != :poor)
+  Report { options, findings, families, patterns, mixing }
 }
 
 fn spread_families<K: Key + Copy + Owned>(

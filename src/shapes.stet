@@ -14,7 +14,7 @@ pub type BucketCount = Int where 2 <= it <= 1 << 56
 pub data Shape { indexing: Indexing, buckets: BucketCount, hash_bits: HashBits }
 
 Shape is Shown {
-  fn text(self) -> Text { "{@buckets} buckets by {@indexing.title}" }
+  fn text(self) -> Text { "{@buckets.with_commas()} buckets by {@indexing.title}" }
 }
 
 pub fn Shape.bucket_of(self, hash: u64) -> Int {

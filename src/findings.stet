@@ -1,0 +1,98 @@
+// Turns measurements into findings, each with its evidence and two example keys.
+
+import ./baseline { Measure }
+import ./families { Family }
+import ./keys { Pair }
+import ./patterns { Pattern, PatternResult }
+import ./shapes { Shape }
+import ./spread { Grade, Spread }
+import ./wording { number_text }
+
+// A case's text is the name of a field.
+pub type Flaw =
+  | ignored_field(Text)
+  | always_collides(Pattern)
+  | sometimes_collides(Pattern)
+  | equal_hashes(Family)
+  // The shape is that of the family's worst table.
+  | crowded_table(Family, Shape)
+
+pub data Finding<K: Key + Copy + Owned> {
+  flaw: Flaw,
+  // This is fair or poor.
+  grade: Grade,
+  // Says what was measured, and what a random hash would give.
+  explanation: Text,
+  example: Pair<K>,
+}
+
+// Leaves out the patterns that only echo a plainer flaw. Two ignored fields can also be swapped,
+// and swapping (1, -1) also negates it.
+pub fn of_patterns<K: Key + Copy + Owned>(results: [PatternResult<K>]) -> List<Finding<K>> {
+  colliding = results.filter(one => one.collisions.is_excessive())
+  var highest_rates = Map<List<Text>, F64>()
+  for one in colliding {
+    edit highest = highest_rates.get_or_insert(one.pattern.field_names(), 0.0)
+    highest = max(highest, one.collision_rate())
+  }
+
+  var findings = List<Finding<K>>()
+  for one in colliding {
+    names = one.pattern.field_names()
+    has_ignored_field = names.size == 2 and names.any(name => highest_rates.get([name]) == 1.0)
+    if not has_ignored_field and one.collision_rate() == highest_rates[names] {
+      findings.push(of_pattern(one))
+    }
+  }
+
+  findings
+}
+
+fn of_pattern<K: Key + Copy + Owned>(one: PatternResult<K>) -> Finding<K> {
+  example = one.example else panic("a pattern that collides has an example")
+  evidence = "{one.pattern} had the same hash in {number_text(one.collisions.observed)} of "
+    + "{one.pairs.with_noun("pair", "pairs")} {at_random(one.collisions)}."
+
+  (flaw, grade, label): (Flaw, Grade, Str) = match one.pattern {
+    _ if not one.always_collides() =>
+      (:sometimes_collides(one.pattern), :fair, "Sometimes collides")
+    :changed(name) => (:ignored_field(name), :poor, "Ignored field")
+    else => (:always_collides(one.pattern), :poor, "Always collides")
+  }
+
+  Finding { flaw, grade, explanation: "{label}: {evidence}", example }
+}
+
+// A family that has too few keys for a grade has no findings either.
+pub fn of_family<K: Key + Copy + Owned>(family: Family, spread: Spread<K>) -> List<Finding<K>> {
+  grade = spread.grade else return []
+  var findings = List<Finding<K>>()
+  if spread.hash_collisions.is_excessive() {
+    findings.push(Finding {
+      flaw: :equal_hashes(family),
+      // If there are enough to slow lookups badly, it's the table's finding that's poor.
+      grade: :fair,
+      explanation: "Equal hashes on {family}: {number_text(spread.hash_collisions.observed)} of "
+        + "{spread.key_count.with_commas()} keys repeat a hash {at_random(spread.hash_collisions)}.",
+      example: spread.example else panic("equal hashes have an example"),
+    })
+  }
+
+  if spread.worst_table() is some(worst) {
+    findings.push(Finding {
+      flaw: :crowded_table(family, worst.shape),
+      grade,
+      explanation: "Crowded table on {family}: in {worst.shape}, "
+        + "{compared(worst.collisions)} keys collide, "
+        + "the fullest bucket holds {compared(worst.fullest_bucket)}, "
+        + "and a lookup takes {compared(worst.chained_probes)} probes with chaining "
+        + "or {compared(worst.linear_probes)} with linear probing.",
+      example: worst.example else panic("a crowded table has an example"),
+    })
+  }
+
+  findings
+}
+
+fn at_random(measure: Measure) -> Text { "(random: {number_text(measure.expected)})" }
+fn compared(measure: Measure) -> Text { "{number_text(measure.observed)} {at_random(measure)}" }

@@ -1,0 +1,20 @@
+// Writes numbers the way that a report shows them.
+
+// Writes a count or a mean, to no more places than are worth reading.
+pub fn number_text(number: F64) -> Text {
+  if 0.0 < number < 0.01 { return "<0.01" }
+  if number < 100.0 and number != number.round() {
+    return number.to_fixed(if number < 10.0 { 2 } else { 1 })
+  }
+
+  (number.round().to_int() else panic("no measure exceeds the number of keys")).with_commas()
+}
+
+test number_text {
+  0.0    => "0"
+  1e-13  => "<0.01"
+  2.496  => "2.50"
+  7.0    => "7"
+  31.26  => "31.3"
+  1536.6 => "1,537"
+}

@@ -1,0 +1,53 @@
+import keyspread { Field, Flaw, Options, Report }
+import ./hashes { mix_int, report_on, sound, xy }
+
+const few_keys = Options { keys_per_family: 1 }
+
+fn flaws(report: Report<List<Int>>) -> List<Flaw> { report.findings.map(finding => finding.flaw) }
+
+test "a sound hash has no findings" {
+  report = report_on(xy, key => sound(key))
+  expect report.findings.is_empty() and report.grade() == :good
+}
+
+test "ignored fields are named, and aren't also said to be swappable" {
+  fields = ["a", "b", "c"].map(name => Field.unsigned(name, 16))
+  report = report_on(fields, key => mix_int(key[1]), few_keys)
+  expect flaws(report) == [:ignored_field("a"), :ignored_field("c")] and report.grade() == :poor
+
+  example = report.findings[0].example
+  expect example.first.key[0] != example.second.key[0]
+    and example.first.key[1..] == example.second.key[1..]
+}
+
+test "a symmetric hash is poor, and its example is a key and its mirror image" {
+  report = report_on(xy, key => sound(key.sorted()))
+  finding = report.findings[0]
+  expect finding.flaw == :always_collides(:swapped("x", "y")) and report.grade() == :poor
+  expect finding.example.first.key == finding.example.second.key.reversed()
+  expect flaws(report).has(:equal_hashes(:swapped_fields))
+}
+
+test "the usual spatial hash sometimes collides on opposite points" {
+  report = report_on(xy, key => mix_int((key[0] * 73_856_093) ^ (key[1] * 19_349_663)), few_keys)
+  expect flaws(report) == [:sometimes_collides(:negated("x", "y"))] and report.grade() == :fair
+}
+
+test "a crowded table is explained against random placement" {
+  options = Options { indexings: [:low_bits], strides: [1 << 20] }
+  report = report_on([Field.unsigned("id", 32)], key => u64(key[0]), options)
+  expect report.findings[0].explanation
+    == "Crowded table on stride 2^20 in id: in 16,384 buckets by low bits, "
+      + "3,071 (random: 271) keys collide, the fullest bucket holds 3,072 (random: 3.54), "
+      + "and a lookup takes 1,537 (random: 1.09) probes with chaining "
+      + "or 1,537 (random: 1.12) with linear probing."
+}
+
+test "families with too few keys give no findings, and no grade" {
+  tiny = [Field.unsigned("day", 5)]
+  expect report_on(tiny, key => sound(key)).grade() is none
+
+  constant = report_on(tiny, _ => 0)
+  expect constant.families.all(one => one.spread.grade is none)
+  expect flaws(constant) == [:ignored_field("day")]
+}
