@@ -1,12 +1,15 @@
 // Turns measurements into findings, each with its evidence and two example keys.
 
+part bit_findings
+
 import ./baseline { Measure }
 import ./families { Family }
 import ./keys { Pair }
+import ./mixing { InputBit }
 import ./patterns { Pattern, PatternResult }
 import ./shapes { Shape }
 import ./spread { Grade, Spread }
-import ./wording { number_text }
+import ./wording { bits_text, number_text }
 
 // A case's text is the name of a field.
 pub type Flaw =
@@ -16,6 +19,15 @@ pub type Flaw =
   | equal_hashes(Family)
   // The shape is that of the family's worst table.
   | crowded_table(Family, Shape)
+  // These bits of a field never change the hash.
+  | ignored_bits(Text, List<Int>)
+  // Each of these bits of a field flips some hash bit too seldom or too often.
+  | weak_input_bits(Text, List<Int>)
+  // These bits of the hash never change.
+  | stuck_hash_bits(List<Int>)
+  // Each of these bits of the hash is flipped too seldom or too often by half of the input bits, or
+  // more.
+  | weak_hash_bits(List<Int>)
 
 pub data Finding<K: Key + Copy + Owned> {
   flaw: Flaw,

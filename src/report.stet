@@ -3,7 +3,7 @@
 import random
 import ./families { Family, families_for }
 import ./fields { Field }
-import ./findings { Finding, of_family, of_patterns }
+import ./findings { Finding, of_family, of_mixing, of_patterns }
 import ./keys
 import ./mixing { InputBit, measure_mixing }
 import ./options { Options }
@@ -44,6 +44,11 @@ pub fn examine<K: Key + Copy + Owned>(
   mixing = measure_mixing(fields, build, hash, options)
 
   var findings = of_patterns(patterns)
+  ignored_fields =
+    findings.filter_map(finding => if finding.flaw is :ignored_field(name) { name } else { none })
+  findings.append(
+    of_mixing(mixing.filter(input => not ignored_fields.has(input.field)), options.hash_bits)
+  )
   for one in families { findings.append(of_family(one.family, one.spread)) }
   findings.sort_by(finding => finding.grade != :poor)
   Report { options, findings, families, patterns, mixing }

@@ -18,3 +18,23 @@ test number_text {
   31.26  => "31.3"
   1536.6 => "1,537"
 }
+
+// Writes rising bit numbers, with each run of them as a range.
+pub fn bits_text(bits: [Int]) -> Text {
+  var runs = List<(Int, Int)>()
+  for bit in bits {
+    if edit runs.last() is some(run) and run.1 == bit - 1 {
+      run.1 = bit
+    } else {
+      runs.push((bit, bit))
+    }
+  }
+
+  ranges = runs.map(((low, high)) => if low == high { "{low}" } else { "{low}-{high}" })
+  "{if bits.size == 1 { "bit" } else { "bits" }} {ranges.join(", ")}"
+}
+
+test bits_text {
+  [5]                  => "bit 5"
+  [0, 1, 2, 7, 62, 63] => "bits 0-2, 7, 62-63"
+}

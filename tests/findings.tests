@@ -1,5 +1,5 @@
 import keyspread { Field, Flaw, Options, Report }
-import ./hashes { mix_int, report_on, sound, xy }
+import ./hashes { mix, mix_int, report_on, sound, xy }
 
 const few_keys = Options { keys_per_family: 1 }
 
@@ -50,4 +50,29 @@ test "families with too few keys give no findings, and no grade" {
   constant = report_on(tiny, _ => 0)
   expect constant.families.all(one => one.spread.grade is none)
   expect flaws(constant) == [:ignored_field("day")]
+}
+
+test "bits that a shift pushes out are ignored, and the rest aren't blamed" {
+  report = report_on([Field.signed("id", 64)], key => mix(u64.wrap(key[0]) <<% 3), few_keys)
+  finding = report.findings[0]
+  expect flaws(report) == [:ignored_bits("id", [61, 62, 63])] and report.grade() == :poor
+  expect finding.example.first.hash == finding.example.second.hash
+}
+
+test "a narrow hash has stuck bits until its width is given" {
+  report = report_on(xy, key => sound(key) >> 4, few_keys)
+  expect flaws(report) == [:stuck_hash_bits([60, 61, 62, 63])]
+  expect report_on(xy, key => sound(key) >> 4, Options { hash_bits: 60 }).grade() == :good
+}
+
+test "a field that's added after the mixing has weak bits, and the other doesn't" {
+  fields = [Field.unsigned("id", 32), Field.unsigned("kind", 3)]
+  report = report_on(fields, key => mix_int(key[0]) +% u64(key[1]), few_keys)
+  expect flaws(report) == [:weak_input_bits("kind", [0, 1, 2])] and report.grade() == :fair
+}
+
+test "a hash bit that copies one input bit is weak" {
+  report = report_on(xy, key => (sound(key) & ~u64(4)) | u64(key[0] & 4), few_keys)
+  finding = report.findings.first_where(one => one.flaw == :weak_hash_bits([2]))
+  expect finding is some(found) and found.example.first.hash & 4 == found.example.second.hash & 4
 }

@@ -1,0 +1,96 @@
+// The findings about how bits mix.
+
+part of findings
+
+// An ignored input bit would make every hash bit look weak, and a stuck hash bit would do the same
+// to every input bit. So those are reported first, and then set aside.
+pub fn of_mixing<K: Key + Copy + Owned>(
+  inputs: [InputBit<K>],
+  hash_bits: Size,
+) -> List<Finding<K>> {
+  names = Set.of(inputs.map(input => input.field))
+  used = inputs.filter(input => input.flips.any(count => count > 0))
+  all_bits = List.filled_by(hash_bits, bit => bit)
+  stuck = all_bits.filter(bit => is_stuck(used, bit))
+  live = all_bits.filter(bit => not stuck.has(bit))
+
+  var findings = List<Finding<K>>()
+  for name in names {
+    if of_ignored_bits(name, inputs) is some(finding) { findings.push(finding) }
+    if of_weak_input_bits(name, used, live) is some(finding) { findings.push(finding) }
+  }
+
+  if of_stuck_hash_bits(used, stuck) is some(finding) { findings.push(finding) }
+  if of_weak_hash_bits(used, live) is some(finding) { findings.push(finding) }
+  findings
+}
+
+fn is_stuck<K: Key + Copy + Owned>(inputs: [InputBit<K>], hash_bit: Int) -> Bool {
+  inputs.all(input => input.flips[hash_bit] == 0) and inputs.any(input => input.is_biased(hash_bit))
+}
+
+fn of_ignored_bits<K: Key + Copy + Owned>(name: Str, inputs: [InputBit<K>]) -> Finding<K>? {
+  ignored = inputs.filter(input => input.field == name and input.is_ignored())
+  first = try ignored.first()
+  bits = ignored.map(input => input.bit)
+  Finding {
+    flaw: :ignored_bits(name, bits),
+    grade: :poor,
+    explanation: "Ignored bits: flipping {bits_text(bits)} of {name} never changed the hash.",
+    example: first.examples.first_where(pair => pair.has_same_hash())
+      else panic("every pair of an ignored bit collides"),
+  }
+}
+
+fn of_weak_input_bits<K: Key + Copy + Owned>(
+  name: Str,
+  inputs: [InputBit<K>],
+  hash_bits: [Int],
+) -> Finding<K>? {
+  weak = inputs.filter(input => input.field == name and hash_bits.any(bit => input.is_biased(bit)))
+  (evidence, example) = try worst_bias(weak, hash_bits)
+  bits = weak.map(input => input.bit)
+  explanation = "Weak input: {bits_text(bits)} of {name}. {evidence}"
+  Finding { flaw: :weak_input_bits(name, bits), grade: :fair, explanation, example }
+}
+
+fn of_stuck_hash_bits<K: Key + Copy + Owned>(inputs: [InputBit<K>], stuck: [Int]) -> Finding<K>? {
+  (_, example) = try worst_bias(inputs, stuck)
+  explanation = "Stuck output: hash {bits_text(stuck)} never changed. "
+    + "If the hash is meant to be narrower, set hash_bits."
+
+  Finding { flaw: :stuck_hash_bits(stuck), grade: :fair, explanation, example }
+}
+
+fn of_weak_hash_bits<K: Key + Copy + Owned>(
+  inputs: [InputBit<K>],
+  hash_bits: [Int],
+) -> Finding<K>? {
+  weak = hash_bits.filter(bit => 2 * inputs.count(input => input.is_biased(bit)) >= inputs.size)
+  (evidence, example) = try worst_bias(inputs, weak)
+  explanation = "Weak output: hash {bits_text(weak)}. {evidence}"
+  Finding { flaw: :weak_hash_bits(weak), grade: :fair, explanation, example }
+}
+
+// Finds the input bit and the hash bit that are furthest from an even chance of a flip. Returns a
+// sentence about them and a pair of keys that shows it, or none if there's no bias.
+fn worst_bias<K: Key + Copy + Owned>(inputs: [InputBit<K>], hash_bits: [Int]) -> (Text, Pair<K>)? {
+  var biased = List<(Int, Int)>()
+  for at, input in inputs {
+    for bit in hash_bits {
+      if input.is_biased(bit) { biased.push((at, bit)) }
+    }
+  }
+
+  (worst, hash_bit) = try biased.max_by(((at, bit)) => (flip_rate(inputs[at], bit) - 0.5).abs())
+  input = inputs[worst]
+  percent = (100.0 * flip_rate(input, hash_bit)).to_fixed(0)
+  evidence = "Bit {input.bit} of {input.field} flips hash bit {hash_bit} in {percent}% of "
+    + "{input.pairs.with_commas()} pairs (random: 50%)."
+
+  (evidence, input.typical_pair(hash_bit) else panic("a biased bit has examples"))
+}
+
+fn flip_rate<K: Key + Copy + Owned>(input: InputBit<K>, hash_bit: Int) -> F64 {
+  F64(input.flips[hash_bit]) / F64(input.pairs)
+}
