@@ -24,6 +24,9 @@ pub fn InputBit.is_ignored(self) -> Bool {
     and baseline.colliding_pairs(@pairs, @pairs, @flips.size).is_excessive()
 }
 
+// Whether enough pairs were tried for even the plainest bias to show.
+pub fn InputBit.has_enough_pairs(self) -> Bool { baseline.is_biased(0, @pairs) }
+
 // Whether this bit flips a bit of the hash too seldom or too often.
 pub fn InputBit.is_biased(self, hash_bit: Int) -> Bool {
   baseline.is_biased(@flips[hash_bit], @pairs)

@@ -1,6 +1,10 @@
 // Runs every experiment on a hash, and collects the results.
 
+part report_text
+
 import random
+import unicode
+import unicode/wrapping
 import ./families { Family, families_for }
 import ./fields { Field }
 import ./findings { Finding, of_family, of_mixing, of_patterns }
@@ -9,6 +13,7 @@ import ./mixing { InputBit, measure_mixing }
 import ./options { Options }
 import ./patterns { PatternResult, try_patterns }
 import ./spread { Grade, Spread, measure }
+import ./wording { bits_text, number_text }
 
 pub data FamilySpread<K: Key + Copy + Owned> { family: Family, spread: Spread<K> }
 
