@@ -77,6 +77,12 @@ pub fn examine_any_hash(
     }
   }
 
+  claim if succeeds {
+    every finding in result.findings {
+      is_genuine(finding.example, hashes) and finding.example_collides()
+    }
+  }
+
   keyspread.examine(
     fields,
     values => record_in(records, values),

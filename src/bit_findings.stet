@@ -8,6 +8,8 @@ pub fn of_mixing<K: Key + Copy + Owned>(
   inputs: [InputBit<K>],
   hash_bits: Size,
 ) -> List<Finding<K>> {
+  claim every finding in result { has_example(inputs, finding.example) }
+
   names = Set.of(inputs.map(input => input.field))
   used = inputs.filter(input => input.flips.any(count => count > 0))
   all_bits = List.filled_by(hash_bits, bit => bit)
@@ -25,11 +27,17 @@ pub fn of_mixing<K: Key + Copy + Owned>(
   findings
 }
 
+spec fn has_example<K: Key + Copy + Owned>(inputs: [InputBit<K>], pair: Pair<K>) -> Bool {
+  any input in inputs { input.examples.has(pair) }
+}
+
 fn is_stuck<K: Key + Copy + Owned>(inputs: [InputBit<K>], hash_bit: Int) -> Bool {
   inputs.all(input => input.flips[hash_bit] == 0) and inputs.any(input => input.is_biased(hash_bit))
 }
 
 fn of_ignored_bits<K: Key + Copy + Owned>(name: Str, inputs: [InputBit<K>]) -> Finding<K>? {
+  claim if result is some(finding) { has_example(inputs, finding.example) }
+
   ignored = inputs.filter(input => input.field == name and input.is_ignored())
   first = try ignored.first()
   bits = ignored.map(input => input.bit)
@@ -47,6 +55,8 @@ fn of_weak_input_bits<K: Key + Copy + Owned>(
   inputs: [InputBit<K>],
   hash_bits: [Int],
 ) -> Finding<K>? {
+  claim if result is some(finding) { has_example(inputs, finding.example) }
+
   weak = inputs.filter(input => input.field == name and hash_bits.any(bit => input.is_biased(bit)))
   (evidence, example) = try worst_bias(weak, hash_bits)
   bits = weak.map(input => input.bit)
@@ -55,6 +65,8 @@ fn of_weak_input_bits<K: Key + Copy + Owned>(
 }
 
 fn of_stuck_hash_bits<K: Key + Copy + Owned>(inputs: [InputBit<K>], stuck: [Int]) -> Finding<K>? {
+  claim if result is some(finding) { has_example(inputs, finding.example) }
+
   (_, example) = try worst_bias(inputs, stuck)
   explanation = "Stuck output: hash {bits_text(stuck)} never changed. "
     + "If the hash is meant to be narrower, set hash_bits."
@@ -66,6 +78,8 @@ fn of_weak_hash_bits<K: Key + Copy + Owned>(
   inputs: [InputBit<K>],
   hash_bits: [Int],
 ) -> Finding<K>? {
+  claim if result is some(finding) { has_example(inputs, finding.example) }
+
   weak = hash_bits.filter(bit => 2 * inputs.count(input => input.is_biased(bit)) >= inputs.size)
   (evidence, example) = try worst_bias(inputs, weak)
   explanation = "Weak output: hash {bits_text(weak)}. {evidence}"
@@ -75,6 +89,8 @@ fn of_weak_hash_bits<K: Key + Copy + Owned>(
 // Finds the input bit and the hash bit that are furthest from an even chance of a flip. Returns a
 // sentence about them and a pair of keys that shows it, or none if there's no bias.
 fn worst_bias<K: Key + Copy + Owned>(inputs: [InputBit<K>], hash_bits: [Int]) -> (Text, Pair<K>)? {
+  claim if result is some((_, example)) { has_example(inputs, example) }
+
   var biased = List<(Int, Int)>()
   for at, input in inputs {
     for bit in hash_bits {

@@ -29,18 +29,36 @@ pub type Flaw =
   // more.
   | weak_hash_bits(List<Int>)
 
-pub data Finding<K: Key + Copy + Owned> {
-  flaw: Flaw,
+pub type Finding<K: Key + Copy + Owned> {
+  pub readonly flaw: Flaw,
   // This is fair or poor.
-  grade: Grade,
+  pub readonly grade: Grade,
   // Says what was measured, and what a random hash would give.
-  explanation: Text,
-  example: Pair<K>,
+  pub readonly explanation: Text,
+  // Two keys that collide, or for weak or stuck bits, two that show the bias.
+  pub readonly example: Pair<K>,
+}
+  claim @example_collides()
+
+// Whether the example collides in the way that the flaw says, if the flaw is a kind of collision.
+pub spec fn Finding.example_collides(self) -> Bool {
+  first = @example.first.hash
+  second = @example.second.hash
+  match @flaw {
+    :ignored_field(_) | :ignored_bits(_, _) | :equal_hashes(_) => first == second
+    :always_collides(_) | :sometimes_collides(_) => first == second
+    :crowded_table(_, shape) => shape.bucket_of(first) == shape.bucket_of(second)
+    :weak_input_bits(_, _) | :stuck_hash_bits(_) | :weak_hash_bits(_) => true
+  }
 }
 
 // Leaves out the patterns that only echo a plainer flaw. Two ignored fields can also be swapped,
 // and swapping (1, -1) also negates it.
 pub fn of_patterns<K: Key + Copy + Owned>(results: [PatternResult<K>]) -> List<Finding<K>> {
+  claim every finding in result {
+    any one in results { one.example == finding.example }
+  }
+
   colliding = results.filter(one => one.collisions.is_excessive())
   var highest_rates = Map<List<Text>, F64>()
   for one in colliding {
@@ -61,6 +79,8 @@ pub fn of_patterns<K: Key + Copy + Owned>(results: [PatternResult<K>]) -> List<F
 }
 
 fn of_pattern<K: Key + Copy + Owned>(one: PatternResult<K>) -> Finding<K> {
+  claim one.example == result.example
+
   example = one.example else panic("a pattern that collides has an example")
   evidence = "{one.pattern} had the same hash in {number_text(one.collisions.observed)} of "
     + "{one.pairs.with_noun("pair", "pairs")} {at_random(one.collisions)}."
@@ -77,6 +97,10 @@ fn of_pattern<K: Key + Copy + Owned>(one: PatternResult<K>) -> Finding<K> {
 
 // A family that has too few keys for a grade has no findings either.
 pub fn of_family<K: Key + Copy + Owned>(family: Family, spread: Spread<K>) -> List<Finding<K>> {
+  claim every finding in result {
+    spread.example == finding.example or any one in spread.tables { one.example == finding.example }
+  }
+
   grade = spread.grade else return []
   var findings = List<Finding<K>>()
   if spread.hash_collisions.is_excessive() {

@@ -40,6 +40,11 @@ fn hashed<K: Key + Copy + Owned>(
 
 pub fn Pair.has_same_hash(self) -> Bool { @first.hash == @second.hash }
 
+// Whether the pair's hashes are the ones that this function gives its keys.
+pub spec fn Pair.is_hashed_by(self, hash: pure fn(K) -> u64) -> Bool {
+  @first.hash == hash(@first.key) and @second.hash == hash(@second.key)
+}
+
 pub fn distinct<K: Key + Copy + Owned>(
   keys: [K],
   hash: pure fn(K) -> u64,
@@ -90,9 +95,7 @@ pub fn disjoint_pairs<K: Key + Copy + Owned>(
   hash_bits: HashBits,
 ) -> List<Pair<K>> {
   claim if succeeds {
-    every pair in result {
-      pair.first.hash == hash(pair.first.key) and pair.second.hash == hash(pair.second.key)
-    }
+    every pair in result { pair.is_hashed_by(hash) }
   }
 
   var used = Set<K>(), pairs = List<Pair<K>>()

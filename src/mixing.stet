@@ -44,6 +44,12 @@ pub fn measure_mixing<K: Key + Copy + Owned>(
   hash: pure fn(K) -> u64,
   options: Options,
 ) -> List<InputBit<K>> {
+  claim if succeeds {
+    every input in result {
+      every pair in input.examples { pair.is_hashed_by(hash) }
+    }
+  }
+
   var rng = random.new(options.seed), results = List<InputBit<K>>()
   for at, field in fields {
     for bit in 0..field.width.bits {

@@ -71,6 +71,12 @@ pub fn try_patterns<K: Key + Copy + Owned>(
   hash: pure fn(K) -> u64,
   options: Options,
 ) -> List<PatternResult<K>> {
+  claim if succeeds {
+    every one in result {
+      if one.example is some(pair) { pair.is_hashed_by(hash) }
+    }
+  }
+
   var rng = random.new(options.seed), results = List<PatternResult<K>>()
   for pattern in patterns_for(fields) {
     positions = pattern.field_names().map(name => position_of(fields, name))

@@ -44,17 +44,26 @@ pub fn examine<K: Key + Copy + Owned>(
   hash: pure fn(K) -> u64,
   options: Options,
 ) -> Report<K> {
+  claim if succeeds {
+    every finding in result.findings { finding.example.is_hashed_by(hash) }
+  }
+
   families = spread_families(fields, build, hash, options)
   patterns = try_patterns(fields, build, hash, options)
   mixing = measure_mixing(fields, build, hash, options)
 
+  // An ignored field has one finding, and not another for its bits.
   var findings = of_patterns(patterns)
   ignored_fields =
     findings.filter_map(finding => if finding.flaw is :ignored_field(name) { name } else { none })
-  findings.append(
-    of_mixing(mixing.filter(input => not ignored_fields.has(input.field)), options.hash_bits)
-  )
-  for one in families { findings.append(of_family(one.family, one.spread)) }
+  other_bits = mixing.filter(input => not ignored_fields.has(input.field))
+  findings.append(of_mixing(other_bits, options.hash_bits))
+  for one in families {
+    invariant every finding in findings { finding.example.is_hashed_by(hash) }
+
+    findings.append(of_family(one.family, one.spread))
+  }
+
   findings.sort_by(finding => finding.grade != :poor)
   Report { options, findings, families, patterns, mixing }
 }
@@ -65,6 +74,13 @@ fn spread_families<K: Key + Copy + Owned>(
   hash: pure fn(K) -> u64,
   options: Options,
 ) -> List<FamilySpread<K>> {
+  claim if succeeds {
+    every one in result {
+      one.spread.is_hashed_by(hash)
+        and (one.spread.grade is none) == (one.spread.key_count < options.min_keys)
+    }
+  }
+
   var rng = random.new(options.seed), results = List<FamilySpread<K>>()
   for family in families_for(fields, options.strides) {
     built = family.rows(fields, options.keys_per_family, edit rng).map(row => build(row))

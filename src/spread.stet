@@ -26,6 +26,12 @@ pub type Spread<K: Key + Copy + Owned> {
   claim if @example is some(pair) { pair.first.hash == pair.second.hash }
   claim every filled in @tables { filled.key_count == @key_count }
 
+pub spec fn Spread.is_hashed_by(self, hash: pure fn(K) -> u64) -> Bool {
+  (if @example is some(pair) { pair.is_hashed_by(hash) }) and every one in @tables {
+    if one.example is some(pair) { pair.is_hashed_by(hash) }
+  }
+}
+
 // Returns the crowded table that slows lookups the most, if any table is crowded.
 pub fn Spread.worst_table(self) -> Table<K>? { worst_of(@tables) }
 
