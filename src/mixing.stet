@@ -2,7 +2,7 @@
 
 import random
 import ./baseline
-import ./fields { Field, random_values }
+import ./fields { Field, position_of, random_values }
 import ./keys { HashBits, Pair }
 import ./options { Options }
 
@@ -38,8 +38,11 @@ pub fn InputBit.typical_pair(self, hash_bit: Int) -> Pair<K>? {
   @examples.first_where(pair => (flipped_bits(pair) >> hash_bit) & 1 == usual)
 }
 
+// The fields that the hash ignores are held at 0, except while their own bits are measured. Varying
+// them would pass off the same few hashes as many trials, and make the other fields look weak.
 pub fn measure_mixing<K: Key + Copy + Owned>(
   fields: [Field],
+  ignored_fields: [Text],
   build: pure fn([Int]) -> K,
   hash: pure fn(K) -> u64,
   options: Options,
@@ -52,9 +55,11 @@ pub fn measure_mixing<K: Key + Copy + Owned>(
 
   var rng = random.new(options.seed), results = List<InputBit<K>>()
   for at, field in fields {
+    held = ignored_fields.map(name => position_of(fields, name)).filter(other => other != at)
     for bit in 0..field.width.bits {
       candidates = List.filled_by(options.trials, _ => {
         var row = random_values(fields, edit rng)
+        for other in held { row[other] = 0 }
         before = build(row)
         row[at] = field.width.wrap(u64.wrap(row[at]) ^ (1 << bit))
         (before, build(row))

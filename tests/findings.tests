@@ -76,3 +76,8 @@ test "a hash bit that copies one input bit is weak" {
   finding = report.findings.first_where(one => one.flaw == :weak_hash_bits([2]))
   expect finding is some(found) and found.example.first.hash & 4 == found.example.second.hash & 4
 }
+
+test "an ignored field doesn't make a narrow one look weak" {
+  fields = [Field.unsigned("id", 6), Field.unsigned("kind", 2)]
+  expect flaws(report_on(fields, key => sound(key[1..]), few_keys)) == [:ignored_field("id")]
+}
