@@ -39,3 +39,15 @@ test "fields and hashes that can't be examined are refused" {
   expect report_on(xy + xy, _ => 0) fails InvalidFields.duplicate_name("x")
   expect report_on(xy, _ => 1 << 32, Options { hash_bits: 32 }) fails HashTooWide { .. }
 }
+
+test "a refusal says what to change" {
+  expect "{InvalidFields.no_fields}" == "a key needs at least one field"
+  expect "{InvalidFields.duplicate_name("x")}" == "two fields are named x"
+  expect "{HashTooWide { hash: 256, hash_bits: 8 }}"
+    == "the hash 0x100 is wider than hash_bits, which is 8"
+}
+
+test "a hash of floats is examined through the integers that stand for them" {
+  report = keyspread.examine([Field.signed("x", 32)], values => values[0], x => F64(x).bits())
+  expect report.spread_of(:counter("x"))?.grade == :poor
+}

@@ -1,0 +1,108 @@
+// Checks the rules on whole reports, for generated fields, options and hashes.
+
+import keyspread { Field, HashBits, Options, Pair, Stride, Width }
+import ./hashes { report_on, sound }
+
+type Widths = List<Width> where 1 <= it.size <= 3
+type Few = Int where 1 <= it <= 200
+type Style = mixed | constant | sum | xor | product | first_only
+
+fn fields_of(widths: [Width]) -> List<Field> {
+  List.filled_by(widths.size, at => Field { name: "f{at}", width: widths[at] })
+}
+
+fn Style.hash(self, key: [Int], hash_bits: HashBits) -> u64 {
+  var state: u64 = 1
+  for value in key {
+    state = match self {
+      :mixed => sound([value], state)
+      :constant => state
+      :sum => state +% u64.wrap(value)
+      :xor => state ^ u64.wrap(value)
+      :product => state *% u64.wrap(value)
+      :first_only => sound(key[..1])
+    }
+  }
+
+  state & (u64.max_value() >> (64 - hash_bits))
+}
+
+// Builds a key that many values share, and panics if a value doesn't fit its field.
+fn checked_key(values: [Int], widths: [Width]) -> List<Int> {
+  require values.size == widths.size
+
+  for at, width in widths {
+    count = i128(1) << width.bits
+    low = if width.is_signed { -count / 2 } else { 0 }
+    if not (low <= values[at] < low + count) { panic("a value doesn't fit its field") }
+  }
+
+  values.map(value => value / 3)
+}
+
+test "every report keeps the rules" (
+  widths: Widths,
+  hash_bits: HashBits,
+  keys_per_family: Few,
+  trials: Few,
+  min_keys: Few,
+  step: Stride,
+  seed: u64,
+) {
+  style = each(Style.all)
+  options = Options { hash_bits, keys_per_family, trials, min_keys, strides: [step], seed }
+  report = keyspread.examine(
+    fields_of(widths),
+    values => checked_key(values, widths),
+    key => style.hash(key, hash_bits),
+    options,
+  )
+  expect report.text().starts_with("Grade: {report.grade()?.name else "none"}")
+
+  for finding in report.findings {
+    first = style.hash(finding.example.first.key, hash_bits)
+    second = style.hash(finding.example.second.key, hash_bits)
+    expect finding.example.first.key != finding.example.second.key
+    match finding.flaw {
+      :crowded_table(_, shape) => expect shape.bucket_of(first) == shape.bucket_of(second)
+      :weak_input_bits(_, _) | :weak_hash_bits(_) | :stuck_hash_bits(_) => {}
+      else => expect first == second
+    }
+  }
+
+  for one in report.families {
+    expect (one.spread.grade is none) == (one.spread.key_count < min_keys)
+    if one.spread.grade is some(grade) {
+      expect report.grade() is some(overall) and Int(overall) >= Int(grade)
+    }
+
+    for filled in one.spread.tables {
+      expect filled.occupancy.sum(row => row.keys * row.buckets) == one.spread.key_count
+    }
+  }
+}
+
+test "a sound hash is never blamed" (widths: Widths, keys_per_family: Few, trials: Few, seed: u64) {
+  hash_bits = each(16, 32, 64)
+  options = Options { hash_bits, keys_per_family, trials, min_keys: 1, seed }
+  expect report_on(fields_of(widths), key => sound(key, seed) >> (64 - hash_bits), options).findings
+    .is_empty()
+}
+
+test "an ignored field is always found" (others: Widths, width: Width, seed: u64) {
+  fields = fields_of([width].list() + others)
+  report =
+    report_on(fields, key => sound(key[1..]), Options { keys_per_family: 1, trials: 64, seed })
+  expect report.findings.map(finding => finding.flaw) == [:ignored_field("f0")]
+}
+
+test "two fields whose order is ignored are always found" (
+  others: Widths,
+  width: Width,
+  seed: u64,
+) {
+  fields = fields_of([width, width].list() + others)
+  options = Options { keys_per_family: 1, trials: 64, seed }
+  report = report_on(fields, key => sound(key[..2].sorted() + key[2..]), options)
+  expect report.findings.any(finding => finding.flaw == :always_collides(:swapped("f0", "f1")))
+}
