@@ -12,3 +12,16 @@
 5. A hash that does as well as random placement isn't blamed for bad luck.
 6. If my hash ignores a field, or the order of two fields, I'm told so.
 7. My key builder is only given values that fit the fields I described.
+
+## Other rules
+- A count or a probe length is only a finding if it's at least 1.5 times random placement's. A bit is only biased if it flips in at most 40% of the pairs, or at least 60%.
+- A hash that's more even than random isn't marked down for that.
+- A family's tables are the smallest power of two that it fills to at most three quarters, and the next two. Prime tables have the next prime up.
+- A hash with too few bits to reach all of a table's buckets crowds that table, however random it is.
+- A family with no grade is still measured, but has no findings. Patterns and bits don't depend on `min_keys`, so a tiny key type can still be graded poor.
+- A family has at most one finding for equal hashes, and one for its worst table. The text shows those of the three slowest families, and counts the rest.
+- Signed fields count outward from 0. A stride stops at the end of its field, and one that's longer than the field is left out.
+- A field or a bit that the key builder drops isn't the hash's fault. The text lists it as not judged, as it does a bit with fewer than 43 pairs.
+- An ignored field has one finding of its own, and none for its bits or its patterns with other fields. Of the patterns in the same two fields, only those that collide most often are findings.
+- A narrow hash of a key with very few values may collide by luck, so rule 6 needs enough pairs to rule that out. One pair is enough for 32 bits.
+- An empty list of fields is refused, and so are two fields with the same name.

@@ -1,4 +1,5 @@
-// Examines how well a table hash spreads structured keys.
+// Examines how well a table hash spreads structured keys. It measures bit mixing, collisions and
+// probe lengths against random placement, and finds patterns of keys that always collide.
 
 pub module
 
