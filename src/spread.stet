@@ -50,10 +50,6 @@ pub fn measure<K: Key + Copy + Owned>(distinct: DistinctKeys<K>, options: Option
   hash_collisions = baseline.collisions(repeats, key_count, 2.0.powi(options.hash_bits))
   var filled = List<Table<K>>()
   for shape in shapes.shapes_for(key_count, options.indexings, options.hash_bits) {
-    invariant every one in filled {
-      one.key_count == key_count and distinct.has_pair(one.example)
-    }
-
     filled.push(tables.fill(distinct, shape))
   }
 

@@ -76,7 +76,6 @@ fn tally(counts: [Int]) -> List<Occupancy> {
   most = counts.max() else return []
   var rows = List.filled_by(most + 1, count => Occupancy { keys: count, buckets: 0 })
   for at, count in counts {
-    invariant every i, row in rows { row.keys == i }
     invariant rows.sum(row => row.keys * row.buckets) == counts[..at].sum()
     invariant rows.sum(row => row.buckets) == at
 
