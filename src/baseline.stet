@@ -32,7 +32,9 @@ fn event_count(count: Int, expected: F64) -> Measure {
 // Whether a bit flipped in a share of the pairs that's too far from half, by Hoeffding's bound.
 pub fn is_biased(flips: Int, pairs: Int) -> Bool {
   if pairs == 0 { return false }
-  bias = (F64(flips) / F64(pairs) - 0.5).abs()
+
+  // Dividing last keeps a share of exactly 40% from rounding to just under the limit.
+  bias = (F64(flips) - F64(pairs) / 2.0).abs() / F64(pairs)
   bias >= excessive_bias and 2.0 * (-2.0 * F64(pairs) * bias * bias).exp() < false_alarm_chance
 }
 

@@ -72,4 +72,19 @@ test is_biased {
   420, 1024          => false
   400, 1024          => true
   490_000, 1_000_000 => false
+  400_001, 1_000_000 => false
+  400_000, 1_000_000 => true
+  599_999, 1_000_000 => false
+  600_000, 1_000_000 => true
+}
+
+fn is_excessive(observed: F64, chance: F64) -> Bool {
+  Measure { observed, expected: 100.0, chance }.is_excessive()
+}
+
+test is_excessive {
+  149.9, 0.0     => false
+  150.0, 0.0     => true
+  150.0, 0.99e-9 => true
+  150.0, 1e-9    => false
 }

@@ -53,3 +53,14 @@ test "every value fits its field" (widths: Widths, step: Stride, extra: u8, seed
     }
   }
 }
+
+test "every two fields get their share of the swaps" {
+  four = ["a", "b", "c", "d"].map(name => Field.unsigned(name, 32))
+  var rng = random.new(1), swaps = Map<List<Int>, Int>()
+  for twins in Family.swapped_fields.rows(four, 1200, edit rng).chunks(2) {
+    swaps.increment([0, 1, 2, 3].filter(at => twins[0][at] != twins[1][at]))
+  }
+
+  expect swaps.keys().sorted() == [[0, 1], [0, 2], [0, 3], [1, 2], [1, 3], [2, 3]]
+  expect swaps.all((_, count) => 70 <= count <= 130)
+}

@@ -62,3 +62,17 @@ test "a long run of full buckets is noticed, though few keys collide" {
   expect filled.is_crowded() and filled.slowdown() > 50.0
   expect not filled.collisions.is_excessive() and not filled.fullest_bucket.is_excessive()
 }
+
+test "any one excessive measure makes a table crowded" {
+  excess = Measure { observed: 9.0, expected: 2.0, chance: 0.0 }
+  var filled = filled_with(key => u64(max(key, 1) * 2))
+  expect not filled.is_crowded()
+  match each(0..4) {
+    0 => filled.collisions = excess
+    1 => filled.fullest_bucket = excess
+    2 => filled.chained_probes = excess
+    else => filled.linear_probes = excess
+  }
+
+  expect filled.is_crowded()
+}

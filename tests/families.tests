@@ -51,3 +51,12 @@ test "a hash of floats is examined through the integers that stand for them" {
   report = keyspread.examine([Field.signed("x", 32)], values => values[0], x => F64(x).bits())
   expect report.spread_of(:counter("x"))?.grade == :poor
 }
+
+test "a family counts every key that was asked for, past the default too" {
+  report =
+    report_on(xy, key => sound(key), Options { keys_per_family: 5000, trials: 1, strides: [8] })
+  for one in report.families {
+    expect one.spread.key_count
+      == if one.family is :sparse_bits { 1 + 64 + 64 * 63 / 2 } else { 5000 }
+  }
+}

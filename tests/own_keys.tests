@@ -1,4 +1,4 @@
-import keyspread { Options, examine_keys }
+import keyspread { Grade, Options, examine_keys }
 import ./hashes { mix_int, sound }
 
 fn multiples(count: Size, step: Int) -> List<Int> { List.filled_by(count, i => i * step) }
@@ -45,4 +45,12 @@ test "no keys give empty tables and no grade" {
   spread = examine_keys(multiples(0, 1), mix_int)
   expect spread.key_count == 0 and spread.grade is none and spread.tables.size == 9
   expect spread.tables.all(filled => filled.example is none and filled.slowdown() == 1.0)
+}
+
+test "a crowded table is poor once it takes three times the probes" {
+  (piled, slowdown, grade) = each((84, 2.99, Grade.fair), (85, 3.04, Grade.poor))
+  options = Options { indexings: [:low_bits] }
+  spread = examine_keys(multiples(1500, 1), key => if key < piled { 0 } else { u64(key) }, options)
+  worst = spread.worst_table() else panic("a bucket is overloaded")
+  expect worst.slowdown().is_near(slowdown, 0.005) and spread.grade == grade
 }
