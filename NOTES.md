@@ -21,7 +21,8 @@
 - A family with no grade is still measured, but has no findings. Patterns and bits don't depend on `min_keys`, so a tiny key type can still be graded poor.
 - A family has at most one finding for equal hashes, and one for its worst table. The text shows those of the three slowest families, and counts the rest.
 - Signed fields count outward from 0. A stride stops at the end of its field, and one that's longer than the field is left out.
-- A field or a bit that the key builder drops isn't the hash's fault. The text lists it as not judged, as it does a bit with fewer than 43 pairs.
+- A field or a bit that the key builder drops isn't the hash's fault. The text lists it as not judged, as it does a bit with fewer than 43 independent pairs.
+- Pairs that repeat the same two unequal hashes are one trial of a bit's bias. So a hash with fewer than about a hundred values may leave bits not judged, even weak ones. It can still have ignored or stuck bits.
 - An ignored field has one finding of its own, and none for its bits or its patterns with other fields. Of the patterns in the same two fields, only those that collide most often are findings.
 - A narrow hash of a key with very few values may collide by luck, so rule 6 needs enough pairs to rule that out. One pair is enough for 32 bits.
 - An empty list of fields is refused, and so are two fields with the same name.

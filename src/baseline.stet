@@ -29,13 +29,22 @@ fn event_count(count: Int, expected: F64) -> Measure {
   Measure { observed, expected, chance }
 }
 
-// Whether a bit flipped in a share of the pairs that's too far from half, by Hoeffding's bound.
-pub fn is_biased(flips: Int, pairs: Int) -> Bool {
+// Whether a bit flipped in a share of the pairs that's too far from half, by Hoeffding's bound. The
+// pairs are worth as much as `trials` independent ones.
+pub fn is_biased(flips: Int, pairs: Int, trials: Int) -> Bool {
   if pairs == 0 { return false }
 
   // Dividing last keeps a share of exactly 40% from rounding to just under the limit.
   bias = (F64(flips) - F64(pairs) / 2.0).abs() / F64(pairs)
-  bias >= excessive_bias and 2.0 * (-2.0 * F64(pairs) * bias * bias).exp() < false_alarm_chance
+  bias >= excessive_bias and 2.0 * (-2.0 * F64(trials) * bias * bias).exp() < false_alarm_chance
+}
+
+// Whether this many independent trials are enough for the plainest bias to show.
+pub fn can_show_bias(trials: Int) -> Bool { is_biased(0, trials, trials) }
+
+// Measures how many of a hash's bits stayed the same in each of some independent pairs of keys.
+pub fn stuck_bits(count: Int, trials: Int, hash_bits: Int) -> Measure {
+  event_count(count, F64(hash_bits) / 2.0.powi(trials))
 }
 
 // Measures how many of some independent pairs of keys had the same hash.

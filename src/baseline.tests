@@ -65,17 +65,19 @@ test "a table with no keys, or one, is just as expected" {
 }
 
 test is_biased {
-  0, 0               => false
-  0, 42              => false
-  0, 43              => true
-  43, 43             => true
-  420, 1024          => false
-  400, 1024          => true
-  490_000, 1_000_000 => false
-  400_001, 1_000_000 => false
-  400_000, 1_000_000 => true
-  599_999, 1_000_000 => false
-  600_000, 1_000_000 => true
+  0, 0, 0                       => false
+  0, 42, 42                     => false
+  0, 43, 43                     => true
+  43, 43, 43                    => true
+  420, 1024, 1024               => false
+  400, 1024, 1024               => true
+  400, 1024, 512                => false
+  0, 1024, 42                   => false
+  490_000, 1_000_000, 1_000_000 => false
+  400_001, 1_000_000, 1_000_000 => false
+  400_000, 1_000_000, 1_000_000 => true
+  599_999, 1_000_000, 1_000_000 => false
+  600_000, 1_000_000, 1_000_000 => true
 }
 
 fn is_excessive(observed: F64, chance: F64) -> Bool {

@@ -13,7 +13,7 @@ pub fn of_mixing<K: Key + Copy + Owned>(
   names = Set.of(inputs.map(input => input.field))
   used = inputs.filter(input => input.flips.any(count => count > 0))
   all_bits = List.filled_by(hash_bits, bit => bit)
-  stuck = all_bits.filter(bit => is_stuck(used, bit))
+  stuck = stuck_bits(used, all_bits)
   live = all_bits.filter(bit => not stuck.has(bit))
 
   var findings = List<Finding<K>>()
@@ -31,8 +31,13 @@ spec fn has_example<K: Key + Copy + Owned>(inputs: [InputBit<K>], pair: Pair<K>)
   any input in inputs { input.examples.has(pair) }
 }
 
-fn is_stuck<K: Key + Copy + Owned>(inputs: [InputBit<K>], hash_bit: Int) -> Bool {
-  inputs.all(input => input.flips[hash_bit] == 0) and inputs.any(input => input.is_biased(hash_bit))
+// Returns the hash bits that never changed, unless luck explains them. They're judged together,
+// since a hash that has only a few live bits has too few values to show that any one bit is stuck.
+fn stuck_bits<K: Key + Copy + Owned>(inputs: [InputBit<K>], hash_bits: [Int]) -> List<Int> {
+  tried = inputs.filter(input => baseline.can_show_bias(input.pairs))
+  trials = tried.map(input => input.independent_pairs).max() else return []
+  stuck = hash_bits.filter(bit => inputs.all(input => input.flips[bit] == 0))
+  if baseline.stuck_bits(stuck.size, trials, hash_bits.size).is_excessive() { stuck } else { [] }
 }
 
 fn of_ignored_bits<K: Key + Copy + Owned>(name: Str, inputs: [InputBit<K>]) -> Finding<K>? {
@@ -67,7 +72,9 @@ fn of_weak_input_bits<K: Key + Copy + Owned>(
 fn of_stuck_hash_bits<K: Key + Copy + Owned>(inputs: [InputBit<K>], stuck: [Int]) -> Finding<K>? {
   claim if result is some(finding) { has_example(inputs, finding.example) }
 
-  (_, example) = try worst_bias(inputs, stuck)
+  hash_bit = try stuck.first()
+  input = try inputs.first()
+  example = input.typical_pair(hash_bit) else panic("a bit that changes the hash has examples")
   explanation = "Stuck output: hash {bits_text(stuck)} never changed. "
     + "If the hash is meant to be narrower, set hash_bits."
 

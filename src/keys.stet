@@ -99,6 +99,7 @@ pub fn disjoint_pairs<K: Key + Copy + Owned>(
   }
 
   var used = Set<K>(), pairs = List<Pair<K>>()
+  used.reserve(2 * candidates.size)
   for (first, second) in candidates {
     if first == second or used.has(first) or used.has(second) { continue }
     used.add(first)

@@ -2,7 +2,7 @@
 
 import random
 import ./baseline
-import ./fields { Field, position_of, random_values }
+import ./fields { Field, random_values }
 import ./keys { HashBits, Pair }
 import ./options { Options }
 
@@ -12,6 +12,8 @@ pub type InputBit<K: Key + Copy + Owned> {
   pub readonly bit: Int,
   // How many pairs of unequal keys were tried. It's 0 if the key builder drops this bit.
   pub readonly pairs: Size,
+  // How many independent trials those pairs are worth. It's fewer if they repeat the same hashes.
+  pub readonly independent_pairs: Int,
   // For each bit of the hash, how many pairs differed in it. A random hash gives about half.
   pub readonly flips: List<Int>,
   // A few of the pairs, which between them show all that any hash bit was seen to do.
@@ -24,12 +26,12 @@ pub fn InputBit.is_ignored(self) -> Bool {
     and baseline.colliding_pairs(@pairs, @pairs, @flips.size).is_excessive()
 }
 
-// Whether enough pairs were tried for even the plainest bias to show.
-pub fn InputBit.has_enough_pairs(self) -> Bool { baseline.is_biased(0, @pairs) }
+// Whether enough independent pairs were tried for even the plainest bias to show.
+pub fn InputBit.has_enough_pairs(self) -> Bool { baseline.can_show_bias(@independent_pairs) }
 
 // Whether this bit flips a bit of the hash too seldom or too often.
 pub fn InputBit.is_biased(self, hash_bit: Int) -> Bool {
-  baseline.is_biased(@flips[hash_bit], @pairs)
+  baseline.is_biased(@flips[hash_bit], @pairs, @independent_pairs)
 }
 
 // Returns two keys that differ in this bit, and do to a hash bit what most of the pairs did.
@@ -38,11 +40,8 @@ pub fn InputBit.typical_pair(self, hash_bit: Int) -> Pair<K>? {
   @examples.first_where(pair => (flipped_bits(pair) >> hash_bit) & 1 == usual)
 }
 
-// The fields that the hash ignores are held at 0, except while their own bits are measured. Varying
-// them would pass off the same few hashes as many trials, and make the other fields look weak.
 pub fn measure_mixing<K: Key + Copy + Owned>(
   fields: [Field],
-  ignored_fields: [Text],
   build: pure fn([Int]) -> K,
   hash: pure fn(K) -> u64,
   options: Options,
@@ -55,11 +54,9 @@ pub fn measure_mixing<K: Key + Copy + Owned>(
 
   var rng = random.new(options.seed), results = List<InputBit<K>>()
   for at, field in fields {
-    held = ignored_fields.map(name => position_of(fields, name)).filter(other => other != at)
     for bit in 0..field.width.bits {
       candidates = List.filled_by(options.trials, _ => {
         var row = random_values(fields, edit rng)
-        for other in held { row[other] = 0 }
         before = build(row)
         row[at] = field.width.wrap(u64.wrap(row[at]) ^ (1 << bit))
         (before, build(row))
@@ -70,6 +67,7 @@ pub fn measure_mixing<K: Key + Copy + Owned>(
         field: field.name,
         bit,
         pairs: pairs.size,
+        independent_pairs: count_independent(pairs),
         flips: count_flips(pairs, options.hash_bits),
         examples: examples_from(pairs),
       })
@@ -80,6 +78,28 @@ pub fn measure_mixing<K: Key + Copy + Owned>(
 }
 
 fn flipped_bits<K: Key + Copy + Owned>(pair: Pair<K>) -> u64 { pair.first.hash ^ pair.second.hash }
+
+// A hash that drops part of a key gives many pairs the same two hashes, and so the same flips.
+// Counting each as a trial would make luck look like bias. So each different pair of hashes is one
+// trial, weighted by its repeats. Hoeffding's bound for those is the bound for this many equal
+// ones.
+fn count_independent<K: Key + Copy + Owned>(pairs: [Pair<K>]) -> Int {
+  if pairs.is_empty() { return 0 }
+  var repeats = Map<(u64, u64), F64>(), colliding = 0.0
+  repeats.reserve(pairs.size)
+  for pair in pairs {
+    // Equal hashes flip nothing, however lucky their value, so each such pair counts by itself.
+    if pair.has_same_hash() {
+      colliding += 1.0
+    } else {
+      hashes = (min(pair.first.hash, pair.second.hash), max(pair.first.hash, pair.second.hash))
+      repeats.get_or_insert(hashes, 0.0) += 1.0
+    }
+  }
+
+  squares = colliding + repeats.values().sum(weight => weight * weight)
+  (F64(pairs.size) * (F64(pairs.size) / squares)).to_int_clamped(1, pairs.size)
+}
 
 fn count_flips<K: Key + Copy + Owned>(pairs: [Pair<K>], hash_bits: HashBits) -> List<Int> {
   var flips = [0; 64]

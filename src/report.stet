@@ -5,6 +5,7 @@ part report_text
 import random
 import unicode
 import unicode/wrapping
+import ./baseline { can_show_bias }
 import ./families { Family, families_for }
 import ./fields { Field }
 import ./findings { Finding, of_family, of_mixing, of_patterns }
@@ -50,12 +51,12 @@ pub fn examine<K: Key + Copy + Owned>(
 
   families = spread_families(fields, build, hash, options)
   patterns = try_patterns(fields, build, hash, options)
+  mixing = measure_mixing(fields, build, hash, options)
   var findings = of_patterns(patterns)
-  ignored_fields: List<Text> =
-    findings.filter_map(finding => if finding.flaw is :ignored_field(name) { name } else { none })
-  mixing = measure_mixing(fields, ignored_fields, build, hash, options)
 
   // An ignored field has one finding, and not another for its bits.
+  ignored_fields: List<Text> =
+    findings.filter_map(finding => if finding.flaw is :ignored_field(name) { name } else { none })
   other_bits = mixing.filter(input => not ignored_fields.has(input.field))
   findings.append(of_mixing(other_bits, options.hash_bits))
   for one in families {

@@ -60,13 +60,22 @@ fn unjudged_notes<K: Key + Copy + Owned>(inputs: [InputBit<K>]) -> List<Text> {
       .filter(input => not input.has_enough_pairs())
       .group_by(input => input.field) {
     dropped = scarce.filter(input => input.pairs == 0).map(input => input.bit)
-    rare = scarce.filter(input => input.pairs > 0).map(input => input.bit)
+    rare = scarce
+      .filter(input => input.pairs > 0 and not can_show_bias(input.pairs))
+      .map(input => input.bit)
+    repetitive = scarce.filter(input => can_show_bias(input.pairs)).map(input => input.bit)
     if not dropped.is_empty() {
       notes.push("Not judged: {bits_text(dropped)} of {name} never changed the key.")
     }
 
     if not rare.is_empty() {
       notes.push("Not judged: {bits_text(rare)} of {name} gave too few keys to show a bias.")
+    }
+
+    if not repetitive.is_empty() {
+      notes.push(
+        "Not judged: {bits_text(repetitive)} of {name} gave too few hashes to show a bias."
+      )
     }
   }
 

@@ -106,3 +106,27 @@ test "two fields whose order is ignored are always found" (
   report = report_on(fields, key => sound(key[..2].sorted() + key[2..]), options)
   expect report.findings.any(finding => finding.flaw == :always_collides(:swapped("f0", "f1")))
 }
+
+type KeptBits = Int where 1 <= it <= 12
+
+test "no bit is weak or stuck when a sound hash is given only part of a field" (
+  kept: KeptBits,
+  width: Width,
+  seed: u64,
+) {
+  hash_bits = each(8, 64)
+  fields = [Field.unsigned("cut", 16), Field { name: "whole", width }]
+  options = Options { hash_bits, keys_per_family: 1, trials: 256, seed }
+  report = report_on(
+    fields,
+    key => sound([key[0] % (1 << kept), key[1]], seed) >> (64 - hash_bits),
+    options,
+  )
+  for finding in report.findings {
+    expect finding.flaw is not (:weak_input_bits(_, _) | :weak_hash_bits(_) | :stuck_hash_bits(_))
+  }
+
+  expect report.findings.any(
+    finding => finding.flaw == :ignored_bits("cut", List.filled_by(16 - kept, bit => kept + bit))
+  )
+}

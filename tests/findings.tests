@@ -81,3 +81,38 @@ test "an ignored field doesn't make a narrow one look weak" {
   fields = [Field.unsigned("id", 6), Field.unsigned("kind", 2)]
   expect flaws(report_on(fields, key => sound(key[1..]), few_keys)) == [:ignored_field("id")]
 }
+
+const wide_and_narrow: List<Field> = [Field.unsigned("f0", 32), Field.unsigned("f1", 2)]
+
+test "a well mixed field isn't blamed for another field's ignored bits" {
+  report = report_on(wide_and_narrow, key => mix(mix_int(key[0] & 15) ^ u64(key[1])), few_keys)
+  expect flaws(report) == [
+    :ignored_bits("f0", List.filled_by(28, bit => 4 + bit)),
+    :sometimes_collides(:changed("f0")),
+  ]
+  expect report.text().count("Not judged") == 2
+  expect report.text().contains("Not judged: bits 0-3 of f0 gave too few hashes to show a bias.")
+  expect report.text().contains("Not judged: bits 0-1 of f1 gave too few hashes to show a bias.")
+}
+
+test "nor is it blamed when the other field is reduced to a few values by all of its bits" {
+  report = report_on(wide_and_narrow, key => sound([key[0] % 13, key[1]]), few_keys)
+  expect report.findings.all(finding => finding.flaw is :sometimes_collides(_))
+}
+
+test "a weak field is still found beside another field's ignored bits" {
+  report = report_on(wide_and_narrow, key => mix_int(key[0] & 255) +% u64(key[1]), few_keys)
+  expect flaws(report)
+    is [:ignored_bits("f0", _), :sometimes_collides(:changed("f0")), :weak_input_bits("f1", _)]
+}
+
+test "stuck bits are found, from just one to all but one" {
+  live = each(1, 2, 3, 8, 63)
+  report = report_on(xy, key => sound(key) >> (64 - live), few_keys)
+  expect flaws(report).has(:stuck_hash_bits(List.filled_by(64 - live, bit => live + bit)))
+}
+
+test "a product's weak bits are found, though a quarter of its keys share a hash" {
+  report = report_on(wide_and_narrow, key => u64(key[0] * key[1]), few_keys)
+  expect flaws(report).has(:weak_input_bits("f0", List.filled_by(32, bit => bit)))
+}

@@ -49,3 +49,15 @@ test "trying the same two keys again is no evidence of bias" {
     else panic("there's one bit")
   expect input.pairs == 1 and not input.is_biased(0)
 }
+
+test "pairs that repeat two hashes, in either order, are worth one trial" {
+  (mask, trials) = each((1, 1), (15, 8), (63, 32))
+  input = report_on([Field.unsigned("id", 6)], key => mix_int(key[0] & mask), few_keys).mixing[0]
+  expect input.pairs == 32 and input.independent_pairs == trials
+}
+
+test "pairs are worth little if half of them repeat the same two hashes" {
+  report =
+    report_on([Field.unsigned("id", 6)], key => mix_int(min(key[0], 32 + key[0] % 2)), few_keys)
+  expect report.mixing[0].independent_pairs == 32 * 32 / (16 * 16 + 16)
+}
