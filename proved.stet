@@ -5,6 +5,7 @@
 // keys.
 
 import ./keyspread { Field, Options, Pair, Report, Spread }
+import ./src/fields { fits }
 
 pub data Record { id: Int, name: Text }
 
@@ -61,6 +62,9 @@ pub fn examine_any_hash(
   hashes: Map<Record, u64>,
   options: Options,
 ) -> Report<Record> {
+  // The builder is only given values that fit the fields, even by a call that goes on to fail.
+  claim before record_in(_, values) { fits(values, fields) }
+
   claim if succeeds {
     every one in result.families {
       examples_collide(one.spread, hashes)

@@ -1,7 +1,7 @@
 // The families of structured keys. Each is a list of rows, with one value for each field.
 
 import random
-import ./fields { Field, field_pairs, position_of, random_values, shared_value }
+import ./fields { Field, field_pairs, fits, position_of, random_values, shared_value }
 import ./options { Count, Stride }
 
 // A case's text is the name of a field.
@@ -53,6 +53,8 @@ pub fn families_for(fields: [Field], strides: [Stride]) -> List<Family> {
 
 // Returns `count` rows, or fewer if the family runs out. Rows may repeat.
 pub fn Family.rows(self, fields: [Field], count: Count, edit rng: random.Rng) -> List<List<Int>> {
+  claim every row in result { fits(row, fields) }
+
   match self {
     :counter(name) => stride_rows(fields, position_of(fields, name), 1, count)
     :stride(name, step) => stride_rows(fields, position_of(fields, name), step, count)
@@ -65,10 +67,16 @@ pub fn Family.rows(self, fields: [Field], count: Count, edit rng: random.Rng) ->
 
 // Returns a row that has a value in some fields, and 0 in the others.
 fn row_with(fields: [Field], positions: [Int], value: Int) -> List<Int> {
+  claim if every at in 0..fields.size { not positions.has(at) or fields[at].width.holds(value) } {
+    fits(result, fields)
+  }
+
   List.filled_by(fields.size, at => if positions.has(at) { value } else { 0 })
 }
 
 fn stride_rows(fields: [Field], at: Int, step: Stride, count: Count) -> List<List<Int>> {
+  claim every row in result { fits(row, fields) }
+
   var rows = List<List<Int>>()
   for position in 0..count {
     value = fields[at].width.nth(position, step) else break
@@ -79,10 +87,16 @@ fn stride_rows(fields: [Field], at: Int, step: Stride, count: Count) -> List<Lis
 }
 
 fn grid_rows(fields: [Field], count: Count) -> List<List<Int>> {
+  claim every row in result { fits(row, fields) }
+
   // The fields take turns to gain a value, so that wide ones make up for narrow ones.
   var axes = fields.map(_ => List.filled(1, 0)), cells = 1
   for position in 1..count {
+    invariant axes_fit(axes, fields)
+
     for at, field in fields {
+      invariant axes_fit(axes, fields)
+
       if cells < count and field.width.nth(position) is some(value) {
         cells += cells / axes[at].size
         axes[at].push(value)
@@ -92,7 +106,9 @@ fn grid_rows(fields: [Field], count: Count) -> List<List<Int>> {
 
   List.filled_by(min(cells, count), cell => {
     var rest = cell, row = List<Int>()
-    for axis in axes {
+    for at, axis in axes {
+      invariant fits(row, fields[..at])
+
       row.push(axis[rest % axis.size])
       rest /= axis.size
     }
@@ -101,7 +117,15 @@ fn grid_rows(fields: [Field], count: Count) -> List<List<Int>> {
   })
 }
 
+spec fn axes_fit(axes: [List<Int>], fields: [Field]) -> Bool {
+  axes.size == fields.size and every at in 0..fields.size {
+    every value in axes[at] { fields[at].width.holds(value) }
+  }
+}
+
 fn sparse_rows(fields: [Field], count: Count) -> List<List<Int>> {
+  claim every row in result { fits(row, fields) }
+
   // There may not be room for every two bits, so near ones in this order are paired first. That
   // favors the same bit of different fields, which is what most often cancels out.
   var singles = List<List<Int>>()
@@ -118,16 +142,23 @@ fn sparse_rows(fields: [Field], count: Count) -> List<List<Int>> {
   for distance in 1..singles.size {
     for first in 0..singles.size - distance {
       if rows.size == count { return rows }
-      rows.push(
-        List.filled_by(fields.size, at => singles[first][at] + singles[first + distance][at])
-      )
+      rows.push(with_bits_of_both(fields, singles[first], singles[first + distance]))
     }
   }
 
   rows
 }
 
+fn with_bits_of_both(fields: [Field], a: [Int], b: [Int]) -> List<Int> {
+  require a.size == fields.size and b.size == fields.size
+  claim fits(result, fields)
+
+  List.filled_by(fields.size, at => fields[at].width.wrap(u64.wrap(a[at] | b[at])))
+}
+
 fn swapped_rows(fields: [Field], count: Count, edit rng: random.Rng) -> List<List<Int>> {
+  claim every row in result { fits(row, fields) }
+
   pairs = field_pairs(fields)
   var rows = List<List<Int>>()
   for _ in 0..count / 2 {
@@ -146,6 +177,8 @@ fn swapped_rows(fields: [Field], count: Count, edit rng: random.Rng) -> List<Lis
 }
 
 fn repeated_rows(fields: [Field], count: Count) -> List<List<Int>> {
+  claim every row in result { fits(row, fields) }
+
   var groups = List<List<Int>>()
   if fields.size > 2 { groups.push(List.filled_by(fields.size, at => at)) }
   for (first, second) in field_pairs(fields) { groups.push([first, second]) }

@@ -38,6 +38,11 @@ pub spec fn Width.holds(self, value: Int) -> Bool {
   if @is_signed { -(1 << (@bits - 1)) <= value < 1 << (@bits - 1) } else { 0 <= value < 1 << @bits }
 }
 
+// Whether a row has one value for each field, and each field can hold its value.
+pub spec fn fits(row: [Int], fields: [Field]) -> Bool {
+  row.size == fields.size and every at in 0..fields.size { fields[at].width.holds(row[at]) }
+}
+
 // Reads the low bits of `raw` as a value of this width.
 pub fn Width.wrap(self, raw: u64) -> Int {
   claim @holds(result)
@@ -47,7 +52,11 @@ pub fn Width.wrap(self, raw: u64) -> Int {
   if @is_signed { Int.wrap(at_top) >> unused } else { Int(at_top >> unused) }
 }
 
-pub fn Width.largest(self) -> Int { Int.max_value() >> (63 - @magnitude_bits()) }
+pub fn Width.largest(self) -> Int {
+  claim result >= 0 and @holds(result) and not @holds(result + 1)
+
+  Int.max_value() >> (63 - @magnitude_bits())
+}
 
 fn Width.magnitude_bits(self) -> Int {
   if @is_signed { @bits - 1 } else { @bits }
@@ -82,6 +91,8 @@ pub fn shared_value(a: Width, b: Width, edit rng: random.Rng) -> Int {
 
 // Draws a value for each field.
 pub fn random_values(fields: [Field], edit rng: random.Rng) -> List<Int> {
+  claim fits(result, fields)
+
   fields.map(field => field.width.wrap(rng.next()))
 }
 
@@ -99,6 +110,8 @@ pub fn position_of(fields: [Field], name: Str) -> Int {
 
 // Lists the positions of every two fields, with the earlier one first.
 pub fn field_pairs(fields: [Field]) -> List<(Int, Int)> {
+  claim every pair in result { 0 <= pair.0 < pair.1 < fields.size }
+
   var pairs = List<(Int, Int)>()
   for first in 0..fields.size {
     for second in first + 1..fields.size { pairs.push((first, second)) }

@@ -2,7 +2,7 @@
 
 import random
 import ./baseline { Measure }
-import ./fields { Field, field_pairs, position_of, random_values, shared_value }
+import ./fields { Field, field_pairs, fits, random_values, shared_value }
 import ./keys { Pair }
 import ./options { Options }
 
@@ -78,17 +78,16 @@ pub fn try_patterns<K: Key + Copy + Owned>(
   }
 
   var rng = random.new(options.seed), results = List<PatternResult<K>>()
-  for pattern in patterns_for(fields) {
-    positions = pattern.field_names().map(name => position_of(fields, name))
+  for placed in patterns_for(fields) {
     candidates = List.filled_by(options.trials, _ => {
-      (first, second) = related_rows(pattern, fields, positions, edit rng)
+      (first, second) = related_rows(placed, fields, edit rng)
       (build(first), build(second))
     })
 
     pairs = keys.disjoint_pairs(candidates, hash, options.hash_bits)
     colliding = pairs.count(pair => pair.has_same_hash())
     results.push(PatternResult {
-      pattern,
+      pattern: placed.pattern,
       pairs: pairs.size,
       collisions: baseline.colliding_pairs(colliding, pairs.size, options.hash_bits),
       example: pairs.first_where(pair => pair.has_same_hash()),
@@ -98,29 +97,55 @@ pub fn try_patterns<K: Key + Copy + Owned>(
   results
 }
 
-fn patterns_for(fields: [Field]) -> List<Pattern> {
-  var patterns = fields.map(field => Pattern.changed(field.name))
-  for (first, second) in field_pairs(fields) {
-    a = fields[first].name
-    b = fields[second].name
-    patterns.extend([:swapped(a, b), :repeated(a, b), :same_sum(a, b), :same_difference(a, b)])
-    if fields[first].width.is_signed and fields[second].width.is_signed {
-      patterns.push(:negated(a, b))
-    }
-  }
+// A pattern, with the positions of its fields. If it has one field, both are that field's.
+data PlacedPattern { pattern: Pattern, left: Int, right: Int }
 
-  patterns
+spec fn PlacedPattern.applies_to(self, fields: [Field]) -> Bool {
+  0 <= @left <= @right < fields.size
+    and if @pattern is :negated(_, _) {
+      fields[@left].width.is_signed and fields[@right].width.is_signed
+    }
 }
 
-// Draws two rows of values that follow a pattern, whose fields are at these positions.
+fn patterns_for(fields: [Field]) -> List<PlacedPattern> {
+  claim every placed in result { placed.applies_to(fields) }
+
+  var all = List.filled_by(fields.size, at => PlacedPattern {
+    pattern: :changed(fields[at].name),
+    left: at,
+    right: at,
+  })
+
+  for (left, right) in field_pairs(fields) {
+    a = fields[left].name
+    b = fields[right].name
+    var patterns: List<Pattern> = [
+      :swapped(a, b),
+      :repeated(a, b),
+      :same_sum(a, b),
+      :same_difference(a, b),
+    ]
+    if fields[left].width.is_signed and fields[right].width.is_signed {
+      patterns.push(:negated(a, b))
+    }
+
+    for pattern in patterns { all.push(PlacedPattern { pattern, left, right }) }
+  }
+
+  all
+}
+
+// Draws two rows of values that follow a pattern.
 fn related_rows(
-  pattern: Pattern,
+  placed: PlacedPattern,
   fields: [Field],
-  positions: [Int],
   edit rng: random.Rng,
 ) -> (List<Int>, List<Int>) {
-  left = fields[positions[0]].width
-  right = fields[positions[positions.size - 1]].width
+  proved require placed.applies_to(fields)
+  claim fits(result.0, fields) and fits(result.1, fields)
+
+  left = fields[placed.left].width
+  right = fields[placed.right].width
 
   // Half of the pairs have smaller values, so that "always" isn't said of a hash that only
   // mishandles huge ones.
@@ -130,21 +155,19 @@ fn related_rows(
   c = shared_value(left, right, edit rng) >> shift
 
   // Values are halved where a sum or a negation might not fit.
-  (before, after): (List<Int>, List<Int>) = match pattern {
-    :changed(_) => ([a], [b])
-    :swapped(_, _) => ([a, b], [b, a])
-    :repeated(_, _) => ([a, a], [b, b])
-    :same_sum(_, _) => ([a / 2 + c / 2, b / 2], [a / 2, b / 2 + c / 2])
-    :same_difference(_, _) => ([a / 2, b / 2], [a / 2 + c / 2, b / 2 + c / 2])
-    :negated(_, _) => ([a / 2, b / 2], [-(a / 2), -(b / 2)])
+  (before, after) = match placed.pattern {
+    :changed(_) | :repeated(_, _) => ((a, a), (b, b))
+    :swapped(_, _) => ((a, b), (b, a))
+    :same_sum(_, _) => ((a / 2 + c / 2, b / 2), (a / 2, b / 2 + c / 2))
+    :same_difference(_, _) => ((a / 2, b / 2), (a / 2 + c / 2, b / 2 + c / 2))
+    :negated(_, _) => ((a / 2, b / 2), (-(a / 2), -(b / 2)))
   }
 
   var first = random_values(fields, edit rng)
   var second = copy first
-  for index, at in positions {
-    first[at] = before[index]
-    second[at] = after[index]
-  }
-
+  first[placed.left] = before.0
+  first[placed.right] = before.1
+  second[placed.left] = after.0
+  second[placed.right] = after.1
   (first, second)
 }
