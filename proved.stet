@@ -5,6 +5,7 @@
 // keys.
 
 import ./keyspread { Field, Options, Pair, Report, Spread }
+import ./src/families { families_for }
 import ./src/fields { fits }
 
 pub data Record { id: Int, name: Text }
@@ -64,6 +65,21 @@ pub fn examine_any_hash(
 ) -> Report<Record> {
   // The builder is only given values that fit the fields, even by a call that goes on to fail.
   claim before record_in(_, values) { fits(values, fields) }
+
+  // Every family is reported, and counts each distinct key that was built for it once.
+  claim if succeeds {
+    result.families.map(one => one.family) == families_for(fields, options.strides)
+  }
+
+  claim if succeeds {
+    every one in result.families {
+      one.spread.key_count
+        == Set.of(
+          one.family.rows(fields, options.keys_per_family, options.seed)
+            .map(row => record_in(records, row))
+        ).size
+    }
+  }
 
   claim if succeeds {
     every one in result.families {

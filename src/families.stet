@@ -52,7 +52,7 @@ pub fn families_for(fields: [Field], strides: [Stride]) -> List<Family> {
 }
 
 // Returns `count` rows, or fewer if the family runs out. Rows may repeat.
-pub fn Family.rows(self, fields: [Field], count: Count, edit rng: random.Rng) -> List<List<Int>> {
+pub fn Family.rows(self, fields: [Field], count: Count, seed: u64) -> List<List<Int>> {
   claim every row in result { fits(row, fields) }
 
   match self {
@@ -60,7 +60,7 @@ pub fn Family.rows(self, fields: [Field], count: Count, edit rng: random.Rng) ->
     :stride(name, step) => stride_rows(fields, position_of(fields, name), step, count)
     :grid => grid_rows(fields, count)
     :sparse_bits => sparse_rows(fields, count)
-    :swapped_fields => swapped_rows(fields, count, edit rng)
+    :swapped_fields => swapped_rows(fields, count, seed)
     :repeated_fields => repeated_rows(fields, count)
   }
 }
@@ -156,11 +156,11 @@ fn with_bits_of_both(fields: [Field], a: [Int], b: [Int]) -> List<Int> {
   List.filled_by(fields.size, at => fields[at].width.wrap(u64.wrap(a[at] | b[at])))
 }
 
-fn swapped_rows(fields: [Field], count: Count, edit rng: random.Rng) -> List<List<Int>> {
+fn swapped_rows(fields: [Field], count: Count, seed: u64) -> List<List<Int>> {
   claim every row in result { fits(row, fields) }
 
   pairs = field_pairs(fields)
-  var rows = List<List<Int>>()
+  var rng = random.new(seed), rows = List<List<Int>>()
   for _ in 0..count / 2 {
     (first, second) = rng.choice(pairs) else break
     var row = random_values(fields, edit rng)

@@ -2,10 +2,7 @@ import ./fields { Width }
 
 const small: List<Field> = [Field.signed("x", 3), Field.unsigned("flag", 1)]
 
-fn rows_of(family: Family, count: Count) -> List<List<Int>> {
-  var rng = random.new(1)
-  family.rows(small, count, edit rng)
-}
+fn rows_of(family: Family, count: Count) -> List<List<Int>> { family.rows(small, count, 1) }
 
 test rows_of {
   :counter("x"), 4    => [[0, 0], [-1, 0], [1, 0], [-2, 0]]
@@ -43,9 +40,8 @@ type Widths = List<Width> where 1 <= it.size <= 5
 
 test "every value fits its field" (widths: Widths, step: Stride, extra: u8, seed: u64) {
   fields = List.filled_by(widths.size, at => Field { name: "f{at}", width: widths[at] })
-  var rng = random.new(seed)
   for family in families_for(fields, [step]) {
-    rows = family.rows(fields, 1 + Int(extra), edit rng)
+    rows = family.rows(fields, 1 + Int(extra), seed)
     expect rows.size <= 1 + Int(extra)
     for row in rows {
       expect row.size == widths.size
@@ -56,8 +52,8 @@ test "every value fits its field" (widths: Widths, step: Stride, extra: u8, seed
 
 test "every two fields get their share of the swaps" {
   four = ["a", "b", "c", "d"].map(name => Field.unsigned(name, 32))
-  var rng = random.new(1), swaps = Map<List<Int>, Int>()
-  for twins in Family.swapped_fields.rows(four, 1200, edit rng).chunks(2) {
+  var swaps = Map<List<Int>, Int>()
+  for twins in Family.swapped_fields.rows(four, 1200, 1).chunks(2) {
     swaps.increment([0, 1, 2, 3].filter(at => twins[0][at] != twins[1][at]))
   }
 

@@ -2,7 +2,6 @@
 
 part report_text
 
-import random
 import unicode
 import unicode/wrapping
 import ./baseline { can_show_bias }
@@ -82,9 +81,25 @@ fn spread_families<K: Key + Copy + Owned>(
     }
   }
 
-  var rng = random.new(options.seed), results = List<FamilySpread<K>>()
-  for family in families_for(fields, options.strides) {
-    built = family.rows(fields, options.keys_per_family, edit rng).map(row => build(row))
+  claim if succeeds {
+    every one in result {
+      one.spread.key_count
+        == Set.of(
+          one.family.rows(fields, options.keys_per_family, options.seed).map(row => build(row))
+        ).size
+    }
+  }
+
+  claim if succeeds {
+    result.map(one => one.family) == families_for(fields, options.strides)
+  }
+
+  families = families_for(fields, options.strides)
+  var results = List<FamilySpread<K>>()
+  for at, family in families {
+    invariant results.map(one => one.family) == families[..at]
+
+    built = family.rows(fields, options.keys_per_family, options.seed).map(row => build(row))
     distinct = keys.distinct(built, hash, options.hash_bits)
     results.push(FamilySpread { family, spread: measure(distinct, options) })
   }
