@@ -41,6 +41,16 @@ spec fn buckets_add_up(spread: Spread<Record>) -> Bool {
   }
 }
 
+// Whether each bucket's count is the number of these keys whose hash picks it, and there's an
+// example just when two of them have the same hash, or the same bucket.
+spec fn counts_are_right(
+  spread: Spread<Record>,
+  keys: Set<Record>,
+  hashes: Map<Record, u64>,
+) -> Bool {
+  spread.key_count == keys.size and spread.describes(keys.keys().map(key => hash_in(hashes, key)))
+}
+
 pub fn examine_any_keys(
   sample: [Record],
   hashes: Map<Record, u64>,
@@ -49,7 +59,10 @@ pub fn examine_any_keys(
   claim fails == any key in sample { hash_in(hashes, key) >= 1 << options.hash_bits }
   claim if succeeds { result.key_count == Set.of(sample).size }
   claim if succeeds { examples_collide(result, hashes) }
-  claim if succeeds { buckets_add_up(result) }
+  claim if succeeds {
+    buckets_add_up(result) and counts_are_right(result, Set.of(sample), hashes)
+  }
+
   claim if succeeds {
     (result.grade is none) == (Set.of(sample).size < options.min_keys)
   }
@@ -73,11 +86,14 @@ pub fn examine_any_hash(
 
   claim if succeeds {
     every one in result.families {
-      one.spread.key_count
-        == Set.of(
+      counts_are_right(
+        one.spread,
+        Set.of(
           one.family.rows(fields, options.keys_per_family, options.seed)
             .map(row => record_in(records, row))
-        ).size
+        ),
+        hashes,
+      )
     }
   }
 

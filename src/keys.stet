@@ -51,11 +51,19 @@ pub fn distinct<K: Key + Copy + Owned>(
   hash_bits: HashBits,
 ) -> DistinctKeys<K> {
   claim if succeeds { result.items.size == Set.of(keys).size }
+  claim if succeeds { result.hashes() == hashes_of(Set.of(keys), hash) }
   claim if succeeds {
     every item in result.items { keys.has(item.key) and item.hash == hash(item.key) }
   }
 
   DistinctKeys { items: Set.of(keys).keys().map(key => hashed(key, hash, hash_bits)) }
+}
+
+pub spec fn DistinctKeys.hashes(self) -> [u64] { @items.map(item => item.hash) }
+
+// One hash for each distinct key, so a hash only repeats if two unequal keys have it.
+pub spec fn hashes_of<K: Key + Copy + Owned>(keys: Set<K>, hash: pure fn(K) -> u64) -> [u64] {
+  keys.keys().map(key => hash(key))
 }
 
 // Whether an example, if there is one, was taken from these keys.
@@ -67,6 +75,7 @@ pub spec fn DistinctKeys.has_pair(self, example: Pair<K>?) -> Bool {
 pub fn DistinctKeys.pair_where(self, matches: pure fn(u64) -> Bool) -> Pair<K>? {
   claim if result is some(pair) { matches(pair.first.hash) and matches(pair.second.hash) }
   claim @has_pair(result)
+  claim (result is none) == (@hashes().count(hash => matches(hash)) < 2)
 
   first = try @items.find_where(item => matches(item.hash))
   gap = try @items[first + 1..].find_where(item => matches(item.hash))
@@ -77,9 +86,18 @@ pub fn DistinctKeys.pair_where(self, matches: pure fn(u64) -> Bool) -> Pair<K>? 
 pub fn DistinctKeys.hash_collisions(self) -> (Int, Pair<K>?) {
   claim if result.1 is some(pair) { pair.first.hash == pair.second.hash }
   claim @has_pair(result.1)
+  claim (result.1 is none) == @hashes().all_distinct(hash => hash)
+  claim (result.1 is none) == (result.0 == 0)
 
   var seen = Set<u64>(), first_repeat: u64? = none
-  for item in @items {
+  for at, item in @items {
+    invariant every hash: u64 { seen.has(hash) == @hashes()[..at].has(hash) }
+    invariant if first_repeat is some(repeated) {
+      seen.size < at and @hashes()[..at].count(hash => hash == repeated) >= 2
+    } else {
+      seen.size == at and @hashes()[..at].all_distinct(hash => hash)
+    }
+
     if not seen.add(item.hash) and first_repeat is none { first_repeat = item.hash }
   }
 

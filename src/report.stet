@@ -83,10 +83,14 @@ fn spread_families<K: Key + Copy + Owned>(
 
   claim if succeeds {
     every one in result {
-      one.spread.key_count
-        == Set.of(
-          one.family.rows(fields, options.keys_per_family, options.seed).map(row => build(row))
-        ).size
+      one.spread.describes(
+        keys.hashes_of(
+          Set.of(
+            one.family.rows(fields, options.keys_per_family, options.seed).map(row => build(row))
+          ),
+          hash,
+        )
+      )
     }
   }
 

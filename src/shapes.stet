@@ -19,11 +19,22 @@ Shape is Shown {
 
 pub fn Shape.bucket_of(self, hash: u64) -> Int {
   claim 0 <= result < @buckets
+  claim if @indexing is not :high_bits { result == hash % @buckets }
+
+  // The buckets take equal shares of the hash's range, in order.
+  claim if @indexing is :high_bits and hash < 1 << @hash_bits {
+    result == hash * @buckets / (1 << @hash_bits)
+  }
 
   match @indexing {
     :low_bits | :prime_modulo => Int(hash % u64(@buckets))
     :high_bits => Int((hash <<% (64 - @hash_bits)).mul_high(u64(@buckets)))
   }
+}
+
+// For each bucket, how many of these hashes pick it.
+pub spec fn Shape.counts_of(self, hashes: [u64]) -> [Int] {
+  range_list(0, @buckets).map(bucket => hashes.count(hash => @bucket_of(hash) == bucket))
 }
 
 // Lists the tables that a growing map might keep these keys in. For each indexing, those are the

@@ -32,6 +32,13 @@ pub spec fn Spread.is_hashed_by(self, hash: pure fn(K) -> u64) -> Bool {
   }
 }
 
+// Whether this is the spread of distinct keys that have these hashes.
+pub spec fn Spread.describes(self, hashes: [u64]) -> Bool {
+  @key_count == hashes.size
+    and (@example is none) == hashes.all_distinct(hash => hash)
+    and every filled in @tables { filled.describes(hashes) }
+}
+
 // Returns the crowded table that slows lookups the most, if any table is crowded.
 pub fn Spread.worst_table(self) -> Table<K>? { worst_of(@tables) }
 
@@ -43,6 +50,7 @@ pub fn measure<K: Key + Copy + Owned>(distinct: DistinctKeys<K>, options: Option
   claim result.key_count == distinct.items.size
   claim (result.grade is none) == (distinct.items.size < options.min_keys)
   claim distinct.has_pair(result.example)
+  claim result.describes(distinct.hashes())
   claim every one in result.tables { distinct.has_pair(one.example) }
 
   key_count = distinct.items.size

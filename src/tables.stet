@@ -23,9 +23,18 @@ pub type Table<K: Key + Copy + Owned> {
 }
   claim @occupancy.sum(row => row.keys * row.buckets) == @key_count
   claim @occupancy.sum(row => row.buckets) == @shape.buckets
+  claim every at in 1..@occupancy.size { @occupancy[at - 1].keys < @occupancy[at].keys }
   claim if @example is some(pair) {
     @shape.bucket_of(pair.first.hash) == @shape.bucket_of(pair.second.hash)
   }
+
+// Whether the bucket counts are those of keys with these hashes, and there's an example just when
+// two of them pick the same bucket.
+pub spec fn Table.describes(self, hashes: [u64]) -> Bool {
+  counts = @shape.counts_of(hashes)
+  (every row in @occupancy { row.buckets == counts.count(count => count == row.keys) })
+    and (@example is none) == every count in counts { count <= 1 }
+}
 
 pub fn Table.is_crowded(self) -> Bool {
   [@collisions, @fullest_bucket, @chained_probes, @linear_probes].any(
@@ -42,6 +51,7 @@ pub fn fill<K: Key + Copy + Owned>(distinct: DistinctKeys<K>, shape: Shape) -> T
   require distinct.items.size < shape.buckets
   claim result.key_count == distinct.items.size and result.shape == shape
   claim distinct.has_pair(result.example)
+  claim result.describes(distinct.hashes())
 
   key_count = distinct.items.size
   counts = bucket_counts(distinct.items, shape)
@@ -63,6 +73,7 @@ pub fn fill<K: Key + Copy + Owned>(distinct: DistinctKeys<K>, shape: Shape) -> T
 
 fn bucket_counts<K: Key + Copy + Owned>(items: [Hashed<K>], shape: Shape) -> List<Int> {
   claim result.size == shape.buckets and result.sum() == items.size
+  claim result == shape.counts_of(items.map(item => item.hash))
 
   var counts = List.filled(shape.buckets, 0)
   for item in items { counts[shape.bucket_of(item.hash)] += 1 }
@@ -72,12 +83,17 @@ fn bucket_counts<K: Key + Copy + Owned>(items: [Hashed<K>], shape: Shape) -> Lis
 fn tally(counts: [Int]) -> List<Occupancy> {
   claim result.sum(row => row.keys * row.buckets) == counts.sum()
   claim result.sum(row => row.buckets) == counts.size
+  claim every row in result { row.buckets == counts.count(count => count == row.keys) }
+  claim every at in 1..result.size { result[at - 1].keys < result[at].keys }
 
   most = counts.max() else return []
   var rows = List.filled_by(most + 1, count => Occupancy { keys: count, buckets: 0 })
   for at, count in counts {
     invariant rows.sum(row => row.keys * row.buckets) == counts[..at].sum()
     invariant rows.sum(row => row.buckets) == at
+    invariant every size, row in rows {
+      row.keys == size and row.buckets == counts[..at].count(earlier => earlier == size)
+    }
 
     rows[count].buckets += 1
   }
