@@ -19,8 +19,10 @@ pub fn Measure.is_excessive(self) -> Bool {
 
 // Measures a count of independent events, by the Chernoff bound.
 fn event_count(count: Int, expected: F64) -> Measure {
+  claim if count == 0 { not result.is_excessive() }
+
   observed = F64(count)
-  chance = if observed <= expected {
+  chance = if count == 0 or observed <= expected {
     1.0
   } else {
     (observed - expected - observed * (observed / expected).ln()).exp()
@@ -56,6 +58,8 @@ pub fn colliding_pairs(count: Int, pairs: Int, hash_bits: Int) -> Measure {
 // independent, but their count is distributed like a count of independent ones (Vatutin and
 // Mikhailov, 1982).
 pub fn collisions(count: Int, keys: Int, places: F64) -> Measure {
+  claim if count == 0 { not result.is_excessive() }
+
   // The closed form, keys - places * (1 - (1 - 1/places)^keys), cancels to 0 for 2^64 places.
   var expected = 0.0, share_taken = 0.0
   for _ in 0..keys {
@@ -68,11 +72,13 @@ pub fn collisions(count: Int, keys: Int, places: F64) -> Measure {
 
 // Measures the number of keys in the fullest bucket.
 pub fn fullest_bucket(count: Int, keys: Int, buckets: Int) -> Measure {
+  claim if count <= 1 { not result.is_excessive() }
+
   one_bucket = event_count(count, F64(keys) / F64(buckets))
   Measure {
     observed: F64(count),
     expected: expected_fullest(keys, F64(buckets)),
-    chance: min(1.0, F64(buckets) * one_bucket.chance),
+    chance: if count <= 1 { 1.0 } else { min(1.0, F64(buckets) * one_bucket.chance) },
   }
 }
 
@@ -94,17 +100,31 @@ fn expected_fullest(keys: Int, buckets: F64) -> F64 {
 // Measures the mean probes to find a key in a chained table, from the number of pairs of keys that
 // share a bucket. That number's variance is below its mean, which gives Chebyshev's bound.
 pub fn chained_probes(pairs: Int, keys: Int, buckets: Int) -> Measure {
+  claim if pairs == 0 { not result.is_excessive() }
+
   expected_pairs = F64(keys) * F64(keys - 1) / (2.0 * F64(buckets))
   excess = F64(pairs) - expected_pairs
-  chance = if excess <= 0.0 { 1.0 } else { min(1.0, expected_pairs / (excess * excess)) }
+  chance = if pairs == 0 or excess <= 0.0 {
+    1.0
+  } else {
+    min(1.0, expected_pairs / (excess * excess))
+  }
+
   mean_probes(pairs, expected_pairs, keys, chance)
 }
 
 // Measures the mean probes to find a key by linear probing, from the total distance that the keys
 // were pushed past their own buckets.
 pub fn linear_probes(displacement: Int, keys: Int, buckets: Int) -> Measure {
+  claim if displacement == 0 { not result.is_excessive() }
+
   expected = expected_displacement(keys, F64(buckets))
-  chance = displacement_chance(F64(displacement) - expected, F64(keys), F64(keys) / F64(buckets))
+  chance = if displacement == 0 {
+    1.0
+  } else {
+    displacement_chance(F64(displacement) - expected, F64(keys), F64(keys) / F64(buckets))
+  }
+
   mean_probes(displacement, expected, keys, chance)
 }
 

@@ -50,8 +50,7 @@ fn of_ignored_bits<K: Key + Copy + Owned>(name: Str, inputs: [InputBit<K>]) -> F
     flaw: :ignored_bits(name, bits),
     grade: :poor,
     explanation: "Ignored bits: flipping {bits_text(bits)} of {name} never changed the hash.",
-    example: first.examples.first_where(pair => pair.has_same_hash())
-      else panic("every pair of an ignored bit collides"),
+    example: first.examples[0],
   }
 }
 

@@ -79,8 +79,10 @@ pub fn of_patterns<K: Key + Copy + Owned>(results: [PatternResult<K>]) -> List<F
 }
 
 fn of_pattern<K: Key + Copy + Owned>(one: PatternResult<K>) -> Finding<K> {
+  proved require one.collisions.is_excessive()
   claim one.example == result.example
 
+  prove one.example is not none
   example = one.example else panic("a pattern that collides has an example")
   evidence = "{one.pattern} had the same hash in {number_text(one.collisions.observed)} of "
     + "{one.pairs.with_noun("pair", "pairs")} {at_random(one.collisions)}."
@@ -104,6 +106,7 @@ pub fn of_family<K: Key + Copy + Owned>(family: Family, spread: Spread<K>) -> Li
   grade = spread.grade else return []
   var findings = List<Finding<K>>()
   if spread.hash_collisions.is_excessive() {
+    prove spread.example is not none
     findings.push(Finding {
       flaw: :equal_hashes(family),
       // If there are enough to slow lookups badly, it's the table's finding that's poor.
@@ -115,6 +118,7 @@ pub fn of_family<K: Key + Copy + Owned>(family: Family, spread: Spread<K>) -> Li
   }
 
   if spread.worst_table() is some(worst) {
+    prove worst.example is not none
     findings.push(Finding {
       flaw: :crowded_table(family, worst.shape),
       grade,

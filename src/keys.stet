@@ -45,6 +45,10 @@ pub spec fn Pair.is_hashed_by(self, hash: pure fn(K) -> u64) -> Bool {
   @first.hash == hash(@first.key) and @second.hash == hash(@second.key)
 }
 
+pub spec fn Pair.fits(self, hash_bits: HashBits) -> Bool {
+  @first.hash < 1 << hash_bits and @second.hash < 1 << hash_bits
+}
+
 pub fn distinct<K: Key + Copy + Owned>(
   keys: [K],
   hash: pure fn(K) -> u64,
@@ -113,7 +117,7 @@ pub fn disjoint_pairs<K: Key + Copy + Owned>(
   hash_bits: HashBits,
 ) -> List<Pair<K>> {
   claim if succeeds {
-    every pair in result { pair.is_hashed_by(hash) }
+    every pair in result { pair.is_hashed_by(hash) and pair.fits(hash_bits) }
   }
 
   var used = Set<K>(), pairs = List<Pair<K>>()

@@ -19,6 +19,36 @@ pub type InputBit<K: Key + Copy + Owned> {
   // A few of the pairs, which between them show all that any hash bit was seen to do.
   pub readonly examples: List<Pair<K>>,
 }
+  claim 1 <= @flips.size <= 64
+  claim examples_match(@examples, @flips, @pairs)
+
+// Whether each hash bit has an example of a flip if any pair flipped it, and one of no flip if any
+// left it alone. If no bit ever flipped, each example is a collision.
+spec fn examples_match<K: Key + Copy + Owned>(
+  examples: [Pair<K>],
+  flips: [Int],
+  pairs: Int,
+) -> Bool {
+  opaque
+
+  (every hash_bit in 0..min(flips.size, 64) {
+    0 <= flips[hash_bit] <= pairs
+      and (if flips[hash_bit] > 0 { shows(examples, hash_bit, true) })
+      and if flips[hash_bit] < pairs { shows(examples, hash_bit, false) }
+  })
+    and if flips.all(count => count == 0) {
+      examples.all(pair => pair.first.hash == pair.second.hash)
+    }
+}
+
+type Bit = Int where 0 <= it < 64
+
+fn has_bit(word: u64, bit: Bit) -> Bool { (word >> bit) & 1 == 1 }
+
+// Whether one of these pairs flips a hash bit, or if not `is_flipped`, leaves it alone.
+spec fn shows<K: Key + Copy + Owned>(pairs: [Pair<K>], hash_bit: Bit, is_flipped: Bool) -> Bool {
+  any pair in pairs { has_bit(flipped_bits(pair), hash_bit) == is_flipped }
+}
 
 // Whether flipping this bit never changed the hash, in more pairs than luck explains.
 pub fn InputBit.is_ignored(self) -> Bool {
@@ -31,13 +61,18 @@ pub fn InputBit.has_enough_pairs(self) -> Bool { baseline.can_show_bias(@indepen
 
 // Whether this bit flips a bit of the hash too seldom or too often.
 pub fn InputBit.is_biased(self, hash_bit: Int) -> Bool {
+  require 0 <= hash_bit < @flips.size
+
   baseline.is_biased(@flips[hash_bit], @pairs, @independent_pairs)
 }
 
 // Returns two keys that differ in this bit, and do to a hash bit what most of the pairs did.
 pub fn InputBit.typical_pair(self, hash_bit: Int) -> Pair<K>? {
-  usual: u64 = if 2 * @flips[hash_bit] > @pairs { 1 } else { 0 }
-  @examples.first_where(pair => (flipped_bits(pair) >> hash_bit) & 1 == usual)
+  require 0 <= hash_bit < @flips.size
+  claim if @pairs > 0 { result is not none }
+
+  usually_flips = 2 * @flips[hash_bit] > @pairs
+  @examples.first_where(pair => has_bit(flipped_bits(pair), hash_bit) == usually_flips)
 }
 
 pub fn measure_mixing<K: Key + Copy + Owned>(
@@ -63,18 +98,45 @@ pub fn measure_mixing<K: Key + Copy + Owned>(
       })
 
       pairs = keys.disjoint_pairs(candidates, hash, options.hash_bits)
-      results.push(InputBit {
-        field: field.name,
-        bit,
-        pairs: pairs.size,
-        independent_pairs: count_independent(pairs),
-        flips: count_flips(pairs, options.hash_bits),
-        examples: examples_from(pairs),
-      })
+      results.push(summarize(field.name, bit, pairs, options.hash_bits))
     }
   }
 
   results
+}
+
+fn summarize<K: Key + Copy + Owned>(
+  field: Str,
+  bit: Int,
+  pairs: [Pair<K>],
+  hash_bits: HashBits,
+) -> InputBit<K> {
+  proved require every pair in pairs { pair.fits(hash_bits) }
+  claim result.flips.size == hash_bits
+  claim every pair in result.examples { pairs.has(pair) }
+
+  flips = count_flips(pairs, hash_bits)
+  prove every pair in pairs {
+    pair.first.hash == pair.second.hash
+      or any hash_bit in 0..hash_bits { has_bit(flipped_bits(pair), hash_bit) }
+  } by {
+    unequal_hashes_flip_a_bit(pair.first.hash, pair.second.hash, hash_bits)
+  }
+
+  prove if flips.all(count => count == 0) {
+    every hash_bit in 0..hash_bits { not shows(pairs, hash_bit, true) }
+  }
+
+  prove if flips.all(count => count == 0) { pairs.all(pair => pair.first.hash == pair.second.hash) }
+
+  InputBit {
+    field,
+    bit,
+    pairs: pairs.size,
+    independent_pairs: count_independent(pairs),
+    flips,
+    examples: examples_from(pairs),
+  }
 }
 
 fn flipped_bits<K: Key + Copy + Owned>(pair: Pair<K>) -> u64 { pair.first.hash ^ pair.second.hash }
@@ -101,11 +163,38 @@ fn count_independent<K: Key + Copy + Owned>(pairs: [Pair<K>]) -> Int {
   (F64(pairs.size) * (F64(pairs.size) / squares)).to_int_clamped(1, pairs.size)
 }
 
+spec fn flips_of<K: Key + Copy + Owned>(pairs: [Pair<K>], hash_bit: Bit) -> Int {
+  claim 0 <= result <= pairs.size
+  claim (result > 0) == shows(pairs, hash_bit, true)
+  claim (result < pairs.size) == shows(pairs, hash_bit, false)
+
+  pairs.count(pair => has_bit(flipped_bits(pair), hash_bit))
+}
+
+proof fn unequal_hashes_flip_a_bit(a: u64, b: u64, hash_bits: HashBits) {
+  require a < 1 << hash_bits, b < 1 << hash_bits
+
+  spec lowest = (a ^ b).trailing_zeros()
+
+  claim a == b or (lowest < hash_bits and has_bit(a ^ b, lowest))
+}
+
 fn count_flips<K: Key + Copy + Owned>(pairs: [Pair<K>], hash_bits: HashBits) -> List<Int> {
+  claim result.size == hash_bits
+  claim every bit in 0..hash_bits { result[bit] == flips_of(pairs, bit) }
+
   var flips = [0; 64]
-  for pair in pairs {
+  for at, pair in pairs {
+    invariant every bit in 0..64 { flips[bit] == flips_of(pairs[..at], bit) }
+
     flipped = flipped_bits(pair)
-    for hash_bit in 0..64 { flips[hash_bit] += Int((flipped >> hash_bit) & 1) }
+    for hash_bit in 0..64 {
+      invariant every bit in 0..64 {
+        flips[bit] == flips_of(pairs[..at], bit) + Int(bit < hash_bit and has_bit(flipped, bit))
+      }
+
+      flips[hash_bit] += Int(has_bit(flipped, hash_bit))
+    }
   }
 
   flips[..hash_bits]
@@ -114,9 +203,29 @@ fn count_flips<K: Key + Copy + Owned>(pairs: [Pair<K>], hash_bits: HashBits) -> 
 // Keeps each pair that's the first to flip some hash bit, or the first to leave one alone.
 fn examples_from<K: Key + Copy + Owned>(pairs: [Pair<K>]) -> List<Pair<K>> {
   claim every pair in result { pairs.has(pair) }
+  claim every bit in 0..64 {
+    (if shows(pairs, bit, true) { shows(result, bit, true) })
+      and if shows(pairs, bit, false) { shows(result, bit, false) }
+  }
 
   var examples = List<Pair<K>>(), never_flipped = u64.max_value(), always_flipped = u64.max_value()
-  for pair in pairs {
+  for at, pair in pairs {
+    invariant every bit in 0..64 {
+      if has_bit(never_flipped, bit) {
+        not shows(pairs[..at], bit, true)
+      } else {
+        shows(examples, bit, true)
+      }
+    }
+
+    invariant every bit in 0..64 {
+      if has_bit(always_flipped, bit) {
+        not shows(pairs[..at], bit, false)
+      } else {
+        shows(examples, bit, false)
+      }
+    }
+
     flipped = flipped_bits(pair)
     if flipped & never_flipped != 0 or ~flipped & always_flipped != 0 { examples.push(pair) }
     never_flipped &= ~flipped

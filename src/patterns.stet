@@ -45,6 +45,9 @@ pub type PatternResult<K: Key + Copy + Owned> {
   pub readonly example: Pair<K>?,
 }
   claim if @example is some(pair) { pair.first.hash == pair.second.hash }
+  claim if @example is none {
+    @collisions.observed == 0.0 and not @collisions.is_excessive()
+  }
 
 // Returns the share of the pairs that collided, from 0 to 1.
 pub fn PatternResult.collision_rate(self) -> F64 {

@@ -51,21 +51,47 @@ pub fn examine<K: Key + Copy + Owned>(
   families = spread_families(fields, build, hash, options)
   patterns = try_patterns(fields, build, hash, options)
   mixing = measure_mixing(fields, build, hash, options)
+  findings = all_findings(families, patterns, mixing, options.hash_bits)
+  Report { options, findings, families, patterns, mixing }
+}
+
+// Returns what the measurements show to be wrong, with the poor findings first.
+fn all_findings<K: Key + Copy + Owned>(
+  families: [FamilySpread<K>],
+  patterns: [PatternResult<K>],
+  mixing: [InputBit<K>],
+  hash_bits: Size,
+) -> List<Finding<K>> {
+  claim every finding in result { is_from(finding.example, families, patterns, mixing) }
+
   var findings = of_patterns(patterns)
 
   // An ignored field has one finding, and not another for its bits.
   ignored_fields: List<Text> =
     findings.filter_map(finding => if finding.flaw is :ignored_field(name) { name } else { none })
   other_bits = mixing.filter(input => not ignored_fields.has(input.field))
-  findings.append(of_mixing(other_bits, options.hash_bits))
+  findings.append(of_mixing(other_bits, hash_bits))
   for one in families {
-    invariant every finding in findings { finding.example.is_hashed_by(hash) }
+    invariant every finding in findings { is_from(finding.example, families, patterns, mixing) }
 
     findings.append(of_family(one.family, one.spread))
   }
 
   findings.sort_by(finding => finding.grade != :poor)
-  Report { options, findings, families, patterns, mixing }
+  findings
+}
+
+spec fn is_from<K: Key + Copy + Owned>(
+  example: keys.Pair<K>,
+  families: [FamilySpread<K>],
+  patterns: [PatternResult<K>],
+  mixing: [InputBit<K>],
+) -> Bool {
+  (any one in patterns { one.example == example })
+    or (any input in mixing { input.examples.has(example) })
+    or any one in families {
+      one.spread.example == example or any filled in one.spread.tables { filled.example == example }
+    }
 }
 
 fn spread_families<K: Key + Copy + Owned>(

@@ -24,6 +24,11 @@ pub type Table<K: Key + Copy + Owned> {
   claim @occupancy.sum(row => row.keys * row.buckets) == @key_count
   claim @occupancy.sum(row => row.buckets) == @shape.buckets
   claim every at in 1..@occupancy.size { @occupancy[at - 1].keys < @occupancy[at].keys }
+  claim if @example is none {
+    every measure in [@collisions, @fullest_bucket, @chained_probes, @linear_probes] {
+      not measure.is_excessive()
+    }
+  }
   claim if @example is some(pair) {
     @shape.bucket_of(pair.first.hash) == @shape.bucket_of(pair.second.hash)
   }
@@ -57,8 +62,12 @@ pub fn fill<K: Key + Copy + Owned>(distinct: DistinctKeys<K>, shape: Shape) -> T
   counts = bucket_counts(distinct.items, shape)
   occupancy = tally(counts)
   fullest = counts.find_max_by(count => count) else panic("a table has buckets")
-  repeats = occupancy.sum(row => row.buckets * max(row.keys - 1, 0))
-  pairs = occupancy.sum(row => row.buckets * row.keys * (row.keys - 1) / 2)
+  (repeats, pairs) = count_sharing(occupancy)
+  example = distinct.pair_where(hash => shape.bucket_of(hash) == fullest)
+  prove counts[fullest] == distinct.hashes().count(hash => shape.bucket_of(hash) == fullest)
+  prove (example is none) == (counts[fullest] <= 1)
+  prove every count in counts { count <= counts[fullest] }
+  prove every row in occupancy { row.keys <= counts[fullest] }
   Table {
     shape,
     key_count,
@@ -67,7 +76,7 @@ pub fn fill<K: Key + Copy + Owned>(distinct: DistinctKeys<K>, shape: Shape) -> T
     fullest_bucket: baseline.fullest_bucket(counts[fullest], key_count, shape.buckets),
     chained_probes: baseline.chained_probes(pairs, key_count, shape.buckets),
     linear_probes: baseline.linear_probes(displacement(counts), key_count, shape.buckets),
-    example: distinct.pair_where(hash => shape.bucket_of(hash) == fullest),
+    example,
   }
 }
 
@@ -84,6 +93,7 @@ fn tally(counts: [Int]) -> List<Occupancy> {
   claim result.sum(row => row.keys * row.buckets) == counts.sum()
   claim result.sum(row => row.buckets) == counts.size
   claim every row in result { row.buckets == counts.count(count => count == row.keys) }
+  claim every row in result { counts.has(row.keys) }
   claim every at in 1..result.size { result[at - 1].keys < result[at].keys }
 
   most = counts.max() else return []
@@ -101,10 +111,26 @@ fn tally(counts: [Int]) -> List<Occupancy> {
   rows.filter(row => row.buckets != 0)
 }
 
+// Counts the keys that aren't the first in their bucket, and the pairs of keys that share one.
+fn count_sharing(occupancy: [Occupancy]) -> (Int, Int) {
+  claim if every row in occupancy { row.keys <= 1 } { result.0 == 0 and result.1 == 0 }
+
+  var repeats = 0, pairs = 0
+  for row in occupancy {
+    if row.keys < 2 { continue }
+    repeats += row.buckets * (row.keys - 1)
+    pairs += row.buckets * row.keys * (row.keys - 1) / 2
+  }
+
+  (repeats, pairs)
+}
+
 // Returns the total distance that linear probing pushes the keys past their own buckets. That total
 // is the same in any order of insertion, so it's enough to count the keys that spill over each
 // bucket. Inserting them one by one would take quadratic time on just the hashes that matter.
 fn displacement(counts: [Int]) -> Int {
+  claim if every count in counts { count <= 1 } { result == 0 }
+
   // The first lap finds how many keys wrap around from the last bucket to the first.
   var spilled = 0, total = 0
   for count in counts { spilled = max(spilled + count - 1, 0) }
