@@ -4,7 +4,7 @@
 // key builder are lookups in arbitrary maps, so the proofs cover every hash and builder of these
 // keys.
 
-import ./keyspread { Field, Options, Pair, Report, Spread }
+import ./keyspread { Field, Grade, Options, Pair, Report, Spread }
 import ./src/families { families_for }
 import ./src/fields { fits }
 
@@ -119,10 +119,40 @@ pub fn examine_any_hash(
     }
   }
 
+  // A report never has a better grade than one of its families.
+  claim if succeeds {
+    every one in result.families {
+      if one.spread.grade is some(grade) {
+        result.grade() is some(overall) and severity(overall) >= severity(grade)
+      }
+    }
+  }
+
   keyspread.examine(
     fields,
     values => record_in(records, values),
     key => hash_in(hashes, key),
     options,
   )
+}
+
+spec fn severity(grade: Grade) -> Int {
+  match grade {
+    :good => 0
+    :fair => 1
+    :poor => 2
+  }
+}
+
+pub proof fn grade_is_the_worst_findings(report: Report<Record>) {
+  claim every finding in report.findings {
+    report.grade() is some(overall) and severity(overall) >= severity(finding.grade)
+  }
+
+  claim report.findings.is_empty()
+    or any finding in report.findings { report.grade() == finding.grade }
+
+  // A test that expects a good grade passes just when a family was graded and nothing was found.
+  claim (report.grade() == :good)
+    == (report.findings.is_empty() and any one in report.families { one.spread.grade is not none })
 }

@@ -39,6 +39,10 @@ pub type Finding<K: Key + Copy + Owned> {
   pub readonly example: Pair<K>,
 }
   claim @example_collides()
+  claim @grade is not :good
+  claim if @flaw is :ignored_field(_) | :ignored_bits(_, _) | :always_collides(_) {
+    @grade is :poor
+  }
 
 // Whether the example collides in the way that the flaw says, if the flaw is a kind of collision.
 pub spec fn Finding.example_collides(self) -> Bool {
@@ -102,6 +106,12 @@ pub fn of_family<K: Key + Copy + Owned>(family: Family, spread: Spread<K>) -> Li
   claim every finding in result {
     spread.example == finding.example or any one in spread.tables { one.example == finding.example }
   }
+
+  claim if spread.grade is some(:fair | :poor) {
+    any finding in result { spread.grade == finding.grade }
+  }
+
+  claim if spread.grade is not some(:fair | :poor) { result.is_empty() }
 
   grade = spread.grade else return []
   var findings = List<Finding<K>>()

@@ -25,10 +25,24 @@ pub type Report<K: Key + Copy + Owned> {
   pub readonly patterns: List<PatternResult<K>>,
   pub readonly mixing: List<InputBit<K>>,
 }
+  claim has_poor_first(@findings)
+
+spec fn has_poor_first<K: Key + Copy + Owned>(findings: [Finding<K>]) -> Bool {
+  every later in 0..findings.size {
+    every earlier in 0..later {
+      if findings[later].grade is :poor { findings[earlier].grade is :poor }
+    }
+  }
+}
 
 // Returns the grade of the worst finding. With no findings it's good, or none if every family had
 // too few keys.
 pub fn Report.grade(self) -> Grade? {
+  claim (result == :poor) == @findings.any(finding => finding.grade is :poor)
+  claim (result is some(:fair | :poor)) == not @findings.is_empty()
+  claim (result is none)
+    == (@findings.is_empty() and @families.all(one => one.spread.grade is none))
+
   if @findings.first() is some(worst) { return worst.grade }
   if @families.any(one => one.spread.grade is not none) { :good } else { none }
 }
@@ -48,6 +62,10 @@ pub fn examine<K: Key + Copy + Owned>(
     every finding in result.findings { finding.example.is_hashed_by(hash) }
   }
 
+  claim if succeeds {
+    every one in result.families { reflects(result.findings, one.spread.grade) }
+  }
+
   families = spread_families(fields, build, hash, options)
   patterns = try_patterns(fields, build, hash, options)
   mixing = measure_mixing(fields, build, hash, options)
@@ -63,6 +81,8 @@ fn all_findings<K: Key + Copy + Owned>(
   hash_bits: Size,
 ) -> List<Finding<K>> {
   claim every finding in result { is_from(finding.example, families, patterns, mixing) }
+  claim has_poor_first(result)
+  claim every one in families { reflects(result, one.spread.grade) }
 
   var findings = of_patterns(patterns)
 
@@ -71,7 +91,8 @@ fn all_findings<K: Key + Copy + Owned>(
     findings.filter_map(finding => if finding.flaw is :ignored_field(name) { name } else { none })
   other_bits = mixing.filter(input => not ignored_fields.has(input.field))
   findings.append(of_mixing(other_bits, hash_bits))
-  for one in families {
+  for at, one in families {
+    invariant every done in families[..at] { reflects(findings, done.spread.grade) }
     invariant every finding in findings { is_from(finding.example, families, patterns, mixing) }
 
     findings.append(of_family(one.family, one.spread))
@@ -79,6 +100,13 @@ fn all_findings<K: Key + Copy + Owned>(
 
   findings.sort_by(finding => finding.grade != :poor)
   findings
+}
+
+// Whether a family's grade, if it's fair or poor, is also the grade of a finding.
+spec fn reflects<K: Key + Copy + Owned>(findings: [Finding<K>], grade: Grade?) -> Bool {
+  if grade is some(:fair | :poor) {
+    any finding in findings { grade == finding.grade }
+  }
 }
 
 spec fn is_from<K: Key + Copy + Owned>(

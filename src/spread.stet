@@ -25,6 +25,7 @@ pub type Spread<K: Key + Copy + Owned> {
 }
   claim if @example is some(pair) { pair.first.hash == pair.second.hash }
   claim if @example is none { not @hash_collisions.is_excessive() }
+  claim @grade is none or @grade == grade_of(@hash_collisions, @tables)
   claim every filled in @tables { filled.key_count == @key_count }
 
 pub spec fn Spread.is_hashed_by(self, hash: pure fn(K) -> u64) -> Bool {
