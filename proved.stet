@@ -7,6 +7,7 @@
 import ./keyspread { Field, Grade, Options, Pair, Report, Spread }
 import ./src/families { families_for }
 import ./src/fields { fits }
+import ./src/findings { tells_of }
 
 pub data Record { id: Int, name: Text }
 
@@ -116,6 +117,14 @@ pub fn examine_any_hash(
   claim if succeeds {
     every finding in result.findings {
       is_genuine(finding.example, hashes) and finding.example_collides()
+    }
+  }
+
+  // A pattern that collided in every pair, beyond luck, is reported, and makes the grade poor.
+  claim if succeeds {
+    every one in result.patterns {
+      tells_of(result.findings, one)
+        and if one.always_collides() and one.collisions.is_excessive() { result.grade() == :poor }
     }
   }
 

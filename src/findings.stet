@@ -63,7 +63,10 @@ pub fn of_patterns<K: Key + Copy + Owned>(results: [PatternResult<K>]) -> List<F
     any one in results { one.example == finding.example }
   }
 
+  claim every one in results { tells_of(result, one) }
+
   colliding = results.filter(one => one.collisions.is_excessive())
+  certain = colliding.filter(one => one.always_collides()).map(one => one.pattern)
   var highest_rates = Map<List<Text>, F64>()
   for one in colliding {
     edit highest = highest_rates.get_or_insert(one.pattern.field_names(), 0.0)
@@ -71,20 +74,66 @@ pub fn of_patterns<K: Key + Copy + Owned>(results: [PatternResult<K>]) -> List<F
   }
 
   var findings = List<Finding<K>>()
-  for one in colliding {
-    names = one.pattern.field_names()
-    has_ignored_field = names.size == 2 and names.any(name => highest_rates.get([name]) == 1.0)
-    if not has_ignored_field and one.collision_rate() == highest_rates[names] {
-      findings.push(of_pattern(one))
+  for at, one in colliding {
+    invariant every done in colliding[..at] {
+      if done.always_collides() and not echoes(done.pattern, certain) {
+        any finding in findings { finding.names(done.pattern) }
+      }
+    }
+
+    is_plainest =
+      one.always_collides() or highest_rates.get(one.pattern.field_names()) == one.collision_rate()
+    if is_plainest and not echoes(one.pattern, certain) { findings.push(of_pattern(one)) }
+  }
+
+  prove every one in colliding {
+    if one.always_collides() and one.pattern is :changed(name) {
+      any finding in findings { finding.flaw == :ignored_field(name) }
     }
   }
 
+  prove every pattern in certain {
+    if pattern is :changed(name) {
+      any finding in findings { finding.flaw == :ignored_field(name) }
+    }
+  }
+
+  prove every one in colliding {
+    if echoes(one.pattern, certain) { tells_of(findings, one) }
+  }
+
+  prove every one in colliding { tells_of(findings, one) }
+
   findings
+}
+
+// Whether a pattern has two fields, and changing just one of them is certain to collide.
+fn echoes(pattern: Pattern, certain: [Pattern]) -> Bool {
+  pattern is not :changed(_) and pattern.field_names().any(name => certain.has(:changed(name)))
+}
+
+// Whether a pattern that always collides, beyond luck, has a finding, or one of its fields does.
+pub spec fn tells_of<K: Key + Copy + Owned>(findings: [Finding<K>], one: PatternResult<K>) -> Bool {
+  if one.always_collides() and one.collisions.is_excessive() {
+    any finding in findings {
+      finding.names(one.pattern)
+        or (finding.flaw is :ignored_field(name) and one.pattern.field_names().has(name))
+    }
+  }
+}
+
+spec fn Finding.names(self, pattern: Pattern) -> Bool {
+  if pattern is :changed(name) {
+    @flaw == :ignored_field(name)
+  } else {
+    @flaw == :always_collides(pattern)
+  }
 }
 
 fn of_pattern<K: Key + Copy + Owned>(one: PatternResult<K>) -> Finding<K> {
   proved require one.collisions.is_excessive()
   claim one.example == result.example
+  claim result.names(one.pattern) == one.always_collides()
 
   prove one.example is not none
   example = one.example else panic("a pattern that collides has an example")

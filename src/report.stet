@@ -7,7 +7,7 @@ import unicode/wrapping
 import ./baseline { can_show_bias }
 import ./families { Family, families_for }
 import ./fields { Field }
-import ./findings { Finding, of_family, of_mixing, of_patterns }
+import ./findings { Finding, of_family, of_mixing, of_patterns, tells_of }
 import ./keys
 import ./mixing { InputBit, measure_mixing }
 import ./options { Options }
@@ -82,6 +82,7 @@ fn all_findings<K: Key + Copy + Owned>(
 ) -> List<Finding<K>> {
   claim every finding in result { is_from(finding.example, families, patterns, mixing) }
   claim has_poor_first(result)
+  claim every one in patterns { tells_of(result, one) }
   claim every one in families { reflects(result, one.spread.grade) }
 
   var findings = of_patterns(patterns)
