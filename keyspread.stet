@@ -3,6 +3,8 @@
 
 pub module
 
+must terminate
+
 import ./src/baseline
 import ./src/families
 import ./src/fields { validate }

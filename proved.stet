@@ -59,7 +59,10 @@ pub fn examine_any_keys(
 ) -> Spread<Record> {
   claim fails == any key in sample { hash_in(hashes, key) >= 1 << options.hash_bits }
   claim if succeeds { result.key_count == Set.of(sample).size }
-  claim if succeeds { examples_collide(result, hashes) }
+  claim if succeeds {
+    examples_collide(result, hashes) and result.has_tables_for(options)
+  }
+
   claim if succeeds {
     buckets_add_up(result) and counts_are_right(result, Set.of(sample), hashes)
   }

@@ -26,6 +26,7 @@ pub type Report<K: Key + Copy + Owned> {
   pub readonly mixing: List<InputBit<K>>,
 }
   claim has_poor_first(@findings)
+  claim every one in @families { one.spread.has_tables_for(@options) }
 
 spec fn has_poor_first<K: Key + Copy + Owned>(findings: [Finding<K>]) -> Bool {
   every later in 0..findings.size {
@@ -132,6 +133,7 @@ fn spread_families<K: Key + Copy + Owned>(
   claim if succeeds {
     every one in result {
       one.spread.is_hashed_by(hash)
+        and one.spread.has_tables_for(options)
         and (one.spread.grade is none) == (one.spread.key_count < options.min_keys)
     }
   }

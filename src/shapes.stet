@@ -40,32 +40,34 @@ pub spec fn Shape.counts_of(self, hashes: [u64]) -> [Int] {
 // Lists the tables that a growing map might keep these keys in. For each indexing, those are the
 // smallest that's at most three quarters full, and the next two sizes.
 pub fn shapes_for(key_count: Size, indexings: [Indexing], hash_bits: HashBits) -> List<Shape> {
-  var smallest = 2
-  while 3 * smallest < 4 * key_count { smallest *= 2 }
+  // No list is longer than this.
+  require key_count <= 1 << 48
+  claim every shape in result { key_count < shape.buckets and shape.hash_bits == hash_bits }
+  claim every indexing in indexings {
+    any shape in result { shape.indexing == indexing }
+  }
+
+  var smallest = 1
+  while 3 << smallest < 4 * key_count {
+    invariant 1 <= smallest <= 49
+
+    smallest += 1
+  }
 
   var shapes = List<Shape>()
   for indexing in indexings {
-    for power in [smallest, 2 * smallest, 4 * smallest] {
-      buckets = if indexing is :prime_modulo { next_prime(power) } else { power }
-      shapes.push(Shape { indexing, buckets, hash_bits })
+    for power in smallest..smallest + 3 {
+      gap = if indexing is :prime_modulo { prime_gaps[power] } else { 0 }
+      shapes.push(Shape { indexing, buckets: (1 << power) + Int(gap), hash_bits })
     }
   }
 
   shapes
 }
 
-fn next_prime(at_least: Int) -> Int {
-  var candidate = at_least
-  while not is_prime(candidate) { candidate += 1 }
-  candidate
-}
-
-fn is_prime(number: Int) -> Bool {
-  require number >= 2
-
-  for divisor in 2..=number.isqrt() {
-    if number % divisor == 0 { return false }
-  }
-
-  true
-}
+// How far it is from each power of two to the next prime. A search for that prime couldn't be
+// proved to end.
+const prime_gaps: [u8; 52] = [
+  1, 0, 1, 3, 1, 5, 3, 3, 1, 9, 7, 5, 3, 17, 27, 3, 1, 29, 3, 21, 7, 17, 15, 9, 43, 35, 15, 29, 3,
+  11, 3, 11, 15, 17, 25, 53, 31, 9, 7, 23, 15, 27, 15, 29, 7, 59, 15, 5, 21, 69, 55, 21,
+]

@@ -21,3 +21,19 @@ test bucket {
   :high_bits, 256, 4, 0xf                    => 0xf0
   :prime_modulo, 11, 64, 100                 => 1
 }
+
+fn is_prime(number: Int) -> Bool {
+  if number < 3 or number % 2 == 0 { return number == 2 }
+  for divisor in 3..=number.isqrt() by 2 {
+    if number % divisor == 0 { return false }
+  }
+
+  true
+}
+
+test "each gap leads to the first prime from its power of two" {
+  power = each(0..prime_gaps.size)
+  var gap = 0
+  while not is_prime((1 << power) + gap) { gap += 1 }
+  expect prime_gaps[power] == gap
+}

@@ -41,6 +41,14 @@ pub spec fn Spread.describes(self, hashes: [u64]) -> Bool {
     and every filled in @tables { filled.describes(hashes) }
 }
 
+// Whether each of the indexings was tried, for a hash of the right width.
+pub spec fn Spread.has_tables_for(self, options: Options) -> Bool {
+  (every filled in @tables { filled.shape.hash_bits == options.hash_bits })
+    and every indexing in options.indexings {
+      any filled in @tables { filled.shape.indexing == indexing }
+    }
+}
+
 // Returns the crowded table that slows lookups the most, if any table is crowded.
 pub fn Spread.worst_table(self) -> Table<K>? { worst_of(@tables) }
 
@@ -53,13 +61,17 @@ pub fn measure<K: Key + Copy + Owned>(distinct: DistinctKeys<K>, options: Option
   claim (result.grade is none) == (distinct.items.size < options.min_keys)
   claim distinct.has_pair(result.example)
   claim result.describes(distinct.hashes())
+  claim result.has_tables_for(options)
   claim every one in result.tables { distinct.has_pair(one.example) }
 
   key_count = distinct.items.size
   (repeats, example) = distinct.hash_collisions()
   hash_collisions = baseline.collisions(repeats, key_count, 2.0.powi(options.hash_bits))
+  wanted = shapes.shapes_for(key_count, options.indexings, options.hash_bits)
   var filled = List<Table<K>>()
-  for shape in shapes.shapes_for(key_count, options.indexings, options.hash_bits) {
+  for at, shape in wanted {
+    invariant filled.size == at and every done in 0..at { filled[done].shape == wanted[done] }
+
     filled.push(tables.fill(distinct, shape))
   }
 
