@@ -3,8 +3,6 @@
 
 pub module
 
-must terminate
-
 import ./src/baseline
 import ./src/families
 import ./src/fields { validate }

@@ -4,6 +4,11 @@
 // key builder are lookups in arbitrary maps, so the proofs cover every hash and builder of these
 // keys.
 
+// These cover the whole package. On keyspread.stet, the first would make each user's release prove
+// the package again for their key type, which takes a minute and may fail.
+must not panic
+must terminate
+
 import ./keyspread { Field, Grade, Options, Pair, Report, Spread }
 import ./src/families { families_for }
 import ./src/fields { fits }
@@ -168,3 +173,6 @@ pub proof fn grade_is_the_worst_findings(report: Report<Record>) {
   claim (report.grade() == :good)
     == (report.findings.is_empty() and any one in report.families { one.spread.grade is not none })
 }
+
+// This brings a report's text under the `must` lines for these keys too.
+pub fn text_of_any_report(report: Report<Record>) -> Text { report.text_with(key => key.name) }

@@ -99,12 +99,12 @@ fn expected_fullest(keys: Int, buckets: F64) -> F64 {
 
 // Measures the mean probes to find a key in a chained table, from the number of pairs of keys that
 // share a bucket. That number's variance is below its mean, which gives Chebyshev's bound.
-pub fn chained_probes(pairs: Int, keys: Int, buckets: Int) -> Measure {
-  claim if pairs == 0 { not result.is_excessive() }
+pub fn chained_probes(pairs: F64, keys: Size, buckets: Int) -> Measure {
+  claim if pairs == 0.0 { not result.is_excessive() }
 
   expected_pairs = F64(keys) * F64(keys - 1) / (2.0 * F64(buckets))
-  excess = F64(pairs) - expected_pairs
-  chance = if pairs == 0 or excess <= 0.0 {
+  excess = pairs - expected_pairs
+  chance = if pairs == 0.0 or excess <= 0.0 {
     1.0
   } else {
     min(1.0, expected_pairs / (excess * excess))
@@ -115,7 +115,7 @@ pub fn chained_probes(pairs: Int, keys: Int, buckets: Int) -> Measure {
 
 // Measures the mean probes to find a key by linear probing, from the total distance that the keys
 // were pushed past their own buckets.
-pub fn linear_probes(displacement: Int, keys: Int, buckets: Int) -> Measure {
+pub fn linear_probes(displacement: i128, keys: Int, buckets: Int) -> Measure {
   claim if displacement == 0 { not result.is_excessive() }
 
   expected = expected_displacement(keys, F64(buckets))
@@ -125,17 +125,13 @@ pub fn linear_probes(displacement: Int, keys: Int, buckets: Int) -> Measure {
     displacement_chance(F64(displacement) - expected, F64(keys), F64(keys) / F64(buckets))
   }
 
-  mean_probes(displacement, expected, keys, chance)
+  mean_probes(F64(displacement), expected, keys, chance)
 }
 
 // Every key takes one probe, and its share of the extra ones.
-fn mean_probes(extra: Int, expected_extra: F64, keys: Int, chance: F64) -> Measure {
+fn mean_probes(extra: F64, expected_extra: F64, keys: Int, chance: F64) -> Measure {
   if keys == 0 { return Measure { observed: 0.0, expected: 0.0, chance } }
-  Measure {
-    observed: 1.0 + F64(extra) / F64(keys),
-    expected: 1.0 + expected_extra / F64(keys),
-    chance,
-  }
+  Measure { observed: 1.0 + extra / F64(keys), expected: 1.0 + expected_extra / F64(keys), chance }
 }
 
 // Knuth's exact formula (The Art of Computer Programming, 6.4, Theorem K).

@@ -21,7 +21,7 @@ fn random_table(keys: Size, buckets: Size, edit rng: random.Rng) -> List<Measure
   [
     collisions(repeats, keys, F64(buckets)),
     fullest_bucket(fullest, keys, buckets),
-    chained_probes(pairs, keys, buckets),
+    chained_probes(F64(pairs), keys, buckets),
     linear_probes(displacement, keys, buckets),
   ]
 }
@@ -41,7 +41,7 @@ test "random tables average what's expected, and are unlucky no more often than 
 
 test "three keys in four buckets give what can be worked out by hand" {
   expect collisions(0, 3, 4.0).expected == 11.0 / 16.0
-  expect chained_probes(0, 3, 4).expected == 1.25
+  expect chained_probes(0.0, 3, 4).expected == 1.25
   expect linear_probes(0, 3, 4).expected == 1.3125
 }
 

@@ -8,6 +8,7 @@ pub fn of_mixing<K: Key + Copy + Owned>(
   inputs: [InputBit<K>],
   hash_bits: Size,
 ) -> List<Finding<K>> {
+  require every input in inputs { input.flips.size == hash_bits }
   claim every finding in result { has_example(inputs, finding.example) }
 
   names = Set.of(inputs.map(input => input.field))
@@ -31,9 +32,18 @@ spec fn has_example<K: Key + Copy + Owned>(inputs: [InputBit<K>], pair: Pair<K>)
   any input in inputs { input.examples.has(pair) }
 }
 
+// Whether each input bit has a count for each of these hash bits.
+inline fn are_measured<K: Key + Copy + Owned>(hash_bits: [Int], inputs: [InputBit<K>]) -> Bool {
+  inputs.all(input => hash_bits.all(bit => 0 <= bit < input.flips.size))
+}
+
 // Returns the hash bits that never changed, unless luck explains them. They're judged together,
 // since a hash that has only a few live bits has too few values to show that any one bit is stuck.
 fn stuck_bits<K: Key + Copy + Owned>(inputs: [InputBit<K>], hash_bits: [Int]) -> List<Int> {
+  require are_measured(hash_bits, inputs)
+
+  claim every bit in result { hash_bits.has(bit) }
+
   tried = inputs.filter(input => baseline.can_show_bias(input.pairs))
   trials = tried.map(input => input.independent_pairs).max() else return []
   stuck = hash_bits.filter(bit => inputs.all(input => input.flips[bit] == 0))
@@ -59,6 +69,7 @@ fn of_weak_input_bits<K: Key + Copy + Owned>(
   inputs: [InputBit<K>],
   hash_bits: [Int],
 ) -> Finding<K>? {
+  require are_measured(hash_bits, inputs)
   claim if result is some(finding) { has_example(inputs, finding.example) }
 
   weak = inputs.filter(input => input.field == name and hash_bits.any(bit => input.is_biased(bit)))
@@ -69,11 +80,12 @@ fn of_weak_input_bits<K: Key + Copy + Owned>(
 }
 
 fn of_stuck_hash_bits<K: Key + Copy + Owned>(inputs: [InputBit<K>], stuck: [Int]) -> Finding<K>? {
+  require are_measured(stuck, inputs)
   claim if result is some(finding) { has_example(inputs, finding.example) }
 
   hash_bit = try stuck.first()
-  input = try inputs.first()
-  example = input.typical_pair(hash_bit) else panic("a bit that changes the hash has examples")
+  input = try inputs.first_where(one => one.pairs > 0)
+  example = input.typical_pair(hash_bit) else panic("a bit that was tried has examples")
   explanation = "Stuck output: hash {bits_text(stuck)} never changed. "
     + "If the hash is meant to be narrower, set hash_bits."
 
@@ -84,6 +96,7 @@ fn of_weak_hash_bits<K: Key + Copy + Owned>(
   inputs: [InputBit<K>],
   hash_bits: [Int],
 ) -> Finding<K>? {
+  require are_measured(hash_bits, inputs)
   claim if result is some(finding) { has_example(inputs, finding.example) }
 
   weak = hash_bits.filter(bit => 2 * inputs.count(input => input.is_biased(bit)) >= inputs.size)
@@ -95,17 +108,11 @@ fn of_weak_hash_bits<K: Key + Copy + Owned>(
 // Finds the input bit and the hash bit that are furthest from an even chance of a flip. Returns a
 // sentence about them and a pair of keys that shows it, or none if there's no bias.
 fn worst_bias<K: Key + Copy + Owned>(inputs: [InputBit<K>], hash_bits: [Int]) -> (Text, Pair<K>)? {
+  require are_measured(hash_bits, inputs)
   claim if result is some((_, example)) { has_example(inputs, example) }
 
-  var biased = List<(Int, Int)>()
-  for at, input in inputs {
-    for bit in hash_bits {
-      if input.is_biased(bit) { biased.push((at, bit)) }
-    }
-  }
-
-  (worst, hash_bit) = try biased.max_by(((at, bit)) => (flip_rate(inputs[at], bit) - 0.5).abs())
-  input = inputs[worst]
+  input = try inputs.max_by(one => strongest_bias(one, hash_bits)?.1 else 0.0)
+  (hash_bit, _) = try strongest_bias(input, hash_bits)
   percent = (100.0 * flip_rate(input, hash_bit)).to_fixed(0)
   evidence = "Bit {input.bit} of {input.field} flips hash bit {hash_bit} in {percent}% of "
     + "{input.pairs.with_commas()} pairs (random: 50%)."
@@ -113,6 +120,22 @@ fn worst_bias<K: Key + Copy + Owned>(inputs: [InputBit<K>], hash_bits: [Int]) ->
   (evidence, input.typical_pair(hash_bit) else panic("a biased bit has examples"))
 }
 
+// Returns the hash bit that an input bit biases the most, and how far its rate is from a half.
+fn strongest_bias<K: Key + Copy + Owned>(input: InputBit<K>, hash_bits: [Int]) -> (Int, F64)? {
+  require every bit in hash_bits { 0 <= bit < input.flips.size }
+  claim if result is some((bit, _)) { 0 <= bit < input.flips.size and input.pairs > 0 }
+
+  var strongest: (Int, F64)? = none
+  for bit in hash_bits {
+    distance = (flip_rate(input, bit) - 0.5).abs()
+    if distance > (strongest?.1 else 0.0) and input.is_biased(bit) { strongest = (bit, distance) }
+  }
+
+  strongest
+}
+
 fn flip_rate<K: Key + Copy + Owned>(input: InputBit<K>, hash_bit: Int) -> F64 {
+  require 0 <= hash_bit < input.flips.size
+
   F64(input.flips[hash_bit]) / F64(input.pairs)
 }

@@ -36,8 +36,17 @@ fn step_text(step: Stride) -> Text {
   if step > 4096 and step.count_ones() == 1 { "2^{step.trailing_zeros()}" } else { "{step}" }
 }
 
+pub inline fn Family.applies_to(self, fields: [Field]) -> Bool {
+  match self {
+    :counter(name) | :stride(name, _) => fields.any(field => field.name == name)
+    else => true
+  }
+}
+
 // Lists the families that make sense for these fields.
 pub fn families_for(fields: [Field], strides: [Stride]) -> List<Family> {
+  claim every family in result { family.applies_to(fields) }
+
   var families = List<Family>()
   for field in fields {
     families.push(:counter(field.name))
@@ -53,6 +62,7 @@ pub fn families_for(fields: [Field], strides: [Stride]) -> List<Family> {
 
 // Returns `count` rows, or fewer if the family runs out. Rows may repeat.
 pub fn Family.rows(self, fields: [Field], count: Count, seed: u64) -> List<List<Int>> {
+  require @applies_to(fields)
   claim every row in result { fits(row, fields) }
 
   match self {
@@ -67,6 +77,7 @@ pub fn Family.rows(self, fields: [Field], count: Count, seed: u64) -> List<List<
 
 // Returns a row that has a value in some fields, and 0 in the others.
 fn row_with(fields: [Field], positions: [Int], value: Int) -> List<Int> {
+  claim result.size == fields.size
   claim if every at in 0..fields.size { not positions.has(at) or fields[at].width.holds(value) } {
     fits(result, fields)
   }
@@ -75,6 +86,7 @@ fn row_with(fields: [Field], positions: [Int], value: Int) -> List<Int> {
 }
 
 fn stride_rows(fields: [Field], at: Int, step: Stride, count: Count) -> List<List<Int>> {
+  require 0 <= at < fields.size
   claim every row in result { fits(row, fields) }
 
   var rows = List<List<Int>>()
@@ -93,9 +105,11 @@ fn grid_rows(fields: [Field], count: Count) -> List<List<Int>> {
   var axes = fields.map(_ => List.filled(1, 0)), cells = 1
   for position in 1..count {
     invariant axes_fit(axes, fields)
+    invariant every axis in axes { axis.size > 0 }
 
     for at, field in fields {
       invariant axes_fit(axes, fields)
+      invariant every axis in axes { axis.size > 0 }
 
       if cells < count and field.width.nth(position) is some(value) {
         cells += cells / axes[at].size
@@ -130,7 +144,11 @@ fn sparse_rows(fields: [Field], count: Count) -> List<List<Int>> {
   // favors the same bit of different fields, which is what most often cancels out.
   var singles = List<List<Int>>()
   for bit in 0..64 {
+    invariant every single in singles { single.size == fields.size }
+
     for at, field in fields {
+      invariant every single in singles { single.size == fields.size }
+
       if bit < field.width.bits {
         singles.push(row_with(fields, [at], field.width.wrap(1 << bit)))
       }
@@ -160,9 +178,10 @@ fn swapped_rows(fields: [Field], count: Count, seed: u64) -> List<List<Int>> {
   claim every row in result { fits(row, fields) }
 
   pairs = field_pairs(fields)
+  if pairs.is_empty() { return [] }
   var rng = random.new(seed), rows = List<List<Int>>()
   for _ in 0..count / 2 {
-    (first, second) = rng.choice(pairs) else break
+    (first, second) = pairs[rng.below(pairs.size)]
     var row = random_values(fields, edit rng)
     for at in [first, second] {
       row[at] = shared_value(fields[first].width, fields[second].width, edit rng)
@@ -185,6 +204,10 @@ fn repeated_rows(fields: [Field], count: Count) -> List<List<Int>> {
 
   var rows: List<List<Int>> = [row_with(fields, [], 0)]
   for value in 1..count {
+    invariant every group in groups {
+      every at in group { 0 <= at < fields.size }
+    }
+
     groups.retain(group => group.all(at => value <= fields[at].width.largest()))
     for group in groups {
       if rows.size == count { return rows }

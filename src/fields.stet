@@ -105,6 +105,9 @@ pub fn validate(fields: [Field]) fails InvalidFields {
 }
 
 pub fn position_of(fields: [Field], name: Str) -> Int {
+  require any field in fields { field.name == name }
+  claim 0 <= result < fields.size
+
   fields.find_where(field => field.name == name) else panic("the name came from these fields")
 }
 

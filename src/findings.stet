@@ -131,12 +131,11 @@ spec fn Finding.names(self, pattern: Pattern) -> Bool {
 }
 
 fn of_pattern<K: Key + Copy + Owned>(one: PatternResult<K>) -> Finding<K> {
-  proved require one.collisions.is_excessive()
+  require one.example is not none
   claim one.example == result.example
   claim result.names(one.pattern) == one.always_collides()
 
-  prove one.example is not none
-  example = one.example else panic("a pattern that collides has an example")
+  example = one.example else never
   evidence = "{one.pattern} had the same hash in {number_text(one.collisions.observed)} of "
     + "{one.pairs.with_noun("pair", "pairs")} {at_random(one.collisions)}."
 

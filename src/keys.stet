@@ -45,8 +45,8 @@ pub spec fn Pair.is_hashed_by(self, hash: pure fn(K) -> u64) -> Bool {
   @first.hash == hash(@first.key) and @second.hash == hash(@second.key)
 }
 
-pub spec fn Pair.fits(self, hash_bits: HashBits) -> Bool {
-  @first.hash < 1 << hash_bits and @second.hash < 1 << hash_bits
+pub fn Pair.fits(self, hash_bits: HashBits) -> Bool {
+  hash_bits == 64 or (@first.hash >> hash_bits == 0 and @second.hash >> hash_bits == 0)
 }
 
 pub fn distinct<K: Key + Copy + Owned>(

@@ -18,8 +18,7 @@ pub type InputBit<K: Key + Copy + Owned> {
   pub readonly flips: List<Int>,
   // A few of the pairs, which between them show all that any hash bit was seen to do.
   pub readonly examples: List<Pair<K>>,
-}
-  claim 1 <= @flips.size <= 64
+} where 1 <= flips.size <= 64
   claim examples_match(@examples, @flips, @pairs)
 
 // Whether each hash bit has an example of a flip if any pair flipped it, and one of no flip if any
@@ -71,7 +70,7 @@ pub fn InputBit.typical_pair(self, hash_bit: Int) -> Pair<K>? {
   require 0 <= hash_bit < @flips.size
   claim if @pairs > 0 { result is not none }
 
-  usually_flips = 2 * @flips[hash_bit] > @pairs
+  usually_flips = @flips[hash_bit] > @pairs / 2
   @examples.first_where(pair => has_bit(flipped_bits(pair), hash_bit) == usually_flips)
 }
 
@@ -83,7 +82,8 @@ pub fn measure_mixing<K: Key + Copy + Owned>(
 ) -> List<InputBit<K>> {
   claim if succeeds {
     every input in result {
-      every pair in input.examples { pair.is_hashed_by(hash) }
+      input.flips.size == options.hash_bits
+        and every pair in input.examples { pair.is_hashed_by(hash) }
     }
   }
 
@@ -111,7 +111,7 @@ fn summarize<K: Key + Copy + Owned>(
   pairs: [Pair<K>],
   hash_bits: HashBits,
 ) -> InputBit<K> {
-  proved require every pair in pairs { pair.fits(hash_bits) }
+  require every pair in pairs { pair.fits(hash_bits) }
   claim result.flips.size == hash_bits
   claim every pair in result.examples { pairs.has(pair) }
 
@@ -185,10 +185,12 @@ fn count_flips<K: Key + Copy + Owned>(pairs: [Pair<K>], hash_bits: HashBits) -> 
 
   var flips = [0; 64]
   for at, pair in pairs {
+    invariant every bit in 0..64 { 0 <= flips[bit] <= at }
     invariant every bit in 0..64 { flips[bit] == flips_of(pairs[..at], bit) }
 
     flipped = flipped_bits(pair)
     for hash_bit in 0..64 {
+      invariant every bit in 0..64 { 0 <= flips[bit] <= at + Int(bit < hash_bit) }
       invariant every bit in 0..64 {
         flips[bit] == flips_of(pairs[..at], bit) + Int(bit < hash_bit and has_bit(flipped, bit))
       }

@@ -103,11 +103,10 @@ pub fn try_patterns<K: Key + Copy + Owned>(
 // A pattern, with the positions of its fields. If it has one field, both are that field's.
 data PlacedPattern { pattern: Pattern, left: Int, right: Int }
 
-spec fn PlacedPattern.applies_to(self, fields: [Field]) -> Bool {
+inline fn PlacedPattern.applies_to(self, fields: [Field]) -> Bool {
   0 <= @left <= @right < fields.size
-    and if @pattern is :negated(_, _) {
-      fields[@left].width.is_signed and fields[@right].width.is_signed
-    }
+    and (@pattern is not :negated(_, _)
+      or (fields[@left].width.is_signed and fields[@right].width.is_signed))
 }
 
 fn patterns_for(fields: [Field]) -> List<PlacedPattern> {
@@ -144,7 +143,7 @@ fn related_rows(
   fields: [Field],
   edit rng: random.Rng,
 ) -> (List<Int>, List<Int>) {
-  proved require placed.applies_to(fields)
+  require placed.applies_to(fields)
   claim fits(result.0, fields) and fits(result.1, fields)
 
   left = fields[placed.left].width

@@ -81,6 +81,7 @@ fn all_findings<K: Key + Copy + Owned>(
   mixing: [InputBit<K>],
   hash_bits: Size,
 ) -> List<Finding<K>> {
+  require every input in mixing { input.flips.size == hash_bits }
   claim every finding in result { is_from(finding.example, families, patterns, mixing) }
   claim has_poor_first(result)
   claim every one in patterns { tells_of(result, one) }

@@ -21,7 +21,7 @@ pub fn Report.text_with(self, show: fn(K) -> Text) -> Text {
   }
 
   sections.append(unjudged_notes(@mixing))
-  sections.push(families_text(@families, @options))
+  sections.push(@families_text())
   sections.join("\n\n")
 }
 
@@ -82,13 +82,13 @@ fn unjudged_notes<K: Key + Copy + Owned>(inputs: [InputBit<K>]) -> List<Text> {
   notes
 }
 
-fn families_text<K: Key + Copy + Owned>(families: [FamilySpread<K>], options: Options) -> Text {
+fn Report.families_text(self) -> Text {
   var heading: List<Text> = ["family", "keys", "same hash"]
-  heading.append(options.indexings.map(indexing => "{indexing.title}"))
+  heading.append(@options.indexings.map(indexing => "{indexing.title}"))
   heading.push("grade")
 
   var rows: List<List<Text>> = [heading]
-  rows.append(families.map(one => family_row(one, options)))
+  rows.append(@families.map(one => family_row(one, @options)))
 
   var alignments = List.filled(heading.size, unicode.Align.right)
   alignments[0] = :left
@@ -97,7 +97,7 @@ fn families_text<K: Key + Copy + Owned>(families: [FamilySpread<K>], options: Op
     + "\nA ratio compares linear probing with random placement, at the worst table size."
 }
 
-fn family_row<K: Key + Copy + Owned>(one: FamilySpread<K>, options: Options) -> List<Text> {
+inline fn family_row<K: Key + Copy + Owned>(one: FamilySpread<K>, options: Options) -> List<Text> {
   var cells: List<Text> = [
     "{one.family}",
     one.spread.key_count.with_commas(),

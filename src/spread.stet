@@ -42,11 +42,11 @@ pub spec fn Spread.describes(self, hashes: [u64]) -> Bool {
 }
 
 // Whether each of the indexings was tried, for a hash of the right width.
-pub spec fn Spread.has_tables_for(self, options: Options) -> Bool {
-  (every filled in @tables { filled.shape.hash_bits == options.hash_bits })
-    and every indexing in options.indexings {
-      any filled in @tables { filled.shape.indexing == indexing }
-    }
+pub fn Spread.has_tables_for(self, options: Options) -> Bool {
+  (@tables.all(filled => filled.shape.hash_bits == options.hash_bits))
+    and options.indexings.all(indexing => {
+      @tables.any(filled => filled.shape.indexing == indexing)
+    })
 }
 
 // Returns the crowded table that slows lookups the most, if any table is crowded.

@@ -62,38 +62,63 @@ pub fn fill<K: Key + Copy + Owned>(distinct: DistinctKeys<K>, shape: Shape) -> T
   counts = bucket_counts(distinct.items, shape)
   occupancy = tally(counts)
   fullest = counts.find_max_by(count => count) else panic("a table has buckets")
-  (repeats, pairs) = count_sharing(occupancy)
-  example = distinct.pair_where(hash => shape.bucket_of(hash) == fullest)
-  prove counts[fullest] == distinct.hashes().count(hash => shape.bucket_of(hash) == fullest)
-  prove (example is none) == (counts[fullest] <= 1)
-  prove every count in counts { count <= counts[fullest] }
-  prove every row in occupancy { row.keys <= counts[fullest] }
+  example = pair_in_bucket(distinct, shape, fullest)
+  empty = occupancy.first_where(row => row.keys == 0)?.buckets else 0
+  repeats = key_count - (shape.buckets - empty)
+
+  // If there's no example, no bucket holds two keys, and so no measure is excessive.
+  prove (example is none) == every count in counts { count <= 1 }
+  prove empty == counts.count(count => count == 0)
+  prove if example is none {
+    counts.count(count => count == 0) + counts.sum() == counts.size
+  }
+
   Table {
     shape,
     key_count,
     occupancy,
     collisions: baseline.collisions(repeats, key_count, F64(shape.buckets)),
     fullest_bucket: baseline.fullest_bucket(counts[fullest], key_count, shape.buckets),
-    chained_probes: baseline.chained_probes(pairs, key_count, shape.buckets),
-    linear_probes: baseline.linear_probes(displacement(counts), key_count, shape.buckets),
+    chained_probes: baseline.chained_probes(sharing_pairs(occupancy), key_count, shape.buckets),
+    linear_probes: baseline.linear_probes(
+      displacement(Counts { counts }),
+      key_count,
+      shape.buckets,
+    ),
     example,
   }
 }
 
-fn bucket_counts<K: Key + Copy + Owned>(items: [Hashed<K>], shape: Shape) -> List<Int> {
+fn pair_in_bucket<K: Key + Copy + Owned>(
+  distinct: DistinctKeys<K>,
+  shape: Shape,
+  bucket: Int,
+) -> Pair<K>? {
+  claim if 0 <= bucket < shape.buckets {
+    (result is none) == (shape.counts_of(distinct.hashes())[bucket] <= 1)
+  }
+
+  distinct.pair_where(hash => shape.bucket_of(hash) == bucket)
+}
+
+fn bucket_counts<K: Key + Copy + Owned>(items: [Hashed<K>], shape: Shape) -> List<Size> {
   claim result.size == shape.buckets and result.sum() == items.size
   claim result == shape.counts_of(items.map(item => item.hash))
 
-  var counts = List.filled(shape.buckets, 0)
+  var counts = List.filled(shape.buckets, Size(0))
   for item in items { counts[shape.bucket_of(item.hash)] += 1 }
   counts
 }
 
-fn tally(counts: [Int]) -> List<Occupancy> {
+fn tally(counts: [Size]) -> List<Occupancy> {
   claim result.sum(row => row.keys * row.buckets) == counts.sum()
   claim result.sum(row => row.buckets) == counts.size
   claim every row in result { row.buckets == counts.count(count => count == row.keys) }
-  claim every row in result { counts.has(row.keys) }
+  claim every row in result { counts.has(row.keys) and row.buckets >= 1 }
+  claim every count in counts {
+    any row in result { row.keys == count }
+  }
+
   claim every at in 1..result.size { result[at - 1].keys < result[at].keys }
 
   most = counts.max() else return []
@@ -108,33 +133,54 @@ fn tally(counts: [Int]) -> List<Occupancy> {
     rows[count].buckets += 1
   }
 
+  prove every count in counts {
+    count < rows.size and rows[count].keys == count and rows[count].buckets > 0
+  }
+
   rows.filter(row => row.buckets != 0)
 }
 
-// Counts the keys that aren't the first in their bucket, and the pairs of keys that share one.
-fn count_sharing(occupancy: [Occupancy]) -> (Int, Int) {
-  claim if every row in occupancy { row.keys <= 1 } { result.0 == 0 and result.1 == 0 }
+// Counts the pairs of keys that share a bucket. There may be too many for an Int.
+fn sharing_pairs(occupancy: [Occupancy]) -> F64 {
+  claim if every row in occupancy { row.keys <= 1 } { result == 0.0 }
 
-  var repeats = 0, pairs = 0
+  var pairs = 0.0
   for row in occupancy {
-    if row.keys < 2 { continue }
-    repeats += row.buckets * (row.keys - 1)
-    pairs += row.buckets * row.keys * (row.keys - 1) / 2
+    if row.keys >= 2 {
+      pairs += F64(row.buckets) * F64(row.keys) * F64(row.keys - 1) / 2.0
+    }
   }
 
-  (repeats, pairs)
+  pairs
 }
+
+// A claim keeps the total from overflowing, since a `require` would cost another pass over a table.
+type Counts { counts: [Size] }
+  claim @counts.sum() <= 1 << 48
 
 // Returns the total distance that linear probing pushes the keys past their own buckets. That total
 // is the same in any order of insertion, so it's enough to count the keys that spill over each
 // bucket. Inserting them one by one would take quadratic time on just the hashes that matter.
-fn displacement(counts: [Int]) -> Int {
-  claim if every count in counts { count <= 1 } { result == 0 }
+fn displacement(buckets: Counts) -> i128 {
+  spec is_even = every count in buckets.counts { count <= 1 }
+
+  claim if is_even { result == 0 }
+
+  counts = buckets.counts
 
   // The first lap finds how many keys wrap around from the last bucket to the first.
-  var spilled = 0, total = 0
-  for count in counts { spilled = max(spilled + count - 1, 0) }
-  for count in counts {
+  var spilled = 0, total = i128(0)
+  for at, count in counts {
+    invariant 0 <= spilled <= counts[..at].sum()
+    invariant if is_even { spilled == 0 }
+
+    spilled = max(spilled + count - 1, 0)
+  }
+
+  for at, count in counts {
+    invariant 0 <= spilled <= counts.sum() + counts[..at].sum() and 0 <= total <= at * (1 << 49)
+    invariant if is_even { spilled == 0 and total == 0 }
+
     spilled = max(spilled + count - 1, 0)
     total += spilled
   }

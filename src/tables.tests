@@ -35,7 +35,9 @@ test "a table agrees with inserting the keys one by one" (given: FewKeys) {
   }
 }
 
-test displacement {
+fn displacement_of(counts: [Size]) -> i128 { displacement(Counts { counts }) }
+
+test displacement_of {
   [1, 1, 1, 0]    => 0
   [3, 0, 0, 0]    => 3
   [1, 0, 0, 0, 3] => 5

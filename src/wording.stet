@@ -7,7 +7,7 @@ pub fn number_text(number: F64) -> Text {
     return number.to_fixed(if number < 10.0 { 2 } else { 1 })
   }
 
-  (number.round().to_int() else panic("no measure exceeds the number of keys")).with_commas()
+  number.round().to_int()?.with_commas() else number.to_fixed(0)
 }
 
 test number_text {
@@ -17,13 +17,14 @@ test number_text {
   7.0    => "7"
   31.26  => "31.3"
   1536.6 => "1,537"
+  1e19   => "10000000000000000000"
 }
 
 // Writes rising bit numbers, with each run of them as a range.
 pub fn bits_text(bits: [Int]) -> Text {
   var runs = List<(Int, Int)>()
   for bit in bits {
-    if edit runs.last() is some(run) and run.1 == bit - 1 {
+    if edit runs.last() is some(run) and run.1 < bit and run.1 + 1 == bit {
       run.1 = bit
     } else {
       runs.push((bit, bit))
