@@ -9,7 +9,7 @@
 must not panic
 must terminate
 
-import ./keyspread { Field, Grade, Options, Pair, Report, Spread }
+import ./keyspread { Field, Grade, HashTooWide, InvalidFields, Options, Pair, Report, Spread }
 import ./src/families { families_for }
 import ./src/fields { fits }
 import ./src/findings { tells_of }
@@ -87,6 +87,12 @@ pub fn examine_any_hash(
 ) -> Report<Record> {
   // The builder is only given values that fit the fields, even by a call that goes on to fail.
   claim before record_in(_, values) { fits(values, fields) }
+
+  // A call is refused if its fields are invalid, and otherwise only for a hash that's too wide.
+  claim (fails InvalidFields) == (fields.is_empty() or not fields.all_distinct(field => field.name))
+  claim if every key: Record { hash_in(hashes, key) < 1 << options.hash_bits } {
+    never fails HashTooWide
+  }
 
   // Every family is reported, and counts each distinct key that was built for it once.
   claim if succeeds {

@@ -97,6 +97,8 @@ pub fn random_values(fields: [Field], edit rng: random.Rng) -> List<Int> {
 }
 
 pub fn validate(fields: [Field]) fails InvalidFields {
+  claim fails == (fields.is_empty() or not fields.all_distinct(field => field.name))
+
   if fields.is_empty() { fail :no_fields }
   var names = Set<Text>()
   for field in fields {
