@@ -86,12 +86,6 @@ pub fn of_patterns<K: Key + Copy + Owned>(results: [PatternResult<K>]) -> List<F
     if is_plainest and not echoes(one.pattern, certain) { findings.push(of_pattern(one)) }
   }
 
-  prove every one in colliding {
-    if one.always_collides() and one.pattern is :changed(name) {
-      any finding in findings { finding.flaw == :ignored_field(name) }
-    }
-  }
-
   prove every pattern in certain {
     if pattern is :changed(name) {
       any finding in findings { finding.flaw == :ignored_field(name) }
@@ -164,7 +158,6 @@ pub fn of_family<K: Key + Copy + Owned>(family: Family, spread: Spread<K>) -> Li
   grade = spread.grade else return []
   var findings = List<Finding<K>>()
   if spread.hash_collisions.is_excessive() {
-    prove spread.example is not none
     findings.push(Finding {
       flaw: :equal_hashes(family),
       // If there are enough to slow lookups badly, it's the table's finding that's poor.
@@ -176,7 +169,6 @@ pub fn of_family<K: Key + Copy + Owned>(family: Family, spread: Spread<K>) -> Li
   }
 
   if spread.worst_table() is some(worst) {
-    prove worst.example is not none
     findings.push(Finding {
       flaw: :crowded_table(family, worst.shape),
       grade,

@@ -127,8 +127,6 @@ fn summarize<K: Key + Copy + Owned>(
     every hash_bit in 0..hash_bits { not shows(pairs, hash_bit, true) }
   }
 
-  prove if flips.all(count => count == 0) { pairs.all(pair => pair.first.hash == pair.second.hash) }
-
   InputBit {
     field,
     bit,

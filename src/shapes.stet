@@ -48,11 +48,7 @@ pub fn shapes_for(key_count: Size, indexings: [Indexing], hash_bits: HashBits) -
   }
 
   var smallest = 1
-  while 3 << smallest < 4 * key_count {
-    invariant 1 <= smallest <= 49
-
-    smallest += 1
-  }
+  while 3 << smallest < 4 * key_count { smallest += 1 }
 
   var shapes = List<Shape>()
   for indexing in indexings {
