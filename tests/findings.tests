@@ -116,3 +116,10 @@ test "a product's weak bits are found, though a quarter of its keys share a hash
   report = report_on(wide_and_narrow, key => u64(key[0] * key[1]), few_keys)
   expect flaws(report).has(:weak_input_bits("f0", List.filled_by(32, bit => bit)))
 }
+
+test "a hash bit is weak once half of the input bits bias it" {
+  (unmixed_bits, is_weak) = each((15, false), (16, true))
+  fields = [Field.unsigned("mixed", 16), Field.unsigned("unmixed", unmixed_bits)]
+  report = report_on(fields, key => mix_int(key[0]) ^ u64(key[1]), few_keys)
+  expect flaws(report).any(flaw => flaw is :weak_hash_bits(_)) == is_weak
+}
