@@ -43,3 +43,18 @@ test "swapping the ends of an undirected edge isn't a collision" {
   expect report.patterns.first_where(one => one.pattern == :swapped("x", "y"))?.pairs == 0
   expect report.patterns.all(one => one.example is none and not one.always_collides())
 }
+
+test "a flag that's added to an id, or taken from it, always collides" {
+  fields = [Field.unsigned("id", 32), Field.unsigned("flag", 1)]
+  (sign, pattern) =
+    each((1, Pattern.same_sum("id", "flag")), (-1, Pattern.same_difference("id", "flag")))
+  report =
+    report_on(fields, key => mix_int(key[0] + sign * key[1]) >> 48, Options { hash_bits: 16 })
+  expect report.grade() == :poor and report.findings[0].flaw == :always_collides(pattern)
+}
+
+test "a sum doesn't always collide if it's only the low byte's" {
+  fields = [Field.unsigned("id", 32), Field.unsigned("kind", 8)]
+  expect always_colliding(fields, key => sound([key[0] / 256, key[0] % 256 + key[1]]))
+    == [:swapped("id", "kind")]
+}
