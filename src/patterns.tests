@@ -1,0 +1,64 @@
+import /tests/hashes { sound }
+import ./fields { Width }
+
+fn two_fields(left: Width, right: Width) -> List<Field> {
+  [Field { name: "a", width: left }, Field { name: "b", width: right }]
+}
+
+// Hashes all that a pattern in a and b leaves the same, so that just its own pairs collide.
+fn hash_blind_to(pattern: Pattern, key: [Int]) -> u64 {
+  (a, b) = (i128(key[0]), i128(key[1]))
+  (first, second): (i128, i128) = match pattern {
+    :changed(name) => if name == "a" { (0, b) } else { (a, 0) }
+    :swapped(_, _) => (min(a, b), max(a, b))
+    :repeated(_, _) => if a == b { (0, 0) } else { (a, b) }
+    :same_sum(_, _) => (a + b, 0)
+    :same_difference(_, _) => (a - b, 0)
+    :negated(_, _) => if (a, b) < (-a, -b) { (a, b) } else { (-a, -b) }
+  }
+
+  sound([first, first >> 64, second, second >> 64].map(half => Int.wrap(half)))
+}
+
+// Lists the keys whose values are -1, 0 or 1. If any two keys follow a pattern, two of these do.
+fn smallest_keys(left: Width, right: Width) -> List<List<Int>> {
+  var rows = List<List<Int>>()
+  for a in -1..=1 {
+    for b in -1..=1 {
+      if left.wrap(u64.wrap(a)) == a and right.wrap(u64.wrap(b)) == b { rows.push([a, b]) }
+    }
+  }
+
+  rows
+}
+
+test "each pattern is found in fields of any widths that can follow it" (
+  left: Width,
+  right: Width,
+  seed: u64,
+) {
+  fields = two_fields(left, right)
+  options = Options { trials: 64, seed }
+  for at, one in try_patterns(fields, values => values.list(), _ => 0, options) {
+    hashes = smallest_keys(left, right).map(key => hash_blind_to(one.pattern, key))
+    results =
+      try_patterns(fields, values => values.list(), key => hash_blind_to(one.pattern, key), options)
+    expect results[at].always_collides() == (Set.of(hashes).size < hashes.size)
+  }
+}
+
+test "a pattern doesn't always collide if it spares a quarter of the wider field's values" (
+  narrow: Width,
+  seed: u64,
+) {
+  pattern =
+    each(Pattern.same_sum("a", "b"), Pattern.same_difference("a", "b"), Pattern.negated("a", "b"))
+  fields = two_fields(Width { bits: 64, is_signed: true }, narrow)
+  results = try_patterns(
+    fields,
+    values => values.list(),
+    key => if key[0] >= 1 << 62 { sound(key) } else { hash_blind_to(pattern, key) },
+    Options { trials: 256, seed },
+  )
+  expect not results.any(one => one.pattern == pattern and one.always_collides())
+}
