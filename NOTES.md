@@ -23,6 +23,7 @@
 - Signed fields count outward from 0. A stride stops at the end of its field, and one that's longer than the field is left out.
 - A field or a bit that the key builder drops isn't the hash's fault. The text lists it as not judged, as it does a bit with fewer than 43 independent pairs.
 - Pairs that repeat the same two unequal hashes are one trial of a bit's bias. So a hash with fewer than about a hundred values may leave bits not judged, even weak ones. It can still have ignored or stuck bits.
+- Two fields are only swapped or repeated with values that both hold, so with a narrow field, "always" may be said of very few pairs. Sums, differences and negations use all of each field.
 - An ignored field has one finding of its own, and none for its bits or its patterns with other fields. Of the patterns in the same two fields, only those that collide most often are findings.
 - A narrow hash of a key with very few values may collide by luck, so rule 6 needs enough pairs to rule that out. One pair is enough for 32 bits.
 - An empty list of fields is refused, and so are two fields with the same name.

@@ -58,6 +58,15 @@ pub fn Width.largest(self) -> Int {
   Int.max_value() >> (63 - @magnitude_bits())
 }
 
+// Returns this width, cut to at most `bits`.
+pub fn Width.at_most(self, bits: FieldBits) -> Width {
+  claim every value: Int {
+    if result.holds(value) { @holds(value) }
+  }
+
+  Width { bits: min(@bits, bits), is_signed: @is_signed }
+}
+
 fn Width.magnitude_bits(self) -> Int {
   if @is_signed { @bits - 1 } else { @bits }
 }
@@ -87,6 +96,15 @@ pub fn shared_value(a: Width, b: Width, edit rng: random.Rng) -> Int {
   is_signed = a.is_signed and b.is_signed
   bits = if is_signed { min(a.bits, b.bits) } else { min(a.magnitude_bits(), b.magnitude_bits()) }
   if bits == 0 { 0 } else { Width { bits, is_signed }.wrap(rng.next()) }
+}
+
+// Draws a value, and another that's greater by `step`.
+pub fn Width.values_apart(self, step: Int, edit rng: random.Rng) -> (Int, Int) {
+  require 1 <= step <= @largest() / 2 + 1
+  claim @holds(result.0) and @holds(result.1) and result.1 == result.0 + step
+
+  value = @wrap(rng.next())
+  if value <= @largest() - step { (value, value + step) } else { (value - step, value) }
 }
 
 // Draws a value for each field.

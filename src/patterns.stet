@@ -2,7 +2,7 @@
 
 import random
 import ./baseline { Measure }
-import ./fields { Field, field_pairs, fits, random_values, shared_value }
+import ./fields { Field, Width, field_pairs, fits, random_values, shared_value }
 import ./keys { Pair }
 import ./options { Options }
 
@@ -146,24 +146,13 @@ fn related_rows(
   require placed.applies_to(fields)
   claim fits(result.0, fields) and fits(result.1, fields)
 
-  left = fields[placed.left].width
-  right = fields[placed.right].width
-
   // Half of the pairs have smaller values, so that "always" isn't said of a hash that only
   // mishandles huge ones.
-  shift = if rng.chance(0.5) { 0 } else { rng.below(min(left.bits, right.bits)) }
-  a = shared_value(left, right, edit rng) >> shift
-  b = shared_value(left, right, edit rng) >> shift
-  c = shared_value(left, right, edit rng) >> shift
-
-  // Values are halved where a sum or a negation might not fit.
-  (before, after) = match placed.pattern {
-    :changed(_) | :repeated(_, _) => ((a, a), (b, b))
-    :swapped(_, _) => ((a, b), (b, a))
-    :same_sum(_, _) => ((a / 2 + c / 2, b / 2), (a / 2, b / 2 + c / 2))
-    :same_difference(_, _) => ((a / 2, b / 2), (a / 2 + c / 2, b / 2 + c / 2))
-    :negated(_, _) => ((a / 2, b / 2), (-(a / 2), -(b / 2)))
-  }
+  widest = max(fields[placed.left].width.bits, fields[placed.right].width.bits)
+  bits = if rng.chance(0.5) { widest } else { 1 + rng.below(widest) }
+  left = fields[placed.left].width.at_most(bits)
+  right = fields[placed.right].width.at_most(bits)
+  (before, after) = related_values(placed.pattern, left, right, edit rng)
 
   var first = random_values(fields, edit rng)
   var second = copy first
@@ -172,4 +161,30 @@ fn related_rows(
   second[placed.left] = after.0
   second[placed.right] = after.1
   (first, second)
+}
+
+// Draws the values of a pattern's two fields, for one key and then for the other.
+fn related_values(
+  pattern: Pattern,
+  left: Width,
+  right: Width,
+  edit rng: random.Rng,
+) -> ((Int, Int), (Int, Int)) {
+  // A value that goes in both fields has to fit both.
+  a = shared_value(left, right, edit rng)
+  b = shared_value(left, right, edit rng)
+
+  // These stay in their own fields, so a narrow field doesn't limit a wide one's values.
+  step = 1 + rng.below(min(left.largest(), right.largest()) / 2 + 1)
+  (left_low, left_high) = left.values_apart(step, edit rng)
+  (right_low, right_high) = right.values_apart(step, edit rng)
+
+  match pattern {
+    :changed(_) | :repeated(_, _) => ((a, a), (b, b))
+    :swapped(_, _) => ((a, b), (b, a))
+    :same_sum(_, _) => ((left_high, right_low), (left_low, right_high))
+    :same_difference(_, _) => ((left_low, right_low), (left_high, right_high))
+    // A signed field holds the negation of every value but its lowest.
+    :negated(_, _) => ((left_high, right_high), (-left_high, -right_high))
+  }
 }

@@ -1,5 +1,4 @@
 import /tests/hashes { sound }
-import ./fields { Width }
 
 fn two_fields(left: Width, right: Width) -> List<Field> {
   [Field { name: "a", width: left }, Field { name: "b", width: right }]

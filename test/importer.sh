@@ -41,5 +41,5 @@ fi
 
 out/main > "$work/output.txt"
 grep 'Grade: poor, with 21 findings' "$work/output.txt"
-grep 'keys with x and y swapped had the same hash in 991 of 991' "$work/output.txt"
+grep 'keys with x and y swapped had the same hash in 970 of 970' "$work/output.txt"
 grep 'Ignored field: keys that differ only in x' "$work/output.txt"
