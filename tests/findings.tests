@@ -123,3 +123,19 @@ test "a hash bit is weak once half of the input bits bias it" {
   report = report_on(fields, key => mix_int(key[0]) ^ u64(key[1]), few_keys)
   expect flaws(report).any(flaw => flaw is :weak_hash_bits(_)) == is_weak
 }
+
+test "a 31-bit hash that ignores the order of two flags is poor" {
+  flags = [Field.unsigned("a", 1), Field.unsigned("b", 1)]
+  report = report_on(flags, key => sound(key.sorted()) >> 33, Options { hash_bits: 31 })
+  expect flaws(report) == [:always_collides(:swapped("a", "b"))]
+}
+
+test "a hash that's just a parity bit has stuck bits" {
+  report = report_on([Field.unsigned("id", 32)], key => u64(key[0].count_ones() % 2), few_keys)
+  expect flaws(report).has(:stuck_hash_bits(List.filled_by(63, bit => 1 + bit)))
+}
+
+test "a 32-bit hash of only 64 keys has stuck bits" {
+  report = report_on([Field.unsigned("square", 6)], key => sound(key) >> 32)
+  expect flaws(report).has(:stuck_hash_bits(List.filled_by(32, bit => 32 + bit)))
+}
