@@ -90,3 +90,32 @@ test is_excessive {
   150.0, 0.99e-9 => true
   150.0, 1e-9    => false
 }
+
+// The chance that at least `count` of some tries succeed, worked out one try at a time.
+fn exact_chance(count: Size, tries: Size, each_chance: F64) -> F64 {
+  var at_least = List.filled_by(count + 1, successes => if successes == 0 { 1.0 } else { 0.0 })
+  for _ in 0..tries {
+    for successes in reverse 1..count + 1 {
+      at_least[successes] =
+        each_chance * at_least[successes - 1] + (1.0 - each_chance) * at_least[successes]
+    }
+  }
+
+  at_least[count]
+}
+
+type UpTo64 = Int where 1 <= it <= 64
+
+test "the chance of colliding pairs or stuck bits is a close upper bound" (
+  tries: UpTo64,
+  halvings: UpTo64,
+) {
+  // The least chances are left out, since an F64 can't hold them.
+  for count in 0..=min(tries, 1000 / halvings) {
+    exact = exact_chance(count, tries, 0.5.powi(halvings))
+    slack = if count == tries { 1.001 } else { F64(tries + 1) }
+    for measure in [colliding_pairs(count, tries, halvings), stuck_bits(count, halvings, tries)] {
+      expect 0.999 * exact <= measure.chance <= slack * exact
+    }
+  }
+}

@@ -130,3 +130,20 @@ test "no bit is weak or stuck when a sound hash is given only part of a field" (
     finding => finding.flaw == :ignored_bits("cut", List.filled_by(16 - kept, bit => kept + bit))
   )
 }
+
+test "stuck bits are found in a field of any width, with any number of trials" (
+  width: Width,
+  trials: Few,
+  seed: u64,
+) {
+  // Even in one pair, 57 stuck bits of 64 are more than luck explains.
+  report = report_on(fields_of([width]), key => u64(key[0].count_ones()), Options {
+    keys_per_family: 1,
+    trials,
+    seed,
+  })
+
+  expect report.findings.any(finding => {
+    finding.flaw is :stuck_hash_bits(bits) and bits.count(bit => bit >= 7) == 57
+  })
+}
