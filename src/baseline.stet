@@ -31,6 +31,19 @@ fn event_count(count: Int, expected: F64) -> Measure {
   Measure { observed, expected, chance }
 }
 
+// Measures how many of some independent tries succeeded, each with a chance of 1 in 2^bits. The
+// bound is closer than event_count's, since it also weighs how few tries failed.
+fn success_count(count: Int, tries: Int, bits: Int) -> Measure {
+  observed = F64(count)
+  expected = F64(tries) / 2.0.powi(bits)
+  if count == 0 or observed <= expected { return Measure { observed, expected, chance: 1.0 } }
+
+  failed = F64(tries) - observed
+  var exponent = observed * (expected / observed).ln()
+  if count < tries { exponent += failed * ((F64(tries) - expected) / failed).ln() }
+  Measure { observed, expected, chance: exponent.exp() }
+}
+
 // Whether a bit flipped in a share of the pairs that's too far from half, by Hoeffding's bound. The
 // pairs are worth as much as `trials` independent ones.
 pub fn is_biased(flips: Int, pairs: Int, trials: Int) -> Bool {
@@ -46,12 +59,12 @@ pub fn can_show_bias(trials: Int) -> Bool { is_biased(0, trials, trials) }
 
 // Measures how many of a hash's bits stayed the same in each of some independent pairs of keys.
 pub fn stuck_bits(count: Int, trials: Int, hash_bits: Int) -> Measure {
-  event_count(count, F64(hash_bits) / 2.0.powi(trials))
+  success_count(count, hash_bits, trials)
 }
 
 // Measures how many of some independent pairs of keys had the same hash.
 pub fn colliding_pairs(count: Int, pairs: Int, hash_bits: Int) -> Measure {
-  event_count(count, F64(pairs) / 2.0.powi(hash_bits))
+  success_count(count, pairs, hash_bits)
 }
 
 // Measures how many keys landed in a place that an earlier key had taken. Those events aren't

@@ -44,8 +44,7 @@ fn stuck_bits<K: Key + Copy + Owned>(inputs: [InputBit<K>], hash_bits: [Int]) ->
 
   claim every bit in result { hash_bits.has(bit) }
 
-  tried = inputs.filter(input => baseline.can_show_bias(input.pairs))
-  trials = tried.map(input => input.independent_pairs).max() else return []
+  trials = inputs.map(input => input.independent_pairs).max() else return []
   stuck = hash_bits.filter(bit => inputs.all(input => input.flips[bit] == 0))
   if baseline.stuck_bits(stuck.size, trials, hash_bits.size).is_excessive() { stuck } else { [] }
 }

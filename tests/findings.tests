@@ -127,7 +127,8 @@ test "a hash bit is weak once half of the input bits bias it" {
 test "a 31-bit hash that ignores the order of two flags is poor" {
   flags = [Field.unsigned("a", 1), Field.unsigned("b", 1)]
   report = report_on(flags, key => sound(key.sorted()) >> 33, Options { hash_bits: 31 })
-  expect flaws(report) == [:always_collides(:swapped("a", "b"))]
+  expect flaws(report)
+    == [:always_collides(:swapped("a", "b")), :always_collides(:same_sum("a", "b"))]
 }
 
 test "a hash that's just a parity bit has stuck bits" {
