@@ -140,3 +140,16 @@ test "a 32-bit hash of only 64 keys has stuck bits" {
   report = report_on([Field.unsigned("square", 6)], key => sound(key) >> 32)
   expect flaws(report).has(:stuck_hash_bits(List.filled_by(32, bit => 32 + bit)))
 }
+
+test "a field isn't called ignored because its few pairs happen to collide" {
+  options = Options { trials: each(1024, 1), seed: u64(each(0..8)) }
+  report = report_on([Field.unsigned("suit", 2)], key => u64(key[0].count_ones() % 2), options)
+  expect not flaws(report).has(:ignored_field("suit"))
+}
+
+test "a field isn't called ignored because a huge value in another drowns it" {
+  fields = [Field.unsigned("x", 62), Field.unsigned("y", 16)]
+  report = report_on(fields, key => mix_int(key[0].saturating_mul(1 << 16).saturating_add(key[1])))
+  expect report.spread_of(:counter("y"))?.grade == :good
+  expect flaws(report).has(:sometimes_collides(:changed("y"))) and report.grade() == :poor
+}
