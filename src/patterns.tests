@@ -61,3 +61,44 @@ test "a pattern doesn't always collide if it spares a quarter of the wider field
   )
   expect not results.any(one => one.pattern == pattern and one.always_collides())
 }
+
+type Tiny = Width where it.bits <= 2
+
+test "a pattern doesn't always collide if just one key of tiny fields breaks it" (
+  left: Tiny,
+  right: Tiny,
+  pick: u8,
+  seed: u64,
+) {
+  fields = two_fields(left, right)
+  options = Options { trials: each(1, 64), seed }
+  rows = smallest_keys(left, right)
+  odd = rows[Int(pick) % rows.size]
+  for at, placed in patterns_for(fields) {
+    usual = hash_blind_to(placed.pattern, odd)
+    if rows.count(key => hash_blind_to(placed.pattern, key) == usual) < 2 { continue }
+    results = try_patterns(
+      fields,
+      values => values.list(),
+      key => if key == odd { ~usual } else { hash_blind_to(placed.pattern, key) },
+      options,
+    )
+    expect not results[at].always_collides()
+  }
+}
+
+test "no pattern always collides if it only does so beside another field's larger values" (
+  left: Width,
+  right: Width,
+  other: Width,
+  seed: u64,
+) {
+  fields = two_fields(left, right) + [Field { name: "other", width: other }]
+  results = try_patterns(
+    fields,
+    values => values.list(),
+    key => if -1000 < key[2] < 1000 { sound(key) } else { 0 },
+    Options { trials: each(1, 64), seed },
+  )
+  expect not results.any(one => one.always_collides())
+}
