@@ -24,6 +24,7 @@
 - A field or a bit that the key builder drops isn't the hash's fault. The text lists it as not judged, as it does a bit with fewer than 43 independent pairs.
 - Pairs that repeat the same two unequal hashes are one trial of a bit's bias. So a hash with fewer than about a hundred values may leave bits not judged, even weak ones. It can still have ignored or stuck bits.
 - Two fields are only swapped or repeated with values that both hold, so with a narrow field, "always" may be said of very few pairs. Sums, differences and negations use all of each field.
+- Before a pattern is said to always collide, or a field to be ignored, 1,024 more pairs are tried, with the fields cut to every width. The first that doesn't collide is counted as one more pair, so the pattern only sometimes collides.
 - An ignored field has one finding of its own, and none for its bits or its patterns with other fields. Of the patterns in the same two fields, only those that collide most often are findings.
 - A narrow hash of a key with very few values may collide by luck, so rule 6 needs enough pairs to rule that out. One pair is enough for 30 bits, and two for 15.
 - An empty list of fields is refused, and so are two fields with the same name.

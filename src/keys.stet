@@ -28,11 +28,21 @@ pub type DistinctKeys<K: Key + Copy + Owned> { pub readonly items: List<Hashed<K
     every j in 0..i { @items[j].key != @items[i].key }
   }
 
+// Whether a hash is never too wide, for any key.
+pub spec fn always_fits<K: Key + Copy + Owned>(
+  hash: pure fn(K) -> u64,
+  hash_bits: HashBits,
+) -> Bool {
+  every key: K { hash(key) < 1 << hash_bits }
+}
+
 fn hashed<K: Key + Copy + Owned>(
   key: K,
   hash: pure fn(K) -> u64,
   hash_bits: HashBits,
 ) -> Hashed<K> {
+  claim succeeds == (hash(key) < 1 << hash_bits)
+
   value = hash(key)
   if hash_bits < 64 and value >> hash_bits != 0 { fail HashTooWide { hash: value, hash_bits } }
   Hashed { key, hash: value }
@@ -54,6 +64,7 @@ pub fn distinct<K: Key + Copy + Owned>(
   hash: pure fn(K) -> u64,
   hash_bits: HashBits,
 ) -> DistinctKeys<K> {
+  claim if always_fits(hash, hash_bits) { succeeds }
   claim if succeeds { result.items.size == Set.of(keys).size }
   claim if succeeds { result.hashes() == hashes_of(Set.of(keys), hash) }
   claim if succeeds {
@@ -116,6 +127,7 @@ pub fn disjoint_pairs<K: Key + Copy + Owned>(
   hash: pure fn(K) -> u64,
   hash_bits: HashBits,
 ) -> List<Pair<K>> {
+  claim if always_fits(hash, hash_bits) { succeeds }
   claim if succeeds {
     every pair in result { pair.is_hashed_by(hash) and pair.fits(hash_bits) }
   }

@@ -80,6 +80,7 @@ pub fn measure_mixing<K: Key + Copy + Owned>(
   hash: pure fn(K) -> u64,
   options: Options,
 ) -> List<InputBit<K>> {
+  claim if keys.always_fits(hash, options.hash_bits) { succeeds }
   claim if succeeds {
     every input in result {
       input.flips.size == options.hash_bits

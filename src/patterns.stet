@@ -6,6 +6,9 @@ import ./fields { Field, Width, field_pairs, fits, random_values, shared_value }
 import ./keys { Pair }
 import ./options { Options }
 
+// That makes 1,024 pairs in a search for an exception to a pattern.
+const tries_per_width = 16
+
 // How the two keys of a pair are related. The texts name fields, and all the other fields are the
 // same in both keys.
 pub type Pattern =
@@ -74,6 +77,7 @@ pub fn try_patterns<K: Key + Copy + Owned>(
   hash: pure fn(K) -> u64,
   options: Options,
 ) -> List<PatternResult<K>> {
+  claim if keys.always_fits(hash, options.hash_bits) { succeeds }
   claim if succeeds {
     every one in result {
       if one.example is some(pair) { pair.is_hashed_by(hash) }
@@ -87,7 +91,13 @@ pub fn try_patterns<K: Key + Copy + Owned>(
       (build(first), build(second))
     })
 
-    pairs = keys.disjoint_pairs(candidates, hash, options.hash_bits)
+    var pairs = keys.disjoint_pairs(candidates, hash, options.hash_bits)
+    if not pairs.is_empty()
+        and pairs.all(pair => pair.has_same_hash())
+        and find_exception(placed, fields, build, hash, options) is some(exception) {
+      pairs.push(exception)
+    }
+
     colliding = pairs.count(pair => pair.has_same_hash())
     results.push(PatternResult {
       pattern: placed.pattern,
@@ -98,6 +108,35 @@ pub fn try_patterns<K: Key + Copy + Owned>(
   }
 
   results
+}
+
+// Looks harder for two keys that follow a pattern and don't collide, before "always" is said of it.
+// The trials may be few, and they leave the other fields' values huge, so this tries every width.
+fn find_exception<K: Key + Copy + Owned>(
+  placed: PlacedPattern,
+  fields: [Field],
+  build: pure fn([Int]) -> K,
+  hash: pure fn(K) -> u64,
+  options: Options,
+) -> Pair<K>? {
+  require placed.applies_to(fields)
+  claim if keys.always_fits(hash, options.hash_bits) { succeeds }
+  claim if succeeds and result is some(pair) {
+    pair.is_hashed_by(hash) and not pair.has_same_hash()
+  }
+
+  var rng = random.new(options.seed)
+  for bits in 1..=64 {
+    narrowed = fields.map(field => Field { ..field, width: field.width.at_most(bits) })
+    for _ in 0..tries_per_width {
+      (first, second) = related_rows(placed, narrowed, edit rng)
+      for pair in keys.disjoint_pairs([(build(first), build(second))], hash, options.hash_bits) {
+        if not pair.has_same_hash() { return pair }
+      }
+    }
+  }
+
+  none
 }
 
 // A pattern, with the positions of its fields. If it has one field, both are that field's.

@@ -17,6 +17,18 @@ import ./wording { bits_text, number_text }
 
 pub data FamilySpread<K: Key + Copy + Owned> { family: Family, spread: Spread<K> }
 
+// Whether the spread is that of the distinct keys that are built from the family's rows.
+spec fn FamilySpread.describes_its_keys(
+  self,
+  fields: [Field],
+  build: pure fn([Int]) -> K,
+  hash: pure fn(K) -> u64,
+  options: Options,
+) -> Bool {
+  rows = @family.rows(fields, options.keys_per_family, options.seed)
+  @spread.describes(keys.hashes_of(Set.of(rows.map(row => build(row))), hash))
+}
+
 pub type Report<K: Key + Copy + Owned> {
   pub readonly options: Options,
   // What's wrong with the hash, with the poor findings first. The other fields are the evidence.
@@ -59,12 +71,17 @@ pub fn examine<K: Key + Copy + Owned>(
   hash: pure fn(K) -> u64,
   options: Options,
 ) -> Report<K> {
+  claim if keys.always_fits(hash, options.hash_bits) { succeeds }
   claim if succeeds {
     every finding in result.findings { finding.example.is_hashed_by(hash) }
   }
 
   claim if succeeds {
     every one in result.families { reflects(result.findings, one.spread.grade) }
+  }
+
+  claim if succeeds {
+    every one in result.families { one.describes_its_keys(fields, build, hash, options) }
   }
 
   families = spread_families(fields, build, hash, options)
@@ -130,6 +147,7 @@ fn spread_families<K: Key + Copy + Owned>(
   hash: pure fn(K) -> u64,
   options: Options,
 ) -> List<FamilySpread<K>> {
+  claim if keys.always_fits(hash, options.hash_bits) { succeeds }
   claim if succeeds {
     every one in result {
       one.spread.is_hashed_by(hash)
@@ -139,16 +157,7 @@ fn spread_families<K: Key + Copy + Owned>(
   }
 
   claim if succeeds {
-    every one in result {
-      one.spread.describes(
-        keys.hashes_of(
-          Set.of(
-            one.family.rows(fields, options.keys_per_family, options.seed).map(row => build(row))
-          ),
-          hash,
-        )
-      )
-    }
+    every one in result { one.describes_its_keys(fields, build, hash, options) }
   }
 
   claim if succeeds {
