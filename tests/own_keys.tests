@@ -54,3 +54,9 @@ test "a crowded table is poor once it takes three times the probes" {
   worst = spread.worst_table() else panic("a bucket is overloaded")
   expect worst.slowdown().is_near(slowdown, 0.005) and spread.grade == grade
 }
+
+test "a few keys that take four times the probes are poor" {
+  options = Options { indexings: [:low_bits] }
+  spread = examine_keys(multiples(64, 1), key => u64(((key / 60) << 32) | (key % 60)), options)
+  expect spread.tables.any(filled => filled.slowdown() > 4.0) and spread.grade == :poor
+}
