@@ -119,3 +119,59 @@ test "the chance of colliding pairs or stuck bits is a close upper bound" (
     }
   }
 }
+
+// Adds a multiple of the product of two polynomials to a third.
+fn add_product(edit sum: List<F64>, factor: F64, left: [F64], right: [F64]) {
+  sum.grow_to(left.size + right.size - 1, 0.0)
+  for i, a in left {
+    for j, b in right { sum[i + j] += factor * a * b }
+  }
+}
+
+// The exact chance of each total displacement in a random table that's at most half full (Knuth,
+// "Linear probing and graphs", 1998). Item d of `runs[n]` or `tables[n]` weighs the ways for n keys
+// to be displaced by d in all.
+fn displacement_chances(keys: Size, buckets: Size) -> List<F64> {
+  var runs: List<List<F64>> = [[1.0]], tables: List<List<F64>> = [[1.0]]
+  for n in 1..=keys {
+    // The last key joins two runs, after passing any number of the first one's keys.
+    var run = List<F64>()
+    for first in 0..n {
+      var passed = List<F64>()
+      add_product(edit passed, 1.0, runs[first], List.filled(first + 1, 1.0))
+      add_product(edit run, 1.0 / F64(n), passed, runs[n - 1 - first])
+    }
+
+    runs.push(run)
+
+    // A table has a run before each free bucket, so its series is a power of the runs'.
+    var whole = List<F64>()
+    for size in 1..=n {
+      factor = F64((buckets - keys + 1) * size - n) / F64(n)
+      add_product(edit whole, factor, runs[size], tables[n - size])
+    }
+
+    tables.push(whole)
+  }
+
+  total = tables[keys].sum()
+  tables[keys].map(weight => weight / total)
+}
+
+test "linear probes are excessive only beyond luck, and always far beyond it" {
+  // These are the two larger tables of a family, where a long run stands out the most.
+  (keys, buckets) = each((13, 128), (25, 256), (48, 256), (49, 512), (64, 256), (64, 512))
+  chances = displacement_chances(keys, buckets)
+  var at_least = 0.0, mean = 0.0
+  for displacement, chance in reverse chances {
+    at_least += chance
+    mean += chance * F64(displacement)
+    if linear_probes(displacement, keys, buckets).is_excessive() {
+      expect at_least < 1e-9
+    } else {
+      expect at_least > 1e-12
+    }
+  }
+
+  expect linear_probes(0, keys, buckets).expected.is_near(1.0 + mean / F64(keys), 1e-9)
+}
