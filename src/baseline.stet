@@ -161,13 +161,16 @@ fn expected_displacement(keys: Int, buckets: F64) -> F64 {
 
 // A small excess is close to normal (Flajolet, Poblete and Viola, 1998). A large one is likelier
 // than that suggests, since one long run of full buckets can supply all of it. This blends the two
-// tails. It's an approximation, which the tests compare with random tables.
+// tails. It's an approximation, which the tests compare with exact chances.
 fn displacement_chance(excess: F64, keys: F64, load: F64) -> F64 {
   if excess <= 0.0 { return 1.0 }
   free = 1.0 - load
   variance =
     keys * load * (6.0 - 6.0 * load + 4.0 * load.powi(2) - load.powi(3)) / (12.0 * free.powi(4))
   normal_exponent = excess * excess / (2.0 * variance)
-  long_run_exponent = (8.0 / 3.0 * free.powi(3) * excess).sqrt()
+
+  // Each key that a run gains makes it less likely by a factor of e^run_decay.
+  run_decay = -load.ln() - free
+  long_run_exponent = (8.0 / 3.0 * (2.0 * run_decay).pow(1.5) * excess).sqrt()
   (-1.0 / (1.0 / normal_exponent + 1.0 / long_run_exponent)).exp()
 }
