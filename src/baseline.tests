@@ -175,3 +175,8 @@ test "linear probes are excessive only beyond luck, and always far beyond it" {
 
   expect linear_probes(0, keys, buckets).expected.is_near(1.0 + mean / F64(keys), 1e-9)
 }
+
+test "the fullest bucket of thirty million keys is about 5.5, in a prime table too" {
+  buckets = each(1 << 28, (1 << 28) + 3)
+  expect fullest_bucket(0, 30_000_000, buckets).expected.is_near(5.49, 0.01)
+}
