@@ -180,3 +180,12 @@ test "the fullest bucket of thirty million keys is about 5.5, in a prime table t
   buckets = each(1 << 28, (1 << 28) + 3)
   expect fullest_bucket(0, 30_000_000, buckets).expected.is_near(5.49, 0.01)
 }
+
+type ManyKeys = Int where 10_000 <= it <= 1 << 47
+
+test "doubling a table and its keys adds a little to the fullest bucket" (keys: ManyKeys, gap: u8) {
+  buckets = keys * each(4, 8, 32) / 3 + Int(gap)
+  growth =
+    fullest_bucket(0, 2 * keys, 2 * buckets).expected - fullest_bucket(0, keys, buckets).expected
+  expect 0.0 < growth < 0.5
+}
