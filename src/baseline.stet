@@ -95,20 +95,29 @@ pub fn fullest_bucket(count: Int, keys: Int, buckets: Int) -> Measure {
   }
 }
 
-// Adds up, for each count, the chance that some bucket holds more. It treats the buckets as
-// independent, which they nearly are.
+// Adds up, for each count, the chance that some bucket holds at least that many. It treats the
+// buckets as independent, which they nearly are.
 fn expected_fullest(keys: Int, buckets: F64) -> F64 {
-  var holds_exactly = (1.0 - 1.0 / buckets).powi(keys), holds_at_most = 0.0, expected = 0.0
+  // Item 0 is the chance that a bucket holds exactly one key, item 1 two keys, and so on.
+  var holds_exactly = List<F64>(), chance = none_happens(1.0 / buckets, F64(keys))
   for count in 0..keys {
-    holds_at_most += holds_exactly
-    some_holds_more = if count == 0 { 1.0 } else { 1.0 - holds_at_most.pow(buckets) }
-    expected += some_holds_more
-    holds_exactly *= F64(keys - count) / (F64(count + 1) * (buckets - 1.0))
-    if holds_exactly * buckets < 1e-4 { break }
+    chance *= F64(keys - count) / (F64(count + 1) * (buckets - 1.0))
+    holds_exactly.push(chance)
+    if chance * buckets < 1e-4 { break }
+  }
+
+  // Taking the likelier counts away from 1 would round off the rare ones, which a large table has.
+  var holds_at_least = 0.0, expected = 0.0
+  for at, exactly in reverse holds_exactly {
+    holds_at_least += exactly
+    expected += if at == 0 { 1.0 } else { 1.0 - none_happens(holds_at_least, buckets) }
   }
 
   expected
 }
+
+// The chance that none of some independent events happens, which is (1 - each_chance)^events.
+fn none_happens(each_chance: F64, events: F64) -> F64 { (events * (-each_chance).log1p()).exp() }
 
 // Measures the mean probes to find a key in a chained table, from the number of pairs of keys that
 // share a bucket. That number's variance is below its mean, which gives Chebyshev's bound.
