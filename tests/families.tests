@@ -60,3 +60,11 @@ test "a family counts every key that was asked for, past the default too" {
       == if one.family is :sparse_bits { 1 + 64 + 64 * 63 / 2 } else { 5000 }
   }
 }
+
+test "signed fields are repeated with their negative values too" {
+  fields = [Field.signed("x", 6), Field.signed("y", 6)]
+  report = report_on(fields, key => if key[0] == key[1] and key[0] < 0 { 0 } else { sound(key) })
+  expect report.spread_of(:repeated_fields) is some(spread)
+    and spread.key_count == 64
+    and spread.grade == :poor
+}
