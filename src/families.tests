@@ -60,3 +60,54 @@ test "every two fields get their share of the swaps" {
   expect swaps.keys().sorted() == [[0, 1], [0, 2], [0, 3], [1, 2], [1, 3], [2, 3]]
   expect swaps.all((_, count) => 70 <= count <= 130)
 }
+
+type Narrow = Width where it.bits <= 3
+type NarrowWidths = List<Narrow> where 1 <= it.size <= 3
+
+fn every_row(widths: [Width]) -> List<List<Int>> {
+  var rows: List<List<Int>> = [[]]
+  for width in widths {
+    rows =
+      rows.flat_map(row => List.filled_by(1 << width.bits, raw => row + [width.wrap(u64(raw))]))
+  }
+
+  rows
+}
+
+fn Family.has_row(self, fields: [Field], row: [Int]) -> Bool {
+  nonzero = row.filter(value => value != 0)
+  match self {
+    :counter(name) => Family.stride(name, 1).has_row(fields, row)
+    :stride(name, step) => {
+      value = row[position_of(fields, name)]
+      value % step == 0 and nonzero.size == Int(value != 0)
+    }
+    :grid => true
+    :sparse_bits => {
+      ones = List.filled_by(
+        row.size,
+        at => (u64.wrap(row[at]) <<% (64 - fields[at].width.bits)).count_ones(),
+      )
+      ones.sum() <= 2
+    }
+    :swapped_fields => field_pairs(fields).any(((a, b)) => {
+      fields[a].width.wrap(u64.wrap(row[b])) == row[b]
+        and fields[b].width.wrap(u64.wrap(row[a])) == row[a]
+    })
+    :repeated_fields => Set.of(nonzero).size <= 1 and [0, 2, row.size].has(nonzero.size)
+  }
+}
+
+test "with room to spare, each family has every key of its kind, and no other" (
+  narrow: NarrowWidths,
+  seed: u64,
+) {
+  fields = List.filled_by(narrow.size, at => Field { name: "f{at}", width: narrow[at] })
+  rows = every_row(fields.map(field => field.width))
+  for family in families_for(fields, [2, 3]) {
+    expected = rows.filter(row => family.has_row(fields, row))
+
+    // Swapped rows are drawn at random, so they need many draws for each.
+    expect Set.of(family.rows(fields, 200 * expected.size, seed)) == Set.of(expected)
+  }
+}
