@@ -203,17 +203,28 @@ fn repeated_rows(fields: [Field], count: Count) -> List<List<Int>> {
   for (first, second) in field_pairs(fields) { groups.push([first, second]) }
 
   var rows: List<List<Int>> = [row_with(fields, [], 0)]
-  for value in 1..count {
+  for distance in 1..count {
     invariant every group in groups {
       every at in group { 0 <= at < fields.size }
     }
 
-    groups.retain(group => group.all(at => value <= fields[at].width.largest()))
-    for group in groups {
-      if rows.size == count { return rows }
-      rows.push(row_with(fields, group, value))
+    groups.retain(group => all_hold(fields, group, -distance) or all_hold(fields, group, distance))
+    for value in [-distance, distance] {
+      for group in groups {
+        if rows.size == count { return rows }
+        if all_hold(fields, group, value) { rows.push(row_with(fields, group, value)) }
+      }
     }
   }
 
   rows
+}
+
+fn all_hold(fields: [Field], positions: [Int], value: Int) -> Bool {
+  require every at in positions { 0 <= at < fields.size }
+  claim if result {
+    every at in positions { fields[at].width.holds(value) }
+  }
+
+  positions.all(at => fields[at].width.wrap(u64.wrap(value)) == value)
 }
