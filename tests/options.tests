@@ -35,3 +35,9 @@ test "patterns and bits get the trials that were asked for, past the default too
   // A pattern's pairs are left out when their small values repeat.
   expect report.patterns.all(one => 1200 < one.pairs <= 1500)
 }
+
+test "a stride that's given twice is reported once" {
+  once = report_on(xy, key => u64.wrap(key[0] + key[1]), Options { strides: [4096, 8] })
+  twice = report_on(xy, key => u64.wrap(key[0] + key[1]), Options { strides: [4096, 8, 4096] })
+  expect twice.findings.size == once.findings.size and twice.text() == once.text()
+}
