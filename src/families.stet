@@ -50,7 +50,7 @@ pub fn families_for(fields: [Field], strides: [Stride]) -> List<Family> {
   var families = List<Family>()
   for field in fields {
     families.push(:counter(field.name))
-    for step in strides {
+    for step in Set.of(strides) {
       if step <= field.width.largest() { families.push(:stride(field.name, step)) }
     }
   }
