@@ -61,3 +61,13 @@ test "pairs are worth little if half of them repeat the same two hashes" {
     report_on([Field.unsigned("id", 6)], key => mix_int(min(key[0], 32 + key[0] % 2)), few_keys)
   expect report.mixing[0].independent_pairs == 32 * 32 / (16 * 16 + 16)
 }
+
+test "pairs that repeat two pairs of hashes 49 times each are worth two trials" {
+  report = keyspread.examine(
+    [Field.unsigned("id", 8)],
+    values => values[0] % 196,
+    id => mix_int(id % 4),
+    Options { keys_per_family: 1, trials: 4096 },
+  )
+  expect report.mixing[0].pairs == 98 and report.mixing[0].independent_pairs == 2
+}
