@@ -159,7 +159,7 @@ fn count_independent<K: Key + Copy + Owned>(pairs: [Pair<K>]) -> Int {
   }
 
   squares = colliding + repeats.values().sum(weight => weight * weight)
-  (F64(pairs.size) * (F64(pairs.size) / squares)).to_int_clamped(1, pairs.size)
+  (F64(pairs.size).powi(2) / squares).to_int_clamped(1, pairs.size)
 }
 
 spec fn flips_of<K: Key + Copy + Owned>(pairs: [Pair<K>], hash_bit: Bit) -> Int {
