@@ -102,3 +102,14 @@ test "no pattern always collides if it only does so beside another field's large
   )
   expect not results.any(one => one.always_collides())
 }
+
+fn text_of(pattern: Pattern) -> Text { "{pattern}" }
+
+test text_of {
+  :changed("a")              => "keys that differ only in a"
+  :swapped("a", "b")         => "keys with a and b swapped"
+  :repeated("a", "b")        => "keys with a equal to b"
+  :same_sum("a", "b")        => "keys with the same a + b"
+  :same_difference("a", "b") => "keys with the same a - b"
+  :negated("a", "b")         => "keys with a and b negated"
+}

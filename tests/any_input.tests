@@ -147,3 +147,18 @@ test "stuck bits are found in a field of any width, with any number of trials" (
     finding.flaw is :stuck_hash_bits(bits) and bits.count(bit => bit >= 7) == 57
   })
 }
+
+type ManyWidths = List<Width> where 1 <= it.size <= 8
+
+test "every field is counted, every bit flipped and every two fields swapped" (widths: ManyWidths) {
+  fields = fields_of(widths)
+  report = report_on(fields, key => sound(key), Options { keys_per_family: 2, trials: 1 })
+  patterns = report.patterns.map(one => one.pattern)
+  for at, field in fields {
+    expect report.spread_of(:counter(field.name))?.key_count == 2
+    flipped = report.mixing.filter(input => input.field == field.name and input.pairs == 1)
+    expect flipped.map(input => input.bit) == List.filled_by(field.width.bits, bit => bit)
+    expect patterns.has(:changed(field.name))
+    for earlier in fields[..at] { expect patterns.has(:swapped(earlier.name, field.name)) }
+  }
+}

@@ -60,3 +60,10 @@ test "a few keys that take four times the probes are poor" {
   spread = examine_keys(multiples(64, 1), key => u64(((key / 60) << 32) | (key % 60)), options)
   expect spread.tables.any(filled => filled.slowdown() > 4.0) and spread.grade == :poor
 }
+
+test "one pair of equal hashes is fair for 64 bits, and luck for 32" {
+  (hash_bits, grade) = each((64, Grade.fair), (32, Grade.good))
+  options = Options { hash_bits }
+  spread = examine_keys(multiples(1000, 1), key => mix_int(key % 999) >> (64 - hash_bits), options)
+  expect spread.hash_collisions.observed == 1.0 and spread.grade == grade
+}

@@ -57,3 +57,28 @@ test "bits that couldn't be judged are named" {
   expect text.contains("Not judged: bit 0 of id never changed the key.")
   expect text.contains("Not judged: bits 1-3 of id gave too few keys to show a bias.")
 }
+
+test "each explanation has its own numbers" {
+  report = report_on([Field.unsigned("id", 8)], key => mix_int(key[0] / 8) >> 4)
+  explanations = report.findings.map(finding => finding.explanation)
+  changed = report.patterns[0]
+  expect explanations.has("Ignored bits: flipping bits 0-2 of id never changed the hash.")
+  expect explanations.has(
+    "Sometimes collides: keys that differ only in id had the same hash in "
+      + "{changed.collisions.observed} of {changed.pairs} pairs (random: <0.01)."
+  )
+  expect explanations.has(
+    "Equal hashes on counter in id: 224 of 256 keys repeat a hash (random: <0.01)."
+  )
+  expect explanations.has(
+    "Stuck output: hash bits 60-63 never changed. "
+      + "If the hash is meant to be narrower, set hash_bits."
+  )
+}
+
+test "each indexing has its own column" {
+  options = Options { hash_bits: 16, indexings: [:high_bits, :low_bits], strides: [256] }
+  text = report_on([Field.unsigned("id", 16)], key => u64(key[0]), options).text()
+  expect text.contains("family             keys  same hash  high bits  low bits  grade")
+  expect text.contains("stride 256 in id    256          0       0.9x     43.2x  poor")
+}
