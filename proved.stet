@@ -13,6 +13,7 @@ import ./keyspread { Field, Grade, HashTooWide, InvalidFields, Options, Pair, Re
 import ./src/families { families_for }
 import ./src/fields { fits }
 import ./src/findings { tells_of }
+import ./src/patterns { covers }
 
 pub data Record { id: Int, name: Text }
 
@@ -133,6 +134,9 @@ pub fn examine_any_hash(
       is_genuine(finding.example, hashes) and finding.example_collides()
     }
   }
+
+  // No field is left out of the search for ignored fields, or for an ignored order.
+  claim if succeeds { covers(result.patterns.map(one => one.pattern), fields) }
 
   // A pattern that collided in every pair, beyond luck, is reported, and makes the grade poor.
   claim if succeeds {

@@ -134,10 +134,23 @@ pub fn position_of(fields: [Field], name: Str) -> Int {
 // Lists the positions of every two fields, with the earlier one first.
 pub fn field_pairs(fields: [Field]) -> List<(Int, Int)> {
   claim every pair in result { 0 <= pair.0 < pair.1 < fields.size }
+  claim every later in 0..fields.size {
+    every earlier in 0..later { result.has((earlier, later)) }
+  }
 
   var pairs = List<(Int, Int)>()
   for first in 0..fields.size {
-    for second in first + 1..fields.size { pairs.push((first, second)) }
+    invariant every earlier in 0..first {
+      every later in earlier + 1..fields.size { pairs.has((earlier, later)) }
+    }
+
+    spec before = pairs
+    for second in first + 1..fields.size {
+      invariant every pair in before { pairs.has(pair) }
+      invariant every later in first + 1..second { pairs.has((first, later)) }
+
+      pairs.push((first, second))
+    }
   }
 
   pairs

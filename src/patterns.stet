@@ -71,6 +71,15 @@ pub fn Pattern.field_names(self) -> List<Text> {
   }
 }
 
+// Whether these patterns change each field, and swap every two.
+pub spec fn covers(patterns: [Pattern], fields: [Field]) -> Bool {
+  every later in 0..fields.size {
+    patterns.has(:changed(fields[later].name)) and every earlier in 0..later {
+      patterns.has(:swapped(fields[earlier].name, fields[later].name))
+    }
+  }
+}
+
 pub fn try_patterns<K: Key + Copy + Owned>(
   fields: [Field],
   build: pure fn([Int]) -> K,
@@ -78,6 +87,7 @@ pub fn try_patterns<K: Key + Copy + Owned>(
   options: Options,
 ) -> List<PatternResult<K>> {
   claim if keys.always_fits(hash, options.hash_bits) { succeeds }
+  claim if succeeds { covers(result.map(one => one.pattern), fields) }
   claim if succeeds {
     every one in result {
       if one.example is some(pair) { pair.is_hashed_by(hash) }
@@ -85,7 +95,10 @@ pub fn try_patterns<K: Key + Copy + Owned>(
   }
 
   var rng = random.new(options.seed), results = List<PatternResult<K>>()
-  for placed in patterns_for(fields) {
+  wanted = patterns_for(fields)
+  for at, placed in wanted {
+    invariant results.map(one => one.pattern) == wanted[..at].map(done => done.pattern)
+
     candidates = List.filled_by(options.trials, _ => {
       (first, second) = related_rows(placed, fields, edit rng)
       (build(first), build(second))
@@ -150,6 +163,7 @@ inline fn PlacedPattern.applies_to(self, fields: [Field]) -> Bool {
 
 fn patterns_for(fields: [Field]) -> List<PlacedPattern> {
   claim every placed in result { placed.applies_to(fields) }
+  claim covers(result.map(placed => placed.pattern), fields)
 
   var all = List.filled_by(fields.size, at => PlacedPattern {
     pattern: :changed(fields[at].name),
@@ -157,7 +171,14 @@ fn patterns_for(fields: [Field]) -> List<PlacedPattern> {
     right: at,
   })
 
-  for (left, right) in field_pairs(fields) {
+  pairs = field_pairs(fields)
+  for at, (left, right) in pairs {
+    invariant every done in pairs[..at] {
+      any placed in all {
+        placed.pattern == :swapped(fields[done.0].name, fields[done.1].name)
+      }
+    }
+
     a = fields[left].name
     b = fields[right].name
     var patterns: List<Pattern> = [
@@ -170,7 +191,7 @@ fn patterns_for(fields: [Field]) -> List<PlacedPattern> {
       patterns.push(:negated(a, b))
     }
 
-    for pattern in patterns { all.push(PlacedPattern { pattern, left, right }) }
+    all.append(patterns.map(pattern => PlacedPattern { pattern, left, right }))
   }
 
   all

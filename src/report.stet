@@ -11,7 +11,7 @@ import ./findings { Finding, of_family, of_mixing, of_patterns, tells_of }
 import ./keys
 import ./mixing { InputBit, measure_mixing }
 import ./options { Options }
-import ./patterns { PatternResult, try_patterns }
+import ./patterns { PatternResult, covers, try_patterns }
 import ./spread { Grade, Spread, measure }
 import ./wording { bits_text, number_text }
 
@@ -72,6 +72,7 @@ pub fn examine<K: Key + Copy + Owned>(
   options: Options,
 ) -> Report<K> {
   claim if keys.always_fits(hash, options.hash_bits) { succeeds }
+  claim if succeeds { covers(result.patterns.map(one => one.pattern), fields) }
   claim if succeeds {
     every finding in result.findings { finding.example.is_hashed_by(hash) }
   }
