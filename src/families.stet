@@ -208,23 +208,17 @@ fn repeated_rows(fields: [Field], count: Count) -> List<List<Int>> {
       every at in group { 0 <= at < fields.size }
     }
 
-    groups.retain(group => all_hold(fields, group, -distance) or all_hold(fields, group, distance))
+    // A signed field reaches one further below 0 than above it.
+    groups.retain(group => group.all(at => distance - 1 <= fields[at].width.largest()))
     for value in [-distance, distance] {
       for group in groups {
         if rows.size == count { return rows }
-        if all_hold(fields, group, value) { rows.push(row_with(fields, group, value)) }
+        if group.all(at => fields[at].width.can_hold(value)) {
+          rows.push(row_with(fields, group, value))
+        }
       }
     }
   }
 
   rows
-}
-
-fn all_hold(fields: [Field], positions: [Int], value: Int) -> Bool {
-  require every at in positions { 0 <= at < fields.size }
-  claim if result {
-    every at in positions { fields[at].width.holds(value) }
-  }
-
-  positions.all(at => fields[at].width.wrap(u64.wrap(value)) == value)
 }

@@ -52,6 +52,13 @@ pub fn Width.wrap(self, raw: u64) -> Int {
   if @is_signed { Int.wrap(at_top) >> unused } else { Int(at_top >> unused) }
 }
 
+pub fn Width.can_hold(self, value: Int) -> Bool {
+  claim result == @holds(value)
+
+  smallest = if @is_signed { -@largest() - 1 } else { 0 }
+  smallest <= value <= @largest()
+}
+
 pub fn Width.largest(self) -> Int {
   claim result >= 0 and @holds(result) and not @holds(result + 1)
 
