@@ -151,13 +151,7 @@ pub fn field_pairs(fields: [Field]) -> List<(Int, Int)> {
       every later in earlier + 1..fields.size { pairs.has((earlier, later)) }
     }
 
-    spec before = pairs
-    for second in first + 1..fields.size {
-      invariant every pair in before { pairs.has(pair) }
-      invariant every later in first + 1..second { pairs.has((first, later)) }
-
-      pairs.push((first, second))
-    }
+    for second in first + 1..fields.size { pairs.push((first, second)) }
   }
 
   pairs
