@@ -3,6 +3,10 @@
 ## Open questions
 - SPEC.md doesn't say how many keys are too few for a grade. Here it's fewer than 64 distinct keys, and the caller can change that.
 - SPEC.md doesn't say how the user's table picks a bucket. Three common ways are tried, so a hash can be marked down for a way that its table doesn't use, unless the caller names the right one.
+- Should a narrow hash be compared with a random hash of its own width? Here it's compared with random placement in the whole table, so a sound hash of 13 bits or fewer is marked down unless the caller lowers `keys_per_family`.
+- Should bits be flipped in small keys too? Here they're only flipped in keys from the fields' whole ranges, so a hash that saturates on huge values has "ignored bits" that do count in small keys. The alternative is a milder finding.
+- Should every two fields get a grid of their own? Here one grid is shared, so by default it has about 55 values of each of two fields, and leaves all fields after the twelfth at 0. A well mixed `101 * x + y` is graded good, as is a multiplier of 37 over 14 fields. More grids, or larger ones, would take longer.
+- Should a slow table be a finding even if luck isn't ruled out? Here it isn't, and the estimate for linear probing is cautious for a small table that's half full or more: 64 keys in 128 buckets need 8.3 times the probes, where 4 would rule out luck. The family's two larger tables need 2.7 and 1.8.
 
 ## Rules that must always hold
 1. Keys that are equal count as one key, and no key goes uncounted.
@@ -20,9 +24,9 @@
 - A hash with too few bits to reach all of a table's buckets crowds that table, however random it is.
 - A family with no grade is still measured, but has no findings. Patterns and bits don't depend on `min_keys`, so a tiny key type can still be graded poor.
 - A family has at most one finding for equal hashes, and one for its worst table. The text shows those of the three slowest families, and counts the rest.
-- Signed fields count outward from 0. A stride stops at the end of its field, and one that's longer than the field is left out.
+- Signed fields count outward from 0. A stride stops at the end of its field, and one that's longer than the field, or was already given, is left out.
 - A field or a bit that the key builder drops isn't the hash's fault. The text lists it as not judged, as it does a bit with fewer than 43 independent pairs.
-- Pairs that repeat the same two unequal hashes are one trial of a bit's bias. So a hash with fewer than about a hundred values may leave bits not judged, even weak ones. It can still have ignored or stuck bits.
+- Pairs that repeat the same two unequal hashes are one trial of a bit's bias. So a hash with fewer than about a hundred values may leave bits not judged, even weak ones. It can still have ignored or stuck bits, though the fewer its values, the more bits must be stuck to rule out luck.
 - Two fields are only swapped or repeated with values that both hold, so with a narrow field, "always" may be said of very few pairs. Sums, differences and negations use all of each field.
 - Before a pattern is said to always collide, or a field to be ignored, 1,024 more pairs are tried, with the fields cut to every width. The first that doesn't collide is counted as one more pair, so the pattern only sometimes collides.
 - An ignored field has one finding of its own, and none for its bits or its patterns with other fields. Of the patterns in the same two fields, only those that collide most often are findings.
