@@ -1,12 +1,8 @@
 # Notes
 
 ## Open questions
-- SPEC.md doesn't say how many keys are too few for a grade. Here it's fewer than 64 distinct keys, and the caller can change that.
-- SPEC.md doesn't say how the user's table picks a bucket. Three common ways are tried, so a hash can be marked down for a way that its table doesn't use, unless the caller names the right one.
-- Should a narrow hash be compared with a random hash of its own width? Here it's compared with random placement in the whole table, so a sound hash of 13 bits or fewer is marked down unless the caller lowers `keys_per_family`.
 - Should bits be flipped in small keys too? Here they're only flipped in keys from the fields' whole ranges, so a hash that saturates on huge values has "ignored bits" that do count in small keys. The alternative is a milder finding.
 - Should every two fields get a grid of their own? Here one grid is shared, so by default it has about 55 values of each of two fields, and leaves all fields after the twelfth at 0. A well mixed `101 * x + y` is graded good, as is a multiplier of 37 over 14 fields. More grids, or larger ones, would take longer.
-- Should a slow table be a finding even if luck isn't ruled out? Here it isn't, and the estimate for linear probing is cautious for a small table that's half full or more: 64 keys in 128 buckets need 8.3 times the probes, where 4 would rule out luck. The family's two larger tables need 2.7 and 1.8.
 
 ## Rules that must always hold
 1. Keys that are equal count as one key, and no key goes uncounted.
@@ -18,10 +14,13 @@
 7. My key builder is only given values that fit the fields I described.
 
 ## Other rules
+- By default, a family needs 64 distinct keys for a grade.
+- By default, all three ways to pick a bucket are tried, so a hash can be marked down for a way that its table doesn't use.
+- A slow table is a finding only when luck is ruled out. The estimate for linear probing is cautious for a small table that's half full or more: 64 keys in 128 buckets need 8.3 times the probes, and the family's two larger tables need 2.7 and 1.8.
 - A count or a probe length is only a finding if it's at least 1.5 times random placement's. A bit is only biased if it flips in at most 40% of the pairs, or at least 60%.
 - A hash that's more even than random isn't marked down for that.
 - A family's tables are the smallest power of two that it fills to at most three quarters, and the next two. Prime tables have the next prime up.
-- A hash with too few bits to reach all of a table's buckets crowds that table, however random it is.
+- A narrow hash is compared with random placement in the whole table. If it has too few bits to reach all of the buckets, it crowds that table, however random it is.
 - A family with no grade is still measured, but has no findings. Patterns and bits don't depend on `min_keys`, so a tiny key type can still be graded poor.
 - A family has at most one finding for equal hashes, and one for its worst table. The text shows those of the three slowest families, and counts the rest.
 - Signed fields count outward from 0. A stride stops at the end of its field, and one that's longer than the field, or was already given, is left out.
