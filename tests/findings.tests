@@ -153,3 +153,25 @@ test "a field isn't called ignored because a huge value in another drowns it" {
   expect report.spread_of(:counter("y"))?.grade == :good
   expect flaws(report).has(:sometimes_collides(:changed("y"))) and report.grade() == :poor
 }
+
+const wide_xy: List<Field> = [Field.signed("x", 64), Field.signed("y", 64)]
+
+fn clamping_hash(key: [Int]) -> u64 { sound(key.map(value => value.clamp(-1_000_000, 1_000_000))) }
+
+test "a hash that clamps its fields has weak bits and crowded tables, and ignores nothing" {
+  report = report_on(wide_xy, clamping_hash)
+  expect not flaws(report).any(flaw => flaw is :ignored_bits(_, _) | :ignored_field(_))
+  expect not report.mixing.any(input => input.is_ignored())
+  for name in ["x", "y"] {
+    weak = Flaw.weak_input_bits(name, List.filled_by(63, bit => bit))
+    expect report.findings.first_where(finding => finding.flaw == weak)?.grade == :fair
+  }
+
+  expect report.grade() == :poor and report.findings[0].flaw is :crowded_table(_, _)
+}
+
+test "bits that don't count in small keys either are ignored" {
+  report = report_on([Field.unsigned("id", 16)], key => mix_int(key[0] & 15))
+  expect flaws(report).has(:ignored_bits("id", List.filled_by(12, bit => 4 + bit)))
+  expect report.grade() == :poor
+}
