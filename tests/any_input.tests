@@ -1,15 +1,11 @@
 // Checks the rules on whole reports, for generated fields, options and hashes.
 
 import keyspread { Field, HashBits, Options, Pair, Stride, Width }
-import ./hashes { report_on, sound }
+import ./hashes { fields_of, report_on, sound }
 
 type Widths = List<Width> where 1 <= it.size <= 3
 type Few = Int where 1 <= it <= 200
 type Style = mixed | constant | sum | xor | product | first_only
-
-fn fields_of(widths: [Width]) -> List<Field> {
-  List.filled_by(widths.size, at => Field { name: "f{at}", width: widths[at] })
-}
 
 fn Style.hash(self, key: [Int], hash_bits: HashBits) -> u64 {
   var state: u64 = 1

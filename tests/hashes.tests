@@ -1,8 +1,12 @@
 // Hashes for the tests to examine.
 
-import keyspread { Field, Options, Report }
+import keyspread { Field, Options, Report, Width }
 
 pub const xy: List<Field> = [Field.signed("x", 32), Field.signed("y", 32)]
+
+pub fn fields_of(widths: [Width]) -> List<Field> {
+  List.filled_by(widths.size, at => Field { name: "f{at}", width: widths[at] })
+}
 
 // Examines a hash whose key is just the list of its fields' values.
 pub fn report_on(

@@ -1,0 +1,83 @@
+// Checks what's said of hashes that treat small keys better than large ones.
+
+import keyspread { Field, Options, Report, Width }
+import ./hashes { fields_of, report_on, sound }
+
+type Widths = List<Width> where 1 <= it.size <= 4
+type Trials = Int where 1 <= it <= 64
+
+// What a hash does to a key before it mixes it.
+type Loss = clamps_each_field | drops_large_keys | drops_keys_with_two_bits
+
+fn Loss.hash(self, key: [Int], limit: u16) -> u64 {
+  clamped = key.map(value => value.clamp(-Int(limit), limit))
+  match self {
+    :clamps_each_field => sound(clamped)
+    :drops_large_keys => if clamped == key { sound(key) } else { 0 }
+    :drops_keys_with_two_bits => if key.sum(value => value.count_ones()) < 2 {
+      sound(key)
+    } else {
+      0
+    }
+  }
+}
+
+fn calls_ignored(report: Report<List<Int>>, field: Str, bit: Int) -> Bool {
+  report.mixing.any(input => input.field == field and input.bit == bit and input.is_ignored())
+    or report.findings.any(finding => match finding.flaw {
+      :ignored_field(name) => name == field
+      :ignored_bits(name, bits) => name == field and bits.has(bit)
+      else => false
+    })
+}
+
+fn calls_weak(report: Report<List<Int>>, field: Str, bit: Int) -> Bool {
+  report.findings.any(finding => {
+    finding.flaw is :weak_input_bits(name, bits) and name == field and bits.has(bit)
+  })
+}
+
+test "no bit is called ignored if it changes the hash of the key of all zeros" (
+  widths: Widths,
+  limit: u16,
+  trials: Trials,
+  seed: u64,
+) {
+  loss = each(Loss.all)
+  fields = fields_of(widths)
+  options = Options { keys_per_family: 1, trials, seed }
+  report = report_on(fields, key => loss.hash(key, limit), options)
+  zeros = fields.map(_ => 0)
+  for at, field in fields {
+    for bit in 0..field.width.bits {
+      var flipped = copy zeros
+      flipped[at] = field.width.wrap(1 << bit)
+      if loss.hash(flipped, limit) != loss.hash(zeros, limit) {
+        expect not calls_ignored(report, field.name, bit)
+      }
+    }
+  }
+}
+
+test "a bit that only counts beside small values is weak, and one that never counts is ignored" (
+  width: Width,
+  used_bits: u64,
+  trials: Trials,
+  seed: u64,
+) {
+  (low, high) = each((0, 0), (1, 1000), (-1000, -1))
+  fields = fields_of([width, Width { bits: 64, is_signed: true }])
+  mask = used_bits & (u64.max_value() >> (64 - width.bits))
+  report = report_on(
+    fields,
+    key => sound([if low <= key[1] <= high { key[0] & Int.wrap(mask) } else { 0 }, key[1]]),
+    Options { keys_per_family: 1, trials, seed },
+  )
+  for bit in 0..width.bits {
+    is_used = (mask >> bit) & 1 == 1
+    expect calls_weak(report, "f0", bit) == is_used
+    expect calls_ignored(report, "f0", bit) == not is_used
+  }
+
+  expect not report.findings.any(one => one.flaw is :weak_hash_bits(_) | :stuck_hash_bits(_))
+}
