@@ -1,7 +1,6 @@
 # Notes
 
 ## Open questions
-- Should bits be flipped in small keys too? Here they're only flipped in keys from the fields' whole ranges, so a hash that saturates on huge values has "ignored bits" that do count in small keys. The alternative is a milder finding.
 - Should every two fields get a grid of their own? Here one grid is shared, so by default it has about 55 values of each of two fields, and leaves all fields after the twelfth at 0. A well mixed `101 * x + y` is graded good, as is a multiplier of 37 over 14 fields. More grids, or larger ones, would take longer.
 
 ## Rules that must always hold
@@ -12,6 +11,7 @@
 5. A hash that does as well as random placement isn't blamed for bad luck.
 6. If my hash ignores a field, or the order of two fields, I'm told so.
 7. My key builder is only given values that fit the fields I described.
+8. A bit isn't called ignored if flipping it in the key of all zeros changes my hash, and nor is its field.
 
 ## Other rules
 - By default, a family needs 64 distinct keys for a grade.
@@ -28,6 +28,7 @@
 - Pairs that repeat the same two unequal hashes are one trial of a bit's bias. So a hash with fewer than about a hundred values may leave bits not judged, even weak ones. It can still have ignored or stuck bits, though the fewer its values, the more bits must be stuck to rule out luck.
 - Two fields are only swapped or repeated with values that both hold, so with a narrow field, "always" may be said of very few pairs. Sums, differences and negations use all of each field.
 - Before a pattern is said to always collide, or a field to be ignored, 1,024 more pairs are tried, with the fields cut to every width. The first that doesn't collide is counted as one more pair, so the pattern only sometimes collides.
+- Before a bit or its field is called ignored, the bit is flipped in 257 small keys: all zeros, and four for each width that the fields can be cut to. The first pair whose hashes differ is counted as one more pair. A bit that only counts there is weak, however few its pairs, and doesn't make hash bits weak or stuck.
 - An ignored field has one finding of its own, and none for its bits or its patterns with other fields. Of the patterns in the same two fields, only those that collide most often are findings.
 - A narrow hash of a key with very few values may collide by luck, so rule 6 needs enough pairs to rule that out. One pair is enough for 30 bits, and two for 15.
 - An empty list of fields is refused, and so are two fields with the same name.

@@ -3,7 +3,8 @@
 part of findings
 
 // An ignored input bit would make every hash bit look weak, and a stuck hash bit would do the same
-// to every input bit. So those are reported first, and then set aside.
+// to every input bit. So those are reported first, and then set aside. So is an input bit that only
+// counts in small keys.
 pub fn of_mixing<K: Key + Copy + Owned>(
   inputs: [InputBit<K>],
   hash_bits: Size,
@@ -13,6 +14,7 @@ pub fn of_mixing<K: Key + Copy + Owned>(
 
   names = Set.of(inputs.map(input => input.field))
   used = inputs.filter(input => input.flips.any(count => count > 0))
+  widely_used = used.filter(input => not input.only_counts_in_small_keys)
   all_bits = List.filled_by(hash_bits, bit => bit)
   stuck = stuck_bits(used, all_bits)
   live = all_bits.filter(bit => not stuck.has(bit))
@@ -23,8 +25,8 @@ pub fn of_mixing<K: Key + Copy + Owned>(
     if of_weak_input_bits(name, used, live) is some(finding) { findings.push(finding) }
   }
 
-  if of_stuck_hash_bits(used, stuck) is some(finding) { findings.push(finding) }
-  if of_weak_hash_bits(used, live) is some(finding) { findings.push(finding) }
+  if of_stuck_hash_bits(widely_used, stuck) is some(finding) { findings.push(finding) }
+  if of_weak_hash_bits(widely_used, live) is some(finding) { findings.push(finding) }
   findings
 }
 
@@ -44,7 +46,13 @@ fn stuck_bits<K: Key + Copy + Owned>(inputs: [InputBit<K>], hash_bits: [Int]) ->
 
   claim every bit in result { hash_bits.has(bit) }
 
-  trials = inputs.map(input => input.independent_pairs).max() else return []
+  // A bit that only counts in small keys can show that a hash bit changes, but its many collisions
+  // are no sign that the others are stuck.
+  trials = inputs
+      .filter(input => not input.only_counts_in_small_keys)
+      .map(input => input.independent_pairs)
+      .max()
+    else return []
   stuck = hash_bits.filter(bit => inputs.all(input => input.flips[bit] == 0))
   if baseline.stuck_bits(stuck.size, trials, hash_bits.size).is_excessive() { stuck } else { [] }
 }
@@ -71,8 +79,12 @@ fn of_weak_input_bits<K: Key + Copy + Owned>(
   require are_measured(hash_bits, inputs)
   claim if result is some(finding) { has_example(inputs, finding.example) }
 
-  weak = inputs.filter(input => input.field == name and hash_bits.any(bit => input.is_biased(bit)))
-  (evidence, example) = try worst_bias(weak, hash_bits)
+  weak = inputs.filter(input => {
+    input.field == name
+      and (input.only_counts_in_small_keys or hash_bits.any(bit => input.is_biased(bit)))
+  })
+
+  (evidence, example) = try (small_keys_evidence(weak) else worst_bias(weak, hash_bits))
   bits = weak.map(input => input.bit)
   explanation = "Weak input: {bits_text(bits)} of {name}. {evidence}"
   Finding { flaw: :weak_input_bits(name, bits), grade: :fair, explanation, example }
@@ -102,6 +114,19 @@ fn of_weak_hash_bits<K: Key + Copy + Owned>(
   (evidence, example) = try worst_bias(inputs, weak)
   explanation = "Weak output: hash {bits_text(weak)}. {evidence}"
   Finding { flaw: :weak_hash_bits(weak), grade: :fair, explanation, example }
+}
+
+// Returns a sentence about the bits that only count in small keys, and two keys that collide for
+// want of one. Returns none if there are no such bits.
+fn small_keys_evidence<K: Key + Copy + Owned>(inputs: [InputBit<K>]) -> (Text, Pair<K>)? {
+  claim if result is some((_, example)) { has_example(inputs, example) }
+
+  rare = inputs.filter(input => input.only_counts_in_small_keys)
+  input = try rare.first()
+  evidence = "Flipping {bits_text(rare.map(one => one.bit))} only changed the hash once small keys "
+    + "were tried. Bit {input.bit} changed it in 1 of {input.pairs.with_commas()} pairs."
+
+  (evidence, input.examples[0])
 }
 
 // Finds the input bit and the hash bit that are furthest from an even chance of a flip. Returns a

@@ -52,6 +52,13 @@ pub fn Width.wrap(self, raw: u64) -> Int {
   if @is_signed { Int.wrap(at_top) >> unused } else { Int(at_top >> unused) }
 }
 
+pub fn Width.flip(self, value: Int, bit: Int) -> Int {
+  require 0 <= bit < @bits
+  claim @holds(result)
+
+  @wrap(u64.wrap(value) ^ (1 << bit))
+}
+
 pub fn Width.can_hold(self, value: Int) -> Bool {
   claim result == @holds(value)
 
@@ -114,11 +121,11 @@ pub fn Width.values_apart(self, step: Int, edit rng: random.Rng) -> (Int, Int) {
   if value <= @largest() - step { (value, value + step) } else { (value - step, value) }
 }
 
-// Draws a value for each field.
-pub fn random_values(fields: [Field], edit rng: random.Rng) -> List<Int> {
+// Draws a value for each field, cut to at most `bits`.
+pub fn random_values(fields: [Field], edit rng: random.Rng, bits: FieldBits = 64) -> List<Int> {
   claim fits(result, fields)
 
-  fields.map(field => field.width.wrap(rng.next()))
+  fields.map(field => field.width.at_most(bits).wrap(rng.next()))
 }
 
 pub fn validate(fields: [Field]) fails InvalidFields {

@@ -21,7 +21,8 @@ pub type Flaw =
   | crowded_table(Family, Shape)
   // These bits of a field never change the hash.
   | ignored_bits(Text, List<Int>)
-  // Each of these bits of a field flips some hash bit too seldom or too often.
+  // Each of these bits of a field flips some hash bit too seldom or too often, or only counts in
+  // small keys.
   | weak_input_bits(Text, List<Int>)
   // These bits of the hash never change.
   | stuck_hash_bits(List<Int>)

@@ -120,6 +120,27 @@ pub fn DistinctKeys.hash_collisions(self) -> (Int, Pair<K>?) {
   (@items.size - seen.size, @pair_where(hash => hash == repeated))
 }
 
+// Returns two keys as a pair if their hashes differ, or none if the keys are equal or collide.
+pub fn told_apart<K: Key + Copy + Owned>(
+  first: K,
+  second: K,
+  hash: pure fn(K) -> u64,
+  hash_bits: HashBits,
+) -> Pair<K>? {
+  claim if always_fits(hash, hash_bits) { succeeds }
+  claim if succeeds {
+    (result is none) == (first == second or hash(first) == hash(second))
+  }
+
+  claim if succeeds and result is some(pair) {
+    pair.is_hashed_by(hash) and pair.fits(hash_bits) and not pair.has_same_hash()
+  }
+
+  if first == second { return none }
+  pair = Pair { first: hashed(first, hash, hash_bits), second: hashed(second, hash, hash_bits) }
+  if pair.has_same_hash() { none } else { pair }
+}
+
 // Hashes pairs of keys, leaving out each pair that's equal or reuses a key of an earlier pair. That
 // makes the pairs independent trials, even if the user has only a few different keys.
 pub fn disjoint_pairs<K: Key + Copy + Owned>(

@@ -6,6 +6,9 @@ import ./fields { Field, random_values }
 import ./keys { HashBits, Pair }
 import ./options { Options }
 
+// With the key of all zeros, that makes 257 small keys.
+const small_keys_per_width = 4
+
 // What flipping one bit of one field did to the hashes of random keys. Bit 0 is the lowest.
 pub type InputBit<K: Key + Copy + Owned> {
   pub readonly field: Text,
@@ -18,8 +21,12 @@ pub type InputBit<K: Key + Copy + Owned> {
   pub readonly flips: List<Int>,
   // A few of the pairs, which between them show all that any hash bit was seen to do.
   pub readonly examples: List<Pair<K>>,
+  // Whether the random keys made this bit look ignored, but it changed the hash of a small key.
+  // That pair is counted with the others, and is the only one whose hashes differ.
+  pub readonly only_counts_in_small_keys: Bool = false,
 } where 1 <= flips.size <= 64
   claim examples_match(@examples, @flips, @pairs)
+  claim if @only_counts_in_small_keys { @pairs > 0 }
 
 // Whether each hash bit has an example of a flip if any pair flipped it, and one of no flip if any
 // left it alone. If no bit ever flipped, each example is a collision.
@@ -94,16 +101,58 @@ pub fn measure_mixing<K: Key + Copy + Owned>(
       candidates = List.filled_by(options.trials, _ => {
         var row = random_values(fields, edit rng)
         before = build(row)
-        row[at] = field.width.wrap(u64.wrap(row[at]) ^ (1 << bit))
+        row[at] = field.width.flip(row[at], bit)
         (before, build(row))
       })
 
-      pairs = keys.disjoint_pairs(candidates, hash, options.hash_bits)
-      results.push(summarize(field.name, bit, pairs, options.hash_bits))
+      var pairs = keys.disjoint_pairs(candidates, hash, options.hash_bits)
+      var input = summarize(field.name, bit, pairs, options.hash_bits)
+      if input.is_ignored()
+          and flip_in_small_keys(at, bit, fields, build, hash, options) is some(change) {
+        pairs.push(change)
+        input = summarize(field.name, bit, pairs, options.hash_bits)
+        input.only_counts_in_small_keys = true
+      }
+
+      results.push(input)
     }
   }
 
   results
+}
+
+// Looks for a small key whose hash changes when a bit of the field at `at` is flipped, since a hash
+// that saturates on huge values only uses the bit there. It tries the key of all zeros, and then
+// random keys with the fields cut to every width.
+pub fn flip_in_small_keys<K: Key + Copy + Owned>(
+  at: Int,
+  bit: Int,
+  fields: [Field],
+  build: pure fn([Int]) -> K,
+  hash: pure fn(K) -> u64,
+  options: Options,
+) -> Pair<K>? {
+  require 0 <= at < fields.size and 0 <= bit < fields[at].width.bits
+  claim if keys.always_fits(hash, options.hash_bits) { succeeds }
+  claim if succeeds and result is some(pair) {
+    pair.is_hashed_by(hash) and pair.fits(options.hash_bits) and not pair.has_same_hash()
+  }
+
+  var rng = random.new(options.seed)
+  for attempt in 0..1 + 64 * small_keys_per_width {
+    bits = attempt.ceil_div(small_keys_per_width)
+    var row = if bits == 0 {
+      List.filled(fields.size, 0)
+    } else {
+      random_values(fields, edit rng, bits)
+    }
+
+    before = build(row)
+    row[at] = fields[at].width.flip(row[at], bit)
+    if keys.told_apart(before, build(row), hash, options.hash_bits) is some(pair) { return pair }
+  }
+
+  none
 }
 
 fn summarize<K: Key + Copy + Owned>(

@@ -4,6 +4,7 @@ import random
 import ./baseline { Measure }
 import ./fields { Field, Width, field_pairs, fits, random_values, shared_value }
 import ./keys { Pair }
+import ./mixing { flip_in_small_keys }
 import ./options { Options }
 
 // That makes 1,024 pairs in a search for an exception to a pattern.
@@ -143,8 +144,17 @@ fn find_exception<K: Key + Copy + Owned>(
     narrowed = fields.map(field => Field { ..field, width: field.width.at_most(bits) })
     for _ in 0..tries_per_width {
       (first, second) = related_rows(placed, narrowed, edit rng)
-      for pair in keys.disjoint_pairs([(build(first), build(second))], hash, options.hash_bits) {
-        if not pair.has_same_hash() { return pair }
+      if keys.told_apart(build(first), build(second), hash, options.hash_bits) is some(pair) {
+        return pair
+      }
+    }
+  }
+
+  // To call a field ignored is to say so of each of its bits.
+  if placed.pattern is :changed(_) {
+    for bit in 0..fields[placed.left].width.bits {
+      if flip_in_small_keys(placed.left, bit, fields, build, hash, options) is some(pair) {
+        return pair
       }
     }
   }

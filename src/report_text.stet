@@ -57,7 +57,7 @@ fn finding_text<K: Key + Copy + Owned>(finding: Finding<K>, show: fn(K) -> Text)
 fn unjudged_notes<K: Key + Copy + Owned>(inputs: [InputBit<K>]) -> List<Text> {
   var notes = List<Text>()
   for name, scarce in inputs
-      .filter(input => not input.has_enough_pairs())
+      .filter(input => not input.has_enough_pairs() and not input.only_counts_in_small_keys)
       .group_by(input => input.field) {
     dropped = scarce.filter(input => input.pairs == 0).map(input => input.bit)
     rare = scarce

@@ -175,3 +175,34 @@ test "bits that don't count in small keys either are ignored" {
   expect flaws(report).has(:ignored_bits("id", List.filled_by(12, bit => 4 + bit)))
   expect report.grade() == :poor
 }
+
+test "bits that only count in small keys are explained by the pairs that were tried" {
+  report = report_on(wide_xy, clamping_hash, few_keys)
+  finding = report.findings.first_where(one => one.flaw is :weak_input_bits("x", _))
+    else panic("x has weak bits")
+  expect finding.explanation
+    == "Weak input: bits 0-62 of x. Flipping bits 0-62 only changed the hash once small keys were "
+      + "tried. Bit 0 changed it in 1 of 1,025 pairs."
+  expect finding.example.has_same_hash()
+  expect finding.example.first.key[0] ^ finding.example.second.key[0] == 1
+}
+
+test "a hash bit that only small keys change isn't stuck" {
+  // Random keys only give two hashes. In one trial, luck explains 43 stuck bits, but not 59.
+  (top_bit, is_stuck) = each((4, true), (20, false))
+  report = report_on(wide_xy[..1], key => u64(key[0].clamp(0, 1 << top_bit)), few_keys)
+  higher_bits = Flaw.stuck_hash_bits(List.filled_by(63 - top_bit, bit => top_bit + 1 + bit))
+  found = flaws(report).filter(flaw => flaw is :stuck_hash_bits(_))
+  expect found == List.filled(Int(is_stuck), higher_bits)
+}
+
+test "a field isn't called ignored if it only counts while all the others are 0" {
+  fields = List.filled_by(16, at => Field.unsigned("f{at}", 2))
+  report = report_on(
+    fields,
+    key => if key[1..].all(value => value == 0) { sound(key) } else { sound(key[1..]) },
+    Options { keys_per_family: 1, trials: 8 },
+  )
+  expect flaws(report) == [:sometimes_collides(:changed("f0")), :weak_input_bits("f0", [0, 1])]
+  expect not report.text().contains("Not judged: bits 0-1 of f0")
+}
