@@ -81,3 +81,17 @@ test "a bit that only counts beside small values is weak, and one that never cou
 
   expect not report.findings.any(one => one.flaw is :weak_hash_bits(_) | :stuck_hash_bits(_))
 }
+
+test "no pattern always collides if the hash is sound while the other fields are 0" (
+  left: Width,
+  right: Width,
+  seed: u64,
+) {
+  fields = fields_of([left, right].list() + List.filled(8, Width { bits: 1, is_signed: false }))
+  report = report_on(
+    fields,
+    key => if key[2..].all(flag => flag == 0) { sound(key) } else { sound(key[2..]) },
+    Options { keys_per_family: 1, trials: 4, seed },
+  )
+  expect not report.patterns.any(one => one.always_collides())
+}
