@@ -27,7 +27,7 @@
 - A field or a bit that the key builder drops isn't the hash's fault. The text lists it as not judged, as it does a bit with fewer than 43 independent pairs.
 - Pairs that repeat the same two unequal hashes are one trial of a bit's bias. So a hash with fewer than about a hundred values may leave bits not judged, even weak ones. It can still have ignored or stuck bits, though the fewer its values, the more bits must be stuck to rule out luck.
 - Two fields are only swapped or repeated with values that both hold, so with a narrow field, "always" may be said of very few pairs. Sums, differences and negations use all of each field.
-- Before a pattern is said to always collide, or a field to be ignored, 1,024 more pairs are tried, with the fields cut to every width. The first that doesn't collide is counted as one more pair, so the pattern only sometimes collides.
+- Before a pattern is said to always collide, or a field to be ignored, 1,024 more pairs are tried, with the fields cut to every width, and for one pair of each width, with the other fields at 0. The first that doesn't collide is counted as one more pair, so the pattern only sometimes collides.
 - Before a bit or its field is called ignored, the bit is flipped in 257 small keys: all zeros, and four for each width that the fields can be cut to. The first pair whose hashes differ is counted as one more pair. A bit that only counts there is weak, however few its pairs, and doesn't make hash bits weak or stuck.
 - An ignored field has one finding of its own, and none for its bits or its patterns with other fields. Of the patterns in the same two fields, only those that collide most often are findings.
 - A narrow hash of a key with very few values may collide by luck, so rule 6 needs enough pairs to rule that out. One pair is enough for 30 bits, and two for 15.

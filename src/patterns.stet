@@ -142,8 +142,9 @@ fn find_exception<K: Key + Copy + Owned>(
   var rng = random.new(options.seed)
   for bits in 1..=64 {
     narrowed = fields.map(field => Field { ..field, width: field.width.at_most(bits) })
-    for _ in 0..tries_per_width {
-      (first, second) = related_rows(placed, narrowed, edit rng)
+    for attempt in 0..tries_per_width {
+      // Even when they're cut to one bit, many fields are seldom all 0.
+      (first, second) = related_rows(placed, narrowed, edit rng, among_zeros: attempt == 0)
       if keys.told_apart(build(first), build(second), hash, options.hash_bits) is some(pair) {
         return pair
       }
@@ -207,11 +208,12 @@ fn patterns_for(fields: [Field]) -> List<PlacedPattern> {
   all
 }
 
-// Draws two rows of values that follow a pattern.
+// Draws two rows of values that follow a pattern. The other fields are random, or all 0.
 fn related_rows(
   placed: PlacedPattern,
   fields: [Field],
   edit rng: random.Rng,
+  among_zeros: Bool = false,
 ) -> (List<Int>, List<Int>) {
   require placed.applies_to(fields)
   claim fits(result.0, fields) and fits(result.1, fields)
@@ -224,7 +226,12 @@ fn related_rows(
   right = fields[placed.right].width.at_most(bits)
   (before, after) = related_values(placed.pattern, left, right, edit rng)
 
-  var first = random_values(fields, edit rng)
+  var first = if among_zeros {
+    List.filled(fields.size, 0)
+  } else {
+    random_values(fields, edit rng)
+  }
+
   var second = copy first
   first[placed.left] = before.0
   first[placed.right] = before.1
