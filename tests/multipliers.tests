@@ -4,7 +4,7 @@ import keyspread { Field, Options, Report }
 import ./hashes { mix_int, report_on, sound, xy }
 
 // Lists what the findings say of multipliers, as in "Always 31 * x + y".
-fn named<K: Key + Copy + Owned>(report: Report<K>) -> List<Text> {
+pub fn named<K: Key + Copy + Owned>(report: Report<K>) -> List<Text> {
   report.findings.filter(finding => finding.explanation.contains(" * ")).map(finding => {
     finding.explanation.cut_text(" had ").0.replace("collides: keys with the same ", "")
   })

@@ -1,0 +1,119 @@
+// Checks which multiplier is named, for generated fields, multipliers and hashes.
+
+import keyspread { Options, Width }
+import ./hashes { fields_of, report_on, sound, xy }
+import ./multipliers { named }
+
+type Factor = Int where 2 <= it <= 1024
+type Others = List<Width> where it.size <= 3
+type Trials = Int where 1 <= it <= 32
+
+test "any multiplier is named, wherever its fields are, if two keys can collide by it" (
+  a_width: Width,
+  b_width: Width,
+  others: Others,
+  factor: Factor,
+  is_negative: Bool,
+  trials: Trials,
+  seed: u64,
+) {
+  k = if is_negative { -factor } else { factor }
+  fields =
+    fields_of([a_width, b_width].list() + others).sorted_by(field => sound([field.name[1]], seed))
+  a = fields.find_where(field => field.name == "f0") else panic("f0 is a field")
+  b = fields.find_where(field => field.name == "f1") else panic("f1 is a field")
+  report = report_on(
+    fields,
+    key => {
+      total = i128(k) * key[a] + key[b]
+      var parts = copy key
+      parts[a] = Int.wrap(total)
+      parts[b] = Int.wrap(total >> 64)
+      sound(parts)
+    },
+    Options { keys_per_family: 1, trials, seed },
+  )
+
+  if factor < i128(1) << b_width.bits {
+    expect report.grade() == :poor and named(report) == ["Always {k} * f0 + f1"]
+  } else {
+    expect report.findings.is_empty()
+  }
+}
+
+type Narrow = Width where it.bits <= 5
+type Small = Int where 1 <= it <= 40
+
+fn values_of(width: Width) -> List<Int> {
+  List.filled_by(1 << width.bits, raw => width.wrap(u64(raw)))
+}
+
+// Whether some two keys have the same k * a + b, and all such keys collide. `a` is 0 or 1.
+fn always_collides(k: Int, a: Int, hashes: Map<List<Int>, u64>) -> Bool {
+  groups = hashes.entry_list().group_by(one => k * one.key[a] + one.key[1 - a]).values()
+  groups.size < hashes.size and groups.all(group => group.all(one => one.value == group[0].value))
+}
+
+// Works out from every key's hash what should be named, slowly and by the ticket's words.
+fn should_name(hashes: Map<List<Int>, u64>) -> List<Text> {
+  // These are an ignored field, the sum and the difference.
+  for (k, a) in [(0, 0), (0, 1), (1, 0), (-1, 0)] {
+    if always_collides(k, a, hashes) { return [] }
+  }
+
+  for factor in 2..32 {
+    for (k, a) in [(factor, 0), (factor, 1), (-factor, 0), (-factor, 1)] {
+      if always_collides(k, a, hashes) { return ["Always {k} * f{a} + f{1 - a}"] }
+    }
+  }
+
+  []
+}
+
+test "the multiplier that's said to always collide is the one that a list of every key gives" (
+  left: Narrow,
+  right: Narrow,
+  weights: (i8, i8),
+  modulus: Small,
+  seed: u64,
+) {
+  divisor = each(1, 3, 16)
+  var hashes = Map<List<Int>, u64>()
+  for x in values_of(left) {
+    for y in values_of(right) {
+      total = Int(weights.0) * x + Int(weights.1) * y
+      hashes[[x, y]] = sound([total.floor_div(divisor).floor_mod(modulus)])
+    }
+  }
+
+  report = report_on(
+    fields_of([left, right]),
+    key => hashes.get(key) else panic("every key is listed"),
+    Options { keys_per_family: 1, trials: 64, seed },
+  )
+  expect named(report).filter(text => text.starts_with("Always")) == should_name(hashes)
+}
+
+test "a multiplier is named however little of the total the hash keeps" (
+  factor: Factor,
+  seed: u64,
+) {
+  style = each(0..4)
+  report = report_on(
+    xy,
+    key => {
+      total = factor * key[0] + key[1]
+      sound([
+        match style {
+          0 => total >> 24
+          1 => total.clamp(-100_000, 100_000)
+          2 => Int(sound([total]) % 2)
+          else => Int(sound([total]) % 50 == 0)
+        },
+      ])
+    },
+    Options { keys_per_family: 1, trials: 16, seed },
+  )
+
+  expect named(report) == ["Always {factor} * x + y"]
+}
