@@ -1,17 +1,18 @@
 # Notes
 
 ## Open questions
-- Should every two fields get a grid of their own? Here one grid is shared, so by default it has about 55 values of each of two fields, and leaves all fields after the twelfth at 0. A well mixed `101 * x + y` is graded good, as is a multiplier of 37 over 14 fields. More grids, or larger ones, would take longer.
+None.
 
 ## Rules that must always hold
 1. Keys that are equal count as one key, and no key goes uncounted.
 2. When I'm shown a collision, its two keys are unequal, and my hash really gives them the same hash or the same bucket.
 3. A table's bucket counts add up to the number of distinct keys.
 4. A family with too few keys gets no grade, and every other family gets one.
-5. A hash that does as well as random placement isn't blamed for bad luck.
+5. A hash that does as well as random placement isn't blamed for bad luck, however many multipliers are tried.
 6. If my hash ignores a field, or the order of two fields, I'm told so.
 7. My key builder is only given values that fit the fields I described.
 8. A bit isn't called ignored if flipping it in the key of all zeros changes my hash, and nor is its field.
+9. If my hash combines two fields as `k * a + b`, with k from 2 to 1,024 or -2 to -1,024, and enough of my keys collide by it to rule out luck, I'm told so and the grade is poor.
 
 ## Other rules
 - By default, a family needs 64 distinct keys for a grade.
@@ -30,5 +31,8 @@
 - Before a pattern is said to always collide, or a field to be ignored, 1,024 more pairs are tried, with the fields cut to every width, and for one pair of each width, with the other fields at 0. The first that doesn't collide is counted as one more pair, so the pattern only sometimes collides.
 - Before a bit or its field is called ignored, the bit is flipped in 257 small keys: all zeros, and four for each width that the fields can be cut to. The first pair whose hashes differ is counted as one more pair. A bit that only counts there is weak, however few its pairs, and doesn't make hash bits weak or stuck.
 - An ignored field has one finding of its own, and none for its bits or its patterns with other fields. Of the patterns in the same two fields, only those that collide most often are findings.
+- Two fields have at most one multiplier named. Of those that fit equally well, it's the k nearest 0, then the positive k, then the one with the earlier field as a. None is named if their sum or difference always collides, or if the hash ignores either field or the key builder drops it.
+- Each multiplier is first tried on 16 pairs, or `trials` if that's fewer. If none always collides, one is only measured if it stands out from the others in how often the changes to a and b cancel out. So a hash that just saturates, or has few values, isn't given a multiplier.
+- A multiplier's chance of colliding by luck is multiplied by how many its two fields are wide enough for, which is up to 4,092. So it can need more pairs than another pattern: one is enough for 42 bits, and two for 21.
 - A narrow hash of a key with very few values may collide by luck, so rule 6 needs enough pairs to rule that out. One pair is enough for 30 bits, and two for 15.
 - An empty list of fields is refused, and so are two fields with the same name.

@@ -9,6 +9,7 @@ import ./src/fields { validate }
 import ./src/findings
 import ./src/keys
 import ./src/mixing
+import ./src/multipliers
 import ./src/options
 import ./src/patterns
 import ./src/report
@@ -42,6 +43,7 @@ pub type Shape = shapes.Shape
 pub type BucketCount = shapes.BucketCount
 pub type Occupancy = tables.Occupancy
 pub type Pattern = patterns.Pattern
+pub type Factor = multipliers.Factor
 pub type PatternResult<K: Key + Copy + Owned> = patterns.PatternResult<K>
 pub type InputBit<K: Key + Copy + Owned> = mixing.InputBit<K>
 pub type Measure = baseline.Measure

@@ -17,8 +17,14 @@ pub fn Measure.is_excessive(self) -> Bool {
   @chance < false_alarm_chance and @observed >= excessive_ratio * @expected
 }
 
+// Allows for this being the worst of several numbers, any of which could have been unlucky.
+pub fn Measure.as_worst_of(self, count: Int) -> Measure {
+  if count <= 1 or @chance == 1.0 { return self }
+  Measure { ..self, chance: min(1.0, @chance * F64(count)) }
+}
+
 // Measures a count of independent events, by the Chernoff bound.
-fn event_count(count: Int, expected: F64) -> Measure {
+pub fn event_count(count: Int, expected: F64) -> Measure {
   claim if count == 0 { not result.is_excessive() }
 
   observed = F64(count)

@@ -62,8 +62,14 @@ pub fn Width.flip(self, value: Int, bit: Int) -> Int {
 pub fn Width.can_hold(self, value: Int) -> Bool {
   claim result == @holds(value)
 
-  smallest = if @is_signed { -@largest() - 1 } else { 0 }
-  smallest <= value <= @largest()
+  @smallest() <= value <= @largest()
+}
+
+// The largest Int that two values can differ by.
+pub fn Width.longest_step(self) -> Int { Int.max_value() >> max(63 - @bits, 0) }
+
+fn Width.smallest(self) -> Int {
+  if @is_signed { -@largest() - 1 } else { 0 }
 }
 
 pub fn Width.largest(self) -> Int {
@@ -121,11 +127,29 @@ pub fn Width.values_apart(self, step: Int, edit rng: random.Rng) -> (Int, Int) {
   if value <= @largest() - step { (value, value + step) } else { (value - step, value) }
 }
 
+// Returns the value nearest to `start` that has room for a step, and where that step ends.
+pub fn Width.step_near(self, start: Int, step: Int) -> (Int, Int) {
+  require -@longest_step() <= step <= @longest_step()
+  claim @holds(result.0) and @holds(result.1) and result.1 == result.0 + step
+
+  value = start.clamp(@smallest() - min(step, 0), @largest() - max(step, 0))
+  (value, value + step)
+}
+
 // Draws a value for each field, cut to at most `bits`.
 pub fn random_values(fields: [Field], edit rng: random.Rng, bits: FieldBits = 64) -> List<Int> {
   claim fits(result, fields)
 
   fields.map(field => field.width.at_most(bits).wrap(rng.next()))
+}
+
+// Returns a row with new values at two positions.
+pub fn with_values(take row: List<Int>, left: Int, right: Int, values: (Int, Int)) -> List<Int> {
+  require 0 <= left < row.size and 0 <= right < row.size
+
+  row[left] = values.0
+  row[right] = values.1
+  row
 }
 
 pub fn validate(fields: [Field]) fails InvalidFields {

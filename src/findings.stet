@@ -70,7 +70,7 @@ pub fn of_patterns<K: Key + Copy + Owned>(results: [PatternResult<K>]) -> List<F
   certain = colliding.filter(one => one.always_collides()).map(one => one.pattern)
   var highest_rates = Map<List<Text>, F64>()
   for one in colliding {
-    edit highest = highest_rates.get_or_insert(one.pattern.field_names(), 0.0)
+    edit highest = highest_rates.get_or_insert(one.pattern.field_names().sorted(), 0.0)
     highest = max(highest, one.collision_rate())
   }
 
@@ -82,8 +82,8 @@ pub fn of_patterns<K: Key + Copy + Owned>(results: [PatternResult<K>]) -> List<F
       }
     }
 
-    is_plainest =
-      one.always_collides() or highest_rates.get(one.pattern.field_names()) == one.collision_rate()
+    is_plainest = one.always_collides()
+      or highest_rates.get(one.pattern.field_names().sorted()) == one.collision_rate()
     if is_plainest and not echoes(one.pattern, certain) { findings.push(of_pattern(one)) }
   }
 

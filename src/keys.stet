@@ -36,7 +36,7 @@ pub spec fn always_fits<K: Key + Copy + Owned>(
   every key: K { hash(key) < 1 << hash_bits }
 }
 
-fn hashed<K: Key + Copy + Owned>(
+pub fn hashed<K: Key + Copy + Owned>(
   key: K,
   hash: pure fn(K) -> u64,
   hash_bits: HashBits,

@@ -2,9 +2,14 @@
 
 import random
 import ./baseline { Measure }
-import ./fields { Field, Width, field_pairs, fits, random_values, shared_value }
+import ./fields {
+  Field, FieldBits, Width, field_pairs, fits, random_values, shared_value, with_values,
+}
 import ./keys { Pair }
 import ./mixing { flip_in_small_keys }
+import ./multipliers {
+  Factor, can_offset, likeliest_multiplier, multipliers_for, offsetting_values,
+}
 import ./options { Options }
 
 // That makes 1,024 pairs in a search for an exception to a pattern.
@@ -25,6 +30,8 @@ pub type Pattern =
   | same_difference(Text, Text)
   // (a, b) and (-a, -b)
   | negated(Text, Text)
+  // (a + c, b) and (a, b + k * c), which have the same k * a + b. It holds k, a and b.
+  | same_weighted_sum(Factor, Text, Text)
 
 Pattern is Shown {
   fn text(self) -> Text {
@@ -35,6 +42,7 @@ Pattern is Shown {
       :same_sum(a, b) => "keys with the same {a} + {b}"
       :same_difference(a, b) => "keys with the same {a} - {b}"
       :negated(a, b) => "keys with {a} and {b} negated"
+      :same_weighted_sum(k, a, b) => "keys with the same {k} * {a} + {b}"
     }
   }
 }
@@ -68,7 +76,8 @@ pub fn Pattern.field_names(self) -> List<Text> {
       | :repeated(a, b)
       | :same_sum(a, b)
       | :same_difference(a, b)
-      | :negated(a, b) => [a, b]
+      | :negated(a, b)
+      | :same_weighted_sum(_, a, b) => [a, b]
   }
 }
 
@@ -100,28 +109,93 @@ pub fn try_patterns<K: Key + Copy + Owned>(
   for at, placed in wanted {
     invariant results.map(one => one.pattern) == wanted[..at].map(done => done.pattern)
 
-    candidates = List.filled_by(options.trials, _ => {
-      (first, second) = related_rows(placed, fields, edit rng)
-      (build(first), build(second))
-    })
+    results.push(try_pattern(placed, fields, build, hash, options, edit rng))
+  }
 
-    var pairs = keys.disjoint_pairs(candidates, hash, options.hash_bits)
-    if not pairs.is_empty()
-        and pairs.all(pair => pair.has_same_hash())
-        and find_exception(placed, fields, build, hash, options) is some(exception) {
-      pairs.push(exception)
+  certain = Set.of(results.filter(one => one.always_collides()).map(one => one.pattern))
+  results + try_multipliers(certain, fields, build, hash, options, edit rng)
+}
+
+// Returns at most one result for every two fields, and only if it collides beyond luck. `certain`
+// has the other patterns that always collide.
+fn try_multipliers<K: Key + Copy + Owned>(
+  certain: Set<Pattern>,
+  fields: [Field],
+  build: pure fn([Int]) -> K,
+  hash: pure fn(K) -> u64,
+  options: Options,
+  edit rng: random.Rng,
+) -> List<PatternResult<K>> {
+  claim if keys.always_fits(hash, options.hash_bits) { succeeds }
+  claim if succeeds {
+    every one in result {
+      if one.example is some(pair) { pair.is_hashed_by(hash) }
+    }
+  }
+
+  // No multiplier is to blame if the hash ignores a field, or the key builder drops it.
+  is_used = List.filled_by(fields.size, at => {
+    placed = PlacedPattern { pattern: :changed(fields[at].name), left: at, right: at }
+    find_exception(placed, fields, build, hash, options) is not none
+  })
+
+  var results = List<PatternResult<K>>()
+  for (earlier, later) in field_pairs(fields) {
+    (a, b) = (fields[earlier].name, fields[later].name)
+    if not (is_used[earlier] and is_used[later]) { continue }
+    if certain.has(:same_sum(a, b)) or certain.has(:same_difference(a, b)) { continue }
+
+    found = likeliest_multiplier(earlier, later, fields, build, hash, options) else continue
+    placed = PlacedPattern {
+      pattern: :same_weighted_sum(found.k, fields[found.a].name, fields[found.b].name),
+      left: found.a,
+      right: found.b,
     }
 
-    colliding = pairs.count(pair => pair.has_same_hash())
-    results.push(PatternResult {
-      pattern: placed.pattern,
-      pairs: pairs.size,
-      collisions: baseline.colliding_pairs(colliding, pairs.size, options.hash_bits),
-      example: pairs.first_where(pair => pair.has_same_hash()),
-    })
+    picked_from = multipliers_for(earlier, later, fields).size
+    one = try_pattern(placed, fields, build, hash, options, edit rng, picked_from)
+    if one.collisions.is_excessive() { results.push(one) }
   }
 
   results
+}
+
+// Measures one pattern. If it was picked as the likeliest of many, each of them had a chance to
+// collide by luck, since a narrow key type has no fresh pairs to measure it on.
+fn try_pattern<K: Key + Copy + Owned>(
+  placed: PlacedPattern,
+  fields: [Field],
+  build: pure fn([Int]) -> K,
+  hash: pure fn(K) -> u64,
+  options: Options,
+  edit rng: random.Rng,
+  picked_from: Int = 1,
+) -> PatternResult<K> {
+  require placed.applies_to(fields)
+  claim if keys.always_fits(hash, options.hash_bits) { succeeds }
+  claim if succeeds { result.pattern == placed.pattern }
+  claim if succeeds and result.example is some(pair) { pair.is_hashed_by(hash) }
+
+  candidates = List.filled_by(options.trials, _ => {
+    (first, second) = related_rows(placed, fields, edit rng)
+    (build(first), build(second))
+  })
+
+  var pairs = keys.disjoint_pairs(candidates, hash, options.hash_bits)
+  if not pairs.is_empty()
+      and pairs.all(pair => pair.has_same_hash())
+      and find_exception(placed, fields, build, hash, options) is some(exception) {
+    pairs.push(exception)
+  }
+
+  colliding = pairs.count(pair => pair.has_same_hash())
+  collisions = baseline.colliding_pairs(colliding, pairs.size, options.hash_bits)
+  PatternResult {
+    pattern: placed.pattern,
+    pairs: pairs.size,
+    collisions: collisions.as_worst_of(picked_from),
+    example: pairs.first_where(pair => pair.has_same_hash()),
+  }
 }
 
 // Looks harder for two keys that follow a pattern and don't collide, before "always" is said of it.
@@ -141,10 +215,9 @@ fn find_exception<K: Key + Copy + Owned>(
 
   var rng = random.new(options.seed)
   for bits in 1..=64 {
-    narrowed = fields.map(field => Field { ..field, width: field.width.at_most(bits) })
     for attempt in 0..tries_per_width {
       // Even when they're cut to one bit, many fields are seldom all 0.
-      (first, second) = related_rows(placed, narrowed, edit rng, among_zeros: attempt == 0)
+      (first, second) = related_rows(placed, fields, edit rng, bits, among_zeros: attempt == 0)
       if keys.told_apart(build(first), build(second), hash, options.hash_bits) is some(pair) {
         return pair
       }
@@ -167,9 +240,11 @@ fn find_exception<K: Key + Copy + Owned>(
 data PlacedPattern { pattern: Pattern, left: Int, right: Int }
 
 inline fn PlacedPattern.applies_to(self, fields: [Field]) -> Bool {
-  0 <= @left <= @right < fields.size
-    and (@pattern is not :negated(_, _)
-      or (fields[@left].width.is_signed and fields[@right].width.is_signed))
+  0 <= @left < fields.size and 0 <= @right < fields.size and match @pattern {
+    :negated(_, _) => fields[@left].width.is_signed and fields[@right].width.is_signed
+    :same_weighted_sum(k, _, _) => can_offset(fields[@right].width, k)
+    else => true
+  }
 }
 
 fn patterns_for(fields: [Field]) -> List<PlacedPattern> {
@@ -208,11 +283,13 @@ fn patterns_for(fields: [Field]) -> List<PlacedPattern> {
   all
 }
 
-// Draws two rows of values that follow a pattern. The other fields are random, or all 0.
+// Draws two rows of values that follow a pattern, with the fields cut to `most_bits`. The other
+// fields are random, or all 0.
 fn related_rows(
   placed: PlacedPattern,
   fields: [Field],
   edit rng: random.Rng,
+  most_bits: FieldBits = 64,
   among_zeros: Bool = false,
 ) -> (List<Int>, List<Int>) {
   require placed.applies_to(fields)
@@ -220,33 +297,35 @@ fn related_rows(
 
   // Half of the pairs have smaller values, so that "always" isn't said of a hash that only
   // mishandles huge ones.
-  widest = max(fields[placed.left].width.bits, fields[placed.right].width.bits)
+  (left, right) = (fields[placed.left].width, fields[placed.right].width)
+  widest = min(max(left.bits, right.bits), most_bits)
   bits = if rng.chance(0.5) { widest } else { 1 + rng.below(widest) }
-  left = fields[placed.left].width.at_most(bits)
-  right = fields[placed.right].width.at_most(bits)
-  (before, after) = related_values(placed.pattern, left, right, edit rng)
+  (before, after) = related_values(placed.pattern, left, right, bits, edit rng)
 
-  var first = if among_zeros {
+  row = if among_zeros {
     List.filled(fields.size, 0)
   } else {
-    random_values(fields, edit rng)
+    random_values(fields, edit rng, most_bits)
   }
 
-  var second = copy first
-  first[placed.left] = before.0
-  first[placed.right] = before.1
-  second[placed.left] = after.0
-  second[placed.right] = after.1
-  (first, second)
+  (
+    with_values(row, placed.left, placed.right, before),
+    with_values(row, placed.left, placed.right, after),
+  )
 }
 
-// Draws the values of a pattern's two fields, for one key and then for the other.
+// Draws the values of a pattern's two fields, cut to `bits`, for one key and then for the other.
 fn related_values(
   pattern: Pattern,
-  left: Width,
-  right: Width,
+  whole_left: Width,
+  whole_right: Width,
+  bits: FieldBits,
   edit rng: random.Rng,
 ) -> ((Int, Int), (Int, Int)) {
+  require if pattern is :same_weighted_sum(k, _, _) { can_offset(whole_right, k) }
+
+  (left, right) = (whole_left.at_most(bits), whole_right.at_most(bits))
+
   // A value that goes in both fields has to fit both.
   a = shared_value(left, right, edit rng)
   b = shared_value(left, right, edit rng)
@@ -263,5 +342,11 @@ fn related_values(
     :same_difference(_, _) => ((left_low, right_low), (left_high, right_high))
     // A signed field holds the negation of every value but its lowest.
     :negated(_, _) => ((left_high, right_high), (-left_high, -right_high))
+    // Only the first key is cut, since the second has to be at least k away. At one bit it's 0,
+    // so that the search for an exception always tries the key of all zeros.
+    :same_weighted_sum(k, _, _) => {
+      start = if bits == 1 { (0, 0) } else { (left.wrap(rng.next()), right.wrap(rng.next())) }
+      offsetting_values(k, start, whole_left, whole_right, bits, edit rng)
+    }
   }
 }

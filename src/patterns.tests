@@ -14,6 +14,7 @@ fn hash_blind_to(pattern: Pattern, key: [Int]) -> u64 {
     :same_sum(_, _) => (a + b, 0)
     :same_difference(_, _) => (a - b, 0)
     :negated(_, _) => if (a, b) < (-a, -b) { (a, b) } else { (-a, -b) }
+    :same_weighted_sum(k, name, _) => (if name == "a" { k * a + b } else { k * b + a }, 0)
   }
 
   sound([first, first >> 64, second, second >> 64].map(half => Int.wrap(half)))
@@ -106,10 +107,11 @@ test "no pattern always collides if it only does so beside another field's large
 fn text_of(pattern: Pattern) -> Text { "{pattern}" }
 
 test text_of {
-  :changed("a")              => "keys that differ only in a"
-  :swapped("a", "b")         => "keys with a and b swapped"
-  :repeated("a", "b")        => "keys with a equal to b"
-  :same_sum("a", "b")        => "keys with the same a + b"
-  :same_difference("a", "b") => "keys with the same a - b"
-  :negated("a", "b")         => "keys with a and b negated"
+  :changed("a")                      => "keys that differ only in a"
+  :swapped("a", "b")                 => "keys with a and b swapped"
+  :repeated("a", "b")                => "keys with a equal to b"
+  :same_sum("a", "b")                => "keys with the same a + b"
+  :same_difference("a", "b")         => "keys with the same a - b"
+  :negated("a", "b")                 => "keys with a and b negated"
+  :same_weighted_sum(-397, "b", "a") => "keys with the same -397 * b + a"
 }

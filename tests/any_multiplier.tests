@@ -1,6 +1,6 @@
 // Checks which multiplier is named, for generated fields, multipliers and hashes.
 
-import keyspread { Options, Width }
+import keyspread { Field, HashBits, Options, Width }
 import ./hashes { fields_of, report_on, sound, xy }
 import ./multipliers { named }
 
@@ -116,4 +116,49 @@ test "a multiplier is named however little of the total the hash keeps" (
   )
 
   expect named(report) == ["Always {factor} * x + y"]
+}
+
+type Medium = Width where it.bits <= 12
+
+test "a sound hash of any width has no multiplier" (
+  left: Medium,
+  right: Medium,
+  hash_bits: HashBits,
+  seed: u64,
+) {
+  options = Options { hash_bits, keys_per_family: 1, trials: 64, seed }
+  report = report_on(fields_of([left, right]), key => sound(key, seed) >> (64 - hash_bits), options)
+  expect not report.patterns.any(one => one.pattern is :same_weighted_sum(_, _, _))
+}
+
+// Which keys a hash treats better than the rest.
+type Spared = all_zeros | small_values | large_values | negative_y | small_other | large_other
+
+fn Spared.has(self, key: [Int]) -> Bool {
+  is_small = key[..2].all(value => -5000 < value < 5000)
+  match self {
+    :all_zeros => key == [0, 0, 0]
+    :small_values => is_small
+    :large_values => not is_small
+    :negative_y => key[1] < 0
+    :small_other => -1000 < key[2] < 1000
+    :large_other => not (-1000 < key[2] < 1000)
+  }
+}
+
+test "a multiplier that spares some keys sometimes collides" (
+  factor: Factor,
+  is_negative: Bool,
+  seed: u64,
+) {
+  spared = each(Spared.all)
+  k = if is_negative { -factor } else { factor }
+
+  // About half of the other field's values are small, so these few trials meet both kinds.
+  report = report_on(
+    xy + [Field.signed("other", 12)],
+    key => if spared.has(key) { sound(key) } else { sound([k * key[0] + key[1], key[2]], 1) },
+    Options { keys_per_family: 1, trials: 128, seed },
+  )
+  expect named(report) == ["Sometimes {k} * x + y"]
 }

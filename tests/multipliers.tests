@@ -1,7 +1,9 @@
 // Checks what's said of hashes that combine two fields as k * a + b.
 
-import keyspread { Field, Options, Report }
+import keyspread { Field, Flaw, Options, Report }
 import ./hashes { mix_int, report_on, sound, xy }
+
+const few_keys = Options { keys_per_family: 1 }
 
 // Lists what the findings say of multipliers, as in "Always 31 * x + y".
 pub fn named<K: Key + Copy + Owned>(report: Report<K>) -> List<Text> {
@@ -21,6 +23,11 @@ test "a small multiplier is poor, and is named" {
 test "a negative multiplier of the later field is named" {
   report = report_on(xy, key => mix_int(key[0] - 397 * key[1]))
   expect report.grade() == :poor and named(report) == ["Always -397 * y + x"]
+
+  finding = report.findings[0]
+  (first, second) = (finding.example.first.key, finding.example.second.key)
+  expect finding.flaw == :always_collides(:same_weighted_sum(-397, "y", "x"))
+  expect first != second and first[0] - 397 * first[1] == second[0] - 397 * second[1]
 }
 
 test "a fold of fourteen fields has a finding for every two neighbors" {
@@ -64,4 +71,87 @@ test "no multiplier is named beside a sum or a difference" {
   report = report_on(xy, key => mix_int((key[0] + sign * key[1]) & 255))
   expect report.text().contains("Always collides: keys with the same {text}")
   expect named(report).is_empty()
+}
+
+test "a tie goes to the positive multiplier, and then to the earlier field" {
+  // Modulo 256, 128 is -128. Modulo 26, 5 * -5 is 1, and modulo 24, so is 5 * 5.
+  (k, modulus, expected) =
+    each((-128, 256, "128 * x + y"), (-5, 26, "5 * y + x"), (5, 24, "5 * x + y"))
+  report = report_on(xy, key => mix_int((k * key[0] + key[1]).floor_mod(modulus)), few_keys)
+  expect named(report) == ["Always {expected}"]
+}
+
+test "a multiplier past the limit isn't found, and nor are two weights" {
+  (x_weight, y_weight) = each((1025, 1), (-1025, 1), (1237, 1), (101, 103))
+  report = report_on(xy, key => mix_int(x_weight * key[0] + y_weight * key[1]))
+
+  // 1,025 has just two bits set, so a family happens to reach it.
+  expect (report.grade() == :good) == (x_weight.abs() != 1025)
+  for finding in report.findings {
+    expect finding.flaw is :equal_hashes(:sparse_bits) | :crowded_table(:sparse_bits, _)
+  }
+}
+
+test "a field that's ignored or dropped has no multiplier, though 256 * x + y collides" {
+  expect named(report_on(xy, key => mix_int(key[1] & 255), few_keys)).is_empty()
+  expect named(keyspread.examine(xy, values => values[1], y => mix_int(y & 255), few_keys))
+    .is_empty()
+}
+
+test "a multiplier that makes equal keys doesn't hide one that makes collisions" {
+  report = keyspread.examine(xy, values => 31 * values[0] + values[1], key => mix_int(key & 255))
+  expect named(report) == ["Always -33 * y + x"]
+}
+
+test "a multiplier of either field hides the rarer patterns in the same two" {
+  a = each(0, 1)
+  report = report_on(xy, key => mix_int((6 * key[a] + key[1 - a]) & 255), few_keys)
+  expect report.findings.all(finding => {
+    if finding.flaw is :sometimes_collides(pattern) { pattern is :changed(_) } else { true }
+  })
+}
+
+test "one collision among thousands of multipliers is luck for a 40-bit hash, but not for 64 bits" {
+  (hash_bits, is_luck) = each((32, true), (40, true), (64, false))
+  fields = [Field.unsigned("x", 1), Field.unsigned("y", 10)]
+  options = Options { hash_bits, keys_per_family: 1 }
+  report = report_on(fields, key => mix_int(1023 * key[0] + key[1]) >> (64 - hash_bits), options)
+  expect report.findings.is_empty() == is_luck and named(report).is_empty() == is_luck
+}
+
+test "of the multipliers that sometimes fit a hash's low byte, just the one nearest 0 is named" {
+  report = report_on(
+    xy,
+    key => if key[1] % 5000 > 4000 { sound(key) } else { mix_int((31 * key[0] + key[1]) & 255) },
+    Options { keys_per_family: 1, seed: u64(each(0..8)) },
+  )
+  expect named(report) == ["Sometimes 31 * x + y"]
+}
+
+test "a multiplier of clamped fields sometimes collides, which is fair" {
+  fields = [Field.signed("x", 64), Field.signed("y", 64)]
+  report = report_on(fields, key => {
+    [x, y] = key.map(value => value.clamp(-1_000_000, 1_000_000)) else panic("there are two fields")
+    mix_int(101 * x + y)
+  }, few_keys)
+
+  flaw = Flaw.sometimes_collides(:same_weighted_sum(101, "x", "y"))
+  expect report.findings.first_where(finding => finding.flaw == flaw)?.grade == :fair
+}
+
+test "no multiplier is named for collisions that have another cause" {
+  style = each(0..5)
+  report = report_on(
+    xy,
+    key => match style {
+      0 => sound(key.map(value => value.clamp(-1_000_000, 1_000_000)))
+      1 => sound(key.map(value => value >> 16))
+      2 => sound([key[0] / 2, key[1] & 255])
+      3 => sound(key) % 100
+      else => u64(Int(sound(key) % 100 == 0))
+    },
+    Options { keys_per_family: 1, seed: u64(each(0..8)) },
+  )
+
+  expect not report.patterns.any(one => one.pattern is :same_weighted_sum(_, _, _))
 }

@@ -1,0 +1,266 @@
+// Looks for a k such that keys with the same k * a + b collide, where a and b are two fields. There
+// are too many to measure each as a pattern, so this only picks the one that's worth measuring.
+
+import random
+import ./baseline
+import ./fields { Field, FieldBits, Width, fits, random_values, with_values }
+import ./keys { Hashed }
+import ./options { Options }
+
+const largest_factor = 1024
+
+// The square root of largest_factor, which makes a survey take the fewest keys.
+const spacing = 32
+
+// Each survey takes 256 hashes for every two fields, where a pattern takes 2,048 by default.
+const most_surveys = 16
+
+// How many pairs a multiplier has to pass, before those further from 0 are passed over.
+const tries_per_multiplier = 1024
+
+pub type Factor = Int where -largest_factor <= it <= largest_factor
+
+// Stands for k * a + b, with the positions of the two fields.
+pub data Multiplier { k: Factor, a: Int, b: Int }
+
+pub inline fn Multiplier.applies_to(self, fields: [Field]) -> Bool {
+  0 <= @a < fields.size and 0 <= @b < fields.size and can_offset(fields[@b].width, @k)
+}
+
+// Whether a field has two values that are k apart, and so can make up for a step in another.
+pub inline fn can_offset(width: Width, k: Factor) -> Bool { 2 <= k.abs() <= reach_of(width) }
+
+fn reach_of(width: Width) -> Int { min(width.longest_step(), largest_factor) }
+
+// Lists the multipliers that two fields can follow, with the one to name in a tie first.
+pub fn multipliers_for(earlier: Int, later: Int, fields: [Field]) -> List<Multiplier> {
+  require 0 <= earlier < later < fields.size
+  claim every one in result { one.applies_to(fields) }
+
+  var all = List<Multiplier>()
+  for size in 2..=largest_factor {
+    for k in [size, -size] {
+      if can_offset(fields[later].width, k) { all.push(Multiplier { k, a: earlier, b: later }) }
+      if can_offset(fields[earlier].width, k) { all.push(Multiplier { k, a: later, b: earlier }) }
+    }
+  }
+
+  all
+}
+
+// Returns the first of two fields' multipliers whose keys always seem to collide, or else one that
+// stands out for making some keys collide.
+pub fn likeliest_multiplier<K: Key + Copy + Owned>(
+  earlier: Int,
+  later: Int,
+  fields: [Field],
+  build: pure fn([Int]) -> K,
+  hash: pure fn(K) -> u64,
+  options: Options,
+) -> Multiplier? {
+  require 0 <= earlier < later < fields.size
+  claim if keys.always_fits(hash, options.hash_bits) { succeeds }
+  claim if succeeds and result is some(one) { one.applies_to(fields) }
+
+  forward = survey(earlier, later, fields, build, hash, options)
+  backward = survey(later, earlier, fields, build, hash, options)
+  surveyed = multipliers_for(earlier, later, fields).map(one => {
+    (one, if one.a == earlier { forward.of(one.k) } else { backward.of(one.k) })
+  })
+
+  unbroken = surveyed.filter(((_, seen)) => seen.has_collided and not seen.has_differed)
+  first_to_hold(unbroken.map(((one, _)) => one), fields, build, hash, options)
+    else first_to_stand_out(surveyed)
+}
+
+// Returns the first multiplier that cancels out about as often as any, unless the others do so
+// often enough for that to be luck, as they do if the hash has few values.
+fn first_to_stand_out(surveyed: [(Multiplier, Tally)]) -> Multiplier? {
+  claim if result is some(one) {
+    any item in surveyed { item.0 == one }
+  }
+
+  counts = surveyed.map(((_, seen)) => seen.cancellations)
+  most = try counts.max()
+  others = counts.sum(count => F64(count)) - F64(most)
+  if not baseline.event_count(most, others / F64(counts.size)).is_excessive() { return none }
+
+  // Two that fit equally well are tried on different keys, so their counts can differ a little.
+  surveyed.first_where(((_, seen)) => F64(seen.cancellations) >= 0.75 * F64(most))?.0
+}
+
+// What the pairs of keys that follow one multiplier were seen to do.
+data Tally {
+  has_collided: Bool = false,
+  has_differed: Bool = false,
+  // How often the steps in a and in b each changed the hash alone, but not together. A hash that
+  // saturates, or drops part of each field, has many collisions and none of these.
+  cancellations: Size = 0,
+}
+
+// The keys that have one value of b, and a value of a and the next.
+data Column<K: Key + Copy + Owned> { lower: Hashed<K>, upper: Hashed<K> }
+
+// `halfway` has the hashes of the two keys that take just one of the steps from first to second.
+fn Tally.add<K: Key + Copy + Owned>(
+  edit self,
+  first: Hashed<K>,
+  second: Hashed<K>,
+  halfway: (u64, u64),
+) {
+  if first.hash != second.hash {
+    @has_differed = true
+  } else {
+    @has_collided = @has_collided or first.key != second.key
+    if first.hash != halfway.0 and first.hash != halfway.1 { @cancellations += 1 }
+  }
+}
+
+type Tallies { items: [Tally; 2 * largest_factor + 1] }
+
+fn Tallies.of(self, k: Factor) -> edit Tally { @items[k + largest_factor] }
+
+// Tries every k for the fields at `a` and `b`, around each of a few keys.
+//
+// When a steps by 1, b has to step by -k. So b is given 32 low values in a row, and 32 high ones
+// that are 32 apart. Every distance up to 1,024 lies between one of each, so 128 keys hold a pair
+// for each of the 2,046 multipliers.
+fn survey<K: Key + Copy + Owned>(
+  a: Int,
+  b: Int,
+  fields: [Field],
+  build: pure fn([Int]) -> K,
+  hash: pure fn(K) -> u64,
+  options: Options,
+) -> Tallies {
+  require 0 <= a < fields.size and 0 <= b < fields.size
+  claim if keys.always_fits(hash, options.hash_bits) { succeeds }
+
+  reach = reach_of(fields[b].width)
+  lows = List.filled_by(min(spacing, reach), at => at)
+  offsets = lows + List.filled_by(reach.ceil_div(spacing), at => reach - spacing * at)
+
+  var rng = random.new(options.seed)
+  var tallies = Tallies { items: [Tally {}; 2 * largest_factor + 1] }
+  for attempt in 0..min(options.trials, most_surveys) {
+    start = start_row(fields, attempt, edit rng)
+    (a_value, a_next) = fields[a].width.step_near(start[a], 1)
+    (b_value, _) = fields[b].width.step_near(start[b], reach)
+    columns = offsets.map(offset => {
+      lower = build(with_values(copy start, a, b, (a_value, b_value + offset)))
+      upper = build(with_values(copy start, a, b, (a_next, b_value + offset)))
+      Column {
+        lower: keys.hashed(lower, hash, options.hash_bits),
+        upper: keys.hashed(upper, hash, options.hash_bits),
+      }
+    })
+
+    for high in lows.size..offsets.size {
+      for low in 0..lows.size {
+        distance = offsets[high] - offsets[low]
+        if distance < 2 { break }
+        near = columns[low]
+        far = columns[high]
+        tallies.of(distance).add(near.upper, far.lower, (near.lower.hash, far.upper.hash))
+        tallies.of(-distance).add(near.lower, far.upper, (near.upper.hash, far.lower.hash))
+      }
+    }
+  }
+
+  tallies
+}
+
+// Returns the first multiplier that no pair of keys breaks. A survey's steps are too short and too
+// few to tell them apart if the hash drops low bits, or gives most keys the same value.
+fn first_to_hold<K: Key + Copy + Owned>(
+  multipliers: [Multiplier],
+  fields: [Field],
+  build: pure fn([Int]) -> K,
+  hash: pure fn(K) -> u64,
+  options: Options,
+) -> Multiplier? {
+  require every one in multipliers { one.applies_to(fields) }
+  claim if keys.always_fits(hash, options.hash_bits) { succeeds }
+  claim if succeeds and result is some(one) { one.applies_to(fields) }
+
+  // A key that breaks one multiplier tends to break the next, so the last two are tried first.
+  // Otherwise a hash that's nearly constant would need a long search for each of thousands.
+  var rng = random.new(options.seed), breakers = List<List<Int>>()
+  for one in multipliers {
+    invariant every row in breakers { fits(row, fields) }
+
+    var holds = true
+    for attempt in 0..tries_per_multiplier {
+      start = breakers.get(attempt) else start_row(fields, attempt, edit rng)
+      bits = some_width(attempt, edit rng)
+      (first, second) = one.rows_from(start, fields, bits, edit rng)
+      if keys.told_apart(build(first), build(second), hash, options.hash_bits) is not none {
+        breakers = [first, second]
+        holds = false
+        break
+      }
+    }
+
+    if holds { return one }
+  }
+
+  none
+}
+
+// Draws the row that an attempt starts from. The first is all zeros.
+fn start_row(fields: [Field], attempt: Int, edit rng: random.Rng) -> List<Int> {
+  claim fits(result, fields)
+
+  if attempt == 0 { return List.filled(fields.size, 0) }
+  bits = some_width(attempt, edit rng)
+  random_values(fields, edit rng, bits)
+}
+
+// Every other attempt cuts the fields to fewer bits, for a hash that saturates on huge values.
+fn some_width(attempt: Int, edit rng: random.Rng) -> FieldBits {
+  if attempt % 2 == 0 { 64 } else { 1 + rng.below(32) }
+}
+
+// Draws two rows that follow this multiplier, and have the other fields of `start`.
+fn Multiplier.rows_from(
+  self,
+  start: [Int],
+  fields: [Field],
+  bits: FieldBits,
+  edit rng: random.Rng,
+) -> (List<Int>, List<Int>) {
+  require @applies_to(fields) and start.size == fields.size
+  claim if fits(start, fields) { fits(result.0, fields) and fits(result.1, fields) }
+
+  (a, b) = (fields[@a].width, fields[@b].width)
+  (before, after) = offsetting_values(@k, (start[@a], start[@b]), a, b, bits, edit rng)
+  (with_values(start, @a, @b, before), with_values(start, @a, @b, after))
+}
+
+// Draws two values of (a, b) with the same k * a + b. The first is `start` if the fields have room,
+// and the step to the second is no longer than `bits` allows, or else 1.
+pub fn offsetting_values(
+  k: Factor,
+  start: (Int, Int),
+  a: Width,
+  b: Width,
+  bits: FieldBits,
+  edit rng: random.Rng,
+) -> ((Int, Int), (Int, Int)) {
+  require can_offset(b, k)
+
+  spec before = result.0
+  spec after = result.1
+
+  claim a.holds(before.0) and a.holds(after.0) and b.holds(before.1) and b.holds(after.1)
+  claim before != after and k * before.0 + before.1 == k * after.0 + after.1
+
+  longest = min(a.at_most(bits).largest(), b.at_most(bits).largest() / k.abs())
+  var step = 1 + rng.below(longest / 2 + 1)
+  if rng.chance(0.5) { step = -step }
+  if (a.step_near(start.0, step).0, b.step_near(start.1, -k * step).0) != start { step = -step }
+
+  (a_before, a_after) = a.step_near(start.0, step)
+  (b_before, b_after) = b.step_near(start.1, -k * step)
+  ((a_before, b_before), (a_after, b_after))
+}
