@@ -13,6 +13,7 @@ import ./keyspread { Field, Grade, HashTooWide, InvalidFields, Options, Pair, Re
 import ./src/families { families_for }
 import ./src/fields { fits }
 import ./src/findings { tells_of }
+import ./src/mixing { is_idle_at_zero }
 import ./src/patterns { covers }
 
 pub data Record { id: Int, name: Text }
@@ -143,6 +144,26 @@ pub fn examine_any_hash(
     every one in result.patterns {
       tells_of(result.findings, one)
         and if one.always_collides() and one.collisions.is_excessive() { result.grade() == :poor }
+    }
+  }
+
+  // No bit is listed as ignored if flipping it in the key of all zeros changes the hash.
+  claim if succeeds {
+    every finding in result.findings {
+      if finding.flaw is :ignored_bits(name, bits) {
+        every bit in bits {
+          any at in 0..fields.size {
+            fields[at].name == name
+              and is_idle_at_zero(
+                at,
+                bit,
+                fields,
+                values => record_in(records, values),
+                key => hash_in(hashes, key),
+              )
+          }
+        }
+      }
     }
   }
 

@@ -11,6 +11,7 @@ pub fn of_mixing<K: Key + Copy + Owned>(
 ) -> List<Finding<K>> {
   require every input in inputs { input.flips.size == hash_bits }
   claim every finding in result { has_example(inputs, finding.example) }
+  claim every finding in result { finding.only_lists_ignored(inputs) }
 
   names = Set.of(inputs.map(input => input.field))
   used = inputs.filter(input => input.flips.any(count => count > 0))
@@ -21,6 +22,8 @@ pub fn of_mixing<K: Key + Copy + Owned>(
 
   var findings = List<Finding<K>>()
   for name in names {
+    invariant every finding in findings { finding.only_lists_ignored(inputs) }
+
     if of_ignored_bits(name, inputs) is some(finding) { findings.push(finding) }
     if of_weak_input_bits(name, used, live) is some(finding) { findings.push(finding) }
   }
@@ -32,6 +35,17 @@ pub fn of_mixing<K: Key + Copy + Owned>(
 
 spec fn has_example<K: Key + Copy + Owned>(inputs: [InputBit<K>], pair: Pair<K>) -> Bool {
   any input in inputs { input.examples.has(pair) }
+}
+
+// Whether each bit that the finding lists as ignored was measured as ignored.
+pub spec fn Finding.only_lists_ignored(self, inputs: [InputBit<K>]) -> Bool {
+  if @flaw is :ignored_bits(name, bits) {
+    every bit in bits {
+      any input in inputs {
+        input.field == name and input.bit == bit and input.is_ignored()
+      }
+    }
+  }
 }
 
 // Whether each input bit has a count for each of these hash bits.
@@ -59,6 +73,7 @@ fn stuck_bits<K: Key + Copy + Owned>(inputs: [InputBit<K>], hash_bits: [Int]) ->
 
 fn of_ignored_bits<K: Key + Copy + Owned>(name: Str, inputs: [InputBit<K>]) -> Finding<K>? {
   claim if result is some(finding) { has_example(inputs, finding.example) }
+  claim if result is some(finding) { finding.only_lists_ignored(inputs) }
 
   ignored = inputs.filter(input => input.field == name and input.is_ignored())
   first = try ignored.first()
@@ -78,6 +93,7 @@ fn of_weak_input_bits<K: Key + Copy + Owned>(
 ) -> Finding<K>? {
   require are_measured(hash_bits, inputs)
   claim if result is some(finding) { has_example(inputs, finding.example) }
+  claim if result is some(finding) { finding.flaw is :weak_input_bits(_, _) }
 
   weak = inputs.filter(input => {
     input.field == name
@@ -93,6 +109,7 @@ fn of_weak_input_bits<K: Key + Copy + Owned>(
 fn of_stuck_hash_bits<K: Key + Copy + Owned>(inputs: [InputBit<K>], stuck: [Int]) -> Finding<K>? {
   require are_measured(stuck, inputs)
   claim if result is some(finding) { has_example(inputs, finding.example) }
+  claim if result is some(finding) { finding.flaw is :stuck_hash_bits(_) }
 
   hash_bit = try stuck.first()
   input = try inputs.first_where(one => one.pairs > 0)
@@ -109,6 +126,7 @@ fn of_weak_hash_bits<K: Key + Copy + Owned>(
 ) -> Finding<K>? {
   require are_measured(hash_bits, inputs)
   claim if result is some(finding) { has_example(inputs, finding.example) }
+  claim if result is some(finding) { finding.flaw is :weak_hash_bits(_) }
 
   weak = hash_bits.filter(bit => 2 * inputs.count(input => input.is_biased(bit)) >= inputs.size)
   (evidence, example) = try worst_bias(inputs, weak)

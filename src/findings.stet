@@ -65,6 +65,7 @@ pub fn of_patterns<K: Key + Copy + Owned>(results: [PatternResult<K>]) -> List<F
   }
 
   claim every one in results { tells_of(result, one) }
+  claim every finding in result { finding.flaw is not :ignored_bits(_, _) }
 
   colliding = results.filter(one => one.collisions.is_excessive())
   certain = colliding.filter(one => one.always_collides()).map(one => one.pattern)
@@ -155,6 +156,7 @@ pub fn of_family<K: Key + Copy + Owned>(family: Family, spread: Spread<K>) -> Li
   }
 
   claim if spread.grade is not some(:fair | :poor) { result.is_empty() }
+  claim every finding in result { finding.flaw is not :ignored_bits(_, _) }
 
   grade = spread.grade else return []
   var findings = List<Finding<K>>()

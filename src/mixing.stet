@@ -81,6 +81,35 @@ pub fn InputBit.typical_pair(self, hash_bit: Int) -> Pair<K>? {
   @examples.first_where(pair => has_bit(flipped_bits(pair), hash_bit) == usually_flips)
 }
 
+// Whether the key of all zeros keeps its hash when a bit of the field at `at` is flipped.
+pub spec fn is_idle_at_zero<K: Key + Copy + Owned>(
+  at: Int,
+  bit: Int,
+  fields: [Field],
+  build: pure fn([Int]) -> K,
+  hash: pure fn(K) -> u64,
+) -> Bool {
+  zeros = List.filled(fields.size, 0)
+  0 <= at < fields.size
+    and 0 <= bit < fields[at].width.bits
+    and hash(build(zeros))
+      == hash(build(zeros[..at] + [fields[at].width.wrap(1 << bit)] + zeros[at + 1..]))
+}
+
+// Whether this bit is only called ignored if the key of all zeros agrees.
+spec fn InputBit.is_fairly_judged(
+  self,
+  fields: [Field],
+  build: pure fn([Int]) -> K,
+  hash: pure fn(K) -> u64,
+) -> Bool {
+  if @is_ignored() {
+    any at in 0..fields.size {
+      fields[at].name == @field and is_idle_at_zero(at, @bit, fields, build, hash)
+    }
+  }
+}
+
 pub fn measure_mixing<K: Key + Copy + Owned>(
   fields: [Field],
   build: pure fn([Int]) -> K,
@@ -95,30 +124,59 @@ pub fn measure_mixing<K: Key + Copy + Owned>(
     }
   }
 
+  claim if succeeds {
+    every input in result { input.is_fairly_judged(fields, build, hash) }
+  }
+
   var rng = random.new(options.seed), results = List<InputBit<K>>()
   for at, field in fields {
+    invariant every input in results { input.is_fairly_judged(fields, build, hash) }
+
     for bit in 0..field.width.bits {
-      candidates = List.filled_by(options.trials, _ => {
-        var row = random_values(fields, edit rng)
-        before = build(row)
-        row[at] = field.width.flip(row[at], bit)
-        (before, build(row))
-      })
+      invariant every input in results { input.is_fairly_judged(fields, build, hash) }
 
-      var pairs = keys.disjoint_pairs(candidates, hash, options.hash_bits)
-      var input = summarize(field.name, bit, pairs, options.hash_bits)
-      if input.is_ignored()
-          and flip_in_small_keys(at, bit, fields, build, hash, options) is some(change) {
-        pairs.push(change)
-        input = summarize(field.name, bit, pairs, options.hash_bits)
-        input.only_counts_in_small_keys = true
-      }
-
-      results.push(input)
+      results.push(measure_bit(at, bit, fields, build, hash, options, edit rng))
     }
   }
 
   results
+}
+
+fn measure_bit<K: Key + Copy + Owned>(
+  at: Int,
+  bit: Int,
+  fields: [Field],
+  build: pure fn([Int]) -> K,
+  hash: pure fn(K) -> u64,
+  options: Options,
+  edit rng: random.Rng,
+) -> InputBit<K> {
+  require 0 <= at < fields.size and 0 <= bit < fields[at].width.bits
+  claim if keys.always_fits(hash, options.hash_bits) { succeeds }
+  claim if succeeds { result.is_fairly_judged(fields, build, hash) }
+  claim if succeeds {
+    result.flips.size == options.hash_bits
+      and every pair in result.examples { pair.is_hashed_by(hash) }
+  }
+
+  field = fields[at]
+  candidates = List.filled_by(options.trials, _ => {
+    var row = random_values(fields, edit rng)
+    before = build(row)
+    row[at] = field.width.flip(row[at], bit)
+    (before, build(row))
+  })
+
+  var pairs = keys.disjoint_pairs(candidates, hash, options.hash_bits)
+  input = summarize(field.name, bit, pairs, options.hash_bits)
+  if not input.is_ignored() { return input }
+
+  change = flip_in_small_keys(at, bit, fields, build, hash, options) else return input
+  pairs.push(change)
+  InputBit {
+    ..summarize(field.name, bit, pairs, options.hash_bits),
+    only_counts_in_small_keys: true,
+  }
 }
 
 // Looks for a small key whose hash changes when a bit of the field at `at` is flipped, since a hash
@@ -138,8 +196,12 @@ pub fn flip_in_small_keys<K: Key + Copy + Owned>(
     pair.is_hashed_by(hash) and pair.fits(options.hash_bits) and not pair.has_same_hash()
   }
 
+  claim if succeeds and result is none { is_idle_at_zero(at, bit, fields, build, hash) }
+
   var rng = random.new(options.seed)
   for attempt in 0..1 + 64 * small_keys_per_width {
+    invariant attempt == 0 or is_idle_at_zero(at, bit, fields, build, hash)
+
     bits = attempt.ceil_div(small_keys_per_width)
     var row = if bits == 0 {
       List.filled(fields.size, 0)
@@ -162,7 +224,11 @@ fn summarize<K: Key + Copy + Owned>(
   hash_bits: HashBits,
 ) -> InputBit<K> {
   require every pair in pairs { pair.fits(hash_bits) }
-  claim result.flips.size == hash_bits
+  claim result.field == field and result.bit == bit and result.flips.size == hash_bits
+  claim if result.is_ignored() {
+    every pair in pairs { pair.has_same_hash() }
+  }
+
   claim every pair in result.examples { pairs.has(pair) }
 
   flips = count_flips(pairs, hash_bits)

@@ -12,8 +12,8 @@ const largest_factor = 1024
 // The square root of largest_factor, which makes a survey take the fewest keys.
 const spacing = 32
 
-// Each survey takes 256 hashes for every two fields, where a pattern takes 2,048 by default.
-const most_surveys = 16
+// Each attempt takes 256 hashes for every two fields, where a pattern takes 2,048 by default.
+const survey_attempts = 16
 
 // How many pairs a multiplier has to pass, before those further from 0 are passed over.
 const tries_per_multiplier = 1024
@@ -80,45 +80,50 @@ fn first_to_stand_out(surveyed: [(Multiplier, Tally)]) -> Multiplier? {
     any item in surveyed { item.0 == one }
   }
 
-  counts = surveyed.map(((_, seen)) => seen.cancellations)
+  counts = surveyed.map(((_, seen)) => seen.cancellations())
   most = try counts.max()
   others = counts.sum(count => F64(count)) - F64(most)
   if not baseline.event_count(most, others / F64(counts.size)).is_excessive() { return none }
 
   // Two that fit equally well are tried on different keys, so their counts can differ a little.
-  surveyed.first_where(((_, seen)) => F64(seen.cancellations) >= 0.75 * F64(most))?.0
+  surveyed.first_where(((_, seen)) => F64(seen.cancellations()) >= 0.75 * F64(most))?.0
 }
 
 // What the pairs of keys that follow one multiplier were seen to do.
 data Tally {
   has_collided: Bool = false,
   has_differed: Bool = false,
-  // How often the steps in a and in b each changed the hash alone, but not together. A hash that
-  // saturates, or drops part of each field, has many collisions and none of these.
-  cancellations: Size = 0,
+  // Has a bit for each attempt in which the steps in a and in b each changed the hash alone, but
+  // not together. A hash that saturates, or drops part of each field, collides without that.
+  cancelled_in: u64 = 0,
 }
 
-// The keys that have one value of b, and a value of a and the next.
-data Column<K: Key + Copy + Owned> { lower: Hashed<K>, upper: Hashed<K> }
+fn Tally.cancellations(self) -> Int { @cancelled_in.count_ones() }
 
 // `halfway` has the hashes of the two keys that take just one of the steps from first to second.
 fn Tally.add<K: Key + Copy + Owned>(
   edit self,
+  attempt: Int,
   first: Hashed<K>,
   second: Hashed<K>,
   halfway: (u64, u64),
 ) {
+  require 0 <= attempt < survey_attempts
+
   if first.hash != second.hash {
     @has_differed = true
   } else {
     @has_collided = @has_collided or first.key != second.key
-    if first.hash != halfway.0 and first.hash != halfway.1 { @cancellations += 1 }
+    if first.hash != halfway.0 and first.hash != halfway.1 { @cancelled_in |= 1 << attempt }
   }
 }
 
 type Tallies { items: [Tally; 2 * largest_factor + 1] }
 
 fn Tallies.of(self, k: Factor) -> edit Tally { @items[k + largest_factor] }
+
+// The two keys that have one value of b, and a value of a or the next.
+data Column<K: Key + Copy + Owned> { lower: Hashed<K>, upper: Hashed<K> }
 
 // Tries every k for the fields at `a` and `b`, around each of a few keys.
 //
@@ -142,7 +147,7 @@ fn survey<K: Key + Copy + Owned>(
 
   var rng = random.new(options.seed)
   var tallies = Tallies { items: [Tally {}; 2 * largest_factor + 1] }
-  for attempt in 0..min(options.trials, most_surveys) {
+  for attempt in 0..min(options.trials, survey_attempts) {
     start = start_row(fields, attempt, edit rng)
     (a_value, a_next) = fields[a].width.step_near(start[a], 1)
     (b_value, _) = fields[b].width.step_near(start[b], reach)
@@ -161,8 +166,8 @@ fn survey<K: Key + Copy + Owned>(
         if distance < 2 { break }
         near = columns[low]
         far = columns[high]
-        tallies.of(distance).add(near.upper, far.lower, (near.lower.hash, far.upper.hash))
-        tallies.of(-distance).add(near.lower, far.upper, (near.upper.hash, far.lower.hash))
+        tallies.of(distance).add(attempt, near.upper, far.lower, (near.lower.hash, far.upper.hash))
+        tallies.of(-distance).add(attempt, near.lower, far.upper, (near.upper.hash, far.lower.hash))
       }
     }
   }

@@ -101,6 +101,7 @@ fn all_findings<K: Key + Copy + Owned>(
 ) -> List<Finding<K>> {
   require every input in mixing { input.flips.size == hash_bits }
   claim every finding in result { is_from(finding.example, families, patterns, mixing) }
+  claim every finding in result { finding.only_lists_ignored(mixing) }
   claim has_poor_first(result)
   claim every one in patterns { tells_of(result, one) }
   claim every one in families { reflects(result, one.spread.grade) }
@@ -114,6 +115,7 @@ fn all_findings<K: Key + Copy + Owned>(
   findings.append(of_mixing(other_bits, hash_bits))
   for at, one in families {
     invariant every done in families[..at] { reflects(findings, done.spread.grade) }
+    invariant every finding in findings { finding.only_lists_ignored(mixing) }
 
     findings.append(of_family(one.family, one.spread))
   }
