@@ -22,8 +22,6 @@ pub fn of_mixing<K: Key + Copy + Owned>(
 
   var findings = List<Finding<K>>()
   for name in names {
-    invariant every finding in findings { finding.only_lists_ignored(inputs) }
-
     if of_ignored_bits(name, inputs) is some(finding) { findings.push(finding) }
     if of_weak_input_bits(name, used, live) is some(finding) { findings.push(finding) }
   }

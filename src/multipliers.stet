@@ -192,6 +192,7 @@ fn first_to_hold<K: Key + Copy + Owned>(
   // Otherwise a hash that's nearly constant would need a long search for each of thousands.
   var rng = random.new(options.seed), breakers = List<List<Int>>()
   for one in multipliers {
+    // These rows go back to the key builder, which may only be given values that fit.
     invariant every row in breakers { fits(row, fields) }
 
     var holds = true

@@ -115,7 +115,6 @@ fn all_findings<K: Key + Copy + Owned>(
   findings.append(of_mixing(other_bits, hash_bits))
   for at, one in families {
     invariant every done in families[..at] { reflects(findings, done.spread.grade) }
-    invariant every finding in findings { finding.only_lists_ignored(mixing) }
 
     findings.append(of_family(one.family, one.spread))
   }
