@@ -25,7 +25,7 @@ None.
 - A family with no grade is still measured, but has no findings. Patterns and bits don't depend on `min_keys`, so a tiny key type can still be graded poor.
 - A family has at most one finding for equal hashes, and one for its worst table. The text shows those of the three slowest families, and counts the rest.
 - Signed fields count outward from 0. A stride stops at the end of its field, and one that's longer than the field, or was already given, is left out.
-- A field or a bit that the key builder drops isn't the hash's fault. The text lists it as not judged, as it does a bit with fewer than 43 independent pairs.
+- A field or a bit that the key builder drops isn't the hash's fault. The text lists it as not judged, as it does a bit with fewer than 43 independent pairs, unless that bit only counts in small keys.
 - Pairs that repeat the same two unequal hashes are one trial of a bit's bias. So a hash with fewer than about a hundred values may leave bits not judged, even weak ones. It can still have ignored or stuck bits, though the fewer its values, the more bits must be stuck to rule out luck.
 - Two fields are only swapped or repeated with values that both hold, so with a narrow field, "always" may be said of very few pairs. Sums, differences and negations use all of each field.
 - Before a pattern is said to always collide, or a field to be ignored, 1,024 more pairs are tried, with the fields cut to every width, and for one pair of each width, with the other fields at 0. The first that doesn't collide is counted as one more pair, so the pattern only sometimes collides.

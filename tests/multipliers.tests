@@ -155,3 +155,12 @@ test "no multiplier is named for collisions that have another cause" {
 
   expect not report.patterns.any(one => one.pattern is :same_weighted_sum(_, _, _))
 }
+
+test "a multiplier doesn't always collide if the key of all zeros has a hash of its own" {
+  report = report_on(
+    xy + [Field.signed("other", 16)],
+    key => if key == [0, 0, 0] { 0 } else { sound([2 * key[0] + key[1], key[2]]) },
+    Options { keys_per_family: 1, seed: 62 },
+  )
+  expect named(report) == ["Sometimes 2 * x + y"]
+}
