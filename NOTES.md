@@ -10,9 +10,10 @@ None.
 4. A family with too few keys gets no grade, and every other family gets one.
 5. A hash that does as well as random placement isn't blamed for bad luck, however many multipliers are tried.
 6. If my hash ignores a field, or the order of two fields, I'm told so.
-7. My key builder is only given values that fit the fields I described.
-8. A bit isn't called ignored if flipping it in the key of all zeros changes my hash, and nor is its field.
+7. My key builder is only given values that fit the fields I described, so never one outside its field's range.
+8. A bit isn't called ignored if flipping it in the resting key changes my hash, and nor is its field. That key has each field's value nearest 0.
 9. If my hash combines two fields as `k * a + b`, with k from 2 to 1,024 or -2 to -1,024, and enough of my keys collide by it to rule out luck, I'm told so and the grade is poor.
+10. If I'm told that every key was tried, each one was, and the count of keys that repeat a hash is exact.
 
 ## Other rules
 - By default, a family needs 64 distinct keys for a grade.
@@ -24,15 +25,19 @@ None.
 - A narrow hash is compared with random placement in the whole table. If it has too few bits to reach all of the buckets, it crowds that table, however random it is.
 - A family with no grade is still measured, but has no findings. Patterns and bits don't depend on `min_keys`, so a tiny key type can still be graded poor.
 - A family has at most one finding for equal hashes, and one for its worst table. The text shows those of the three slowest families, and counts the rest.
-- Signed fields count outward from 0. A stride stops at the end of its field, and one that's longer than the field, or was already given, is left out.
+- A counter or a stride goes outward from the resting value, below before above, until both ends have run out. A stride is left out if it was already given, is greater than a width's largest value, or reaches no second value of a range.
+- Sparse bits include a key that's two flips from the resting key even if each flip alone is out of range.
+- Repeated fields count outward from the value nearest 0 that they all hold. If no two fields share a value, the swapped and repeated families are listed with no keys.
+- Two widths are only negated if both are signed. A range and another field are negated if both hold 0, and either holds -1 and 1.
 - A field or a bit that the key builder drops isn't the hash's fault. The text lists it as not judged, as it does a bit with fewer than 43 independent pairs, unless that bit only counts in small keys.
 - Pairs that repeat the same two unequal hashes are one trial of a bit's bias. So a hash with fewer than about a hundred values may leave bits not judged, even weak ones. It can still have ignored or stuck bits, though the fewer its values, the more bits must be stuck to rule out luck.
 - Two fields are only swapped or repeated with values that both hold, so with a narrow field, "always" may be said of very few pairs. Sums, differences and negations use all of each field.
-- Before a pattern is said to always collide, or a field to be ignored, 1,024 more pairs are tried, with the fields cut to every width, and for one pair of each width, with the other fields at 0. The first that doesn't collide is counted as one more pair, so the pattern only sometimes collides.
-- Before a bit or its field is called ignored, the bit is flipped in 257 small keys: all zeros, and four for each width that the fields can be cut to. The first pair whose hashes differ is counted as one more pair. A bit that only counts there is weak, however few its pairs, and doesn't make hash bits weak or stuck.
+- Before a pattern is said to always collide, or a field to be ignored, 1,024 more pairs are tried, with the fields cut to every width, and for one pair of each width, with the other fields at rest. A field that's cut to n bits keeps its counter's first 2^n values. The first pair that doesn't collide is counted as one more pair, so the pattern only sometimes collides.
+- Before a bit or its field is called ignored, the bit is flipped in 257 small keys: the resting key, and four for each width that the fields can be cut to. Where the flip would leave the range, a nearby value that can flip is used. The first pair whose hashes differ is counted as one more pair. A bit that only counts there is weak, however few its pairs, and doesn't make hash bits weak or stuck.
 - An ignored field has one finding of its own, and none for its bits or its patterns with other fields. Of the patterns in the same two fields, only those that collide most often are findings.
 - Two fields have at most one multiplier named. Of those that fit equally well, it's the k nearest 0, then the positive k, then the one with the earlier field as a. None is named if their sum or difference always collides, or if the hash ignores either field or the key builder drops it.
 - Each multiplier is first tried on 16 pairs, or `trials` if that's fewer. If none always collides, one is only measured if it stands out from the others in how often the changes to a and b cancel out. So a hash that just saturates, or has few values, isn't given a multiplier.
 - A multiplier's chance of colliding by luck is multiplied by how many its two fields are wide enough for, which is up to 4,092. So it can need more pairs than another pattern: one is enough for 42 bits, and two for 21.
 - A narrow hash of a key with very few values may collide by luck, so rule 6 needs enough pairs to rule that out. One pair is enough for 30 bits, and two for 15.
-- An empty list of fields is refused, and so are two fields with the same name.
+- The whole key space's limit counts combinations of values, even if some build equal keys. The report counts distinct keys. A sample is called a sample even if it happens to reach every key.
+- An empty list of fields is refused, and so are two fields with the same name. A range whose least value is above its greatest is refused as the field is made.
