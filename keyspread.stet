@@ -12,6 +12,7 @@ import ./src/mixing
 import ./src/multipliers
 import ./src/options
 import ./src/patterns
+import ./src/ranges
 import ./src/report
 import ./src/shapes
 import ./src/spread
@@ -21,6 +22,8 @@ import ./src/tables
 pub type Field = fields.Field
 pub type Width = fields.Width
 pub type FieldBits = fields.FieldBits
+pub type Range = ranges.Range
+pub type CutBits = ranges.CutBits
 pub type Options = options.Options
 pub type Count = options.Count
 pub type Stride = options.Stride

@@ -1,22 +1,22 @@
 // The families of structured keys. Each is a list of rows, with one value for each field.
 
 import random
-import ./fields { Field, field_pairs, fits, position_of, random_values, shared_value }
+import ./fields { Field, field_pairs, fits, position_of, random_values, resting_row }
 import ./options { Count, Stride }
 
 // A case's text is the name of a field.
 pub type Family =
-  // One field counts outward from 0, and the rest are 0.
+  // One field counts outward from its resting value, and the others stay at theirs.
   | counter(Text)
-  // One field counts in steps of this size, and the rest are 0.
+  // One field counts in steps of this size, and the others are at rest.
   | stride(Text, Stride)
   // Every combination of a few small values of each field.
   | grid
-  // No more than two bits are set, in all the fields together.
+  // No more than two bits differ from the resting key's, in all the fields together.
   | sparse_bits
   // Random keys, each with a twin that has two of its fields exchanged.
   | swapped_fields
-  // Two fields, or all of them, count together, and the rest are 0.
+  // Two fields, or all of them, count together, and the others are at rest.
   | repeated_fields
 
 Family is Shown {
@@ -75,14 +75,20 @@ pub fn Family.rows(self, fields: [Field], count: Count, seed: u64) -> List<List<
   }
 }
 
-// Returns a row that has a value in some fields, and 0 in the others.
+// Returns a row that has a value in some fields, and the others at rest.
 fn row_with(fields: [Field], positions: [Int], value: Int) -> List<Int> {
   claim result.size == fields.size
-  claim if every at in 0..fields.size { not positions.has(at) or fields[at].width.holds(value) } {
+  claim if every at in 0..fields.size {
+    not positions.has(at) or fields[at].values().holds(value)
+  } {
     fits(result, fields)
   }
 
-  List.filled_by(fields.size, at => if positions.has(at) { value } else { 0 })
+  List.filled_by(fields.size, at => if positions.has(at) {
+    value
+  } else {
+    fields[at].values().resting()
+  })
 }
 
 fn stride_rows(fields: [Field], at: Int, step: Stride, count: Count) -> List<List<Int>> {
@@ -91,7 +97,7 @@ fn stride_rows(fields: [Field], at: Int, step: Stride, count: Count) -> List<Lis
 
   var rows = List<List<Int>>()
   for position in 0..count {
-    value = fields[at].width.nth(position, step) else break
+    value = fields[at].values().nth(position, step) else break
     rows.push(row_with(fields, [at], value))
   }
 
@@ -102,7 +108,7 @@ fn grid_rows(fields: [Field], count: Count) -> List<List<Int>> {
   claim every row in result { fits(row, fields) }
 
   // The fields take turns to gain a value, so that wide ones make up for narrow ones.
-  var axes = fields.map(_ => List.filled(1, 0)), cells = 1
+  var axes = fields.map(field => List.filled(1, field.values().resting())), cells = 1
   for position in 1..count {
     invariant axes_fit(axes, fields)
     invariant every axis in axes { axis.size > 0 }
@@ -111,7 +117,7 @@ fn grid_rows(fields: [Field], count: Count) -> List<List<Int>> {
       invariant axes_fit(axes, fields)
       invariant every axis in axes { axis.size > 0 }
 
-      if cells < count and field.width.nth(position) is some(value) {
+      if cells < count and field.values().nth(position) is some(value) {
         cells += cells / axes[at].size
         axes[at].push(value)
       }
@@ -133,7 +139,7 @@ fn grid_rows(fields: [Field], count: Count) -> List<List<Int>> {
 
 spec fn axes_fit(axes: [List<Int>], fields: [Field]) -> Bool {
   axes.size == fields.size and every at in 0..fields.size {
-    every value in axes[at] { fields[at].width.holds(value) }
+    every value in axes[at] { fields[at].values().holds(value) }
   }
 }
 
@@ -155,7 +161,7 @@ fn sparse_rows(fields: [Field], count: Count) -> List<List<Int>> {
     }
   }
 
-  var rows: List<List<Int>> = [row_with(fields, [], 0)]
+  var rows: List<List<Int>> = [resting_row(fields)]
   rows.extend(singles.first_items(count - 1))
   for distance in 1..singles.size {
     for first in 0..singles.size - distance {
@@ -177,16 +183,16 @@ fn with_bits_of_both(fields: [Field], a: [Int], b: [Int]) -> List<Int> {
 fn swapped_rows(fields: [Field], count: Count, seed: u64) -> List<List<Int>> {
   claim every row in result { fits(row, fields) }
 
-  pairs = field_pairs(fields)
+  pairs = field_pairs(fields).filter_map(((first, second)) => {
+    fields[first].values().overlap(fields[second].values()).map(shared => (first, second, shared))
+  })
+
   if pairs.is_empty() { return [] }
   var rng = random.new(seed), rows = List<List<Int>>()
   for _ in 0..count / 2 {
-    (first, second) = pairs[rng.below(pairs.size)]
+    (first, second, shared) = pairs[rng.below(pairs.size)]
     var row = random_values(fields, edit rng)
-    for at in [first, second] {
-      row[at] = shared_value(fields[first].width, fields[second].width, edit rng)
-    }
-
+    for at in [first, second] { row[at] = shared.draw(edit rng) }
     rows.push(row)
     row.swap(first, second)
     rows.push(row)
@@ -202,7 +208,7 @@ fn repeated_rows(fields: [Field], count: Count) -> List<List<Int>> {
   if fields.size > 2 { groups.push(List.filled_by(fields.size, at => at)) }
   for (first, second) in field_pairs(fields) { groups.push([first, second]) }
 
-  var rows: List<List<Int>> = [row_with(fields, [], 0)]
+  var rows: List<List<Int>> = [resting_row(fields)]
   for distance in 1..count {
     invariant every group in groups {
       every at in group { 0 <= at < fields.size }
@@ -213,7 +219,7 @@ fn repeated_rows(fields: [Field], count: Count) -> List<List<Int>> {
     for value in [-distance, distance] {
       for group in groups {
         if rows.size == count { return rows }
-        if group.all(at => fields[at].width.can_hold(value)) {
+        if group.all(at => fields[at].values().can_hold(value)) {
           rows.push(row_with(fields, group, value))
         }
       }

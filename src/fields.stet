@@ -1,6 +1,7 @@
 // The integer fields that a user's keys are built from.
 
 import random
+import ./ranges { CutBits, Range }
 
 pub type FieldBits = Int where 1 <= it <= 64
 
@@ -40,7 +41,7 @@ pub spec fn Width.holds(self, value: Int) -> Bool {
 
 // Whether a row has one value for each field, and each field can hold its value.
 pub spec fn fits(row: [Int], fields: [Field]) -> Bool {
-  row.size == fields.size and every at in 0..fields.size { fields[at].width.holds(row[at]) }
+  row.size == fields.size and every at in 0..fields.size { fields[at].values().holds(row[at]) }
 }
 
 // Reads the low bits of `raw` as a value of this width.
@@ -59,88 +60,38 @@ pub fn Width.flip(self, value: Int, bit: Int) -> Int {
   @wrap(u64.wrap(value) ^ (1 << bit))
 }
 
-pub fn Width.can_hold(self, value: Int) -> Bool {
-  claim result == @holds(value)
-
-  @smallest() <= value <= @largest()
-}
-
-// The largest Int that two values can differ by.
-pub fn Width.longest_step(self) -> Int { Int.max_value() >> max(63 - @bits, 0) }
-
-fn Width.smallest(self) -> Int {
-  if @is_signed { -@largest() - 1 } else { 0 }
-}
-
 pub fn Width.largest(self) -> Int {
   claim result >= 0 and @holds(result) and not @holds(result + 1)
 
-  Int.max_value() >> (63 - @magnitude_bits())
+  Int.max_value() >> (if @is_signed { 64 - @bits } else { 63 - @bits })
 }
 
-// Returns this width, cut to at most `bits`.
-pub fn Width.at_most(self, bits: FieldBits) -> Width {
-  claim every value: Int {
-    if result.holds(value) { @holds(value) }
-  }
+pub fn Width.values(self) -> Range {
+  claim every value: Int { result.holds(value) == @holds(value) }
 
-  Width { bits: min(@bits, bits), is_signed: @is_signed }
+  Range(if @is_signed { -@largest() - 1 } else { 0 }, @largest())
 }
 
-fn Width.magnitude_bits(self) -> Int {
-  if @is_signed { @bits - 1 } else { @bits }
+pub fn Width.can_hold(self, value: Int) -> Bool {
+  claim result == @holds(value)
+
+  @values().can_hold(value)
 }
 
-// Counts outward from 0 in steps, as 0, 1, 2 or as 0, -1, 1, -2. Returns none once that no longer
-// fits.
-pub fn Width.nth(self, position: Size, step: Int = 1) -> Int? {
-  require step >= 1
-  claim if result is some(value) { @holds(value) }
+pub fn Field.values(self) -> Range { @width.values() }
 
-  steps = if not @is_signed {
-    position
-  } else if position % 2 == 0 {
-    position / 2
-  } else {
-    -(position + 1) / 2
-  }
+// The row of the resting key.
+pub fn resting_row(fields: [Field]) -> List<Int> {
+  claim fits(result, fields)
 
-  value = try steps.checked_mul(step)
-  if -@largest() - 1 <= value <= @largest() { value } else { none }
-}
-
-// Draws a value that both widths hold.
-pub fn shared_value(a: Width, b: Width, edit rng: random.Rng) -> Int {
-  claim a.holds(result) and b.holds(result)
-
-  is_signed = a.is_signed and b.is_signed
-  bits = if is_signed { min(a.bits, b.bits) } else { min(a.magnitude_bits(), b.magnitude_bits()) }
-  if bits == 0 { 0 } else { Width { bits, is_signed }.wrap(rng.next()) }
-}
-
-// Draws a value, and another that's greater by `step`.
-pub fn Width.values_apart(self, step: Int, edit rng: random.Rng) -> (Int, Int) {
-  require 1 <= step <= @largest() / 2 + 1
-  claim @holds(result.0) and @holds(result.1) and result.1 == result.0 + step
-
-  value = @wrap(rng.next())
-  if value <= @largest() - step { (value, value + step) } else { (value - step, value) }
-}
-
-// Returns the value nearest to `start` that has room for a step, and where that step ends.
-pub fn Width.step_near(self, start: Int, step: Int) -> (Int, Int) {
-  require -@longest_step() <= step <= @longest_step()
-  claim @holds(result.0) and @holds(result.1) and result.1 == result.0 + step
-
-  value = start.clamp(@smallest() - min(step, 0), @largest() - max(step, 0))
-  (value, value + step)
+  fields.map(field => field.values().resting())
 }
 
 // Draws a value for each field, cut to at most `bits`.
-pub fn random_values(fields: [Field], edit rng: random.Rng, bits: FieldBits = 64) -> List<Int> {
+pub fn random_values(fields: [Field], edit rng: random.Rng, bits: CutBits = 64) -> List<Int> {
   claim fits(result, fields)
 
-  fields.map(field => field.width.at_most(bits).wrap(rng.next()))
+  fields.map(field => field.values().cut(bits).draw(edit rng))
 }
 
 // Returns a row with new values at two positions.

@@ -10,9 +10,9 @@ test "wrapping agrees with the built-in integer types" (raw: u64) {
 
 test "counting visits each value once, and then stops" {
   positions = List.filled_by(10, i => i)
-  expect positions.filter_map(i => unsigned(2).nth(i)) == [0, 1, 2, 3]
-  expect positions.filter_map(i => signed(2).nth(i)) == [0, -1, 1, -2]
-  expect positions.filter_map(i => signed(1).nth(i)) == [0, -1]
+  expect positions.filter_map(i => unsigned(2).values().nth(i)) == [0, 1, 2, 3]
+  expect positions.filter_map(i => signed(2).values().nth(i)) == [0, -1, 1, -2]
+  expect positions.filter_map(i => signed(1).values().nth(i)) == [0, -1]
 }
 
 test "shared values are all those that both fields hold" {
@@ -23,8 +23,9 @@ test "shared values are all those that both fields hold" {
     (signed(1), unsigned(8), Set.of([0])),
   )
 
+  shared = a.values().overlap(b.values()) else panic("every width holds 0")
   var rng = random.new(1)
-  expect Set.of(List.filled_by(100, _ => shared_value(a, b, edit rng))) == expected
+  expect Set.of(List.filled_by(100, _ => shared.draw(edit rng))) == expected
 }
 
 test "every two fields are paired once" {

@@ -3,9 +3,10 @@
 
 import random
 import ./baseline
-import ./fields { Field, FieldBits, Width, fits, random_values, with_values }
+import ./fields { Field, FieldBits, fits, random_values, resting_row, with_values }
 import ./keys { Hashed }
 import ./options { Options }
+import ./ranges { Range }
 
 const largest_factor = 1024
 
@@ -24,13 +25,13 @@ pub type Factor = Int where -largest_factor <= it <= largest_factor
 pub data Multiplier { k: Factor, a: Int, b: Int }
 
 pub inline fn Multiplier.applies_to(self, fields: [Field]) -> Bool {
-  0 <= @a < fields.size and 0 <= @b < fields.size and can_offset(fields[@b].width, @k)
+  0 <= @a < fields.size and 0 <= @b < fields.size and can_offset(fields[@b].values(), @k)
 }
 
 // Whether a field has two values that are k apart, and so can make up for a step in another.
-pub inline fn can_offset(width: Width, k: Factor) -> Bool { 2 <= k.abs() <= reach_of(width) }
+pub inline fn can_offset(values: Range, k: Factor) -> Bool { 2 <= k.abs() <= reach_of(values) }
 
-fn reach_of(width: Width) -> Int { min(width.longest_step(), largest_factor) }
+fn reach_of(values: Range) -> Int { min(values.longest_step(), largest_factor) }
 
 // Lists the multipliers that two fields can follow, with the one to name in a tie first.
 pub fn multipliers_for(earlier: Int, later: Int, fields: [Field]) -> List<Multiplier> {
@@ -40,8 +41,10 @@ pub fn multipliers_for(earlier: Int, later: Int, fields: [Field]) -> List<Multip
   var all = List<Multiplier>()
   for size in 2..=largest_factor {
     for k in [size, -size] {
-      if can_offset(fields[later].width, k) { all.push(Multiplier { k, a: earlier, b: later }) }
-      if can_offset(fields[earlier].width, k) { all.push(Multiplier { k, a: later, b: earlier }) }
+      if can_offset(fields[later].values(), k) { all.push(Multiplier { k, a: earlier, b: later }) }
+      if can_offset(fields[earlier].values(), k) {
+        all.push(Multiplier { k, a: later, b: earlier })
+      }
     }
   }
 
@@ -141,7 +144,7 @@ fn survey<K: Key + Copy + Owned>(
   require 0 <= a < fields.size and 0 <= b < fields.size
   claim if keys.always_fits(hash, options.hash_bits) { succeeds }
 
-  reach = reach_of(fields[b].width)
+  reach = reach_of(fields[b].values())
   lows = List.filled_by(min(spacing, reach), at => at)
   offsets = lows + List.filled_by(reach.ceil_div(spacing), at => reach - spacing * at)
 
@@ -149,8 +152,8 @@ fn survey<K: Key + Copy + Owned>(
   var tallies = Tallies { items: [Tally {}; 2 * largest_factor + 1] }
   for attempt in 0..min(options.trials, survey_attempts) {
     start = start_row(fields, attempt, edit rng)
-    (a_value, a_next) = fields[a].width.step_near(start[a], 1)
-    (b_value, _) = fields[b].width.step_near(start[b], reach)
+    (a_value, a_next) = fields[a].values().step_near(start[a], 1)
+    (b_value, _) = fields[b].values().step_near(start[b], reach)
     columns = offsets.map(offset => {
       lower = build(with_values(copy start, a, b, (a_value, b_value + offset)))
       upper = build(with_values(copy start, a, b, (a_next, b_value + offset)))
@@ -213,11 +216,11 @@ fn first_to_hold<K: Key + Copy + Owned>(
   none
 }
 
-// Draws the row that an attempt starts from. The first is all zeros.
+// Draws the row that an attempt starts from. The first is the resting key's.
 fn start_row(fields: [Field], attempt: Int, edit rng: random.Rng) -> List<Int> {
   claim fits(result, fields)
 
-  if attempt == 0 { return List.filled(fields.size, 0) }
+  if attempt == 0 { return resting_row(fields) }
   bits = some_width(attempt, edit rng)
   random_values(fields, edit rng, bits)
 }
@@ -238,7 +241,7 @@ fn Multiplier.rows_from(
   require @applies_to(fields) and start.size == fields.size
   claim if fits(start, fields) { fits(result.0, fields) and fits(result.1, fields) }
 
-  (a, b) = (fields[@a].width, fields[@b].width)
+  (a, b) = (fields[@a].values(), fields[@b].values())
   (before, after) = offsetting_values(@k, (start[@a], start[@b]), a, b, bits, edit rng)
   (with_values(start, @a, @b, before), with_values(start, @a, @b, after))
 }
@@ -248,8 +251,8 @@ fn Multiplier.rows_from(
 pub fn offsetting_values(
   k: Factor,
   start: (Int, Int),
-  a: Width,
-  b: Width,
+  a: Range,
+  b: Range,
   bits: FieldBits,
   edit rng: random.Rng,
 ) -> ((Int, Int), (Int, Int)) {
@@ -261,7 +264,7 @@ pub fn offsetting_values(
   claim a.holds(before.0) and a.holds(after.0) and b.holds(before.1) and b.holds(after.1)
   claim before != after and k * before.0 + before.1 == k * after.0 + after.1
 
-  longest = min(a.at_most(bits).largest(), b.at_most(bits).largest() / k.abs())
+  longest = min(a.cut(bits).radius(), b.cut(bits).radius() / k.abs())
   var step = 1 + rng.below(longest / 2 + 1)
   if rng.chance(0.5) { step = -step }
   if (a.step_near(start.0, step).0, b.step_near(start.1, -k * step).0) != start { step = -step }

@@ -2,15 +2,14 @@
 
 import random
 import ./baseline { Measure }
-import ./fields {
-  Field, FieldBits, Width, field_pairs, fits, random_values, shared_value, with_values,
-}
+import ./fields { Field, FieldBits, field_pairs, fits, random_values, resting_row, with_values }
 import ./keys { Pair }
 import ./mixing { flip_in_small_keys }
 import ./multipliers {
   Factor, can_offset, likeliest_multiplier, multipliers_for, offsetting_values,
 }
 import ./options { Options }
+import ./ranges { Range }
 
 // That makes 1,024 pairs in a search for an exception to a pattern.
 const tries_per_width = 16
@@ -216,8 +215,8 @@ fn find_exception<K: Key + Copy + Owned>(
   var rng = random.new(options.seed)
   for bits in 1..=64 {
     for attempt in 0..tries_per_width {
-      // Even when they're cut to one bit, many fields are seldom all 0.
-      (first, second) = related_rows(placed, fields, edit rng, bits, among_zeros: attempt == 0)
+      // Even when they're cut to one bit, many fields are seldom all at rest.
+      (first, second) = related_rows(placed, fields, edit rng, bits, others_rest: attempt == 0)
       if keys.told_apart(build(first), build(second), hash, options.hash_bits) is some(pair) {
         return pair
       }
@@ -242,7 +241,7 @@ data PlacedPattern { pattern: Pattern, left: Int, right: Int }
 inline fn PlacedPattern.applies_to(self, fields: [Field]) -> Bool {
   0 <= @left < fields.size and 0 <= @right < fields.size and match @pattern {
     :negated(_, _) => fields[@left].width.is_signed and fields[@right].width.is_signed
-    :same_weighted_sum(k, _, _) => can_offset(fields[@right].width, k)
+    :same_weighted_sum(k, _, _) => can_offset(fields[@right].values(), k)
     else => true
   }
 }
@@ -284,29 +283,25 @@ fn patterns_for(fields: [Field]) -> List<PlacedPattern> {
 }
 
 // Draws two rows of values that follow a pattern, with the fields cut to `most_bits`. The other
-// fields are random, or all 0.
+// fields are random, or all at rest.
 fn related_rows(
   placed: PlacedPattern,
   fields: [Field],
   edit rng: random.Rng,
   most_bits: FieldBits = 64,
-  among_zeros: Bool = false,
+  others_rest: Bool = false,
 ) -> (List<Int>, List<Int>) {
   require placed.applies_to(fields)
   claim fits(result.0, fields) and fits(result.1, fields)
 
   // Half of the pairs have smaller values, so that "always" isn't said of a hash that only
   // mishandles huge ones.
-  (left, right) = (fields[placed.left].width, fields[placed.right].width)
-  widest = min(max(left.bits, right.bits), most_bits)
+  (left, right) = (fields[placed.left].values(), fields[placed.right].values())
+  widest = max(left.span_bits(), right.span_bits()).clamp(1, most_bits)
   bits = if rng.chance(0.5) { widest } else { 1 + rng.below(widest) }
   (before, after) = related_values(placed.pattern, left, right, bits, edit rng)
 
-  row = if among_zeros {
-    List.filled(fields.size, 0)
-  } else {
-    random_values(fields, edit rng, most_bits)
-  }
+  row = if others_rest { resting_row(fields) } else { random_values(fields, edit rng, most_bits) }
 
   (
     with_values(row, placed.left, placed.right, before),
@@ -317,21 +312,21 @@ fn related_rows(
 // Draws the values of a pattern's two fields, cut to `bits`, for one key and then for the other.
 fn related_values(
   pattern: Pattern,
-  whole_left: Width,
-  whole_right: Width,
+  whole_left: Range,
+  whole_right: Range,
   bits: FieldBits,
   edit rng: random.Rng,
 ) -> ((Int, Int), (Int, Int)) {
   require if pattern is :same_weighted_sum(k, _, _) { can_offset(whole_right, k) }
 
-  (left, right) = (whole_left.at_most(bits), whole_right.at_most(bits))
+  (left, right) = (whole_left.cut(bits), whole_right.cut(bits))
 
   // A value that goes in both fields has to fit both.
-  a = shared_value(left, right, edit rng)
-  b = shared_value(left, right, edit rng)
+  shared = left.overlap(right) else panic("every width holds 0")
+  (a, b) = (shared.draw(edit rng), shared.draw(edit rng))
 
   // These stay in their own fields, so a narrow field doesn't limit a wide one's values.
-  step = 1 + rng.below(min(left.largest(), right.largest()) / 2 + 1)
+  step = 1 + rng.below(min(left.radius(), right.radius()) / 2 + 1)
   (left_low, left_high) = left.values_apart(step, edit rng)
   (right_low, right_high) = right.values_apart(step, edit rng)
 
@@ -345,7 +340,7 @@ fn related_values(
     // Only the first key is cut, since the second has to be at least k away. At one bit it's 0,
     // so that the search for an exception always tries the key of all zeros.
     :same_weighted_sum(k, _, _) => {
-      start = if bits == 1 { (0, 0) } else { (left.wrap(rng.next()), right.wrap(rng.next())) }
+      start = if bits == 1 { (0, 0) } else { (left.draw(edit rng), right.draw(edit rng)) }
       offsetting_values(k, start, whole_left, whole_right, bits, edit rng)
     }
   }

@@ -1,4 +1,5 @@
 import /tests/hashes { sound }
+import ./fields { Width }
 
 fn two_fields(left: Width, right: Width) -> List<Field> {
   [Field { name: "a", width: left }, Field { name: "b", width: right }]
