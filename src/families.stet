@@ -3,6 +3,7 @@
 import random
 import ./fields { Field, field_pairs, fits, position_of, random_values, resting_row }
 import ./options { Count, Stride }
+import ./ranges { Range }
 
 // A case's text is the name of a field.
 pub type Family =
@@ -51,13 +52,21 @@ pub fn families_for(fields: [Field], strides: [Stride]) -> List<Family> {
   for field in fields {
     families.push(:counter(field.name))
     for step in Set.of(strides) {
-      if step <= field.width.largest() { families.push(:stride(field.name, step)) }
+      if has_stride(field, step) { families.push(:stride(field.name, step)) }
     }
   }
 
   families.push(:sparse_bits)
   if fields.size >= 2 { families.extend([:grid, :swapped_fields, :repeated_fields]) }
   families
+}
+
+fn has_stride(field: Field, step: Stride) -> Bool {
+  if field.range is some(range) {
+    range.nth(1, step) is not none
+  } else {
+    step <= field.width.largest()
+  }
 }
 
 // Returns `count` rows, or fewer if the family runs out. Rows may repeat.
@@ -148,36 +157,52 @@ fn sparse_rows(fields: [Field], count: Count) -> List<List<Int>> {
 
   // There may not be room for every two bits, so near ones in this order are paired first. That
   // favors the same bit of different fields, which is what most often cancels out.
-  var singles = List<List<Int>>()
+  var singles = List<Flip>()
   for bit in 0..64 {
-    invariant every single in singles { single.size == fields.size }
-
     for at, field in fields {
-      invariant every single in singles { single.size == fields.size }
-
-      if bit < field.width.bits {
-        singles.push(row_with(fields, [at], field.width.wrap(1 << bit)))
+      if bit < field.width.bits and not field.values().is_constant() {
+        singles.push(Flip { at, mask: 1 << bit })
       }
     }
   }
 
   var rows: List<List<Int>> = [resting_row(fields)]
-  rows.extend(singles.first_items(count - 1))
+  rows.extend(singles.filter_map(single => flipped_row(fields, [single])).first_items(count - 1))
+
+  // Two flips may stay in range where neither would alone, as from 1 to 2.
   for distance in 1..singles.size {
     for first in 0..singles.size - distance {
       if rows.size == count { return rows }
-      rows.push(with_bits_of_both(fields, singles[first], singles[first + distance]))
+      both = [singles[first], singles[first + distance]]
+      if flipped_row(fields, both) is some(row) { rows.push(row) }
     }
   }
 
   rows
 }
 
-fn with_bits_of_both(fields: [Field], a: [Int], b: [Int]) -> List<Int> {
-  require a.size == fields.size and b.size == fields.size
-  claim fits(result, fields)
+// One bit of the field at a position.
+data Flip { at: Int, mask: u64 }
 
-  List.filled_by(fields.size, at => fields[at].width.wrap(u64.wrap(a[at] | b[at])))
+// Returns the resting row with some bits flipped, or none if that takes a field out of its range.
+fn flipped_row(fields: [Field], flips: [Flip]) -> List<Int>? {
+  claim if result is some(row) { fits(row, fields) }
+
+  var row = resting_row(fields)
+  for at, field in fields {
+    invariant fits(row, fields)
+
+    var raw = u64.wrap(row[at])
+    for flip in flips {
+      if flip.at == at { raw ^= flip.mask }
+    }
+
+    value = field.width.wrap(raw)
+    if not field.values().can_hold(value) { return none }
+    row[at] = value
+  }
+
+  row
 }
 
 fn swapped_rows(fields: [Field], count: Count, seed: u64) -> List<List<Int>> {
@@ -204,27 +229,36 @@ fn swapped_rows(fields: [Field], count: Count, seed: u64) -> List<List<Int>> {
 fn repeated_rows(fields: [Field], count: Count) -> List<List<Int>> {
   claim every row in result { fits(row, fields) }
 
-  var groups = List<List<Int>>()
-  if fields.size > 2 { groups.push(List.filled_by(fields.size, at => at)) }
-  for (first, second) in field_pairs(fields) { groups.push([first, second]) }
+  var positions = List<List<Int>>()
+  if fields.size > 2 { positions.push(List.filled_by(fields.size, at => at)) }
+  for (first, second) in field_pairs(fields) { positions.push([first, second]) }
+  var groups = positions.filter_map(members => group_of(fields, members))
 
-  var rows: List<List<Int>> = [resting_row(fields)]
-  for distance in 1..count {
-    invariant every group in groups {
-      every at in group { 0 <= at < fields.size }
-    }
-
-    // A signed field reaches one further below 0 than above it.
-    groups.retain(group => group.all(at => distance - 1 <= fields[at].width.largest()))
-    for value in [-distance, distance] {
+  // Many groups may start from the same row.
+  var rows = Set<List<Int>>()
+  for distance in 0..count {
+    // Values may reach one further than their radius.
+    groups.retain(group => distance - 1 <= group.shared.radius())
+    for offset in [-distance, distance] {
       for group in groups {
-        if rows.size == count { return rows }
-        if group.all(at => fields[at].values().can_hold(value)) {
-          rows.push(row_with(fields, group, value))
-        }
+        if rows.size == count { return rows.keys() }
+        value = group.shared.resting().checked_add(offset) else continue
+        if group.shared.can_hold(value) { rows.add(row_with(fields, group.positions, value)) }
       }
     }
   }
 
-  rows
+  rows.keys()
+}
+
+// Some fields that count together, and the values that all of them hold.
+data Group { positions: List<Int>, shared: Range }
+
+// Returns none if the fields at these positions share no value.
+fn group_of(fields: [Field], positions: [Int]) -> Group? {
+  require every at in positions { 0 <= at < fields.size }
+
+  var shared = Range(Int.min_value(), Int.max_value())
+  for at in positions { shared = try shared.overlap(fields[at].values()) }
+  Group { positions, shared }
 }

@@ -64,37 +64,45 @@ test "every two fields get their share of the swaps" {
 type Narrow = Width where it.bits <= 3
 type NarrowWidths = List<Narrow> where 1 <= it.size <= 3
 
-fn every_row(widths: [Width]) -> List<List<Int>> {
+fn all_combinations(fields: [Field]) -> List<List<Int>> {
   var rows: List<List<Int>> = [[]]
-  for width in widths {
-    rows =
-      rows.flat_map(row => List.filled_by(1 << width.bits, raw => row + [width.wrap(u64(raw))]))
+  for field in fields {
+    values = List
+      .filled_by(1 << field.width.bits, raw => field.width.wrap(u64(raw)))
+      .filter(value => field.values().can_hold(value))
+    rows = rows.flat_map(row => values.map(value => row + [value]))
   }
 
   rows
 }
 
 fn Family.has_row(self, fields: [Field], row: [Int]) -> Bool {
-  nonzero = row.filter(value => value != 0)
+  resting = resting_row(fields)
+  moved = List.filled_by(row.size, at => at).filter(at => row[at] != resting[at])
   match self {
     :counter(name) => Family.stride(name, 1).has_row(fields, row)
-    :stride(name, step) => {
-      value = row[position_of(fields, name)]
-      value % step == 0 and nonzero.size == Int(value != 0)
-    }
+    :stride(name, step) =>
+      moved.all(at => fields[at].name == name and (row[at] - resting[at]) % step == 0)
     :grid => true
     :sparse_bits => {
-      ones = List.filled_by(
-        row.size,
-        at => (u64.wrap(row[at]) <<% (64 - fields[at].width.bits)).count_ones(),
-      )
-      ones.sum() <= 2
+      flips = moved.map(at => u64.wrap(row[at] ^ resting[at]) <<% (64 - fields[at].width.bits))
+      flips.sum(bits => bits.count_ones()) <= 2
     }
     :swapped_fields => field_pairs(fields).any(((a, b)) => {
-      fields[a].width.wrap(u64.wrap(row[b])) == row[b]
-        and fields[b].width.wrap(u64.wrap(row[a])) == row[a]
+      fields[a].values().can_hold(row[b]) and fields[b].values().can_hold(row[a])
     })
-    :repeated_fields => Set.of(nonzero).size <= 1 and [0, 2, row.size].has(nonzero.size)
+    :repeated_fields => Set.of(row).size == 1 or field_pairs(fields)
+      .any(((a, b)) => { row[a] == row[b] and moved.all(at => at == a or at == b) })
+  }
+}
+
+fn expect_every_kind(fields: [Field], seed: u64) {
+  rows = all_combinations(fields)
+  for family in families_for(fields, [2, 3]) {
+    expected = rows.filter(row => family.has_row(fields, row))
+
+    // Swapped rows are drawn at random, so they need many draws for each.
+    expect Set.of(family.rows(fields, 200 * (1 + expected.size), seed)) == Set.of(expected)
   }
 }
 
@@ -103,11 +111,43 @@ test "with room to spare, each family has every key of its kind, and no other" (
   seed: u64,
 ) {
   fields = List.filled_by(narrow.size, at => Field { name: "f{at}", width: narrow[at] })
-  rows = every_row(fields.map(field => field.width))
-  for family in families_for(fields, [2, 3]) {
-    expected = rows.filter(row => family.has_row(fields, row))
+  expect_every_kind(fields, seed)
+}
 
-    // Swapped rows are drawn at random, so they need many draws for each.
-    expect Set.of(family.rows(fields, 200 * expected.size, seed)) == Set.of(expected)
-  }
+type Least = Int where -9 <= it <= 9
+type Span = Int where 0 <= it <= 6
+type ShortRanges = List<(Least, Span)> where 1 <= it.size <= 3
+
+test "each family of ranges has every key of its kind too" (ranges: ShortRanges, seed: u64) {
+  fields = List.filled_by(ranges.size, at => {
+    (least, span) = ranges[at]
+    Field.between("f{at}", least, least + span)
+  })
+
+  expect_every_kind(fields, seed)
+}
+
+fn values_in(family: Family, least: Int, greatest: Int, count: Count) -> List<Int> {
+  family.rows([Field.between("x", least, greatest)], count, 1).map(row => row[0])
+}
+
+test values_in {
+  :counter("x"), -3, 1000, 10      => [0, -1, 1, -2, 2, -3, 3, 4, 5, 6]
+  :stride("x", 1000), -3, 1000, 10 => [0, 1000]
+  :stride("x", 8), -100, -10, 3072 => [-10, -18, -26, -34, -42, -50, -58, -66, -74, -82, -90, -98]
+  :sparse_bits, 1, 2, 10           => [1, 2]
+  :sparse_bits, 7, 8, 10           => [7]
+}
+
+test "a stride is left out just when it reaches no second value of a range" {
+  (least, greatest, is_kept) = each(
+    (-100, -10, false),
+    (-999, 999, false),
+    (5000, 5999, false),
+    (5000, 6000, true),
+    (-1000, 3, true),
+  )
+
+  expect families_for([Field.between("x", least, greatest)], [1000]).has(:stride("x", 1000))
+    == is_kept
 }

@@ -8,16 +8,19 @@ pub type FieldBits = Int where 1 <= it <= 64
 // The values that an integer of some width can hold.
 pub data Width { bits: FieldBits, is_signed: Bool } where is_signed or bits < 64
 
-pub data Field { name: Text, width: Width }
+// A field with no range takes every value of its width.
+pub data Field { name: Text, width: Width, range: Range? = none }
+  where if range is some(values) { width == narrowest_width(values) }
 
 // A report refers to fields by name, so no two can have the same one.
-pub type InvalidFields = no_fields | duplicate_name(Text)
+pub type InvalidFields = no_fields | duplicate_name(Text) | empty_range(Text)
 
 InvalidFields is Shown {
   fn text(self) -> Text {
     match self {
       :no_fields => "a key needs at least one field"
       :duplicate_name(name) => "two fields are named {name}"
+      :empty_range(name) => "the least value of {name} is above its greatest"
     }
   }
 }
@@ -33,6 +36,26 @@ pub fn Field.unsigned(name: Str, bits: FieldBits) -> Field {
 // A field that holds -2^(bits - 1) to 2^(bits - 1) - 1.
 pub fn Field.signed(name: Str, bits: FieldBits) -> Field {
   Field { name, width: Width { bits, is_signed: true } }
+}
+
+// A field that holds `least` to `greatest`, with both included.
+pub fn Field.between(name: Str, least: Int, greatest: Int) -> Field fails InvalidFields {
+  claim fails == (least > greatest)
+  claim if succeeds {
+    every value: Int { result.values().holds(value) == (least <= value <= greatest) }
+  }
+
+  if least > greatest { fail :empty_range(name) }
+  range = Range(least, greatest)
+  Field { name, width: narrowest_width(range), range }
+}
+
+fn narrowest_width(range: Range) -> Width {
+  if range.least >= 0 {
+    Width { bits: max(range.greatest.bit_width(), 1), is_signed: false }
+  } else {
+    Width { bits: max(range.greatest, -(range.least + 1)).bit_width() + 1, is_signed: true }
+  }
 }
 
 pub spec fn Width.holds(self, value: Int) -> Bool {
@@ -78,7 +101,7 @@ pub fn Width.can_hold(self, value: Int) -> Bool {
   @values().can_hold(value)
 }
 
-pub fn Field.values(self) -> Range { @width.values() }
+pub fn Field.values(self) -> Range { @range else @width.values() }
 
 // The row of the resting key.
 pub fn resting_row(fields: [Field]) -> List<Int> {

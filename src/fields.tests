@@ -33,3 +33,24 @@ test "every two fields are paired once" {
   expect field_pairs([field]).is_empty()
   expect field_pairs([field, field, field]) == [(0, 1), (0, 2), (1, 2)]
 }
+
+fn width_of(least: Int, greatest: Int) -> Width { Field.between("a", least, greatest).width }
+
+test width_of {
+  0, 0                             => unsigned(1)
+  7, 8                             => unsigned(4)
+  0, 255                           => unsigned(8)
+  0, 256                           => unsigned(9)
+  1, Int.max_value()               => unsigned(63)
+  -1, 0                            => signed(1)
+  -128, 127                        => signed(8)
+  -128, 128                        => signed(9)
+  -129, -129                       => signed(9)
+  Int.min_value(), Int.max_value() => signed(64)
+}
+
+test "a least value above the greatest is refused, and the error names its field" {
+  expect Field.between("month", 10, 9) fails :empty_range("month")
+  expect Field.between("id", Int.max_value(), Int.min_value()) fails :empty_range("id")
+  expect "{InvalidFields.empty_range("month")}" == "the least value of month is above its greatest"
+}
