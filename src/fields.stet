@@ -103,6 +103,15 @@ pub fn Width.can_hold(self, value: Int) -> Bool {
 
 pub fn Field.values(self) -> Range { @range else @width.values() }
 
+// Flips a bit of a value, or returns none if that takes it out of the field's range.
+pub fn Field.flip(self, value: Int, bit: Int) -> Int? {
+  require 0 <= bit < @width.bits
+  claim if result is some(flipped) { @values().holds(flipped) }
+
+  flipped = @width.flip(value, bit)
+  if @values().can_hold(flipped) { flipped } else { none }
+}
+
 // The row of the resting key.
 pub fn resting_row(fields: [Field]) -> List<Int> {
   claim fits(result, fields)

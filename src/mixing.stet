@@ -203,14 +203,9 @@ pub fn flip_in_small_keys<K: Key + Copy + Owned>(
     invariant attempt == 0 or is_idle_at_zero(at, bit, fields, build, hash)
 
     bits = attempt.ceil_div(small_keys_per_width)
-    var row = if bits == 0 {
-      List.filled(fields.size, 0)
-    } else {
-      random_values(fields, edit rng, bits)
-    }
-
+    var row = random_values(fields, edit rng, bits)
     before = build(row)
-    row[at] = fields[at].width.flip(row[at], bit)
+    row[at] = fields[at].flip(row[at], bit) else continue
     if keys.told_apart(before, build(row), hash, options.hash_bits) is some(pair) { return pair }
   }
 

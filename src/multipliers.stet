@@ -25,11 +25,15 @@ pub type Factor = Int where -largest_factor <= it <= largest_factor
 pub data Multiplier { k: Factor, a: Int, b: Int }
 
 pub inline fn Multiplier.applies_to(self, fields: [Field]) -> Bool {
-  0 <= @a < fields.size and 0 <= @b < fields.size and can_offset(fields[@b].values(), @k)
+  0 <= @a < fields.size
+    and 0 <= @b < fields.size
+    and can_offset(@k, fields[@a].values(), fields[@b].values())
 }
 
-// Whether a field has two values that are k apart, and so can make up for a step in another.
-pub inline fn can_offset(values: Range, k: Factor) -> Bool { 2 <= k.abs() <= reach_of(values) }
+// Whether a can take a step, and b has two values that are k apart to make up for it.
+pub inline fn can_offset(k: Factor, a: Range, b: Range) -> Bool {
+  not a.is_constant() and 2 <= k.abs() <= reach_of(b)
+}
 
 fn reach_of(values: Range) -> Int { min(values.longest_step(), largest_factor) }
 
@@ -38,13 +42,12 @@ pub fn multipliers_for(earlier: Int, later: Int, fields: [Field]) -> List<Multip
   require 0 <= earlier < later < fields.size
   claim every one in result { one.applies_to(fields) }
 
+  (left, right) = (fields[earlier].values(), fields[later].values())
   var all = List<Multiplier>()
   for size in 2..=largest_factor {
     for k in [size, -size] {
-      if can_offset(fields[later].values(), k) { all.push(Multiplier { k, a: earlier, b: later }) }
-      if can_offset(fields[earlier].values(), k) {
-        all.push(Multiplier { k, a: later, b: earlier })
-      }
+      if can_offset(k, left, right) { all.push(Multiplier { k, a: earlier, b: later }) }
+      if can_offset(k, right, left) { all.push(Multiplier { k, a: later, b: earlier }) }
     }
   }
 
@@ -150,6 +153,7 @@ fn survey<K: Key + Copy + Owned>(
 
   var rng = random.new(options.seed)
   var tallies = Tallies { items: [Tally {}; 2 * largest_factor + 1] }
+  if fields[a].values().is_constant() { return tallies }
   for attempt in 0..min(options.trials, survey_attempts) {
     start = start_row(fields, attempt, edit rng)
     (a_value, a_next) = fields[a].values().step_near(start[a], 1)
@@ -256,7 +260,7 @@ pub fn offsetting_values(
   bits: FieldBits,
   edit rng: random.Rng,
 ) -> ((Int, Int), (Int, Int)) {
-  require can_offset(b, k)
+  require can_offset(k, a, b)
 
   spec before = result.0
   spec after = result.1

@@ -175,10 +175,11 @@ fn try_pattern<K: Key + Copy + Owned>(
   claim if succeeds { result.pattern == placed.pattern }
   claim if succeeds and result.example is some(pair) { pair.is_hashed_by(hash) }
 
-  candidates = List.filled_by(options.trials, _ => {
-    (first, second) = related_rows(placed, fields, edit rng)
-    (build(first), build(second))
-  })
+  var candidates = List<(K, K)>()
+  for _ in 0..options.trials {
+    (first, second) = related_rows(placed, fields, edit rng) else break
+    candidates.push((build(first), build(second)))
+  }
 
   var pairs = keys.disjoint_pairs(candidates, hash, options.hash_bits)
   if not pairs.is_empty()
@@ -216,7 +217,7 @@ fn find_exception<K: Key + Copy + Owned>(
   for bits in 1..=64 {
     for attempt in 0..tries_per_width {
       // Even when they're cut to one bit, many fields are seldom all at rest.
-      (first, second) = related_rows(placed, fields, edit rng, bits, others_rest: attempt == 0)
+      (first, second) = try related_rows(placed, fields, edit rng, bits, others_rest: attempt == 0)
       if keys.told_apart(build(first), build(second), hash, options.hash_bits) is some(pair) {
         return pair
       }
@@ -240,9 +241,22 @@ data PlacedPattern { pattern: Pattern, left: Int, right: Int }
 
 inline fn PlacedPattern.applies_to(self, fields: [Field]) -> Bool {
   0 <= @left < fields.size and 0 <= @right < fields.size and match @pattern {
-    :negated(_, _) => fields[@left].width.is_signed and fields[@right].width.is_signed
-    :same_weighted_sum(k, _, _) => can_offset(fields[@right].values(), k)
+    :negated(_, _) => can_negate(fields[@left], fields[@right])
+    :same_weighted_sum(k, _, _) => can_offset(k, fields[@left].values(), fields[@right].values())
     else => true
+  }
+}
+
+// Whether two fields are tried with both negated. Two widths have to be signed, but with a range
+// it's enough that some two keys follow the pattern.
+fn can_negate(left: Field, right: Field) -> Bool {
+  claim if result { left.values().holds(0) and right.values().holds(0) }
+
+  (a, b) = (left.values(), right.values())
+  if left.range is none and right.range is none {
+    left.width.is_signed and right.width.is_signed
+  } else {
+    a.can_hold(0) and b.can_hold(0) and (a.least < 0 < a.greatest or b.least < 0 < b.greatest)
   }
 }
 
@@ -272,9 +286,7 @@ fn patterns_for(fields: [Field]) -> List<PlacedPattern> {
       :same_sum(a, b),
       :same_difference(a, b),
     ]
-    if fields[left].width.is_signed and fields[right].width.is_signed {
-      patterns.push(:negated(a, b))
-    }
+    if can_negate(fields[left], fields[right]) { patterns.push(:negated(a, b)) }
 
     all.append(patterns.map(pattern => PlacedPattern { pattern, left, right }))
   }
@@ -283,23 +295,23 @@ fn patterns_for(fields: [Field]) -> List<PlacedPattern> {
 }
 
 // Draws two rows of values that follow a pattern, with the fields cut to `most_bits`. The other
-// fields are random, or all at rest.
+// fields are random, or all at rest. Returns none if the fields have no values to draw for it.
 fn related_rows(
   placed: PlacedPattern,
   fields: [Field],
   edit rng: random.Rng,
   most_bits: FieldBits = 64,
   others_rest: Bool = false,
-) -> (List<Int>, List<Int>) {
+) -> (List<Int>, List<Int>)? {
   require placed.applies_to(fields)
-  claim fits(result.0, fields) and fits(result.1, fields)
+  claim if result is some((first, second)) { fits(first, fields) and fits(second, fields) }
 
   // Half of the pairs have smaller values, so that "always" isn't said of a hash that only
   // mishandles huge ones.
   (left, right) = (fields[placed.left].values(), fields[placed.right].values())
   widest = max(left.span_bits(), right.span_bits()).clamp(1, most_bits)
   bits = if rng.chance(0.5) { widest } else { 1 + rng.below(widest) }
-  (before, after) = related_values(placed.pattern, left, right, bits, edit rng)
+  (before, after) = try related_values(placed.pattern, left, right, bits, edit rng)
 
   row = if others_rest { resting_row(fields) } else { random_values(fields, edit rng, most_bits) }
 
@@ -316,32 +328,62 @@ fn related_values(
   whole_right: Range,
   bits: FieldBits,
   edit rng: random.Rng,
-) -> ((Int, Int), (Int, Int)) {
-  require if pattern is :same_weighted_sum(k, _, _) { can_offset(whole_right, k) }
+) -> ((Int, Int), (Int, Int))? {
+  require if pattern is :same_weighted_sum(k, _, _) { can_offset(k, whole_left, whole_right) }
 
-  (left, right) = (whole_left.cut(bits), whole_right.cut(bits))
+  (left, right) = ranges_to_draw(pattern, whole_left, whole_right, bits)
 
-  // A value that goes in both fields has to fit both.
-  shared = left.overlap(right) else panic("every width holds 0")
-  (a, b) = (shared.draw(edit rng), shared.draw(edit rng))
-
-  // These stay in their own fields, so a narrow field doesn't limit a wide one's values.
-  step = 1 + rng.below(min(left.radius(), right.radius()) / 2 + 1)
-  (left_low, left_high) = left.values_apart(step, edit rng)
-  (right_low, right_high) = right.values_apart(step, edit rng)
+  // Every pattern makes all of these draws. Skipping some would change the report for each seed.
+  shared = left.overlap(right).map(both => (both.draw(edit rng), both.draw(edit rng)))
+  stepped = equal_steps(left, right, edit rng)
 
   match pattern {
-    :changed(_) | :repeated(_, _) => ((a, a), (b, b))
-    :swapped(_, _) => ((a, b), (b, a))
-    :same_sum(_, _) => ((left_high, right_low), (left_low, right_high))
-    :same_difference(_, _) => ((left_low, right_low), (left_high, right_high))
-    // A signed field holds the negation of every value but its lowest.
-    :negated(_, _) => ((left_high, right_high), (-left_high, -right_high))
-    // Only the first key is cut, since the second has to be at least k away. At one bit it's 0,
-    // so that the search for an exception always tries the key of all zeros.
+    :changed(_) | :repeated(_, _) => shared.map(((a, b)) => ((a, a), (b, b)))
+    :swapped(_, _) => shared.map(((a, b)) => ((a, b), (b, a)))
+    :same_sum(_, _) => stepped.map(((low, high)) => ((high.0, low.1), (low.0, high.1)))
+    :same_difference(_, _) => stepped
+    :negated(_, _) => stepped.map(((_, high)) => (high, (-high.0, -high.1)))
+    // Only the first key is cut, since the second has to be at least k away. At one bit it's at
+    // rest, so that the search for an exception always tries the resting key.
     :same_weighted_sum(k, _, _) => {
-      start = if bits == 1 { (0, 0) } else { (left.draw(edit rng), right.draw(edit rng)) }
+      start = if bits == 1 {
+        (left.resting(), right.resting())
+      } else {
+        (left.draw(edit rng), right.draw(edit rng))
+      }
+
       offsetting_values(k, start, whole_left, whole_right, bits, edit rng)
     }
   }
+}
+
+// Cuts the ranges of a pattern's two fields to `bits`, around the values that can follow it.
+fn ranges_to_draw(pattern: Pattern, left: Range, right: Range, bits: FieldBits) -> (Range, Range) {
+  match pattern {
+    // A value that goes in both fields has to fit both, which it may only do far from 0.
+    :swapped(_, _) | :repeated(_, _) if left.overlap(right) is some(shared) =>
+      (left.cut(bits, shared.resting()), right.cut(bits, shared.resting()))
+    :negated(_, _) => (like_signed(left).cut(bits), like_signed(right).cut(bits))
+    else => (left.cut(bits), right.cut(bits))
+  }
+}
+
+// Returns the values whose negations a range holds too, and one more below them, as a signed width
+// has. So the higher end of any step in it can be negated.
+fn like_signed(range: Range) -> Range {
+  require range.can_hold(0)
+
+  most = Int(min(-i128(range.least), i128(range.greatest)))
+  Range(-most - 1, most)
+}
+
+// Draws a value of each range, and then both raised by one step. They stay in their own fields, so
+// a narrow field doesn't limit a wide one's values. Returns none if either range is a constant.
+fn equal_steps(left: Range, right: Range, edit rng: random.Rng) -> ((Int, Int), (Int, Int))? {
+  if left.is_constant() or right.is_constant() { return none }
+
+  step = 1 + rng.below(max(min(left.radius(), right.radius()).ceil_div(2), 1))
+  (left_low, left_high) = left.values_apart(step, edit rng)
+  (right_low, right_high) = right.values_apart(step, edit rng)
+  ((left_low, right_low), (left_high, right_high))
 }

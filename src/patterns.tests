@@ -105,6 +105,67 @@ test "no pattern always collides if it only does so beside another field's large
   expect not results.any(one => one.always_collides())
 }
 
+type Span = Int where 0 <= it <= 5
+type Shift = Int where -5 <= it <= 5
+
+fn short_field(name: Str, base: Int, shift: Shift, span: Span) -> Field {
+  least = base.saturating_add(shift)
+  Field.between(name, least, least.saturating_add(span))
+}
+
+fn values_of(field: Field) -> List<Int> {
+  List.filled_by(Int(field.values().span()) + 1, at => field.values().least + at)
+}
+
+test "each pattern is found in just the ranges that hold two keys which follow it" (
+  a: (Shift, Span),
+  b: (Shift, Span),
+  seed: u64,
+) {
+  base = each(0, 100, Int.min_value(), Int.max_value())
+  fields = [short_field("a", base, a.0, a.1), short_field("b", base, b.0, b.1)]
+  rows = values_of(fields[0]).flat_map(x => values_of(fields[1]).map(y => [x, y].list()))
+  all: List<Pattern> = [
+    :changed("a"),
+    :swapped("a", "b"),
+    :repeated("a", "b"),
+    :same_sum("a", "b"),
+    :same_difference("a", "b"),
+    :negated("a", "b"),
+    :same_weighted_sum(3, "a", "b"),
+    :same_weighted_sum(-5, "b", "a"),
+  ]
+  for pattern in all {
+    results = try_patterns(
+      fields,
+      values => if rows.has(values.list()) { values.list() } else { panic("out of range") },
+      key => hash_blind_to(pattern, key),
+      Options { trials: 64, seed },
+    )
+    expect results.any(one => one.pattern == pattern and one.always_collides())
+      == (Set.of(rows.map(row => hash_blind_to(pattern, row))).size < rows.size)
+  }
+}
+
+test "a pattern is found at the very ends of long ranges" (seed: u64) {
+  far = 1 << 62
+  (pattern, a, b) = each(
+    (Pattern.swapped("a", "b"), (-far, far), (far - 1, Int.max_value())),
+    (Pattern.repeated("a", "b"), (Int.min_value(), 1 - far), (-far, far)),
+    (Pattern.negated("a", "b"), (-1, far), (Int.min_value(), 0)),
+    (Pattern.same_sum("a", "b"), (far, far + 1), (Int.min_value(), -far)),
+    (Pattern.same_weighted_sum(1024, "a", "b"), (-far, 1 - far), (far, far + 1024)),
+  )
+
+  results = try_patterns(
+    [Field.between("a", a.0, a.1), Field.between("b", b.0, b.1)],
+    values => values.list(),
+    key => hash_blind_to(pattern, key),
+    Options { trials: 64, seed },
+  )
+  expect results.any(one => one.pattern == pattern and one.always_collides())
+}
+
 fn text_of(pattern: Pattern) -> Text { "{pattern}" }
 
 test text_of {
