@@ -13,7 +13,7 @@ import ./keyspread { Field, Grade, HashTooWide, InvalidFields, Options, Pair, Re
 import ./src/families { families_for }
 import ./src/fields { fits }
 import ./src/findings { tells_of }
-import ./src/mixing { is_idle_at_zero }
+import ./src/mixing { is_idle_at_rest }
 import ./src/patterns { covers }
 
 pub data Record { id: Int, name: Text }
@@ -147,14 +147,14 @@ pub fn examine_any_hash(
     }
   }
 
-  // No bit is listed as ignored if flipping it in the key of all zeros changes the hash.
+  // No bit is listed as ignored if flipping it in the resting key changes the hash.
   claim if succeeds {
     every finding in result.findings {
       if finding.flaw is :ignored_bits(name, bits) {
         every bit in bits {
           any at in 0..fields.size {
             fields[at].name == name
-              and is_idle_at_zero(
+              and is_idle_at_rest(
                 at,
                 bit,
                 fields,

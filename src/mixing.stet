@@ -2,11 +2,13 @@
 
 import random
 import ./baseline
-import ./fields { Field, random_values }
+import ./fields { Field, random_values, resting_row }
+import ./flips { can_flip, flip_near }
 import ./keys { HashBits, Pair }
 import ./options { Options }
+import ./ranges { CutBits }
 
-// With the key of all zeros, that makes 257 small keys.
+// With the resting key, that makes 257 small keys.
 const small_keys_per_width = 4
 
 // What flipping one bit of one field did to the hashes of random keys. Bit 0 is the lowest.
@@ -81,22 +83,24 @@ pub fn InputBit.typical_pair(self, hash_bit: Int) -> Pair<K>? {
   @examples.first_where(pair => has_bit(flipped_bits(pair), hash_bit) == usually_flips)
 }
 
-// Whether the key of all zeros keeps its hash when a bit of the field at `at` is flipped.
-pub spec fn is_idle_at_zero<K: Key + Copy + Owned>(
+// Whether the resting key keeps its hash when a bit of the field at `at` is flipped, or can't have
+// that bit flipped.
+pub spec fn is_idle_at_rest<K: Key + Copy + Owned>(
   at: Int,
   bit: Int,
   fields: [Field],
   build: pure fn([Int]) -> K,
   hash: pure fn(K) -> u64,
 ) -> Bool {
-  zeros = List.filled(fields.size, 0)
+  resting = resting_row(fields)
   0 <= at < fields.size
     and 0 <= bit < fields[at].width.bits
-    and hash(build(zeros))
-      == hash(build(zeros[..at] + [fields[at].width.wrap(1 << bit)] + zeros[at + 1..]))
+    and if fields[at].flip(resting[at], bit) is some(flipped) {
+      hash(build(resting)) == hash(build(resting[..at] + [flipped] + resting[at + 1..]))
+    }
 }
 
-// Whether this bit is only called ignored if the key of all zeros agrees.
+// Whether this bit is only called ignored if the resting key agrees.
 spec fn InputBit.is_fairly_judged(
   self,
   fields: [Field],
@@ -105,7 +109,7 @@ spec fn InputBit.is_fairly_judged(
 ) -> Bool {
   if @is_ignored() {
     any at in 0..fields.size {
-      fields[at].name == @field and is_idle_at_zero(at, @bit, fields, build, hash)
+      fields[at].name == @field and is_idle_at_rest(at, @bit, fields, build, hash)
     }
   }
 }
@@ -135,6 +139,7 @@ pub fn measure_mixing<K: Key + Copy + Owned>(
     for bit in 0..field.width.bits {
       invariant every input in results { input.is_fairly_judged(fields, build, hash) }
 
+      if not can_flip(field, bit) { continue }
       results.push(measure_bit(at, bit, fields, build, hash, options, edit rng))
     }
   }
@@ -160,12 +165,11 @@ fn measure_bit<K: Key + Copy + Owned>(
   }
 
   field = fields[at]
-  candidates = List.filled_by(options.trials, _ => {
-    var row = random_values(fields, edit rng)
-    before = build(row)
-    row[at] = field.width.flip(row[at], bit)
-    (before, build(row))
-  })
+  var candidates = List<(K, K)>()
+  for _ in 0..options.trials {
+    flipped = flipped_keys(at, bit, fields, build, 64, edit rng) else break
+    candidates.push(flipped)
+  }
 
   var pairs = keys.disjoint_pairs(candidates, hash, options.hash_bits)
   input = summarize(field.name, bit, pairs, options.hash_bits)
@@ -180,7 +184,7 @@ fn measure_bit<K: Key + Copy + Owned>(
 }
 
 // Looks for a small key whose hash changes when a bit of the field at `at` is flipped, since a hash
-// that saturates on huge values only uses the bit there. It tries the key of all zeros, and then
+// that saturates on huge values only uses the bit there. It tries the resting key, and then
 // random keys with the fields cut to every width.
 pub fn flip_in_small_keys<K: Key + Copy + Owned>(
   at: Int,
@@ -196,20 +200,46 @@ pub fn flip_in_small_keys<K: Key + Copy + Owned>(
     pair.is_hashed_by(hash) and pair.fits(options.hash_bits) and not pair.has_same_hash()
   }
 
-  claim if succeeds and result is none { is_idle_at_zero(at, bit, fields, build, hash) }
+  claim if succeeds and result is none { is_idle_at_rest(at, bit, fields, build, hash) }
 
   var rng = random.new(options.seed)
   for attempt in 0..1 + 64 * small_keys_per_width {
-    invariant attempt == 0 or is_idle_at_zero(at, bit, fields, build, hash)
+    invariant attempt == 0 or is_idle_at_rest(at, bit, fields, build, hash)
 
     bits = attempt.ceil_div(small_keys_per_width)
-    var row = random_values(fields, edit rng, bits)
-    before = build(row)
-    row[at] = fields[at].flip(row[at], bit) else continue
-    if keys.told_apart(before, build(row), hash, options.hash_bits) is some(pair) { return pair }
+    (before, after) = try flipped_keys(at, bit, fields, build, bits, edit rng)
+    if keys.told_apart(before, after, hash, options.hash_bits) is some(pair) { return pair }
   }
 
   none
+}
+
+// Draws two keys that differ in a bit of the field at `at`, with the fields cut to `bits`. Returns
+// none if no value of the field can flip that bit.
+fn flipped_keys<K: Key + Copy + Owned>(
+  at: Int,
+  bit: Int,
+  fields: [Field],
+  build: pure fn([Int]) -> K,
+  bits: CutBits,
+  edit rng: random.Rng,
+) -> (K, K)? {
+  require 0 <= at < fields.size and 0 <= bit < fields[at].width.bits
+
+  var row = random_values(fields, edit rng, bits)
+  (value, flipped) = try flip_near(fields[at], bit, row[at], bits, edit rng)
+  row[at] = value
+  before = build(row)
+  row[at] = flipped
+  (before, build(row))
+}
+
+// Names the fields that have several values, but no two that differ in just one bit.
+pub fn unflippable_fields(fields: [Field]) -> List<Text> {
+  fields
+    .filter(field => not field.values().is_constant())
+    .filter(field => not field.width.bits.any_below(bit => can_flip(field, bit)))
+    .map(field => field.name)
 }
 
 fn summarize<K: Key + Copy + Owned>(

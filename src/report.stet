@@ -9,7 +9,7 @@ import ./families { Family, families_for }
 import ./fields { Field }
 import ./findings { Finding, of_family, of_mixing, of_patterns, tells_of }
 import ./keys
-import ./mixing { InputBit, measure_mixing }
+import ./mixing { InputBit, measure_mixing, unflippable_fields }
 import ./options { Options }
 import ./patterns { PatternResult, covers, try_patterns }
 import ./spread { Grade, Spread, measure }
@@ -35,7 +35,10 @@ pub type Report<K: Key + Copy + Owned> {
   pub readonly findings: List<Finding<K>>,
   pub readonly families: List<FamilySpread<K>>,
   pub readonly patterns: List<PatternResult<K>>,
+  // This leaves out each bit that no value of its field's range can flip.
   pub readonly mixing: List<InputBit<K>>,
+  // The fields that have several values but no bit to flip, so that their mixing wasn't judged.
+  pub readonly unflippable_fields: List<Text>,
 }
   claim has_poor_first(@findings)
   claim every one in @families { one.spread.has_tables_for(@options) }
@@ -89,7 +92,14 @@ pub fn examine<K: Key + Copy + Owned>(
   patterns = try_patterns(fields, build, hash, options)
   mixing = measure_mixing(fields, build, hash, options)
   findings = all_findings(families, patterns, mixing, options.hash_bits)
-  Report { options, findings, families, patterns, mixing }
+  Report {
+    options,
+    findings,
+    families,
+    patterns,
+    mixing,
+    unflippable_fields: unflippable_fields(fields),
+  }
 }
 
 // Returns what the measurements show to be wrong, with the poor findings first.

@@ -21,6 +21,10 @@ pub fn Report.text_with(self, show: fn(K) -> Text) -> Text {
   }
 
   sections.append(unjudged_notes(@mixing))
+  for name in @unflippable_fields {
+    sections.push("Not judged: the mixing of {name}, since no single flip stays in its range.")
+  }
+
   sections.push(@families_text())
   sections.join("\n\n")
 }
