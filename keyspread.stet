@@ -7,6 +7,7 @@ import ./src/baseline
 import ./src/families
 import ./src/fields { validate }
 import ./src/findings
+import ./src/key_space
 import ./src/keys
 import ./src/mixing
 import ./src/multipliers
@@ -40,6 +41,7 @@ pub type Pair<K: Key + Copy + Owned> = keys.Pair<K>
 pub type Hashed<K: Key + Copy + Owned> = keys.Hashed<K>
 pub type Family = families.Family
 pub type FamilySpread<K: Key + Copy + Owned> = report.FamilySpread<K>
+pub type Coverage = key_space.Coverage
 pub type Spread<K: Key + Copy + Owned> = spread.Spread<K>
 pub type Table<K: Key + Copy + Owned> = tables.Table<K>
 pub type Shape = shapes.Shape

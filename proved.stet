@@ -106,7 +106,7 @@ pub fn examine_any_hash(
       counts_are_right(
         one.spread,
         Set.of(
-          one.family.rows(fields, options.keys_per_family, options.seed)
+          one.family.rows(fields, one.family.limit(options), options.seed)
             .map(row => record_in(records, row))
         ),
         hashes,

@@ -2,7 +2,8 @@
 
 import random
 import ./fields { Field, field_pairs, fits, position_of, random_values, resting_row }
-import ./options { Count, Stride }
+import ./key_space { has_range, key_space_rows }
+import ./options { Count, Options, Stride }
 import ./ranges { Range }
 
 // A case's text is the name of a field.
@@ -19,6 +20,8 @@ pub type Family =
   | swapped_fields
   // Two fields, or all of them, count together, and the others are at rest.
   | repeated_fields
+  // Every combination of the fields' values, or an even sample of them.
+  | whole_key_space
 
 Family is Shown {
   fn text(self) -> Text {
@@ -29,6 +32,7 @@ Family is Shown {
       :sparse_bits => "sparse bits"
       :swapped_fields => "swapped fields"
       :repeated_fields => "repeated fields"
+      :whole_key_space => "whole key space"
     }
   }
 }
@@ -58,6 +62,7 @@ pub fn families_for(fields: [Field], strides: [Stride]) -> List<Family> {
 
   families.push(:sparse_bits)
   if fields.size >= 2 { families.extend([:grid, :swapped_fields, :repeated_fields]) }
+  if has_range(fields) { families.push(:whole_key_space) }
   families
 }
 
@@ -67,6 +72,11 @@ fn has_stride(field: Field, step: Stride) -> Bool {
   } else {
     step <= field.width.largest()
   }
+}
+
+// The most rows that a family is given.
+pub fn Family.limit(self, options: Options) -> Count {
+  if self is :whole_key_space { options.key_space_limit } else { options.keys_per_family }
 }
 
 // Returns `count` rows, or fewer if the family runs out. Rows may repeat.
@@ -81,6 +91,7 @@ pub fn Family.rows(self, fields: [Field], count: Count, seed: u64) -> List<List<
     :sparse_bits => sparse_rows(fields, count)
     :swapped_fields => swapped_rows(fields, count, seed)
     :repeated_fields => repeated_rows(fields, count)
+    :whole_key_space => key_space_rows(fields, count, seed)
   }
 }
 

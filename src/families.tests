@@ -83,7 +83,7 @@ fn Family.has_row(self, fields: [Field], row: [Int]) -> Bool {
     :counter(name) => Family.stride(name, 1).has_row(fields, row)
     :stride(name, step) =>
       moved.all(at => fields[at].name == name and (row[at] - resting[at]) % step == 0)
-    :grid => true
+    :grid | :whole_key_space => true
     :sparse_bits => {
       flips = moved.map(at => u64.wrap(row[at] ^ resting[at]) <<% (64 - fields[at].width.bits))
       flips.sum(bits => bits.count_ones()) <= 2

@@ -21,4 +21,7 @@ pub data Options {
   strides: List<Stride> = [8, 1000, 4096, 1 << 20, 1 << 32, 1 << 48],
   // The same seed gives the same keys, and so the same report.
   seed: u64 = 0,
+  // If a key has a range, every combination of its fields' values is tried, or if there are more
+  // than this, a sample of this many.
+  key_space_limit: Count = 65_536,
 }

@@ -8,6 +8,7 @@ import ./baseline { can_show_bias }
 import ./families { Family, families_for }
 import ./fields { Field }
 import ./findings { Finding, of_family, of_mixing, of_patterns, tells_of }
+import ./key_space { Coverage, coverage_of, has_range }
 import ./keys
 import ./mixing { InputBit, measure_mixing, unflippable_fields }
 import ./options { Options }
@@ -25,7 +26,7 @@ spec fn FamilySpread.describes_its_keys(
   hash: pure fn(K) -> u64,
   options: Options,
 ) -> Bool {
-  rows = @family.rows(fields, options.keys_per_family, options.seed)
+  rows = @family.rows(fields, @family.limit(options), options.seed)
   @spread.describes(keys.hashes_of(Set.of(rows.map(row => build(row))), hash))
 }
 
@@ -34,6 +35,8 @@ pub type Report<K: Key + Copy + Owned> {
   // What's wrong with the hash, with the poor findings first. The other fields are the evidence.
   pub readonly findings: List<Finding<K>>,
   pub readonly families: List<FamilySpread<K>>,
+  // Whether the family :whole_key_space has every key. It's none for a key with only widths.
+  pub readonly coverage: Coverage?,
   pub readonly patterns: List<PatternResult<K>>,
   // This leaves out each bit that no value of its field's range can flip.
   pub readonly mixing: List<InputBit<K>>,
@@ -96,6 +99,7 @@ pub fn examine<K: Key + Copy + Owned>(
     options,
     findings,
     families,
+    coverage: if has_range(fields) { coverage_of(fields, options.key_space_limit) } else { none },
     patterns,
     mixing,
     unflippable_fields: unflippable_fields(fields),
@@ -181,7 +185,7 @@ fn spread_families<K: Key + Copy + Owned>(
   for at, family in families {
     invariant results.map(one => one.family) == families[..at]
 
-    built = family.rows(fields, options.keys_per_family, options.seed).map(row => build(row))
+    built = family.rows(fields, family.limit(options), options.seed).map(row => build(row))
     distinct = keys.distinct(built, hash, options.hash_bits)
     results.push(FamilySpread { family, spread: measure(distinct, options) })
   }

@@ -13,6 +13,10 @@ pub fn Report.text_with(self, show: fn(K) -> Text) -> Text {
   var sections: List<Text> = [
     "Grade: {grade_text(@grade())}, with {@findings.size.with_noun("finding", "findings")}",
   ]
+  if @coverage is some(coverage) and @spread_of(:whole_key_space) is some(spread) {
+    sections.push(coverage_text(coverage, spread))
+  }
+
   detailed = @detailed_findings()
   sections.append(detailed.map(finding => finding_text(finding, show)))
   if detailed.size < @findings.size {
@@ -41,6 +45,18 @@ fn Report.detailed_findings(self) -> List<Finding<K>> {
 }
 
 fn grade_text(grade: Grade?) -> Text { grade?.name else "none (too few keys)" }
+
+fn coverage_text<K: Key + Copy + Owned>(coverage: Coverage, spread: Spread<K>) -> Text {
+  tried = match coverage {
+    :every_key => "Every key"
+    :sample => "Only a sample of the key space"
+  }
+
+  repeats = spread.hash_collisions.observed
+  subject: Text = if repeats == 0.0 { "none" } else { number_text(repeats) }
+  "{tried} was tried: {spread.key_count.with_noun("key", "keys")}, "
+    + "of which {subject} {if repeats > 1.0 { "repeat" } else { "repeats" }} a hash."
+}
 
 fn finding_text<K: Key + Copy + Owned>(finding: Finding<K>, show: fn(K) -> Text) -> Text {
   var lines = wrapping.at_spaces(finding.explanation, 74.0, word => F64(word.char_count()))

@@ -1,0 +1,49 @@
+// The whole key space, which is every combination of the fields' values.
+
+import random
+import ./fields { Field, fits, random_values }
+import ./options { Count }
+import ./ranges { Range }
+
+// How much of the whole key space was tried.
+pub type Coverage = every_key | sample
+
+// Whether a key gets the family of the whole key space.
+pub fn has_range(fields: [Field]) -> Bool { fields.any(field => field.range is not none) }
+
+// Every key is tried if the fields' values have no more than `limit` combinations.
+pub fn coverage_of(fields: [Field], limit: Count) -> Coverage {
+  var combinations: Count = 1
+  for field in fields {
+    more = (i128(field.values().span()) + 1) * combinations
+    if more > limit { return :sample }
+    combinations = Int(more)
+  }
+
+  :every_key
+}
+
+// Returns every combination of the fields' values, or else `limit` of them, which may repeat.
+pub fn key_space_rows(fields: [Field], limit: Count, seed: u64) -> List<List<Int>> {
+  claim every row in result { fits(row, fields) }
+
+  if coverage_of(fields, limit) is :every_key { return all_rows(fields) }
+  var rng = random.new(seed)
+  List.filled_by(limit, _ => random_values(fields, edit rng))
+}
+
+fn all_rows(fields: [Field]) -> List<List<Int>> {
+  var rows: List<List<Int>> = [[]]
+  for field in fields { rows = with_each_value(rows, field.values()) }
+  rows
+}
+
+// Returns each row followed by each value of a range.
+fn with_each_value(rows: [List<Int>], values: Range) -> List<List<Int>> {
+  var longer = List<List<Int>>()
+  for row in rows {
+    for value in values.least..=values.greatest { longer.push(row + [value]) }
+  }
+
+  longer
+}
