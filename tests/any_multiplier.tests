@@ -44,8 +44,8 @@ test "any multiplier is named, wherever its fields are, if two keys can collide 
 type Narrow = Width where it.bits <= 5
 type Small = Int where 1 <= it <= 40
 
-fn values_of(width: Width) -> List<Int> {
-  List.filled_by(1 << width.bits, raw => width.wrap(u64(raw)))
+fn values_of(field: Field) -> List<Int> {
+  List.filled_by(Int(field.values().span()) + 1, at => field.values().least + at)
 }
 
 // Whether some two keys have the same k * a + b, and all such keys collide. `a` is 0 or 1.
@@ -70,6 +70,30 @@ fn should_name(hashes: Map<List<Int>, u64>) -> List<Text> {
   []
 }
 
+fn expect_listed_multiplier(
+  fields: [Field],
+  weights: (i8, i8),
+  divisor: Int,
+  modulus: Small,
+  seed: u64,
+) {
+  var hashes = Map<List<Int>, u64>()
+  for x in values_of(fields[0]) {
+    for y in values_of(fields[1]) {
+      total = Int(weights.0) * x + Int(weights.1) * y
+      hashes[[x, y]] = sound([total.floor_div(divisor).floor_mod(modulus)])
+    }
+  }
+
+  report = report_on(fields, key => hashes.get(key) else panic("every key is listed"), Options {
+    keys_per_family: 1,
+    trials: 64,
+    seed,
+  })
+
+  expect named(report).filter(text => text.starts_with("Always")) == should_name(hashes)
+}
+
 test "the multiplier that's said to always collide is the one that a list of every key gives" (
   left: Narrow,
   right: Narrow,
@@ -77,21 +101,23 @@ test "the multiplier that's said to always collide is the one that a list of eve
   modulus: Small,
   seed: u64,
 ) {
-  divisor = each(1, 3, 16)
-  var hashes = Map<List<Int>, u64>()
-  for x in values_of(left) {
-    for y in values_of(right) {
-      total = Int(weights.0) * x + Int(weights.1) * y
-      hashes[[x, y]] = sound([total.floor_div(divisor).floor_mod(modulus)])
-    }
-  }
+  expect_listed_multiplier(fields_of([left, right]), weights, each(1, 3, 16), modulus, seed)
+}
 
-  report = report_on(
-    fields_of([left, right]),
-    key => hashes.get(key) else panic("every key is listed"),
-    Options { keys_per_family: 1, trials: 64, seed },
-  )
-  expect named(report).filter(text => text.starts_with("Always")) == should_name(hashes)
+type Span = Int where 0 <= it < 32
+
+test "the multiplier of two ranges is the one that a list of every key gives too" (
+  left: (i16, Span),
+  right: (i16, Span),
+  weights: (i8, i8),
+  modulus: Small,
+  seed: u64,
+) {
+  fields = [
+    Field.between("f0", left.0, left.0 + left.1),
+    Field.between("f1", right.0, right.0 + right.1),
+  ]
+  expect_listed_multiplier(fields, weights, each(1, 3, 16), modulus, seed)
 }
 
 test "a multiplier is named however little of the total the hash keeps" (
