@@ -10,9 +10,10 @@ must not panic
 must terminate
 
 import ./keyspread { Field, Grade, HashTooWide, InvalidFields, Options, Pair, Report, Spread }
-import ./src/families { families_for }
+import ./src/families { Family, families_for }
 import ./src/fields { fits }
 import ./src/findings { tells_of }
+import ./src/key_space { has_every_row }
 import ./src/mixing { is_idle_at_rest }
 import ./src/patterns { covers }
 
@@ -50,7 +51,8 @@ spec fn buckets_add_up(spread: Spread<Record>) -> Bool {
 }
 
 // Whether each bucket's count is the number of these keys whose hash picks it, and there's an
-// example just when two of them have the same hash, or the same bucket.
+// example just when two of them have the same hash, or the same bucket. The count of keys that
+// repeat a hash has to be exact too.
 spec fn counts_are_right(
   spread: Spread<Record>,
   keys: Set<Record>,
@@ -134,6 +136,15 @@ pub fn examine_any_hash(
     every finding in result.findings {
       is_genuine(finding.example, hashes) and finding.example_collides()
     }
+  }
+
+  // If every key is said to have been tried, a family that's counted above has every row that fits.
+  claim if succeeds and result.coverage == :every_key {
+    (any one in result.families { one.family == :whole_key_space })
+      and has_every_row(
+        Family.whole_key_space.rows(fields, options.key_space_limit, options.seed),
+        fields,
+      )
   }
 
   // No field is left out of the search for ignored fields, or for an ignored order.

@@ -77,6 +77,7 @@ pub fn colliding_pairs(count: Int, pairs: Int, hash_bits: Int) -> Measure {
 // independent, but their count is distributed like a count of independent ones (Vatutin and
 // Mikhailov, 1982).
 pub fn collisions(count: Int, keys: Int, places: F64) -> Measure {
+  claim result.observed == F64(count)
   claim if count == 0 { not result.is_excessive() }
 
   // The closed form, keys - places * (1 - (1 - 1/places)^keys), cancels to 0 for 2^64 places.

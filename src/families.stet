@@ -2,7 +2,7 @@
 
 import random
 import ./fields { Field, field_pairs, fits, position_of, random_values, resting_row }
-import ./key_space { has_range, key_space_rows }
+import ./key_space { coverage_of, has_every_row, has_range, key_space_rows }
 import ./options { Count, Options, Stride }
 import ./ranges { Range }
 
@@ -51,6 +51,7 @@ pub inline fn Family.applies_to(self, fields: [Field]) -> Bool {
 // Lists the families that make sense for these fields.
 pub fn families_for(fields: [Field], strides: [Stride]) -> List<Family> {
   claim every family in result { family.applies_to(fields) }
+  claim if has_range(fields) { result.has(:whole_key_space) }
 
   var families = List<Family>()
   for field in fields {
@@ -83,6 +84,9 @@ pub fn Family.limit(self, options: Options) -> Count {
 pub fn Family.rows(self, fields: [Field], count: Count, seed: u64) -> List<List<Int>> {
   require @applies_to(fields)
   claim every row in result { fits(row, fields) }
+  claim if self is :whole_key_space and coverage_of(fields, count) is :every_key {
+    has_every_row(result, fields)
+  }
 
   match self {
     :counter(name) => stride_rows(fields, position_of(fields, name), 1, count)
@@ -248,10 +252,17 @@ fn repeated_rows(fields: [Field], count: Count) -> List<List<Int>> {
   // Many groups may start from the same row.
   var rows = Set<List<Int>>()
   for distance in 0..count {
+    invariant every group in groups { group.is_held_by(fields) }
+    invariant every row in rows { fits(row, fields) }
+
     // Values may reach one further than their radius.
     groups.retain(group => distance - 1 <= group.shared.radius())
     for offset in [-distance, distance] {
+      invariant every row in rows { fits(row, fields) }
+
       for group in groups {
+        invariant every row in rows { fits(row, fields) }
+
         if rows.size == count { return rows.keys() }
         value = group.shared.resting().checked_add(offset) else continue
         if group.shared.can_hold(value) { rows.add(row_with(fields, group.positions, value)) }
@@ -265,11 +276,23 @@ fn repeated_rows(fields: [Field], count: Count) -> List<List<Int>> {
 // Some fields that count together, and the values that all of them hold.
 data Group { positions: List<Int>, shared: Range }
 
+spec fn Group.is_held_by(self, fields: [Field]) -> Bool {
+  every at in 0..fields.size {
+    if @positions.has(at) { fields[at].values().includes(@shared) }
+  }
+}
+
 // Returns none if the fields at these positions share no value.
 fn group_of(fields: [Field], positions: [Int]) -> Group? {
   require every at in positions { 0 <= at < fields.size }
+  claim if result is some(group) { group.is_held_by(fields) }
 
   var shared = Range(Int.min_value(), Int.max_value())
-  for at in positions { shared = try shared.overlap(fields[at].values()) }
+  for done, at in positions {
+    invariant every earlier in positions[..done] { fields[earlier].values().includes(shared) }
+
+    shared = try shared.overlap(fields[at].values())
+  }
+
   Group { positions, shared }
 }

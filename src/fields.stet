@@ -101,7 +101,14 @@ pub fn Width.can_hold(self, value: Int) -> Bool {
   @values().can_hold(value)
 }
 
-pub fn Field.values(self) -> Range { @range else @width.values() }
+pub fn Field.values(self) -> Range {
+  claim every value: Int {
+    result.holds(value)
+      == if @range is some(range) { range.holds(value) } else { @width.holds(value) }
+  }
+
+  @range else @width.values()
+}
 
 // Flips a bit of a value, or returns none if that takes it out of the field's range.
 pub fn Field.flip(self, value: Int, bit: Int) -> Int? {
@@ -122,6 +129,7 @@ pub fn resting_row(fields: [Field]) -> List<Int> {
 // Draws a value for each field, cut to at most `bits`.
 pub fn random_values(fields: [Field], edit rng: random.Rng, bits: CutBits = 64) -> List<Int> {
   claim fits(result, fields)
+  claim if bits == 0 { result == resting_row(fields) }
 
   fields.map(field => field.values().cut(bits).draw(edit rng))
 }

@@ -26,6 +26,8 @@ pub fn flip_near(
     field.values().holds(value) and field.values().holds(flipped)
   }
 
+  claim if field.flip(start, bit) is some(flipped) { result == (start, flipped) }
+
   if field.flip(start, bit) is some(flipped) { return (start, flipped) }
 
   pairs = try pairs_in(field, bit)

@@ -23,9 +23,17 @@ pub fn coverage_of(fields: [Field], limit: Count) -> Coverage {
   :every_key
 }
 
+// Whether no combination of the fields' values is missing from these rows.
+pub spec fn has_every_row(rows: [List<Int>], fields: [Field]) -> Bool {
+  every row: List<Int> {
+    if fits(row, fields) { rows.has(row) }
+  }
+}
+
 // Returns every combination of the fields' values, or else `limit` of them, which may repeat.
 pub fn key_space_rows(fields: [Field], limit: Count, seed: u64) -> List<List<Int>> {
   claim every row in result { fits(row, fields) }
+  claim if coverage_of(fields, limit) is :every_key { has_every_row(result, fields) }
 
   if coverage_of(fields, limit) is :every_key { return all_rows(fields) }
   var rng = random.new(seed)
@@ -33,13 +41,27 @@ pub fn key_space_rows(fields: [Field], limit: Count, seed: u64) -> List<List<Int
 }
 
 fn all_rows(fields: [Field]) -> List<List<Int>> {
+  claim every row in result { fits(row, fields) }
+  claim has_every_row(result, fields)
+
   var rows: List<List<Int>> = [[]]
-  for field in fields { rows = with_each_value(rows, field.values()) }
+  for at, field in fields {
+    invariant every row in rows { fits(row, fields[..at]) }
+    invariant has_every_row(rows, fields[..at])
+
+    rows = with_each_value(rows, field.values())
+  }
+
   rows
 }
 
 // Returns each row followed by each value of a range.
 fn with_each_value(rows: [List<Int>], values: Range) -> List<List<Int>> {
+  claim every row: List<Int> {
+    result.has(row)
+      == (row.size > 0 and rows.has(row[..row.size - 1]) and values.holds(row[row.size - 1]))
+  }
+
   var longer = List<List<Int>>()
   for row in rows {
     for value in values.least..=values.greatest { longer.push(row + [value]) }

@@ -97,16 +97,27 @@ pub fn DistinctKeys.pair_where(self, matches: pure fn(u64) -> Bool) -> Pair<K>? 
   Pair { first: @items[first], second: @items[first + 1 + gap] }
 }
 
+// How many of these hashes are the same as an earlier one.
+pub spec fn repeats_in(hashes: [u64]) -> Int {
+  claim 0 <= result <= hashes.size
+
+  last = hashes.last() else return 0
+  earlier = hashes[..hashes.size - 1]
+  repeats_in(earlier) + Int(earlier.has(last))
+}
+
 // Counts the keys whose hash an earlier key already has, and finds two keys with the same hash.
 pub fn DistinctKeys.hash_collisions(self) -> (Int, Pair<K>?) {
   claim if result.1 is some(pair) { pair.first.hash == pair.second.hash }
   claim @has_pair(result.1)
   claim (result.1 is none) == @hashes().all_distinct(hash => hash)
   claim (result.1 is none) == (result.0 == 0)
+  claim result.0 == repeats_in(@hashes())
 
   var seen = Set<u64>(), first_repeat: u64? = none
   for at, item in @items {
     invariant every hash: u64 { seen.has(hash) == @hashes()[..at].has(hash) }
+    invariant at - seen.size == repeats_in(@hashes()[..at])
     invariant if first_repeat is some(repeated) {
       seen.size < at and @hashes()[..at].count(hash => hash == repeated) >= 2
     } else {

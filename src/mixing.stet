@@ -114,6 +114,10 @@ spec fn InputBit.is_fairly_judged(
   }
 }
 
+spec fn InputBit.is_measured_with(self, hash: pure fn(K) -> u64, hash_bits: HashBits) -> Bool {
+  @flips.size == hash_bits and every pair in @examples { pair.is_hashed_by(hash) }
+}
+
 pub fn measure_mixing<K: Key + Copy + Owned>(
   fields: [Field],
   build: pure fn([Int]) -> K,
@@ -122,10 +126,7 @@ pub fn measure_mixing<K: Key + Copy + Owned>(
 ) -> List<InputBit<K>> {
   claim if keys.always_fits(hash, options.hash_bits) { succeeds }
   claim if succeeds {
-    every input in result {
-      input.flips.size == options.hash_bits
-        and every pair in input.examples { pair.is_hashed_by(hash) }
-    }
+    every input in result { input.is_measured_with(hash, options.hash_bits) }
   }
 
   claim if succeeds {
@@ -134,9 +135,11 @@ pub fn measure_mixing<K: Key + Copy + Owned>(
 
   var rng = random.new(options.seed), results = List<InputBit<K>>()
   for at, field in fields {
+    invariant every input in results { input.is_measured_with(hash, options.hash_bits) }
     invariant every input in results { input.is_fairly_judged(fields, build, hash) }
 
     for bit in 0..field.width.bits {
+      invariant every input in results { input.is_measured_with(hash, options.hash_bits) }
       invariant every input in results { input.is_fairly_judged(fields, build, hash) }
 
       if not can_flip(field, bit) { continue }
@@ -159,10 +162,7 @@ fn measure_bit<K: Key + Copy + Owned>(
   require 0 <= at < fields.size and 0 <= bit < fields[at].width.bits
   claim if keys.always_fits(hash, options.hash_bits) { succeeds }
   claim if succeeds { result.is_fairly_judged(fields, build, hash) }
-  claim if succeeds {
-    result.flips.size == options.hash_bits
-      and every pair in result.examples { pair.is_hashed_by(hash) }
-  }
+  claim if succeeds { result.is_measured_with(hash, options.hash_bits) }
 
   field = fields[at]
   var candidates = List<(K, K)>()
@@ -225,6 +225,14 @@ fn flipped_keys<K: Key + Copy + Owned>(
   edit rng: random.Rng,
 ) -> (K, K)? {
   require 0 <= at < fields.size and 0 <= bit < fields[at].width.bits
+
+  spec resting = resting_row(fields)
+
+  claim if bits == 0 and fields[at].flip(resting[at], bit) is some(other) {
+    result is some((first, second))
+      and first == build(resting)
+      and second == build(resting[..at] + [other] + resting[at + 1..])
+  }
 
   var row = random_values(fields, edit rng, bits)
   (value, flipped) = try flip_near(fields[at], bit, row[at], bits, edit rng)

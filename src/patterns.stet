@@ -330,6 +330,7 @@ fn related_values(
   edit rng: random.Rng,
 ) -> ((Int, Int), (Int, Int))? {
   require if pattern is :same_weighted_sum(k, _, _) { can_offset(k, whole_left, whole_right) }
+  require if pattern is :negated(_, _) { whole_left.can_hold(0) and whole_right.can_hold(0) }
 
   (left, right) = ranges_to_draw(pattern, whole_left, whole_right, bits)
 
@@ -359,6 +360,8 @@ fn related_values(
 
 // Cuts the ranges of a pattern's two fields to `bits`, around the values that can follow it.
 fn ranges_to_draw(pattern: Pattern, left: Range, right: Range, bits: FieldBits) -> (Range, Range) {
+  require if pattern is :negated(_, _) { left.can_hold(0) and right.can_hold(0) }
+
   match pattern {
     // A value that goes in both fields has to fit both, which it may only do far from 0.
     :swapped(_, _) | :repeated(_, _) if left.overlap(right) is some(shared) =>

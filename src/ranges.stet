@@ -16,6 +16,10 @@ pub fn Range.new(least: Int, greatest: Int) -> Range {
 
 pub spec fn Range.holds(self, value: Int) -> Bool { @least <= value <= @greatest }
 
+pub spec fn Range.includes(self, other: Range) -> Bool {
+  @least <= other.least and other.greatest <= @greatest
+}
+
 pub fn Range.can_hold(self, value: Int) -> Bool { @least <= value <= @greatest }
 
 pub fn Range.is_constant(self) -> Bool { @least == @greatest }
@@ -53,7 +57,10 @@ pub fn Range.overlap(self, other: Range) -> Range? {
 
 // Returns the 2^bits values nearest to `center`, or all of them if there are no more than that.
 pub fn Range.cut(self, bits: CutBits, center: Int = 0) -> Range {
-  claim @least <= result.least and result.greatest <= @greatest
+  claim @includes(result)
+  claim if bits == 0 {
+    result.is_constant() and result.least == center.clamp(@least, @greatest)
+  }
 
   count = i128(1) << bits
   if count > @span() { return self }

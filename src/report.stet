@@ -91,6 +91,10 @@ pub fn examine<K: Key + Copy + Owned>(
     every one in result.families { one.describes_its_keys(fields, build, hash, options) }
   }
 
+  claim if succeeds and result.coverage is not none {
+    any one in result.families { one.family == :whole_key_space }
+  }
+
   families = spread_families(fields, build, hash, options)
   patterns = try_patterns(fields, build, hash, options)
   mixing = measure_mixing(fields, build, hash, options)
@@ -187,7 +191,9 @@ fn spread_families<K: Key + Copy + Owned>(
 
     built = family.rows(fields, family.limit(options), options.seed).map(row => build(row))
     distinct = keys.distinct(built, hash, options.hash_bits)
-    results.push(FamilySpread { family, spread: measure(distinct, options) })
+    one = FamilySpread { family, spread: measure(distinct, options) }
+    prove one.describes_its_keys(fields, build, hash, options)
+    results.push(one)
   }
 
   results

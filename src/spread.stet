@@ -1,7 +1,7 @@
 // Measures and grades how one set of keys spreads.
 
 import ./baseline { Measure }
-import ./keys { DistinctKeys, Pair }
+import ./keys { DistinctKeys, Pair, repeats_in }
 import ./options { Options }
 import ./shapes
 import ./tables { Table }
@@ -37,8 +37,16 @@ pub spec fn Spread.is_hashed_by(self, hash: pure fn(K) -> u64) -> Bool {
 // Whether this is the spread of distinct keys that have these hashes.
 pub spec fn Spread.describes(self, hashes: [u64]) -> Bool {
   @key_count == hashes.size
+    and @counts_repeats_in(hashes)
     and (@example is none) == hashes.all_distinct(hash => hash)
     and every filled in @tables { filled.describes(hashes) }
+}
+
+// Whether the count of keys that repeat a hash is exact.
+spec fn Spread.counts_repeats_in(self, hashes: [u64]) -> Bool {
+  opaque
+
+  @hash_collisions.observed == F64(repeats_in(hashes))
 }
 
 // Whether each of the indexings was tried, for a hash of the right width.
