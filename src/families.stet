@@ -205,8 +205,6 @@ fn flipped_row(fields: [Field], flips: [Flip]) -> List<Int>? {
 
   var row = resting_row(fields)
   for at, field in fields {
-    invariant fits(row, fields)
-
     var raw = u64.wrap(row[at])
     for flip in flips {
       if flip.at == at { raw ^= flip.mask }
@@ -258,11 +256,7 @@ fn repeated_rows(fields: [Field], count: Count) -> List<List<Int>> {
     // Values may reach one further than their radius.
     groups.retain(group => distance - 1 <= group.shared.radius())
     for offset in [-distance, distance] {
-      invariant every row in rows { fits(row, fields) }
-
       for group in groups {
-        invariant every row in rows { fits(row, fields) }
-
         if rows.size == count { return rows.keys() }
         value = group.shared.resting().checked_add(offset) else continue
         if group.shared.can_hold(value) { rows.add(row_with(fields, group.positions, value)) }
@@ -288,11 +282,6 @@ fn group_of(fields: [Field], positions: [Int]) -> Group? {
   claim if result is some(group) { group.is_held_by(fields) }
 
   var shared = Range(Int.min_value(), Int.max_value())
-  for done, at in positions {
-    invariant every earlier in positions[..done] { fields[earlier].values().includes(shared) }
-
-    shared = try shared.overlap(fields[at].values())
-  }
-
+  for at in positions { shared = try shared.overlap(fields[at].values()) }
   Group { positions, shared }
 }

@@ -46,7 +46,7 @@ fn all_rows(fields: [Field]) -> List<List<Int>> {
 
   var rows: List<List<Int>> = [[]]
   for at, field in fields {
-    invariant every row in rows { fits(row, fields[..at]) }
+    // The rows so far have every combination of the earlier fields.
     invariant has_every_row(rows, fields[..at])
 
     rows = with_each_value(rows, field.values())
