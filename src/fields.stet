@@ -119,6 +119,19 @@ pub fn Field.flip(self, value: Int, bit: Int) -> Int? {
   if @values().can_hold(flipped) { flipped } else { none }
 }
 
+// Draws a value, with the field cut to at most `bits`.
+fn Field.draw(self, bits: CutBits, edit rng: random.Rng) -> Int {
+  claim @values().holds(result)
+  claim if bits == 0 { result == @values().resting() }
+
+  // This gives a width the same value as the last line would, but sooner.
+  if @range is none and bits > 0 {
+    return Width { bits: min(@width.bits, bits), is_signed: @width.is_signed }.wrap(rng.next())
+  }
+
+  @values().cut(bits).draw(edit rng)
+}
+
 // The row of the resting key.
 pub fn resting_row(fields: [Field]) -> List<Int> {
   claim fits(result, fields)
@@ -131,7 +144,7 @@ pub fn random_values(fields: [Field], edit rng: random.Rng, bits: CutBits = 64) 
   claim fits(result, fields)
   claim if bits == 0 { result == resting_row(fields) }
 
-  fields.map(field => field.values().cut(bits).draw(edit rng))
+  fields.map(field => field.draw(bits, edit rng))
 }
 
 // Returns a row with new values at two positions.
