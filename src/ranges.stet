@@ -25,7 +25,14 @@ pub fn Range.can_hold(self, value: Int) -> Bool { @least <= value <= @greatest }
 pub fn Range.is_constant(self) -> Bool { @least == @greatest }
 
 // The value nearest 0.
-pub fn Range.resting(self) -> Int { Int(0).clamp(@least, @greatest) }
+pub fn Range.resting(self) -> Int {
+  claim @holds(result)
+  claim every value: Int {
+    if @holds(value) { min(value, 0) <= result <= max(value, 0) }
+  }
+
+  Int(0).clamp(@least, @greatest)
+}
 
 // One less than the number of values.
 pub fn Range.span(self) -> u64 {
