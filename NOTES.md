@@ -1,7 +1,7 @@
 # Notes
 
 ## Open questions
-None.
+- Should a listed row that doesn't fit the fields refuse the whole call? The ticket doesn't say. Building its key would break rule 7, and leaving it out would break rule 1, so for now it does.
 
 ## Rules that must always hold
 1. Keys that are equal count as one key, and no key goes uncounted.
@@ -14,6 +14,8 @@ None.
 8. A bit isn't called ignored if flipping it in the resting key changes my hash, and nor is its field. That key has each field's value nearest 0.
 9. If my hash combines two fields as `k * a + b`, with k from 2 to 1,024 or -2 to -1,024, and enough of my keys collide by it to rule out luck, I'm told so and the grade is poor.
 10. If I'm told that every key was tried, each one was, and the count of keys that repeat a hash is exact.
+11. My listed keys get the figures and the grade that I'd get by examining the same keys on their own.
+12. Listing keys leaves every other family, pattern, bit and finding as it was.
 
 ## Other rules
 - By default, a family needs 64 distinct keys for a grade.
@@ -24,7 +26,7 @@ None.
 - A family's tables are the smallest power of two that it fills to at most three quarters, and the next two. Prime tables have the next prime up.
 - A narrow hash is compared with random placement in the whole table. If it has too few bits to reach all of the buckets, it crowds that table, however random it is.
 - A family with no grade is still measured, but has no findings. Patterns and bits don't depend on `min_keys`, so a tiny key type can still be graded poor.
-- A family has at most one finding for equal hashes, and one for its worst table. The text shows those of the three slowest families, and counts the rest.
+- A family has at most one finding for equal hashes, and one for its worst table. The text shows those of the listed keys and of the three slowest other families, and counts the rest.
 - A counter or a stride goes outward from the resting value, below before above, until both ends have run out. A stride is left out if it was already given, is greater than a width's largest value, or reaches no second value of a range.
 - Sparse bits include a key that's two flips from the resting key even if each flip alone is out of range.
 - Repeated fields count outward from the value nearest 0 that they all hold. If no two fields share a value, the swapped and repeated families are listed with no keys.
@@ -40,4 +42,6 @@ None.
 - A multiplier's chance of colliding by luck is multiplied by how many its two fields are wide enough for, which is up to 4,092. So it can need more pairs than another pattern: one is enough for 42 bits, and two for 21.
 - A narrow hash of a key with very few values may collide by luck, so rule 6 needs enough pairs to rule that out. One pair is enough for 30 bits, and two for 15.
 - The whole key space's limit counts combinations of values, even if some build equal keys. The report counts distinct keys. A sample is called a sample even if it happens to reach every key.
+- Listed keys are the last family, if any row is listed. No limit cuts them short, and they count toward the report's grade. Examining keys on their own ignores the listed rows, even those that wouldn't fit.
+- A listed row is refused if it has too few or too many values, or a value outside its field's width or range. The fields are checked first, and then the rows, before any key is built. The failure names the first such row, counting from 0.
 - An empty list of fields is refused, and so are two fields with the same name. A range whose least value is above its greatest is refused as the field is made.
