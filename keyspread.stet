@@ -9,6 +9,7 @@ import ./src/fields { validate }
 import ./src/findings
 import ./src/key_space
 import ./src/keys
+import ./src/listed_rows { validate_rows }
 import ./src/mixing
 import ./src/multipliers
 import ./src/options
@@ -56,6 +57,7 @@ pub type Measure = baseline.Measure
 // Why a call may fail.
 pub type HashTooWide = keys.HashTooWide
 pub type InvalidFields = fields.InvalidFields
+pub type InvalidRow = listed_rows.InvalidRow
 
 // Examines a hash on structured keys. `build` makes a key from one value for each field, in the
 // order of `fields`. It may build equal keys from different values.
@@ -64,8 +66,9 @@ pub fn examine<K: Key + Copy + Owned>(
   build: pure fn([Int]) -> K,
   hash: pure fn(K) -> u64,
   options: Options = Options {},
-) -> Report<K> fails InvalidFields | HashTooWide {
+) -> Report<K> fails InvalidFields | InvalidRow | HashTooWide {
   validate(fields)
+  validate_rows(options.listed_rows, fields)
   report.examine(fields, build, hash, options)
 }
 

@@ -24,4 +24,7 @@ pub data Options {
   // If a key has a range, every combination of its fields' values is tried, or if there are more
   // than this, a sample of this many.
   key_space_limit: Count = 65_536,
+  // The values of your real keys, which `examine` reports as one more family. Each row has a value
+  // for each field, in the fields' order.
+  listed_rows: List<List<Int>> = [],
 }
