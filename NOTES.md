@@ -1,6 +1,7 @@
 # Notes
 
 ## Open questions
+- Should equal hashes that also crowd a table be one finding, or two? Case 1 of the ticket for listed keys expects one for `mix(1237 * x + y)`, with x from 0 to 1 and y from 0 to 1,999. It gets two, both fair, since its 763 repeats also make 1,285 keys collide in a table where random placement gives 834. Any other family gets both for those keys, and the ticket asks for listed keys to be treated like any family. To drop the second would take either a rule for listed keys alone, or a change to reports that list none.
 - Should a listed row that doesn't fit the fields refuse the whole call? The ticket doesn't say. Building its key would break rule 7, and leaving it out would break rule 1, so for now it does.
 
 ## Rules that must always hold

@@ -100,7 +100,7 @@ pub fn examine_any_hash(
 
   // Every family is reported, and counts each distinct key that was built for it once.
   claim if succeeds {
-    result.families.map(one => one.family) == families_for(fields, options.strides)
+    result.families.map(one => one.family) == families_for(fields, options)
   }
 
   claim if succeeds {
@@ -108,7 +108,7 @@ pub fn examine_any_hash(
       counts_are_right(
         one.spread,
         Set.of(
-          one.family.rows(fields, one.family.limit(options), options.seed)
+          one.family.rows(fields, one.family.limit(options), options.seed, options.listed_rows)
             .map(row => record_in(records, row))
         ),
         hashes,

@@ -22,6 +22,8 @@ pub type Family =
   | repeated_fields
   // Every combination of the fields' values, or an even sample of them.
   | whole_key_space
+  // The rows that the user listed.
+  | listed_keys
 
 Family is Shown {
   fn text(self) -> Text {
@@ -33,6 +35,7 @@ Family is Shown {
       :swapped_fields => "swapped fields"
       :repeated_fields => "repeated fields"
       :whole_key_space => "whole key space"
+      :listed_keys => "listed keys"
     }
   }
 }
@@ -48,15 +51,15 @@ pub inline fn Family.applies_to(self, fields: [Field]) -> Bool {
   }
 }
 
-// Lists the families that make sense for these fields.
-pub fn families_for(fields: [Field], strides: [Stride]) -> List<Family> {
+// Lists the families that make sense for these fields and options.
+pub fn families_for(fields: [Field], options: Options) -> List<Family> {
   claim every family in result { family.applies_to(fields) }
   claim if has_range(fields) { result.has(:whole_key_space) }
 
   var families = List<Family>()
   for field in fields {
     families.push(:counter(field.name))
-    for step in Set.of(strides) {
+    for step in Set.of(options.strides) {
       if has_stride(field, step) { families.push(:stride(field.name, step)) }
     }
   }
@@ -64,6 +67,7 @@ pub fn families_for(fields: [Field], strides: [Stride]) -> List<Family> {
   families.push(:sparse_bits)
   if fields.size >= 2 { families.extend([:grid, :swapped_fields, :repeated_fields]) }
   if has_range(fields) { families.push(:whole_key_space) }
+  if not options.listed_rows.is_empty() { families.push(:listed_keys) }
   families
 }
 
@@ -75,15 +79,27 @@ fn has_stride(field: Field, step: Stride) -> Bool {
   }
 }
 
-// The most rows that a family is given.
+// The most rows that are generated for a family. It doesn't apply to listed rows.
 pub fn Family.limit(self, options: Options) -> Count {
   if self is :whole_key_space { options.key_space_limit } else { options.keys_per_family }
 }
 
-// Returns `count` rows, or fewer if the family runs out. Rows may repeat.
-pub fn Family.rows(self, fields: [Field], count: Count, seed: u64) -> List<List<Int>> {
+// Returns `count` rows, or fewer if the family runs out. Rows may repeat. The listed keys get all
+// of `listed_rows`, whatever the count.
+pub fn Family.rows(
+  self,
+  fields: [Field],
+  count: Count,
+  seed: u64,
+  listed_rows: [List<Int>] = [],
+) -> List<List<Int>> {
   require @applies_to(fields)
-  claim every row in result { fits(row, fields) }
+  claim if self is :listed_keys {
+    result == listed_rows
+  } else {
+    every row in result { fits(row, fields) }
+  }
+
   claim if self is :whole_key_space and coverage_of(fields, count) is :every_key {
     has_every_row(result, fields)
   }
@@ -96,6 +112,7 @@ pub fn Family.rows(self, fields: [Field], count: Count, seed: u64) -> List<List<
     :swapped_fields => swapped_rows(fields, count, seed)
     :repeated_fields => repeated_rows(fields, count)
     :whole_key_space => key_space_rows(fields, count, seed)
+    :listed_keys => listed_rows
   }
 }
 

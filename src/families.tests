@@ -31,7 +31,7 @@ test "three fields are repeated all together, and two at a time" {
 }
 
 test "a lone field gets no swaps, and no stride that's too long for it" {
-  families = families_for([Field.unsigned("id", 20)], [1000, 1 << 16, 1 << 20])
+  families = families_for([Field.unsigned("id", 20)], Options { strides: [1000, 1 << 16, 1 << 20] })
   expect families.map(family => "{family}")
     == ["counter in id", "stride 1000 in id", "stride 2^16 in id", "sparse bits"]
 }
@@ -40,7 +40,7 @@ type Widths = List<Width> where 1 <= it.size <= 5
 
 test "every value fits its field" (widths: Widths, step: Stride, extra: u8, seed: u64) {
   fields = List.filled_by(widths.size, at => Field { name: "f{at}", width: widths[at] })
-  for family in families_for(fields, [step]) {
+  for family in families_for(fields, Options { strides: [step] }) {
     rows = family.rows(fields, 1 + Int(extra), seed)
     expect rows.size <= 1 + Int(extra)
     for row in rows {
@@ -84,6 +84,7 @@ fn Family.has_row(self, fields: [Field], row: [Int]) -> Bool {
     :stride(name, step) =>
       moved.all(at => fields[at].name == name and (row[at] - resting[at]) % step == 0)
     :grid | :whole_key_space => true
+    :listed_keys => panic("these tests list no rows")
     :sparse_bits => {
       flips = moved.map(at => u64.wrap(row[at] ^ resting[at]) <<% (64 - fields[at].width.bits))
       flips.sum(bits => bits.count_ones()) <= 2
@@ -98,7 +99,7 @@ fn Family.has_row(self, fields: [Field], row: [Int]) -> Bool {
 
 fn expect_every_kind(fields: [Field], seed: u64) {
   rows = all_combinations(fields)
-  for family in families_for(fields, [2, 3]) {
+  for family in families_for(fields, Options { strides: [2, 3] }) {
     expected = rows.filter(row => family.has_row(fields, row))
 
     // Swapped rows are drawn at random, so they need many draws for each.
@@ -148,6 +149,7 @@ test "a stride is left out just when it reaches no second value of a range" {
     (-1000, 3, true),
   )
 
-  expect families_for([Field.between("x", least, greatest)], [1000]).has(:stride("x", 1000))
+  expect families_for([Field.between("x", least, greatest)], Options { strides: [1000] })
+      .has(:stride("x", 1000))
     == is_kept
 }

@@ -26,7 +26,7 @@ spec fn FamilySpread.describes_its_keys(
   hash: pure fn(K) -> u64,
   options: Options,
 ) -> Bool {
-  rows = @family.rows(fields, @family.limit(options), options.seed)
+  rows = @family.rows(fields, @family.limit(options), options.seed, options.listed_rows)
   @spread.describes(keys.hashes_of(Set.of(rows.map(row => build(row))), hash))
 }
 
@@ -181,15 +181,16 @@ fn spread_families<K: Key + Copy + Owned>(
   }
 
   claim if succeeds {
-    result.map(one => one.family) == families_for(fields, options.strides)
+    result.map(one => one.family) == families_for(fields, options)
   }
 
-  families = families_for(fields, options.strides)
+  families = families_for(fields, options)
   var results = List<FamilySpread<K>>()
   for at, family in families {
     invariant results.map(one => one.family) == families[..at]
 
-    built = family.rows(fields, family.limit(options), options.seed).map(row => build(row))
+    built = family.rows(fields, family.limit(options), options.seed, options.listed_rows)
+      .map(row => build(row))
     distinct = keys.distinct(built, hash, options.hash_bits)
     one = FamilySpread { family, spread: measure(distinct, options) }
     prove one.describes_its_keys(fields, build, hash, options)

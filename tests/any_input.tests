@@ -1,7 +1,9 @@
 // Checks the rules on whole reports, for generated fields, options and hashes.
 
-import keyspread { Field, HashBits, Options, Pair, Stride, Width }
+import keyspread { FamilySpread, Field, HashBits, Options, Pair, Stride, Width }
+import random
 import ./hashes { fields_of, report_on, sound }
+import ./listed_keys { is_on_listed_keys }
 
 type Widths = List<Width> where 1 <= it.size <= 3
 type Few = Int where 1 <= it <= 200
@@ -76,6 +78,52 @@ test "every report keeps the rules" (
       expect filled.occupancy.sum(row => row.keys * row.buckets) == one.spread.key_count
     }
   }
+}
+
+test "listed keys are measured as on their own, and leave the rest of a report as it was" (
+  widths: Widths,
+  has_range: Bool,
+  style: Style,
+  hash_bits: HashBits,
+  row_count: Few,
+  size: Few,
+  min_keys: Few,
+  seed: u64,
+) {
+  var fields = fields_of(widths), rng = random.new(seed)
+  if has_range {
+    fields[0] = Field.between("f0", widths[0].values().least, widths[0].largest())
+  }
+
+  listed_rows = List.filled_by(row_count, _ => widths.map(width => width.wrap(rng.next())))
+  options = Options {
+    hash_bits,
+    keys_per_family: size,
+    key_space_limit: size,
+    trials: 8,
+    min_keys,
+    seed,
+  }
+
+  reports = [options, Options { ..options, listed_rows }].map(
+    chosen => keyspread.examine(
+      fields,
+      values => checked_key(values, widths),
+      key => style.hash(key, hash_bits),
+      chosen,
+    )
+  )
+  (before, after) = (reports[0], reports[1])
+
+  keys = listed_rows.map(row => checked_key(row, widths))
+  spread = keyspread.examine_keys(keys, key => style.hash(key, hash_bits), options)
+  expect after.families == before.families + [FamilySpread { family: :listed_keys, spread }]
+  expect after.findings.filter(finding => not is_on_listed_keys(finding.flaw)) == before.findings
+  expect after.patterns == before.patterns and after.mixing == before.mixing
+  expect after.coverage == before.coverage and after.unflippable_fields == before.unflippable_fields
+
+  grades = [before.grade(), spread.grade].filter_map(grade => grade)
+  expect after.grade() == grades.max_by(grade => Int(grade))
 }
 
 test "a sound hash is never blamed" (widths: Widths, keys_per_family: Few, trials: Few, seed: u64) {
