@@ -33,13 +33,17 @@ pub fn Report.text_with(self, show: fn(K) -> Text) -> Text {
   sections.join("\n\n")
 }
 
-// Returns the findings about fields and bits, and those about the slowest few families.
+// Returns the findings about fields and bits, and those about the listed keys and the slowest few
+// other families.
 fn Report.detailed_findings(self) -> List<Finding<K>> {
-  flawed = @families.filter(one => one.spread.grade is some(:fair | :poor))
+  flawed = @families.filter(
+    one => one.family is not :listed_keys and one.spread.grade is some(:fair | :poor)
+  )
   ranked = flawed.sorted_by(one => -(one.spread.worst_table()?.slowdown() else 1.0))
   slowest = ranked.first_items(detailed_families).map(one => one.family)
   @findings.filter(finding => match finding.flaw {
-    :equal_hashes(family) | :crowded_table(family, _) => slowest.has(family)
+    :equal_hashes(family) | :crowded_table(family, _) =>
+      family is :listed_keys or slowest.has(family)
     else => true
   })
 }

@@ -75,6 +75,44 @@ test "listed keys alone can give a report its grade" {
     == :good
 }
 
+fn slowdown(spread: Spread<List<Int>>) -> F64 { spread.worst_table()?.slowdown() else 1.0 }
+
+// The findings that the text shows with their example keys.
+fn shown_in(report: Report<List<Int>>) -> List<Text> {
+  text = report.text()
+  text.split_text("\n\n").filter(part => part.count(" -> 0x") == 2).map(part => "{part}")
+}
+
+test "the text shows the findings of listed keys, though seven families are slower" {
+  options = Options { indexings: [:low_bits] }
+  before = report_on(xy, key => u64.wrap(key[0] ^ key[1]), options)
+  after = report_on(xy, key => u64.wrap(key[0] ^ key[1]), Options {
+    ..options,
+    listed_rows: block(10, 10),
+  })
+
+  listed = listed_in(after)
+  expect listed.grade == :poor
+  expect after.families.count(one => slowdown(one.spread) > slowdown(listed)) == 7
+
+  expect shown_in(after).filter(text => text.contains("listed keys")) is [crowded, equal]
+    and crowded.starts_with("poor  Crowded table on listed keys")
+    and equal.starts_with("fair  Equal hashes on listed keys: 84 of 100 keys repeat a hash")
+  expect shown_in(after).filter(text => not text.contains("listed keys")) == shown_in(before)
+  for report in [before, after] { expect report.text().contains("Not shown: 12 findings") }
+}
+
+test "listed keys that are the slowest don't take another family's place in the text" {
+  fields = [Field.signed("id", 64)]
+  options = Options { indexings: [:low_bits], keys_per_family: 100 }
+  listed_rows: List<List<Int>> = List.filled_by(1000, at => [at << 32])
+  before = report_on(fields, key => u64.wrap(key[0]), options)
+  after = report_on(fields, key => u64.wrap(key[0]), Options { ..options, listed_rows })
+  expect after.families.max_by(one => slowdown(one.spread))?.family == :listed_keys
+  expect before.text().contains("Not shown") and after.text().count("Crowded table") == 4
+  expect shown_in(after).filter(text => not text.contains("listed keys")) == shown_in(before)
+}
+
 test "the days of one year are counted apart from the whole key space" {
   var listed_rows = List<List<Int>>()
   for at, days in [31, 28, 31, 30, 31, 30, 31, 31, 30, 31, 30, 31] {
