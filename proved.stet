@@ -9,11 +9,13 @@
 must not panic
 must terminate
 
-import ./keyspread { Field, Grade, HashTooWide, InvalidFields, Options, Pair, Report, Spread }
+import ./keyspread {
+  Field, Grade, HashTooWide, InvalidFields, InvalidRow, Options, Pair, Report, Spread,
+}
 import ./src/families { Family, families_for }
 import ./src/fields { fits }
 import ./src/findings { tells_of }
-import ./src/key_space { has_every_row }
+import ./src/key_space { coverage_of, has_every_row }
 import ./src/mixing { is_idle_at_rest }
 import ./src/patterns { covers }
 
@@ -92,8 +94,11 @@ pub fn examine_any_hash(
   // The builder is only given values that fit the fields, even by a call that goes on to fail.
   claim before record_in(_, values) { fits(values, fields) }
 
-  // A call is refused if its fields are invalid, and otherwise only for a hash that's too wide.
+  // A call is refused if its fields or listed rows are invalid, and otherwise only for a hash
+  // that's too wide.
   claim (fails InvalidFields) == (fields.is_empty() or not fields.all_distinct(field => field.name))
+  claim (fails InvalidRow)
+    == (not (fails InvalidFields) and any row in options.listed_rows { not fits(row, fields) })
   claim if every key: Record { hash_in(hashes, key) < 1 << options.hash_bits } {
     never fails HashTooWide
   }
@@ -142,8 +147,29 @@ pub fn examine_any_hash(
   claim if succeeds and result.coverage == :every_key {
     (any one in result.families { one.family == :whole_key_space })
       and has_every_row(
-        Family.whole_key_space.rows(fields, options.key_space_limit, options.seed),
+        Family.whole_key_space.rows(
+          fields, options.key_space_limit, options.seed, options.listed_rows,
+        ),
         fields,
+      )
+  } by {
+    prove if succeeds and result.coverage == :every_key {
+      coverage_of(fields, options.key_space_limit) is :every_key
+    }
+  }
+
+  // The listed keys come last if there are any, with the key of every row, whatever the limits.
+  claim if succeeds and options.listed_rows.is_empty() {
+    every one in result.families { one.family != :listed_keys }
+  }
+
+  claim if succeeds and not options.listed_rows.is_empty() {
+    result.families.last() is some(one)
+      and one.family == :listed_keys
+      and counts_are_right(
+        one.spread,
+        Set.of(options.listed_rows.map(row => record_in(records, row))),
+        hashes,
       )
   }
 

@@ -55,6 +55,10 @@ pub inline fn Family.applies_to(self, fields: [Field]) -> Bool {
 pub fn families_for(fields: [Field], options: Options) -> List<Family> {
   claim every family in result { family.applies_to(fields) }
   claim if has_range(fields) { result.has(:whole_key_space) }
+  claim not result.is_empty()
+  claim every at, family in result {
+    (family is :listed_keys) == (at == result.size - 1 and not options.listed_rows.is_empty())
+  }
 
   var families = List<Family>()
   for field in fields {

@@ -27,7 +27,12 @@ spec fn FamilySpread.describes_its_keys(
   options: Options,
 ) -> Bool {
   rows = @family.rows(fields, @family.limit(options), options.seed, options.listed_rows)
-  @spread.describes(keys.hashes_of(Set.of(rows.map(row => build(row))), hash))
+  built = rows.map(row => build(row))
+
+  // A caller's proof knows nothing of the rows or their set unless these calls are known to return.
+  @family.rows(fields, @family.limit(options), options.seed, options.listed_rows) returns _
+    and Set.of(built) returns _
+    and @spread.describes(keys.hashes_of(Set.of(built), hash))
 }
 
 pub type Report<K: Key + Copy + Owned> {
@@ -91,8 +96,13 @@ pub fn examine<K: Key + Copy + Owned>(
     every one in result.families { one.describes_its_keys(fields, build, hash, options) }
   }
 
+  claim if succeeds {
+    result.families.map(one => one.family) == families_for(fields, options)
+  }
+
   claim if succeeds and result.coverage is not none {
-    any one in result.families { one.family == :whole_key_space }
+    result.coverage == coverage_of(fields, options.key_space_limit)
+      and any one in result.families { one.family == :whole_key_space }
   }
 
   families = spread_families(fields, build, hash, options)
@@ -182,6 +192,10 @@ fn spread_families<K: Key + Copy + Owned>(
 
   claim if succeeds {
     result.map(one => one.family) == families_for(fields, options)
+  }
+
+  claim if succeeds and has_range(fields) {
+    any one in result { one.family == :whole_key_space }
   }
 
   families = families_for(fields, options)
