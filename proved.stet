@@ -158,21 +158,6 @@ pub fn examine_any_hash(
     }
   }
 
-  // The listed keys come last if there are any, with the key of every row, whatever the limits.
-  claim if succeeds and options.listed_rows.is_empty() {
-    every one in result.families { one.family != :listed_keys }
-  }
-
-  claim if succeeds and not options.listed_rows.is_empty() {
-    result.families.last() is some(one)
-      and one.family == :listed_keys
-      and counts_are_right(
-        one.spread,
-        Set.of(options.listed_rows.map(row => record_in(records, row))),
-        hashes,
-      )
-  }
-
   // No field is left out of the search for ignored fields, or for an ignored order.
   claim if succeeds { covers(result.patterns.map(one => one.pattern), fields) }
 
@@ -219,6 +204,37 @@ pub fn examine_any_hash(
     key => hash_in(hashes, key),
     options,
   )
+}
+
+pub fn examine_any_listed_keys(
+  fields: [Field],
+  records: Map<List<Int>, Record>,
+  hashes: Map<Record, u64>,
+  options: Options,
+) -> (Report<Record>, Spread<Record>) {
+  // The listed keys are the last family if there are any, and otherwise there's no such family.
+  claim if succeeds {
+    not result.0.families.is_empty() and every at, one in result.0.families {
+      (one.family is :listed_keys)
+        == (at == result.0.families.size - 1 and not options.listed_rows.is_empty())
+    }
+  }
+
+  // Their figures and grade are those of the same keys on their own.
+  claim if succeeds {
+    every one in result.0.families {
+      if one.family is :listed_keys { identical(one.spread, result.1) }
+    }
+  }
+
+  report = keyspread.examine(
+    fields,
+    values => record_in(records, values),
+    key => hash_in(hashes, key),
+    options,
+  )
+  sample = options.listed_rows.map(row => record_in(records, row))
+  (report, keyspread.examine_keys(sample, key => hash_in(hashes, key), options))
 }
 
 spec fn severity(grade: Grade) -> Int {

@@ -35,6 +35,26 @@ spec fn FamilySpread.describes_its_keys(
     and @spread.describes(keys.hashes_of(Set.of(built), hash))
 }
 
+// Whether the spread, if it's that of the listed keys, is what measuring just those keys gives.
+spec fn FamilySpread.is_as_on_its_own(
+  self,
+  build: pure fn([Int]) -> K,
+  hash: pure fn(K) -> u64,
+  options: Options,
+) -> Bool {
+  opaque
+
+  if @family is :listed_keys {
+    keys.distinct(
+      options.listed_rows.map(row => build(row)),
+      hash,
+      options.hash_bits,
+    ) returns distinct
+      and measure(distinct, options) returns _
+      and identical(@spread, measure(distinct, options))
+  }
+}
+
 pub type Report<K: Key + Copy + Owned> {
   pub readonly options: Options,
   // What's wrong with the hash, with the poor findings first. The other fields are the evidence.
@@ -97,7 +117,12 @@ pub fn examine<K: Key + Copy + Owned>(
   }
 
   claim if succeeds {
-    result.families.map(one => one.family) == families_for(fields, options)
+    families_for(fields, options) returns _
+      and result.families.map(one => one.family) == families_for(fields, options)
+  }
+
+  claim if succeeds {
+    every one in result.families { one.is_as_on_its_own(build, hash, options) }
   }
 
   claim if succeeds and result.coverage is not none {
@@ -191,7 +216,12 @@ fn spread_families<K: Key + Copy + Owned>(
   }
 
   claim if succeeds {
-    result.map(one => one.family) == families_for(fields, options)
+    families_for(fields, options) returns _
+      and result.map(one => one.family) == families_for(fields, options)
+  }
+
+  claim if succeeds {
+    every one in result { one.is_as_on_its_own(build, hash, options) }
   }
 
   claim if succeeds and has_range(fields) {
@@ -208,6 +238,7 @@ fn spread_families<K: Key + Copy + Owned>(
     distinct = keys.distinct(built, hash, options.hash_bits)
     one = FamilySpread { family, spread: measure(distinct, options) }
     prove one.describes_its_keys(fields, build, hash, options)
+    prove one.is_as_on_its_own(build, hash, options)
     results.push(one)
   }
 
