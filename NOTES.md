@@ -13,7 +13,7 @@
 6. If my hash ignores a field, or the order of two fields, I'm told so.
 7. My key builder is only given values that fit the fields I described, so never one outside its field's range.
 8. A bit isn't called ignored if flipping it in the resting key changes my hash, and nor is its field. That key has each field's value nearest 0.
-9. If my hash combines two fields as `k * a + b`, with k from 2 to 1,024 or -2 to -1,024, and enough of my keys collide by it to rule out luck, I'm told so and the grade is poor.
+9. If my hash combines two fields as `k * a + b`, with k from 2 to 1,024 or -2 to -1,024, and enough of my keys collide by it to rule out luck, I'm told so and the grade is poor. That holds even if the two fields only count in one of up to 32 kinds of key.
 10. If I'm told that every key was tried, each one was, and the count of keys that repeat a hash is exact.
 11. My listed keys get the figures and the grade that I'd get by examining the same keys on their own.
 12. Listing keys leaves every other family, pattern, bit and finding as it was.
@@ -39,7 +39,7 @@
 - Before a bit or its field is called ignored, the bit is flipped in 257 small keys: the resting key, and four for each width that the fields can be cut to. Where the flip would leave the range, a nearby value that can flip is used. The first pair whose hashes differ is counted as one more pair. A bit that only counts there is weak, however few its pairs, and doesn't make hash bits weak or stuck.
 - An ignored field has one finding of its own, and none for its bits or its patterns with other fields. Of the patterns in the same two fields, only those that collide most often are findings.
 - Two fields have at most one multiplier named. Of those that fit equally well, it's the k nearest 0, then the positive k, then the one with the earlier field as a. None is named if their sum or difference always collides, or if the hash ignores either field or the key builder drops it.
-- Each multiplier is first tried on 16 pairs, or `trials` if that's fewer. If none always collides, one is only measured if it stands out from the others in how often the changes to a and b cancel out. So a hash that just saturates, or has few values, isn't given a multiplier.
+- Each multiplier is first tried on 16 pairs, or `trials` if that's fewer. Those start from keys in which both of its fields count, so that moving either to its least or greatest value changes the key. Up to 1,024 rows are drawn to find them, and with fewer `trials` than that, up to 1,024 pairs are drawn to measure a multiplier on unequal keys. If none always collides, one is only measured if it stands out from the others in how often the changes to a and b cancel out. So a hash that just saturates, or has few values, isn't given a multiplier.
 - A multiplier's chance of colliding by luck is multiplied by how many its two fields are wide enough for, which is up to 4,092. So it can need more pairs than another pattern: one is enough for 42 bits, and two for 21.
 - A narrow hash of a key with very few values may collide by luck, so rule 6 needs enough pairs to rule that out. One pair is enough for 30 bits, and two for 15.
 - The whole key space's limit counts combinations of values, even if some build equal keys. The report counts distinct keys. A sample is called a sample even if it happens to reach every key.

@@ -19,6 +19,10 @@ const survey_attempts = 16
 // How many pairs a multiplier has to pass, before those further from 0 are passed over.
 const tries_per_multiplier = 1024
 
+// How many rows are drawn, at most, to find keys in which two fields count. If those are one of 32
+// kinds of key, the chance of missing them all is less than one in a trillion.
+pub const draws_for_rare_keys = 1024
+
 pub type Factor = Int where -largest_factor <= it <= largest_factor
 
 // Stands for k * a + b, with the positions of the two fields.
@@ -68,8 +72,9 @@ pub fn likeliest_multiplier<K: Key + Copy + Owned>(
   claim if keys.always_fits(hash, options.hash_bits) { succeeds }
   claim if succeeds and result is some(one) { one.applies_to(fields) }
 
-  forward = survey(earlier, later, fields, build, hash, options)
-  backward = survey(later, earlier, fields, build, hash, options)
+  starts = survey_starts(earlier, later, fields, build, options)
+  forward = survey(earlier, later, starts, fields, build, hash, options)
+  backward = survey(later, earlier, starts, fields, build, hash, options)
   surveyed = multipliers_for(earlier, later, fields).map(one => {
     (one, if one.a == earlier { forward.of(one.k) } else { backward.of(one.k) })
   })
@@ -131,6 +136,43 @@ fn Tallies.of(self, k: Factor) -> edit Tally { @items[k + largest_factor] }
 // The two keys that have one value of b, and a value of a or the next.
 data Column<K: Key + Copy + Owned> { lower: Hashed<K>, upper: Hashed<K> }
 
+// Draws the rows for a survey of the fields at `a` and `b`. It passes over those in which either
+// doesn't count, such as a variant's other kinds, since they can't show how the two are combined.
+fn survey_starts<K: Key + Copy + Owned>(
+  a: Int,
+  b: Int,
+  fields: [Field],
+  build: pure fn([Int]) -> K,
+  options: Options,
+) -> List<List<Int>> {
+  require 0 <= a < fields.size and 0 <= b < fields.size
+  claim result.size <= survey_attempts and every row in result { fits(row, fields) }
+
+  var rng = random.new(options.seed), starts = List<List<Int>>()
+  for attempt in 0..draws_for_rare_keys {
+    if starts.size >= min(options.trials, survey_attempts) { break }
+    row = start_row(fields, attempt, edit rng)
+    if counts_in(row, a, fields, build) and counts_in(row, b, fields, build) { starts.push(row) }
+  }
+
+  starts
+}
+
+// Whether a row's key changes when the field at `at` is moved to one of its ends.
+fn counts_in<K: Key + Copy + Owned>(
+  row: [Int],
+  at: Int,
+  fields: [Field],
+  build: pure fn([Int]) -> K,
+) -> Bool {
+  require 0 <= at < fields.size and row.size == fields.size
+
+  (key, values) = (build(row), fields[at].values())
+  [values.least, values.greatest].any(
+    end => build(with_values(copy row, at, at, (end, end))) != key
+  )
+}
+
 // Tries every k for the fields at `a` and `b`, around each of a few keys.
 //
 // When a steps by 1, b has to step by -k. So b is given 32 low values in a row, and 32 high ones
@@ -139,23 +181,23 @@ data Column<K: Key + Copy + Owned> { lower: Hashed<K>, upper: Hashed<K> }
 fn survey<K: Key + Copy + Owned>(
   a: Int,
   b: Int,
+  starts: [List<Int>],
   fields: [Field],
   build: pure fn([Int]) -> K,
   hash: pure fn(K) -> u64,
   options: Options,
 ) -> Tallies {
   require 0 <= a < fields.size and 0 <= b < fields.size
+  require starts.size <= survey_attempts and every start in starts { start.size == fields.size }
   claim if keys.always_fits(hash, options.hash_bits) { succeeds }
 
   reach = reach_of(fields[b].values())
   lows = List.filled_by(min(spacing, reach), at => at)
   offsets = lows + List.filled_by(reach.ceil_div(spacing), at => reach - spacing * at)
 
-  var rng = random.new(options.seed)
   var tallies = Tallies { items: [Tally {}; 2 * largest_factor + 1] }
   if fields[a].values().is_constant() { return tallies }
-  for attempt in 0..min(options.trials, survey_attempts) {
-    start = start_row(fields, attempt, edit rng)
+  for attempt, start in starts {
     (a_value, a_next) = fields[a].values().step_near(start[a], 1)
     (b_value, _) = fields[b].values().step_near(start[b], reach)
     columns = offsets.map(offset => {

@@ -6,7 +6,7 @@ import ./fields { Field, FieldBits, field_pairs, fits, random_values, resting_ro
 import ./keys { Pair }
 import ./mixing { flip_in_small_keys }
 import ./multipliers {
-  Factor, can_offset, likeliest_multiplier, multipliers_for, offsetting_values,
+  Factor, can_offset, draws_for_rare_keys, likeliest_multiplier, multipliers_for, offsetting_values,
 }
 import ./options { Options }
 import ./ranges { Range }
@@ -175,10 +175,14 @@ fn try_pattern<K: Key + Copy + Owned>(
   claim if succeeds { result.pattern == placed.pattern }
   claim if succeeds and result.example is some(pair) { pair.is_hashed_by(hash) }
 
+  // A few trials would all build equal keys if a multiplier's fields seldom count.
+  fewest_draws = if placed.pattern is :same_weighted_sum(_, _, _) { draws_for_rare_keys } else { 0 }
   var candidates = List<(K, K)>()
-  for _ in 0..options.trials {
-    (first, second) = related_rows(placed, fields, edit rng) else break
-    candidates.push((build(first), build(second)))
+  for _ in 0..max(options.trials, fewest_draws) {
+    if candidates.size == options.trials { break }
+    rows = related_rows(placed, fields, edit rng) else break
+    (first, second) = (build(rows.0), build(rows.1))
+    if first != second { candidates.push((first, second)) }
   }
 
   var pairs = keys.disjoint_pairs(candidates, hash, options.hash_bits)
