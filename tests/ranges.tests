@@ -4,7 +4,7 @@ import keyspread { Family, Field, Flaw, Options, Report }
 import ./hashes { mix, mix_int, report_on, sound }
 import ./multipliers { named }
 
-const date_fields: List<Field> = [
+pub const date_fields: List<Field> = [
   Field.between("year", 1970, 2069),
   Field.between("month", 1, 12),
   Field.between("day", 1, 31),
