@@ -1,8 +1,9 @@
 // Checks what's said when a key builder adjusts a few of its values, so that several combinations
 // build one key.
 
-import keyspread { Report }
-import ./hashes { mix_int }
+import keyspread { Field, Options, Report }
+import random
+import ./hashes { mix_int, sound }
 import ./multipliers { named }
 import ./ranges { date_fields }
 
@@ -61,4 +62,129 @@ test "an ignored field of real dates has one finding, and none for its bits or p
   })
 
   expect on_field == [:ignored_field(name)]
+}
+
+type Span = Int where 1 <= it <= 8
+type LongSpan = Int where 19 <= it <= 40
+type Factor = Int where 2 <= it <= 41
+
+// Which combinations of a and b a builder turns into others. Each shares a tenth of them at most.
+type Adjustment = clamps_top | clamps_bottom | wraps_top | scatters
+
+// Lists the key that's built from each combination of two fields' values.
+fn Adjustment.keys(self, fields: [Field], seed: u64) -> Map<List<Int>, List<Int>> {
+  (a, b) = (fields[0].values(), fields[1].values())
+  var built = Map<List<Int>, List<Int>>(), rng = random.new(seed)
+  for x in a.least..=a.greatest {
+    for y in b.least..=b.greatest {
+      built[[x, y]] = [
+        x,
+        match self {
+          :clamps_top => min(y, b.greatest - 1)
+          :clamps_bottom => max(y, b.least + 1)
+          :wraps_top => if y == b.greatest { b.least } else { y }
+          :scatters => y
+        },
+      ]
+    }
+  }
+
+  if self is :scatters {
+    var rows = built.keys()
+    rng.shuffle(edit rows)
+    for at in 0..rows.size / 20 { built[rows[2 * at]] = rows[2 * at + 1] }
+  }
+
+  built
+}
+
+fn report_with(
+  built: Map<List<Int>, List<Int>>,
+  fields: [Field],
+  hash: pure fn([Int]) -> u64,
+  options: Options,
+) -> Report<List<Int>> {
+  keyspread.examine(
+    fields,
+    values => built.get(values) else panic("every combination is listed"),
+    key => hash(key),
+    options,
+  )
+}
+
+// The keys that just one combination builds.
+fn unshared(built: Map<List<Int>, List<Int>>) -> List<List<Int>> {
+  built.values().group_by(key => key).values().filter(same => same.size == 1).map(same => same[0])
+}
+
+test "a multiplier is named just when two keys that aren't shared can collide by it" (
+  a: (i8, Span),
+  b: (i8, LongSpan),
+  factor: Factor,
+  is_negative: Bool,
+  trials: Span,
+  seed: u64,
+) {
+  fields = [Field.between("a", a.0, Int(a.0) + a.1), Field.between("b", b.0, Int(b.0) + b.1)]
+  built = each(Adjustment.all).keys(fields, seed)
+  k = if is_negative { -factor } else { factor }
+  options = Options { keys_per_family: 1, trials, seed }
+  report = report_with(built, fields, key => mix_int(k * key[0] + key[1]), options)
+
+  totals = unshared(built).map(key => k * key[0] + key[1])
+  expect named(report) == List.filled(Int(Set.of(totals).size < totals.size), "Always {k} * a + b")
+}
+
+test "patterns and bits are judged on the keys that aren't shared, and on flips of the resting key" (
+  a: (i8, Span),
+  b: (i8, LongSpan),
+  seed: u64,
+) {
+  fields = [Field.between("a", a.0, Int(a.0) + a.1), Field.between("b", b.0, Int(b.0) + b.1)]
+  built = each(Adjustment.all).keys(fields, seed)
+  alone = Set.of(unshared(built))
+
+  // This ignores b, apart from in shared keys.
+  options = Options { keys_per_family: 1, trials: 256, seed }
+  report =
+    report_with(built, fields, key => sound(if alone.has(key) { key[..1] } else { key }), options)
+
+  resting = fields.map(field => field.values().resting())
+  var counted = List<Int>()
+  for bit in 0..fields[1].width.bits {
+    flipped = fields[1].flip(resting[1], bit) else continue
+    keys = [resting, [resting[0], flipped]].map(row => built.get(row) else panic("it's in range"))
+    if keys[0] != keys[1] and not keys.all(key => alone.has(key)) { counted.push(bit) }
+  }
+
+  expect report.findings.any(finding => finding.flaw == :ignored_field("b")) == counted.is_empty()
+  for input in report.mixing {
+    if input.field == "b" and input.pairs > 0 {
+      expect input.is_ignored() == not counted.has(input.bit)
+    }
+  }
+
+  for one in report.patterns {
+    if one.example is some(pair) {
+      expect alone.has(pair.first.key) and alone.has(pair.second.key)
+    }
+  }
+}
+
+test "keys are only left out if every key is tried, and at most a tenth of the combinations share" {
+  (span, key_space_limit, is_left_out) = each((19, 200, true), (18, 200, false), (19, 199, false))
+  fields = [Field.between("a", 0, 9), Field.between("b", 0, span)]
+  built = Adjustment.clamps_top.keys(fields, 0)
+  report =
+    report_with(built, fields, key => mix_int(5 * key[0] + key[1]), Options { key_space_limit })
+  expect named(report).has("Always 5 * a + b") == is_left_out
+}
+
+test "an ignored order is still found if only shared keys can be swapped" {
+  report = keyspread.examine(
+    [Field.between("a", 1, 100), Field.between("b", 0, 2)],
+    values => [1 + (values[0] - 1) % 98, values[1]].list(),
+    key => sound(key.sorted()),
+  )
+  expect report.findings.any(finding => finding.flaw == :always_collides(:swapped("a", "b")))
 }
