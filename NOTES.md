@@ -3,6 +3,7 @@
 ## Open questions
 - Should equal hashes that also crowd a table be one finding, or two? Case 1 of the ticket for listed keys expects one for `mix(1237 * x + y)`, with x from 0 to 1 and y from 0 to 1,999. It gets two, both fair, since its 763 repeats also make 1,285 keys collide in a table where random placement gives 834. Any other family gets both for those keys, and the ticket asks for listed keys to be treated like any family. To drop the second would take either a rule for listed keys alone, or a change to reports that list none.
 - Should a listed row that doesn't fit the fields refuse the whole call? The ticket doesn't say. Building its key would break rule 7, and leaving it out would break rule 1, so for now it does.
+- Should a multiplier be named if every pair that follows it has a shared key? Rule 9 would say so, but such pairs can blame the wrong one: if y is 0 to 100 and the builder clamps it to 99, they make `99 * x + y` look like `100 * x + y`. So for now it isn't named, and just the families show its collisions. Two fields' order is still reported from such pairs, to keep rule 6.
 
 ## Rules that must always hold
 1. Keys that are equal count as one key, and no key goes uncounted.
@@ -33,6 +34,8 @@
 - Repeated fields count outward from the value nearest 0 that they all hold. If no two fields share a value, the swapped and repeated families are listed with no keys.
 - Two widths are only negated if both are signed. A range and another field are negated if both hold 0, and either holds -1 and 1.
 - A field or a bit that the key builder drops isn't the hash's fault. The text lists it as not judged, as it does a bit with fewer than 43 independent pairs, unless that bit only counts in small keys.
+- A key is shared if several combinations of values build it. If every key is tried, and at most a tenth of the combinations build shared keys, each pair with a shared key is left out in judging patterns, multipliers and bits. Past that limit, with a sample, or with only widths, no pair is left out, so an ignored field or a multiplier can be missed, despite rules 6 and 9.
+- Families still count shared keys, and a flip of the resting key still counts for rule 8. If two fields have too few other swapped pairs to rule out luck, and none that breaks the pattern, their shared keys can still show that their order is ignored.
 - Pairs that repeat the same two unequal hashes are one trial of a bit's bias. So a hash with fewer than about a hundred values may leave bits not judged, even weak ones. It can still have ignored or stuck bits, though the fewer its values, the more bits must be stuck to rule out luck.
 - Two fields are only swapped or repeated with values that both hold, so with a narrow field, "always" may be said of very few pairs. Sums, differences and negations use all of each field.
 - Before a pattern is said to always collide, or a field to be ignored, 1,024 more pairs are tried, with the fields cut to every width, and for one pair of each width, with the other fields at rest. A field that's cut to n bits keeps its counter's first 2^n values. The first pair that doesn't collide is counted as one more pair, so the pattern only sometimes collides.

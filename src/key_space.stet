@@ -13,14 +13,19 @@ pub fn has_range(fields: [Field]) -> Bool { fields.any(field => field.range is n
 
 // Every key is tried if the fields' values have no more than `limit` combinations.
 pub fn coverage_of(fields: [Field], limit: Count) -> Coverage {
+  if combinations_of(fields, limit) is none { :sample } else { :every_key }
+}
+
+// Counts the combinations of the fields' values, or returns none if there are more than `limit`.
+pub fn combinations_of(fields: [Field], limit: Count) -> Count? {
   var combinations: Count = 1
   for field in fields {
     more = (i128(field.values().span()) + 1) * combinations
-    if more > limit { return :sample }
+    if more > limit { return none }
     combinations = Int(more)
   }
 
-  :every_key
+  combinations
 }
 
 // Whether no combination of the fields' values is missing from these rows.
@@ -40,7 +45,7 @@ pub fn key_space_rows(fields: [Field], limit: Count, seed: u64) -> List<List<Int
   List.filled_by(limit, _ => random_values(fields, edit rng))
 }
 
-fn all_rows(fields: [Field]) -> List<List<Int>> {
+pub fn all_rows(fields: [Field]) -> List<List<Int>> {
   claim every row in result { fits(row, fields) }
   claim has_every_row(result, fields)
 

@@ -7,6 +7,7 @@ import ./flips { can_flip, flip_near }
 import ./keys { HashBits, Pair }
 import ./options { Options }
 import ./ranges { CutBits }
+import ./shared_keys { SharedKeys }
 
 // With the resting key, that makes 257 small keys.
 const small_keys_per_width = 4
@@ -122,6 +123,7 @@ pub fn measure_mixing<K: Key + Copy + Owned>(
   fields: [Field],
   build: pure fn([Int]) -> K,
   hash: pure fn(K) -> u64,
+  shared: SharedKeys<K>,
   options: Options,
 ) -> List<InputBit<K>> {
   claim if keys.always_fits(hash, options.hash_bits) { succeeds }
@@ -143,7 +145,7 @@ pub fn measure_mixing<K: Key + Copy + Owned>(
       invariant every input in results { input.is_fairly_judged(fields, build, hash) }
 
       if not can_flip(field, bit) { continue }
-      results.push(measure_bit(at, bit, fields, build, hash, options, edit rng))
+      results.push(measure_bit(at, bit, fields, build, hash, shared, options, edit rng))
     }
   }
 
@@ -156,6 +158,7 @@ fn measure_bit<K: Key + Copy + Owned>(
   fields: [Field],
   build: pure fn([Int]) -> K,
   hash: pure fn(K) -> u64,
+  shared: SharedKeys<K>,
   options: Options,
   edit rng: random.Rng,
 ) -> InputBit<K> {
@@ -167,15 +170,15 @@ fn measure_bit<K: Key + Copy + Owned>(
   field = fields[at]
   var candidates = List<(K, K)>()
   for _ in 0..options.trials {
-    flipped = flipped_keys(at, bit, fields, build, 64, edit rng) else break
-    candidates.push(flipped)
+    (before, after) = flipped_keys(at, bit, fields, build, 64, edit rng) else break
+    if not shared.leaves_out(before, after) { candidates.push((before, after)) }
   }
 
   var pairs = keys.disjoint_pairs(candidates, hash, options.hash_bits)
   input = summarize(field.name, bit, pairs, options.hash_bits)
   if not input.is_ignored() { return input }
 
-  change = flip_in_small_keys(at, bit, fields, build, hash, options) else return input
+  change = flip_in_small_keys(at, bit, fields, build, hash, shared, options) else return input
   pairs.push(change)
   InputBit {
     ..summarize(field.name, bit, pairs, options.hash_bits),
@@ -185,13 +188,14 @@ fn measure_bit<K: Key + Copy + Owned>(
 
 // Looks for a small key whose hash changes when a bit of the field at `at` is flipped, since a hash
 // that saturates on huge values only uses the bit there. It tries the resting key, and then
-// random keys with the fields cut to every width.
+// random keys with the fields cut to every width. A flip of the resting key is never left out.
 pub fn flip_in_small_keys<K: Key + Copy + Owned>(
   at: Int,
   bit: Int,
   fields: [Field],
   build: pure fn([Int]) -> K,
   hash: pure fn(K) -> u64,
+  shared: SharedKeys<K>,
   options: Options,
 ) -> Pair<K>? {
   require 0 <= at < fields.size and 0 <= bit < fields[at].width.bits
@@ -202,12 +206,14 @@ pub fn flip_in_small_keys<K: Key + Copy + Owned>(
 
   claim if succeeds and result is none { is_idle_at_rest(at, bit, fields, build, hash) }
 
+  flips_at_rest = fields[at].flip(fields[at].values().resting(), bit) is not none
   var rng = random.new(options.seed)
   for attempt in 0..1 + 64 * small_keys_per_width {
     invariant attempt == 0 or is_idle_at_rest(at, bit, fields, build, hash)
 
     bits = attempt.ceil_div(small_keys_per_width)
     (before, after) = try flipped_keys(at, bit, fields, build, bits, edit rng)
+    if not (attempt == 0 and flips_at_rest) and shared.leaves_out(before, after) { continue }
     if keys.told_apart(before, after, hash, options.hash_bits) is some(pair) { return pair }
   }
 

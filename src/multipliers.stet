@@ -7,6 +7,7 @@ import ./fields { Field, FieldBits, fits, random_values, resting_row, with_value
 import ./keys { Hashed }
 import ./options { Options }
 import ./ranges { Range }
+import ./shared_keys { SharedKeys }
 
 const largest_factor = 1024
 
@@ -66,6 +67,7 @@ pub fn likeliest_multiplier<K: Key + Copy + Owned>(
   fields: [Field],
   build: pure fn([Int]) -> K,
   hash: pure fn(K) -> u64,
+  shared: SharedKeys<K>,
   options: Options,
 ) -> Multiplier? {
   require 0 <= earlier < later < fields.size
@@ -73,14 +75,14 @@ pub fn likeliest_multiplier<K: Key + Copy + Owned>(
   claim if succeeds and result is some(one) { one.applies_to(fields) }
 
   starts = survey_starts(earlier, later, fields, build, options)
-  forward = survey(earlier, later, starts, fields, build, hash, options)
-  backward = survey(later, earlier, starts, fields, build, hash, options)
+  forward = survey(earlier, later, starts, fields, build, hash, shared, options)
+  backward = survey(later, earlier, starts, fields, build, hash, shared, options)
   surveyed = multipliers_for(earlier, later, fields).map(one => {
     (one, if one.a == earlier { forward.of(one.k) } else { backward.of(one.k) })
   })
 
-  unbroken = surveyed.filter(((_, seen)) => seen.has_collided and not seen.has_differed)
-  first_to_hold(unbroken.map(((one, _)) => one), fields, build, hash, options)
+  unbroken = surveyed.filter(((_, seen)) => seen.may_hold())
+  first_to_hold(unbroken.map(((one, _)) => one), fields, build, hash, shared, options)
     else first_to_stand_out(surveyed)
 }
 
@@ -104,10 +106,15 @@ fn first_to_stand_out(surveyed: [(Multiplier, Tally)]) -> Multiplier? {
 data Tally {
   has_collided: Bool = false,
   has_differed: Bool = false,
+  was_left_out: Bool = false,
   // Has a bit for each attempt in which the steps in a and in b each changed the hash alone, but
   // not together. A hash that saturates, or drops part of each field, collides without that.
   cancelled_in: u64 = 0,
 }
+
+// All of a survey's pairs for one multiplier may have the same value of b, such as a month's 31st
+// day. So if some were left out, the multiplier may still collide elsewhere.
+fn Tally.may_hold(self) -> Bool { (@has_collided or @was_left_out) and not @has_differed }
 
 fn Tally.cancellations(self) -> Int { @cancelled_in.count_ones() }
 
@@ -118,10 +125,13 @@ fn Tally.add<K: Key + Copy + Owned>(
   first: Hashed<K>,
   second: Hashed<K>,
   halfway: (u64, u64),
+  shared: SharedKeys<K>,
 ) {
   require 0 <= attempt < survey_attempts
 
-  if first.hash != second.hash {
+  if shared.leaves_out(first.key, second.key) {
+    @was_left_out = true
+  } else if first.hash != second.hash {
     @has_differed = true
   } else {
     @has_collided = @has_collided or first.key != second.key
@@ -185,6 +195,7 @@ fn survey<K: Key + Copy + Owned>(
   fields: [Field],
   build: pure fn([Int]) -> K,
   hash: pure fn(K) -> u64,
+  shared: SharedKeys<K>,
   options: Options,
 ) -> Tallies {
   require 0 <= a < fields.size and 0 <= b < fields.size
@@ -215,8 +226,10 @@ fn survey<K: Key + Copy + Owned>(
         if distance < 2 { break }
         near = columns[low]
         far = columns[high]
-        tallies.of(distance).add(attempt, near.upper, far.lower, (near.lower.hash, far.upper.hash))
-        tallies.of(-distance).add(attempt, near.lower, far.upper, (near.upper.hash, far.lower.hash))
+        tallies.of(distance)
+          .add(attempt, near.upper, far.lower, (near.lower.hash, far.upper.hash), shared)
+        tallies.of(-distance)
+          .add(attempt, near.lower, far.upper, (near.upper.hash, far.lower.hash), shared)
       }
     }
   }
@@ -224,13 +237,15 @@ fn survey<K: Key + Copy + Owned>(
   tallies
 }
 
-// Returns the first multiplier that no pair of keys breaks. A survey's steps are too short and too
-// few to tell them apart if the hash drops low bits, or gives most keys the same value.
+// Returns the first multiplier whose pairs of keys all collide, if it has any. A survey's steps are
+// too short and too few to tell them apart if the hash drops low bits, or gives most keys the same
+// value.
 fn first_to_hold<K: Key + Copy + Owned>(
   multipliers: [Multiplier],
   fields: [Field],
   build: pure fn([Int]) -> K,
   hash: pure fn(K) -> u64,
+  shared: SharedKeys<K>,
   options: Options,
 ) -> Multiplier? {
   require every one in multipliers { one.applies_to(fields) }
@@ -244,14 +259,16 @@ fn first_to_hold<K: Key + Copy + Owned>(
     // These rows go back to the key builder, which may only be given values that fit.
     invariant every row in breakers { fits(row, fields) }
 
-    var holds = true
+    var holds = false
     for attempt in 0..tries_per_multiplier {
       start = breakers.get(attempt) else start_row(fields, attempt, edit rng)
       bits = some_width(attempt, edit rng)
-      (first, second) = one.rows_from(start, fields, bits, edit rng)
-      if keys.told_apart(build(first), build(second), hash, options.hash_bits) is not none {
-        breakers = [first, second]
-        holds = false
+      rows = one.rows_from(start, fields, bits, edit rng)
+      (first, second) = (build(rows.0), build(rows.1))
+      if first == second or shared.leaves_out(first, second) { continue }
+      holds = keys.told_apart(first, second, hash, options.hash_bits) is none
+      if not holds {
+        breakers = [rows.0, rows.1]
         break
       }
     }

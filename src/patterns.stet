@@ -10,6 +10,7 @@ import ./multipliers {
 }
 import ./options { Options }
 import ./ranges { Range }
+import ./shared_keys { SharedKeys }
 
 // That makes 1,024 pairs in a search for an exception to a pattern.
 const tries_per_width = 16
@@ -68,6 +69,11 @@ pub fn PatternResult.collision_rate(self) -> F64 {
 // Whether some pairs were tried, and every one of them collided.
 pub fn PatternResult.always_collides(self) -> Bool { @collision_rate() == 1.0 }
 
+// Whether no pair broke the pattern, but there were too few to rule out luck.
+fn PatternResult.is_unsettled(self) -> Bool {
+  (@pairs == 0 or @always_collides()) and not @collisions.is_excessive()
+}
+
 pub fn Pattern.field_names(self) -> List<Text> {
   match self {
     :changed(name) => [name]
@@ -93,6 +99,7 @@ pub fn try_patterns<K: Key + Copy + Owned>(
   fields: [Field],
   build: pure fn([Int]) -> K,
   hash: pure fn(K) -> u64,
+  shared: SharedKeys<K>,
   options: Options,
 ) -> List<PatternResult<K>> {
   claim if keys.always_fits(hash, options.hash_bits) { succeeds }
@@ -108,11 +115,21 @@ pub fn try_patterns<K: Key + Copy + Owned>(
   for at, placed in wanted {
     invariant results.map(one => one.pattern) == wanted[..at].map(done => done.pattern)
 
-    results.push(try_pattern(placed, fields, build, hash, options, edit rng))
+    var one = try_pattern(placed, fields, build, hash, shared, options, edit rng)
+
+    // An ignored order has to be reported, even if only shared keys can show it.
+    if placed.pattern is :swapped(_, _) and not shared.keys.is_empty() and one.is_unsettled() {
+      with_shared = try_pattern(placed, fields, build, hash, SharedKeys {}, options, edit rng)
+      if with_shared.always_collides() and with_shared.collisions.is_excessive() {
+        one = with_shared
+      }
+    }
+
+    results.push(one)
   }
 
   certain = Set.of(results.filter(one => one.always_collides()).map(one => one.pattern))
-  results + try_multipliers(certain, fields, build, hash, options, edit rng)
+  results + try_multipliers(certain, fields, build, hash, shared, options, edit rng)
 }
 
 // Returns at most one result for every two fields, and only if it collides beyond luck. `certain`
@@ -122,6 +139,7 @@ fn try_multipliers<K: Key + Copy + Owned>(
   fields: [Field],
   build: pure fn([Int]) -> K,
   hash: pure fn(K) -> u64,
+  shared: SharedKeys<K>,
   options: Options,
   edit rng: random.Rng,
 ) -> List<PatternResult<K>> {
@@ -135,7 +153,7 @@ fn try_multipliers<K: Key + Copy + Owned>(
   // No multiplier is to blame if the hash ignores a field, or the key builder drops it.
   is_used = List.filled_by(fields.size, at => {
     placed = PlacedPattern { pattern: :changed(fields[at].name), left: at, right: at }
-    find_exception(placed, fields, build, hash, options) is not none
+    find_exception(placed, fields, build, hash, shared, options) is not none
   })
 
   var results = List<PatternResult<K>>()
@@ -144,7 +162,7 @@ fn try_multipliers<K: Key + Copy + Owned>(
     if not (is_used[earlier] and is_used[later]) { continue }
     if certain.has(:same_sum(a, b)) or certain.has(:same_difference(a, b)) { continue }
 
-    found = likeliest_multiplier(earlier, later, fields, build, hash, options) else continue
+    found = likeliest_multiplier(earlier, later, fields, build, hash, shared, options) else continue
     placed = PlacedPattern {
       pattern: :same_weighted_sum(found.k, fields[found.a].name, fields[found.b].name),
       left: found.a,
@@ -152,7 +170,7 @@ fn try_multipliers<K: Key + Copy + Owned>(
     }
 
     picked_from = multipliers_for(earlier, later, fields).size
-    one = try_pattern(placed, fields, build, hash, options, edit rng, picked_from)
+    one = try_pattern(placed, fields, build, hash, shared, options, edit rng, picked_from)
     if one.collisions.is_excessive() { results.push(one) }
   }
 
@@ -166,6 +184,7 @@ fn try_pattern<K: Key + Copy + Owned>(
   fields: [Field],
   build: pure fn([Int]) -> K,
   hash: pure fn(K) -> u64,
+  shared: SharedKeys<K>,
   options: Options,
   edit rng: random.Rng,
   picked_from: Int = 1,
@@ -182,13 +201,13 @@ fn try_pattern<K: Key + Copy + Owned>(
     if candidates.size == options.trials { break }
     rows = related_rows(placed, fields, edit rng) else break
     (first, second) = (build(rows.0), build(rows.1))
-    if first != second { candidates.push((first, second)) }
+    if first != second and not shared.leaves_out(first, second) { candidates.push((first, second)) }
   }
 
   var pairs = keys.disjoint_pairs(candidates, hash, options.hash_bits)
   if not pairs.is_empty()
       and pairs.all(pair => pair.has_same_hash())
-      and find_exception(placed, fields, build, hash, options) is some(exception) {
+      and find_exception(placed, fields, build, hash, shared, options) is some(exception) {
     pairs.push(exception)
   }
 
@@ -209,6 +228,7 @@ fn find_exception<K: Key + Copy + Owned>(
   fields: [Field],
   build: pure fn([Int]) -> K,
   hash: pure fn(K) -> u64,
+  shared: SharedKeys<K>,
   options: Options,
 ) -> Pair<K>? {
   require placed.applies_to(fields)
@@ -221,17 +241,17 @@ fn find_exception<K: Key + Copy + Owned>(
   for bits in 1..=64 {
     for attempt in 0..tries_per_width {
       // Even when they're cut to one bit, many fields are seldom all at rest.
-      (first, second) = try related_rows(placed, fields, edit rng, bits, others_rest: attempt == 0)
-      if keys.told_apart(build(first), build(second), hash, options.hash_bits) is some(pair) {
-        return pair
-      }
+      rows = try related_rows(placed, fields, edit rng, bits, others_rest: attempt == 0)
+      (first, second) = (build(rows.0), build(rows.1))
+      if shared.leaves_out(first, second) { continue }
+      if keys.told_apart(first, second, hash, options.hash_bits) is some(pair) { return pair }
     }
   }
 
   // To call a field ignored is to say so of each of its bits.
   if placed.pattern is :changed(_) {
     for bit in 0..fields[placed.left].width.bits {
-      if flip_in_small_keys(placed.left, bit, fields, build, hash, options) is some(pair) {
+      if flip_in_small_keys(placed.left, bit, fields, build, hash, shared, options) is some(pair) {
         return pair
       }
     }

@@ -5,6 +5,15 @@ fn two_fields(left: Width, right: Width) -> List<Field> {
   [Field { name: "a", width: left }, Field { name: "b", width: right }]
 }
 
+// Tries the patterns on a key that's just the list of its fields' values.
+fn results_for(
+  fields: [Field],
+  hash: pure fn([Int]) -> u64,
+  options: Options,
+) -> List<PatternResult<List<Int>>> {
+  try_patterns(fields, values => values.list(), key => hash(key), SharedKeys {}, options)
+}
+
 // Hashes all that a pattern in a and b leaves the same, so that just its own pairs collide.
 fn hash_blind_to(pattern: Pattern, key: [Int]) -> u64 {
   (a, b) = (i128(key[0]), i128(key[1]))
@@ -40,10 +49,9 @@ test "each pattern is found in fields of any widths that can follow it" (
 ) {
   fields = two_fields(left, right)
   options = Options { trials: 64, seed }
-  for at, one in try_patterns(fields, values => values.list(), _ => 0, options) {
+  for at, one in results_for(fields, _ => 0, options) {
     hashes = smallest_keys(left, right).map(key => hash_blind_to(one.pattern, key))
-    results =
-      try_patterns(fields, values => values.list(), key => hash_blind_to(one.pattern, key), options)
+    results = results_for(fields, key => hash_blind_to(one.pattern, key), options)
     expect results[at].always_collides() == (Set.of(hashes).size < hashes.size)
   }
 }
@@ -55,9 +63,8 @@ test "a pattern doesn't always collide if it spares a quarter of the wider field
   pattern =
     each(Pattern.same_sum("a", "b"), Pattern.same_difference("a", "b"), Pattern.negated("a", "b"))
   fields = two_fields(Width { bits: 64, is_signed: true }, narrow)
-  results = try_patterns(
+  results = results_for(
     fields,
-    values => values.list(),
     key => if key[0] >= 1 << 62 { sound(key) } else { hash_blind_to(pattern, key) },
     Options { trials: 256, seed },
   )
@@ -79,9 +86,8 @@ test "a pattern doesn't always collide if just one key of tiny fields breaks it"
   for at, placed in patterns_for(fields) {
     usual = hash_blind_to(placed.pattern, odd)
     if rows.count(key => hash_blind_to(placed.pattern, key) == usual) < 2 { continue }
-    results = try_patterns(
+    results = results_for(
       fields,
-      values => values.list(),
       key => if key == odd { ~usual } else { hash_blind_to(placed.pattern, key) },
       options,
     )
@@ -96,12 +102,11 @@ test "no pattern always collides if it only does so beside another field's large
   seed: u64,
 ) {
   fields = two_fields(left, right) + [Field { name: "other", width: other }]
-  results = try_patterns(
-    fields,
-    values => values.list(),
-    key => if -1000 < key[2] < 1000 { sound(key) } else { 0 },
-    Options { trials: each(1, 64), seed },
-  )
+  results = results_for(fields, key => if -1000 < key[2] < 1000 { sound(key) } else { 0 }, Options {
+    trials: each(1, 64),
+    seed,
+  })
+
   expect not results.any(one => one.always_collides())
 }
 
@@ -140,6 +145,7 @@ test "each pattern is found in just the ranges that hold two keys which follow i
       fields,
       values => if rows.has(values.list()) { values.list() } else { panic("out of range") },
       key => hash_blind_to(pattern, key),
+      SharedKeys {},
       Options { trials: 64, seed },
     )
     expect results.any(one => one.pattern == pattern and one.always_collides())
@@ -157,9 +163,8 @@ test "a pattern is found at the very ends of long ranges" (seed: u64) {
     (Pattern.same_weighted_sum(1024, "a", "b"), (-far, 1 - far), (far, far + 1024)),
   )
 
-  results = try_patterns(
+  results = results_for(
     [Field.between("a", a.0, a.1), Field.between("b", b.0, b.1)],
-    values => values.list(),
     key => hash_blind_to(pattern, key),
     Options { trials: 64, seed },
   )

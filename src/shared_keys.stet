@@ -1,0 +1,39 @@
+// A key is shared if several combinations of values build it, as 30 April is if a builder gives it
+// for 31 April too. It may not have the values that it was built from, so a pair that holds one may
+// not be related as its values are.
+
+import ./fields { Field }
+import ./key_space { all_rows, combinations_of }
+import ./options { Count }
+
+// The keys that are left out in judging patterns, multipliers and bits.
+pub data SharedKeys<K: Key + Copy + Owned> { keys: Set<K> = Set() }
+
+pub fn SharedKeys.leaves_out(self, first: K, second: K) -> Bool {
+  not @keys.is_empty() and (@keys.has(first) or @keys.has(second))
+}
+
+// Finds the shared keys, given how many distinct keys the whole key space's family has. It gives
+// none unless that family has every key, and at most a tenth of the combinations build shared keys.
+pub fn find_shared_keys<K: Key + Copy + Owned>(
+  fields: [Field],
+  build: pure fn([Int]) -> K,
+  key_count: Size,
+  key_space_limit: Count,
+) -> SharedKeys<K> {
+  combinations = combinations_of(fields, key_space_limit) else return SharedKeys {}
+  most_sharing = combinations / 10
+
+  // The count often settles it, with no need to build every key again.
+  repeats = combinations - key_count
+  if repeats == 0 or repeats > most_sharing { return SharedKeys {} }
+
+  var seen = Set<K>(), keys = Set<K>()
+  for row in all_rows(fields) {
+    key = build(row)
+    if not seen.add(key) { keys.add(key) }
+  }
+
+  // Each shared key is built once, and then once for each of its repeats.
+  if keys.size + repeats <= most_sharing { SharedKeys { keys } } else { SharedKeys {} }
+}
