@@ -189,6 +189,29 @@ pub fn examine_any_hash(
     }
   }
 
+  // A hash bit is only called stuck if it's the same for all of the families' generated keys.
+  claim if succeeds {
+    every finding in result.findings {
+      if finding.flaw is :stuck_hash_bits(bits) {
+        every bit in bits {
+          0 <= bit < 64 and any is_set: Bool {
+            every one in result.families {
+              one.family is :listed_keys
+                or every row in one.family.rows(
+                  fields,
+                  one.family.limit(options),
+                  options.seed,
+                  options.listed_rows,
+                ) {
+                  ((hash_in(hashes, record_in(records, row)) >> bit) & 1 == 1) == is_set
+                }
+            }
+          }
+        }
+      }
+    }
+  }
+
   // A report never has a better grade than one of its families.
   claim if succeeds {
     every one in result.families {

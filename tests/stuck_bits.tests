@@ -1,7 +1,7 @@
 // Checks which hash bits are called stuck.
 
 import keyspread { Field, Options, Report }
-import ./hashes { mix_int, report_on }
+import ./hashes { mix_int, report_on, sound }
 
 fn stuck_in(report: Report<List<Int>>) -> List<Int> {
   report.findings.flat_map(finding => match finding.flaw {
@@ -31,4 +31,37 @@ test "a small range in a hash's low bits isn't stuck" {
   (greatest, shift) = each((2, 2), (4, 3))
   fields = [Field.unsigned("id", 32), Field.between("part", 1, greatest)]
   expect stuck_in(report_on(fields, key => (mix_int(key[0]) <<% shift) | u64(key[1]))).is_empty()
+}
+
+type Span = Int where 0 <= it <= 5
+
+test "the bits that come from a range are stuck just when all of its values agree on them" (
+  least: i16,
+  span: Span,
+  seed: u64,
+) {
+  tops = List.filled_by(span + 1, at => sound([least + at], seed) <<% 32)
+  report = report_on(
+    [Field.unsigned("id", 32), Field.between("part", least, least + span)],
+    key => tops[key[1] - least] | (mix_int(key[0]) >> 32),
+    Options { keys_per_family: 8, key_space_limit: 1, trials: 64, seed },
+  )
+
+  expect stuck_in(report) == List
+    .filled_by(32, at => 32 + at)
+    .filter(bit => tops.all(top => ((top ^ tops[0]) >> bit) & 1 == 0))
+}
+
+test "a hash bit isn't stuck if it differs between families, but listed keys have no say" {
+  fields = [Field.unsigned("id", 32), Field.between("side", 1, 2)]
+
+  // Each family has one key, which has side 1 unless it's drawn.
+  options = Options { keys_per_family: 1, key_space_limit: 1, seed: u64(each(0..8)) }
+  drawn = keyspread.Family.whole_key_space.rows(fields, 1, options.seed)[0]
+  report = report_on(fields, key => (mix_int(key[0]) <<% 2) | u64(key[1]), Options {
+    ..options,
+    listed_rows: [[0, 1], [0, 2]],
+  })
+
+  expect stuck_in(report) == if drawn[1] == 1 { [0, 1].list() } else { [] }
 }
