@@ -18,6 +18,7 @@
 10. If I'm told that every key was tried, each one was, and the count of keys that repeat a hash is exact.
 11. My listed keys get the figures and the grade that I'd get by examining the same keys on their own.
 12. Listing keys leaves every other family, pattern, bit and finding as it was.
+13. A hash bit is never called stuck if it differs between two generated keys of the families.
 
 ## Other rules
 - By default, a family needs 64 distinct keys for a grade.
@@ -37,6 +38,7 @@
 - A key is shared if several combinations of values build it. If every key is tried, and at most a tenth of the combinations build shared keys, each pair with a shared key is left out in judging patterns, multipliers and bits. Past that limit, with a sample, or with only widths, no pair is left out, so an ignored field or a multiplier can be missed, despite rules 6 and 9.
 - Families still count shared keys, and a flip of the resting key still counts for rule 8. If two fields have too few other swapped pairs to rule out luck, and none that breaks the pattern, their shared keys can still show that their order is ignored.
 - Pairs that repeat the same two unequal hashes are one trial of a bit's bias. So a hash with fewer than about a hundred values may leave bits not judged, even weak ones. It can still have ignored or stuck bits, though the fewer its values, the more bits must be stuck to rule out luck.
+- A hash bit is stuck if no flip changed it, and it's the same in every key of every family but the listed keys, graded or not. A bit that isn't stuck is judged like any other, so one that only changes without a single flip is weak, and makes the input bits weak too.
 - Two fields are only swapped or repeated with values that both hold, so with a narrow field, "always" may be said of very few pairs. Sums, differences and negations use all of each field.
 - Before a pattern is said to always collide, or a field to be ignored, 1,024 more pairs are tried, with the fields cut to every width, and for one pair of each width, with the other fields at rest. A field that's cut to n bits keeps its counter's first 2^n values. The first pair that doesn't collide is counted as one more pair, so the pattern only sometimes collides.
 - Before a bit or its field is called ignored, the bit is flipped in 257 small keys: the resting key, and four for each width that the fields can be cut to. Where the flip would leave the range, a nearby value that can flip is used. The first pair whose hashes differ is counted as one more pair. A bit that only counts there is weak, however few its pairs, and doesn't make hash bits weak or stuck.

@@ -4,20 +4,22 @@ part of findings
 
 // An ignored input bit would make every hash bit look weak, and a stuck hash bit would do the same
 // to every input bit. So those are reported first, and then set aside. So is an input bit that only
-// counts in small keys.
+// counts in small keys. Only the hash bits in `steady` may be called stuck.
 pub fn of_mixing<K: Key + Copy + Owned>(
   inputs: [InputBit<K>],
   hash_bits: Size,
+  steady: [Int],
 ) -> List<Finding<K>> {
   require every input in inputs { input.flips.size == hash_bits }
   claim every finding in result { has_example(inputs, finding.example) }
   claim every finding in result { finding.only_lists_ignored(inputs) }
+  claim every finding in result { finding.only_lists_stuck(steady) }
 
   names = Set.of(inputs.map(input => input.field))
   used = inputs.filter(input => input.flips.any(count => count > 0))
   widely_used = used.filter(input => not input.only_counts_in_small_keys)
   all_bits = List.filled_by(hash_bits, bit => bit)
-  stuck = stuck_bits(used, all_bits)
+  stuck = stuck_bits(used, all_bits, steady)
   live = all_bits.filter(bit => not stuck.has(bit))
 
   var findings = List<Finding<K>>()
@@ -46,6 +48,13 @@ pub spec fn Finding.only_lists_ignored(self, inputs: [InputBit<K>]) -> Bool {
   }
 }
 
+// Whether each bit that the finding lists as stuck is one of these.
+pub spec fn Finding.only_lists_stuck(self, steady: [Int]) -> Bool {
+  if @flaw is :stuck_hash_bits(bits) {
+    every bit in bits { steady.has(bit) }
+  }
+}
+
 // Whether each input bit has a count for each of these hash bits.
 inline fn are_measured<K: Key + Copy + Owned>(hash_bits: [Int], inputs: [InputBit<K>]) -> Bool {
   inputs.all(input => hash_bits.all(bit => 0 <= bit < input.flips.size))
@@ -53,10 +62,14 @@ inline fn are_measured<K: Key + Copy + Owned>(hash_bits: [Int], inputs: [InputBi
 
 // Returns the hash bits that never changed, unless luck explains them. They're judged together,
 // since a hash that has only a few live bits has too few values to show that any one bit is stuck.
-fn stuck_bits<K: Key + Copy + Owned>(inputs: [InputBit<K>], hash_bits: [Int]) -> List<Int> {
+fn stuck_bits<K: Key + Copy + Owned>(
+  inputs: [InputBit<K>],
+  hash_bits: [Int],
+  steady: [Int],
+) -> List<Int> {
   require are_measured(hash_bits, inputs)
 
-  claim every bit in result { hash_bits.has(bit) }
+  claim every bit in result { hash_bits.has(bit) and steady.has(bit) }
 
   // A bit that only counts in small keys can show that a hash bit changes, but its many collisions
   // are no sign that the others are stuck.
@@ -65,7 +78,7 @@ fn stuck_bits<K: Key + Copy + Owned>(inputs: [InputBit<K>], hash_bits: [Int]) ->
       .map(input => input.independent_pairs)
       .max()
     else return []
-  stuck = hash_bits.filter(bit => inputs.all(input => input.flips[bit] == 0))
+  stuck = hash_bits.filter(bit => steady.has(bit) and inputs.all(input => input.flips[bit] == 0))
   if baseline.stuck_bits(stuck.size, trials, hash_bits.size).is_excessive() { stuck } else { [] }
 }
 
@@ -107,7 +120,7 @@ fn of_weak_input_bits<K: Key + Copy + Owned>(
 fn of_stuck_hash_bits<K: Key + Copy + Owned>(inputs: [InputBit<K>], stuck: [Int]) -> Finding<K>? {
   require are_measured(stuck, inputs)
   claim if result is some(finding) { has_example(inputs, finding.example) }
-  claim if result is some(finding) { finding.flaw is :stuck_hash_bits(_) }
+  claim if result is some(finding) { finding.flaw == :stuck_hash_bits(stuck) }
 
   hash_bit = try stuck.first()
   input = try inputs.first_where(one => one.pairs > 0)

@@ -65,7 +65,9 @@ pub fn of_patterns<K: Key + Copy + Owned>(results: [PatternResult<K>]) -> List<F
   }
 
   claim every one in results { tells_of(result, one) }
-  claim every finding in result { finding.flaw is not :ignored_bits(_, _) }
+  claim every finding in result {
+    finding.flaw is not (:ignored_bits(_, _) | :stuck_hash_bits(_))
+  }
 
   colliding = results.filter(one => one.collisions.is_excessive())
   certain = colliding.filter(one => one.always_collides()).map(one => one.pattern)
@@ -156,7 +158,9 @@ pub fn of_family<K: Key + Copy + Owned>(family: Family, spread: Spread<K>) -> Li
   }
 
   claim if spread.grade is not some(:fair | :poor) { result.is_empty() }
-  claim every finding in result { finding.flaw is not :ignored_bits(_, _) }
+  claim every finding in result {
+    finding.flaw is not (:ignored_bits(_, _) | :stuck_hash_bits(_))
+  }
 
   grade = spread.grade else return []
   var findings = List<Finding<K>>()

@@ -2,6 +2,9 @@
 // can make a Pair, so no other code can pass off equal keys as a collision.
 
 pub type HashBits = Int where 1 <= it <= 64
+pub type Bit = Int where 0 <= it < 64
+
+pub fn has_bit(word: u64, bit: Bit) -> Bool { (word >> bit) & 1 == 1 }
 
 // The hash returned a number with more bits than it was said to have. Dropping the extra bits would
 // show collisions between keys whose hashes differ.

@@ -4,7 +4,7 @@ import random
 import ./baseline
 import ./fields { Field, random_values, resting_row }
 import ./flips { can_flip, flip_near }
-import ./keys { HashBits, Pair }
+import ./keys { Bit, HashBits, Pair, has_bit }
 import ./options { Options }
 import ./ranges { CutBits }
 import ./shared_keys { SharedKeys }
@@ -49,10 +49,6 @@ spec fn examples_match<K: Key + Copy + Owned>(
       examples.all(pair => pair.first.hash == pair.second.hash)
     }
 }
-
-type Bit = Int where 0 <= it < 64
-
-fn has_bit(word: u64, bit: Bit) -> Bool { (word >> bit) & 1 == 1 }
 
 // Whether one of these pairs flips a hash bit, or if not `is_flipped`, leaves it alone.
 spec fn shows<K: Key + Copy + Owned>(pairs: [Pair<K>], hash_bit: Bit, is_flipped: Bool) -> Bool {

@@ -140,7 +140,7 @@ pub fn examine<K: Key + Copy + Owned>(
 
   patterns = try_patterns(fields, build, hash, shared, options)
   mixing = measure_mixing(fields, build, hash, shared, options)
-  findings = all_findings(families, patterns, mixing, options.hash_bits)
+  findings = all_findings(families, patterns, mixing, options.hash_bits, steady_bits(families))
   Report {
     options,
     findings,
@@ -152,16 +152,32 @@ pub fn examine<K: Key + Copy + Owned>(
   }
 }
 
+// Returns the hash bits that are the same in all of the keys that were generated for the families.
+// Single flips can't show that, since none leads from 1 to 2, or from 2023 to 2024.
+fn steady_bits<K: Key + Copy + Owned>(families: [FamilySpread<K>]) -> List<Int> {
+  claim every bit in result { is_steady(bit, families) }
+
+  List.filled_by(64, bit => bit).filter(bit => is_steady(bit, families))
+}
+
+pub fn is_steady<K: Key + Copy + Owned>(bit: Int, families: [FamilySpread<K>]) -> Bool {
+  0 <= bit < 64 and [false, true].any(is_set => {
+    families.all(one => one.family is :listed_keys or one.spread.always_has(bit, is_set))
+  })
+}
+
 // Returns what the measurements show to be wrong, with the poor findings first.
 fn all_findings<K: Key + Copy + Owned>(
   families: [FamilySpread<K>],
   patterns: [PatternResult<K>],
   mixing: [InputBit<K>],
   hash_bits: Size,
+  steady: [Int],
 ) -> List<Finding<K>> {
   require every input in mixing { input.flips.size == hash_bits }
   claim every finding in result { is_from(finding.example, families, patterns, mixing) }
   claim every finding in result { finding.only_lists_ignored(mixing) }
+  claim every finding in result { finding.only_lists_stuck(steady) }
   claim has_poor_first(result)
   claim every one in patterns { tells_of(result, one) }
   claim every one in families { reflects(result, one.spread.grade) }
@@ -172,7 +188,7 @@ fn all_findings<K: Key + Copy + Owned>(
   ignored_fields: List<Text> =
     findings.filter_map(finding => if finding.flaw is :ignored_field(name) { name } else { none })
   other_bits = mixing.filter(input => not ignored_fields.has(input.field))
-  findings.append(of_mixing(other_bits, hash_bits))
+  findings.append(of_mixing(other_bits, hash_bits, steady))
   for at, one in families {
     invariant every done in families[..at] { reflects(findings, done.spread.grade) }
 

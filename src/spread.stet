@@ -1,7 +1,7 @@
 // Measures and grades how one set of keys spreads.
 
 import ./baseline { Measure }
-import ./keys { DistinctKeys, Pair, repeats_in }
+import ./keys { DistinctKeys, Pair, has_bit, repeats_in }
 import ./options { Options }
 import ./shapes
 import ./tables { Table }
@@ -19,6 +19,9 @@ pub type Spread<K: Key + Copy + Owned> {
   pub readonly hash_collisions: Measure,
   // Two keys with the same hash, if there are any.
   pub readonly example: Pair<K>?,
+  // The hash bits that are 1 for some key, and those that are 1 for every key.
+  pub readonly sometimes_set: u64,
+  pub readonly always_set: u64,
   pub readonly tables: List<Table<K>>,
   // This is none if there are too few keys to judge by.
   pub readonly grade: Grade?,
@@ -38,6 +41,7 @@ pub spec fn Spread.is_hashed_by(self, hash: pure fn(K) -> u64) -> Bool {
 pub spec fn Spread.describes(self, hashes: [u64]) -> Bool {
   @key_count == hashes.size
     and @counts_repeats_in(hashes)
+    and @knows_bits_of(hashes)
     and (@example is none) == hashes.all_distinct(hash => hash)
     and every filled in @tables { filled.describes(hashes) }
 }
@@ -47,6 +51,22 @@ spec fn Spread.counts_repeats_in(self, hashes: [u64]) -> Bool {
   opaque
 
   @hash_collisions.observed == F64(repeats_in(hashes))
+}
+
+// Whether every key's hash has this bit set, or if not `is_set`, has it clear.
+pub fn Spread.always_has(self, bit: Int, is_set: Bool) -> Bool {
+  require 0 <= bit < 64
+
+  if is_set { has_bit(@always_set, bit) } else { not has_bit(@sometimes_set, bit) }
+}
+
+// Whether `always_has` is only said of bits that these hashes all agree on.
+pub spec fn Spread.knows_bits_of(self, hashes: [u64]) -> Bool {
+  opaque
+
+  every hash in hashes {
+    every bit in 0..64 { not @always_has(bit, not has_bit(hash, bit)) }
+  }
 }
 
 // Whether each of the indexings was tried, for a hash of the right width.
@@ -89,7 +109,30 @@ pub fn measure<K: Key + Copy + Owned>(distinct: DistinctKeys<K>, options: Option
     grade_of(hash_collisions, filled)
   }
 
-  Spread { key_count, hash_collisions, example, tables: filled, grade }
+  (sometimes_set, always_set) = set_bits(distinct)
+  Spread { key_count, hash_collisions, example, sometimes_set, always_set, tables: filled, grade }
+}
+
+// Returns the OR and the AND of the keys' hashes.
+fn set_bits<K: Key + Copy + Owned>(distinct: DistinctKeys<K>) -> (u64, u64) {
+  claim every hash in distinct.hashes() { lies_between(hash, result.1, result.0) }
+
+  var sometimes: u64 = 0, always = u64.max_value()
+  for at, item in distinct.items {
+    invariant every hash in distinct.hashes()[..at] { lies_between(hash, always, sometimes) }
+
+    sometimes |= item.hash
+    always &= item.hash
+  }
+
+  (sometimes, always)
+}
+
+// Whether a word has each bit that `least` has, and no bit that `most` doesn't.
+spec fn lies_between(word: u64, least: u64, most: u64) -> Bool {
+  every bit in 0..64 {
+    if has_bit(word, bit) { has_bit(most, bit) } else { not has_bit(least, bit) }
+  }
 }
 
 fn grade_of<K: Key + Copy + Owned>(hash_collisions: Measure, filled: [Table<K>]) -> Grade {
