@@ -164,3 +164,17 @@ test "a multiplier doesn't always collide if the key of all zeros has a hash of 
   )
   expect named(report) == ["Sometimes 2 * x + y"]
 }
+
+const wide_and_byte: List<Field> = [Field.unsigned("a", 32), Field.unsigned("b", 8)]
+
+test "a near miss isn't named in place of the multiplier, when the total's low bits are dropped" {
+  report = report_on(wide_and_byte, key => mix_int((101 * key[0] + key[1]) >> 10))
+  expect named(report) == ["Always 101 * a + b"]
+}
+
+test "with any seed, the multiplier that's named for such a hash collided in all of its pairs" {
+  (k, shift) = each((101, 10), (31, 12))
+  options = Options { ..few_keys, seed: u64(each(0..100)) }
+  report = report_on(wide_and_byte, key => mix_int((k * key[0] + key[1]) >> shift), options)
+  expect named(report) is [text] and text.starts_with("Always")
+}
