@@ -188,3 +188,30 @@ test "a multiplier that spares some keys sometimes collides" (
   )
   expect named(report) == ["Sometimes {k} * x + y"]
 }
+
+type Spare = Int where 0 <= it <= 2
+type Shift = Int where 0 <= it <= 5
+
+test "no multiplier that has failed is named for a hash that another always collides by" (
+  factor: Factor,
+  is_negative: Bool,
+  spare_bits: Spare,
+  extra_shift: Shift,
+  seed: u64,
+) {
+  // With so little room in b, the multipliers near k only fail in about one pair of a thousand.
+  fields = [Field.unsigned("a", 32), Field.unsigned("b", factor.bit_width() + spare_bits)]
+  k = if is_negative { -factor } else { factor }
+  report = report_on(fields, key => sound([(k * key[0] + key[1]) >> (7 + extra_shift)]), Options {
+    keys_per_family: 1,
+    trials: 256,
+    seed,
+  })
+
+  // None is named beside an ignored field, a sum or a difference.
+  has_plainer_flaw = report.patterns.any(one => {
+    one.always_collides() and one.pattern is :changed(_) | :same_sum(_, _) | :same_difference(_, _)
+  })
+
+  expect has_plainer_flaw or (named(report) is [text] and text.starts_with("Always"))
+}
