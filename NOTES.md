@@ -43,7 +43,7 @@
 - Before a pattern is said to always collide, or a field to be ignored, 1,024 more pairs are tried, with the fields cut to every width, and for one pair of each width, with the other fields at rest. A field that's cut to n bits keeps its counter's first 2^n values. The first pair that doesn't collide is counted as one more pair, so the pattern only sometimes collides.
 - Before a bit or its field is called ignored, the bit is flipped in 257 small keys: the resting key, and four for each width that the fields can be cut to. Where the flip would leave the range, a nearby value that can flip is used. The first pair whose hashes differ is counted as one more pair. A bit that only counts there is weak, however few its pairs, and doesn't make hash bits weak or stuck.
 - An ignored field has one finding of its own, and none for its bits or its patterns with other fields. Of the patterns in the same two fields, only those that collide most often are findings.
-- Two fields have at most one multiplier named. Of those that fit equally well, it's the k nearest 0, then the positive k, then the one with the earlier field as a. None is named if their sum or difference always collides, or if the hash ignores either field or the key builder drops it.
+- Two fields have at most one multiplier named. Of those that fit equally well, it's the k nearest 0, then the positive k, then the one with the earlier field as a. One that has failed in any pair is only named if none always collides. None is named if their sum or difference always collides, or if the hash ignores either field or the key builder drops it.
 - Each multiplier is first tried on 16 pairs, or `trials` if that's fewer. Those start from keys in which both of its fields count, so that moving either to its least or greatest value changes the key. Up to 1,024 rows are drawn to find them, and with fewer `trials` than that, up to 1,024 pairs are drawn to measure a multiplier on unequal keys. If none always collides, one is only measured if it stands out from the others in how often the changes to a and b cancel out. So a hash that just saturates, or has few values, isn't given a multiplier.
 - A multiplier's chance of colliding by luck is multiplied by how many its two fields are wide enough for, which is up to 4,092. So it can need more pairs than another pattern: one is enough for 42 bits, and two for 21.
 - A narrow hash of a key with very few values may collide by luck, so rule 6 needs enough pairs to rule that out. One pair is enough for 30 bits, and two for 15.

@@ -1,5 +1,5 @@
 // Looks for a k such that keys with the same k * a + b collide, where a and b are two fields. There
-// are too many to measure each as a pattern, so this only picks the one that's worth measuring.
+// are too many to measure each as a pattern, so this only picks the few that are worth measuring.
 
 import random
 import ./baseline
@@ -19,6 +19,9 @@ const survey_attempts = 16
 
 // How many pairs a multiplier has to pass, before those further from 0 are passed over.
 const tries_per_multiplier = 1024
+
+// The widest that fields are usually cut to, in the attempts that use smaller values.
+const small_bits = 32
 
 // How many rows are drawn, at most, to find keys in which two fields count. If those are one of 32
 // kinds of key, the chance of missing them all is less than one in a trillion.
@@ -59,9 +62,15 @@ pub fn multipliers_for(earlier: Int, later: Int, fields: [Field]) -> List<Multip
   all
 }
 
-// Returns the first of two fields' multipliers whose keys always seem to collide, or else one that
-// stands out for making some keys collide.
-pub fn likeliest_multiplier<K: Key + Copy + Owned>(
+// What a survey of two fields' multipliers leaves to be tried.
+pub data Shortlist {
+  // Those that no pair of keys broke, with the one to name in a tie first.
+  unbroken: List<Multiplier>,
+  // One that stands out for making some keys collide.
+  standout: Multiplier?,
+}
+
+pub fn shortlist_for<K: Key + Copy + Owned>(
   earlier: Int,
   later: Int,
   fields: [Field],
@@ -69,10 +78,14 @@ pub fn likeliest_multiplier<K: Key + Copy + Owned>(
   hash: pure fn(K) -> u64,
   shared: SharedKeys<K>,
   options: Options,
-) -> Multiplier? {
+) -> Shortlist {
   require 0 <= earlier < later < fields.size
   claim if keys.always_fits(hash, options.hash_bits) { succeeds }
-  claim if succeeds and result is some(one) { one.applies_to(fields) }
+  claim if succeeds {
+    every one in result.unbroken { one.applies_to(fields) }
+  }
+
+  claim if succeeds and result.standout is some(one) { one.applies_to(fields) }
 
   starts = survey_starts(earlier, later, fields, build, options)
   forward = survey(earlier, later, starts, fields, build, hash, shared, options)
@@ -81,9 +94,8 @@ pub fn likeliest_multiplier<K: Key + Copy + Owned>(
     (one, if one.a == earlier { forward.of(one.k) } else { backward.of(one.k) })
   })
 
-  unbroken = surveyed.filter(((_, seen)) => seen.may_hold())
-  first_to_hold(unbroken.map(((one, _)) => one), fields, build, hash, shared, options)
-    else first_to_stand_out(surveyed)
+  unbroken = surveyed.filter(((_, seen)) => seen.may_hold()).map(((one, _)) => one)
+  Shortlist { unbroken, standout: first_to_stand_out(surveyed) }
 }
 
 // Returns the first multiplier that cancels out about as often as any, unless the others do so
@@ -237,60 +249,75 @@ fn survey<K: Key + Copy + Owned>(
   tallies
 }
 
-// Returns the first multiplier whose pairs of keys all collide, if it has any. A survey's steps are
-// too short and too few to tell them apart if the hash drops low bits, or gives most keys the same
-// value.
-fn first_to_hold<K: Key + Copy + Owned>(
-  multipliers: [Multiplier],
+// Tries multipliers on more pairs, one after another. A survey's steps are too short and too few to
+// tell them apart if the hash drops low bits, or gives most keys the same value.
+pub type Screen {
+  rng: random.Rng,
+  // A key that breaks one multiplier tends to break the next, so the last two are tried first.
+  // Otherwise a hash that's nearly constant would need a long search for each of thousands.
+  breakers: List<List<Int>> = [],
+  // If a multiplier passed and another is still wanted, it was broken by keys that may only come up
+  // at a width that wasn't tried here. Thousands more would pass too, so then every width is tried.
+  widest_cut: FieldBits = small_bits,
+}
+
+pub fn Screen.new(seed: u64) -> Screen { Screen { rng: random.new(seed) } }
+
+// The breakers go back to the key builder, which may only be given values that fit.
+pub spec fn Screen.suits(self, fields: [Field]) -> Bool {
+  every row in @breakers { fits(row, fields) }
+}
+
+// Whether a multiplier had some pairs of keys, and all of them collided.
+pub fn Screen.passes<K: Key + Copy + Owned>(
+  edit self,
+  one: Multiplier,
   fields: [Field],
   build: pure fn([Int]) -> K,
   hash: pure fn(K) -> u64,
   shared: SharedKeys<K>,
   options: Options,
-) -> Multiplier? {
-  require every one in multipliers { one.applies_to(fields) }
+) -> Bool {
+  require one.applies_to(fields) and @breakers.all(row => row.size == fields.size)
   claim if keys.always_fits(hash, options.hash_bits) { succeeds }
-  claim if succeeds and result is some(one) { one.applies_to(fields) }
+  claim if (old self).suits(fields) { @suits(fields) }
 
-  // A key that breaks one multiplier tends to break the next, so the last two are tried first.
-  // Otherwise a hash that's nearly constant would need a long search for each of thousands.
-  var rng = random.new(options.seed), breakers = List<List<Int>>()
-  for one in multipliers {
-    // These rows go back to the key builder, which may only be given values that fit.
-    invariant every row in breakers { fits(row, fields) }
-
-    var holds = false
-    for attempt in 0..tries_per_multiplier {
-      start = breakers.get(attempt) else start_row(fields, attempt, edit rng)
-      bits = some_width(attempt, edit rng)
-      rows = one.rows_from(start, fields, bits, edit rng)
-      (first, second) = (build(rows.0), build(rows.1))
-      if first == second or shared.leaves_out(first, second) { continue }
-      holds = keys.told_apart(first, second, hash, options.hash_bits) is none
-      if not holds {
-        breakers = [rows.0, rows.1]
-        break
-      }
+  var has_collided = false
+  for attempt in 0..tries_per_multiplier {
+    start = @breakers.get(attempt) else start_row(fields, attempt, edit @rng, @widest_cut)
+    bits = some_width(attempt, edit @rng, @widest_cut)
+    rows = one.rows_from(start, fields, bits, edit @rng)
+    (first, second) = (build(rows.0), build(rows.1))
+    if first == second or shared.leaves_out(first, second) { continue }
+    if keys.told_apart(first, second, hash, options.hash_bits) is not none {
+      @breakers = [rows.0, rows.1]
+      return false
     }
 
-    if holds { return one }
+    has_collided = true
   }
 
-  none
+  if has_collided { @widest_cut = 64 }
+  has_collided
 }
 
 // Draws the row that an attempt starts from. The first is the resting key's.
-fn start_row(fields: [Field], attempt: Int, edit rng: random.Rng) -> List<Int> {
+fn start_row(
+  fields: [Field],
+  attempt: Int,
+  edit rng: random.Rng,
+  widest_cut: FieldBits = small_bits,
+) -> List<Int> {
   claim fits(result, fields)
 
   if attempt == 0 { return resting_row(fields) }
-  bits = some_width(attempt, edit rng)
+  bits = some_width(attempt, edit rng, widest_cut)
   random_values(fields, edit rng, bits)
 }
 
 // Every other attempt cuts the fields to fewer bits, for a hash that saturates on huge values.
-fn some_width(attempt: Int, edit rng: random.Rng) -> FieldBits {
-  if attempt % 2 == 0 { 64 } else { 1 + rng.below(32) }
+fn some_width(attempt: Int, edit rng: random.Rng, widest_cut: FieldBits) -> FieldBits {
+  if attempt % 2 == 0 { 64 } else { 1 + rng.below(widest_cut) }
 }
 
 // Draws two rows that follow this multiplier, and have the other fields of `start`.

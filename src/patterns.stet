@@ -6,7 +6,8 @@ import ./fields { Field, FieldBits, field_pairs, fits, random_values, resting_ro
 import ./keys { Pair }
 import ./mixing { flip_in_small_keys }
 import ./multipliers {
-  Factor, can_offset, draws_for_rare_keys, likeliest_multiplier, multipliers_for, offsetting_values,
+  Factor, Multiplier, Screen, can_offset, draws_for_rare_keys, multipliers_for, offsetting_values,
+  shortlist_for,
 }
 import ./options { Options }
 import ./ranges { Range }
@@ -69,10 +70,11 @@ pub fn PatternResult.collision_rate(self) -> F64 {
 // Whether some pairs were tried, and every one of them collided.
 pub fn PatternResult.always_collides(self) -> Bool { @collision_rate() == 1.0 }
 
+// Whether some pair didn't collide.
+fn PatternResult.has_failed(self) -> Bool { @pairs > 0 and not @always_collides() }
+
 // Whether no pair broke the pattern, but there were too few to rule out luck.
-fn PatternResult.is_unsettled(self) -> Bool {
-  (@pairs == 0 or @always_collides()) and not @collisions.is_excessive()
-}
+fn PatternResult.is_unsettled(self) -> Bool { not @has_failed() and not @collisions.is_excessive() }
 
 pub fn Pattern.field_names(self) -> List<Text> {
   match self {
@@ -128,14 +130,13 @@ pub fn try_patterns<K: Key + Copy + Owned>(
     results.push(one)
   }
 
-  certain = Set.of(results.filter(one => one.always_collides()).map(one => one.pattern))
-  results + try_multipliers(certain, fields, build, hash, shared, options, edit rng)
+  results + try_multipliers(results, fields, build, hash, shared, options, edit rng)
 }
 
-// Returns at most one result for every two fields, and only if it collides beyond luck. `certain`
-// has the other patterns that always collide.
+// Returns at most one result for every two fields, and only if it collides beyond luck. `others`
+// has the results of the other patterns.
 fn try_multipliers<K: Key + Copy + Owned>(
-  certain: Set<Pattern>,
+  others: [PatternResult<K>],
   fields: [Field],
   build: pure fn([Int]) -> K,
   hash: pure fn(K) -> u64,
@@ -150,10 +151,14 @@ fn try_multipliers<K: Key + Copy + Owned>(
     }
   }
 
+  certain = Set.of(others.filter(one => one.always_collides()).map(one => one.pattern))
+  broken = Set.of(others.filter(one => one.has_failed()).map(one => one.pattern))
+
   // No multiplier is to blame if the hash ignores a field, or the key builder drops it.
   is_used = List.filled_by(fields.size, at => {
     placed = PlacedPattern { pattern: :changed(fields[at].name), left: at, right: at }
-    find_exception(placed, fields, build, hash, shared, options) is not none
+    broken.has(placed.pattern)
+      or find_exception(placed, fields, build, hash, shared, options) is not none
   })
 
   var results = List<PatternResult<K>>()
@@ -162,19 +167,61 @@ fn try_multipliers<K: Key + Copy + Owned>(
     if not (is_used[earlier] and is_used[later]) { continue }
     if certain.has(:same_sum(a, b)) or certain.has(:same_difference(a, b)) { continue }
 
-    found = likeliest_multiplier(earlier, later, fields, build, hash, shared, options) else continue
-    placed = PlacedPattern {
-      pattern: :same_weighted_sum(found.k, fields[found.a].name, fields[found.b].name),
-      left: found.a,
-      right: found.b,
-    }
-
-    picked_from = multipliers_for(earlier, later, fields).size
-    one = try_pattern(placed, fields, build, hash, shared, options, edit rng, picked_from)
+    one = best_multiplier(earlier, later, fields, build, hash, shared, options, edit rng)
+      else continue
     if one.collisions.is_excessive() { results.push(one) }
   }
 
   results
+}
+
+// Measures the first of two fields' multipliers that never fails. If they all do, it returns the
+// first that came close, or else the one that stood out.
+fn best_multiplier<K: Key + Copy + Owned>(
+  earlier: Int,
+  later: Int,
+  fields: [Field],
+  build: pure fn([Int]) -> K,
+  hash: pure fn(K) -> u64,
+  shared: SharedKeys<K>,
+  options: Options,
+  edit rng: random.Rng,
+) -> PatternResult<K>? {
+  require 0 <= earlier < later < fields.size
+  claim if keys.always_fits(hash, options.hash_bits) { succeeds }
+  claim if succeeds and result is some(one) and one.example is some(pair) {
+    pair.is_hashed_by(hash)
+  }
+
+  shortlist = shortlist_for(earlier, later, fields, build, hash, shared, options)
+  if shortlist.unbroken.is_empty() and shortlist.standout is none { return none }
+
+  picked_from = multipliers_for(earlier, later, fields).size
+  var screen = Screen(options.seed), near_miss: PatternResult<K>? = none
+  for multiplier in shortlist.unbroken {
+    invariant screen.suits(fields)
+
+    if not screen.passes(multiplier, fields, build, hash, shared, options) { continue }
+    placed = place(multiplier, fields)
+    one = try_pattern(placed, fields, build, hash, shared, options, edit rng, picked_from)
+    if one.always_collides() { return one }
+    if near_miss is none { near_miss = one }
+  }
+
+  if near_miss is not none { return near_miss }
+  placed = place(try shortlist.standout, fields)
+  try_pattern(placed, fields, build, hash, shared, options, edit rng, picked_from)
+}
+
+fn place(multiplier: Multiplier, fields: [Field]) -> PlacedPattern {
+  require multiplier.applies_to(fields)
+
+  Multiplier { k, a, b } = multiplier
+  PlacedPattern {
+    pattern: :same_weighted_sum(k, fields[a].name, fields[b].name),
+    left: a,
+    right: b,
+  }
 }
 
 // Measures one pattern. If it was picked as the likeliest of many, each of them had a chance to

@@ -178,3 +178,12 @@ test "with any seed, the multiplier that's named for such a hash collided in all
   report = report_on(wide_and_byte, key => mix_int((k * key[0] + key[1]) >> shift), options)
   expect named(report) is [text] and text.starts_with("Always")
 }
+
+test "a multiplier is named though its b changes the hash in just a few pairs" {
+  report = report_on(
+    [Field.unsigned("a", 32), Field.unsigned("b", 6)],
+    key => sound([(15 * key[0] + key[1]) >> 12]),
+    Options { keys_per_family: 1, trials: 256, seed: 22 },
+  )
+  expect named(report) is [text] and text.starts_with("Always")
+}
