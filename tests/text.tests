@@ -1,5 +1,6 @@
 import keyspread { Field, Options }
 import ./hashes { mix_int, report_on }
+import ./ranges { chained }
 
 test "a report gives the grade, each finding with its keys, and the families" {
   options = Options { hash_bits: 16, indexings: [:low_bits], strides: [256, 4096] }
@@ -56,6 +57,24 @@ test "bits that couldn't be judged are named" {
   expect text.starts_with("Grade: none (too few keys), with 0 findings")
   expect text.contains("Not judged: bit 0 of id never changed the key.")
   expect text.contains("Not judged: bits 1-3 of id gave too few keys to show a bias.")
+}
+
+const wide_xy: List<Field> = [Field.signed("x", 64), Field.signed("y", 64)]
+
+test "the bits of fields that the builder clamps aren't said never to change the key" {
+  report = keyspread.examine(
+    wide_xy,
+    values => values.map(value => value.clamp(-1_000_000, 1_000_000)),
+    key => chained(key[0], key[1]),
+  )
+  expect report.grade() == :good and not report.text().contains("never changed the key")
+  expect report.text().contains("Not judged: bits 0-63 of x gave too few keys to show a bias.")
+}
+
+test "the bits of a field that the builder drops never changed the key" {
+  text = keyspread.examine(wide_xy, values => values[0], mix_int).text()
+  expect text.count("Not judged") == 1
+  expect text.contains("Not judged: bits 0-63 of y never changed the key.")
 }
 
 test "each explanation has its own numbers" {
