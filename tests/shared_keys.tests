@@ -188,3 +188,11 @@ test "an ignored order is still found if only shared keys can be swapped" {
   )
   expect report.findings.any(finding => finding.flaw == :always_collides(:swapped("a", "b")))
 }
+
+test "a bit whose only pairs are left out isn't said never to change the key" {
+  // Bit 5 of b only joins 0 and 32, and 32 builds a shared key.
+  fields = [Field.between("a", 0, 9), Field.between("b", 0, 32)]
+  text =
+    report_with(Adjustment.clamps_top.keys(fields, 0), fields, key => sound(key), Options {}).text()
+  expect not text.contains("never changed the key")
+}

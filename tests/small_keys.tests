@@ -1,6 +1,7 @@
 // Checks what's said of hashes that treat small keys better than large ones.
 
 import keyspread { Field, Options, Report, Width }
+import /src/wording { bits_text }
 import ./hashes { fields_of, report_on, sound }
 
 type Widths = List<Width> where 1 <= it.size <= 4
@@ -94,4 +95,41 @@ test "no pattern always collides if the hash is sound while the other fields are
     Options { keys_per_family: 1, trials: 4, seed },
   )
   expect not report.patterns.any(one => one.always_collides())
+}
+
+// The keys in which a builder keeps its first field.
+type Kept = always | at_rest | beside_small_values | in_one_of_two_kinds
+
+fn Kept.has(self, other: Int) -> Bool {
+  match self {
+    :always => true
+    :at_rest => other == 0
+    :beside_small_values => 1 <= other <= 1000
+    :in_one_of_two_kinds => other & 1 == 1
+  }
+}
+
+test "the bits that are said never to change the key are just those that the builder drops" (
+  width: Width,
+  used_bits: u64,
+  trials: Trials,
+  seed: u64,
+) {
+  kept = each(Kept.all)
+  mask = used_bits & (u64.max_value() >> (64 - width.bits))
+  text = keyspread
+    .examine(
+      fields_of([width, Width { bits: 64, is_signed: true }]),
+      values => (if kept.has(values[1]) { values[0] & Int.wrap(mask) } else { 0 }, values[1]),
+      key => sound([key.0, key.1]),
+      Options { keys_per_family: 1, trials, seed },
+    )
+    .text()
+
+  dropped = List.filled_by(width.bits, bit => bit).filter(bit => (mask >> bit) & 1 == 0)
+  expect text.lines().filter(line => line.contains("never changed the key")).map(line => "{line}")
+    == List.filled(
+      Int(not dropped.is_empty()),
+      "Not judged: {bits_text(dropped)} of f0 never changed the key.",
+    )
 }
