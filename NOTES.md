@@ -35,6 +35,7 @@
 - Repeated fields count outward from the value nearest 0 that they all hold. If no two fields share a value, the swapped and repeated families are listed with no keys.
 - Two widths are only negated if both are signed. A range and another field are negated if both hold 0, and either holds -1 and 1.
 - A field or a bit that the key builder drops isn't the hash's fault. The text lists it as not judged, as it does a bit with fewer than 43 independent pairs, unless that bit only counts in small keys.
+- A bit is only said never to change the key if no flip of it did, in its trials or in the 257 small keys, which start with the resting key. Otherwise, if its trials gave no pairs to judge, it's listed as giving too few keys.
 - A key is shared if several combinations of values build it. If every key is tried, and at most a tenth of the combinations build shared keys, each pair with a shared key is left out in judging patterns, multipliers and bits. Past that limit, with a sample, or with only widths, no pair is left out, so an ignored field or a multiplier can be missed, despite rules 6 and 9.
 - Families still count shared keys, and a flip of the resting key still counts for rule 8. If two fields have too few other swapped pairs to rule out luck, and none that breaks the pattern, their shared keys can still show that their order is ignored.
 - Pairs that repeat the same two unequal hashes are one trial of a bit's bias. So a hash with fewer than about a hundred values may leave bits not judged, even weak ones. It can still have ignored or stuck bits, though the fewer its values, the more bits must be stuck to rule out luck.

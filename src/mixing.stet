@@ -11,12 +11,13 @@ import ./shared_keys { SharedKeys }
 
 // With the resting key, that makes 257 small keys.
 const small_keys_per_width = 4
+const small_key_count = 1 + 64 * small_keys_per_width
 
 // What flipping one bit of one field did to the hashes of random keys. Bit 0 is the lowest.
 pub type InputBit<K: Key + Copy + Owned> {
   pub readonly field: Text,
   pub readonly bit: Int,
-  // How many pairs of unequal keys were tried. It's 0 if the key builder drops this bit.
+  // How many pairs of unequal keys were tried, apart from any that were left out for a shared key.
   pub readonly pairs: Size,
   // How many independent trials those pairs are worth. It's fewer if they repeat the same hashes.
   pub readonly independent_pairs: Int,
@@ -27,6 +28,8 @@ pub type InputBit<K: Key + Copy + Owned> {
   // Whether the random keys made this bit look ignored, but it changed the hash of a small key.
   // That pair is counted with the others, and is the only one whose hashes differ.
   pub readonly only_counts_in_small_keys: Bool = false,
+  // Whether the key builder seems to drop this bit, since no flip changed a random or a small key.
+  pub readonly is_dropped: Bool = false,
 } where 1 <= flips.size <= 64
   claim examples_match(@examples, @flips, @pairs)
   claim if @only_counts_in_small_keys { @pairs > 0 }
@@ -164,14 +167,19 @@ fn measure_bit<K: Key + Copy + Owned>(
   claim if succeeds { result.is_measured_with(hash, options.hash_bits) }
 
   field = fields[at]
-  var candidates = List<(K, K)>()
+  var candidates = List<(K, K)>(), has_changed_key = false
   for _ in 0..options.trials {
     (before, after) = flipped_keys(at, bit, fields, build, 64, edit rng) else break
+    has_changed_key = has_changed_key or before != after
     if not shared.leaves_out(before, after) { candidates.push((before, after)) }
   }
 
   var pairs = keys.disjoint_pairs(candidates, hash, options.hash_bits)
   input = summarize(field.name, bit, pairs, options.hash_bits)
+  if not has_changed_key {
+    return InputBit { ..input, is_dropped: not changes_small_key(at, bit, fields, build, options) }
+  }
+
   if not input.is_ignored() { return input }
 
   change = flip_in_small_keys(at, bit, fields, build, hash, shared, options) else return input
@@ -180,6 +188,27 @@ fn measure_bit<K: Key + Copy + Owned>(
     ..summarize(field.name, bit, pairs, options.hash_bits),
     only_counts_in_small_keys: true,
   }
+}
+
+// Whether flipping a bit of the field at `at` changes the resting key or another small one. With a
+// key builder that clamps huge values, it changes no others.
+fn changes_small_key<K: Key + Copy + Owned>(
+  at: Int,
+  bit: Int,
+  fields: [Field],
+  build: pure fn([Int]) -> K,
+  options: Options,
+) -> Bool {
+  require 0 <= at < fields.size and 0 <= bit < fields[at].width.bits
+
+  var rng = random.new(options.seed)
+  for attempt in 0..small_key_count {
+    bits = attempt.ceil_div(small_keys_per_width)
+    (before, after) = flipped_keys(at, bit, fields, build, bits, edit rng) else break
+    if before != after { return true }
+  }
+
+  false
 }
 
 // Looks for a small key whose hash changes when a bit of the field at `at` is flipped, since a hash
@@ -204,7 +233,7 @@ pub fn flip_in_small_keys<K: Key + Copy + Owned>(
 
   flips_at_rest = fields[at].flip(fields[at].values().resting(), bit) is not none
   var rng = random.new(options.seed)
-  for attempt in 0..1 + 64 * small_keys_per_width {
+  for attempt in 0..small_key_count {
     invariant attempt == 0 or is_idle_at_rest(at, bit, fields, build, hash)
 
     bits = attempt.ceil_div(small_keys_per_width)

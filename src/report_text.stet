@@ -83,9 +83,9 @@ fn unjudged_notes<K: Key + Copy + Owned>(inputs: [InputBit<K>]) -> List<Text> {
   for name, scarce in inputs
       .filter(input => not input.has_enough_pairs() and not input.only_counts_in_small_keys)
       .group_by(input => input.field) {
-    dropped = scarce.filter(input => input.pairs == 0).map(input => input.bit)
+    dropped = scarce.filter(input => input.is_dropped).map(input => input.bit)
     rare = scarce
-      .filter(input => input.pairs > 0 and not can_show_bias(input.pairs))
+      .filter(input => not input.is_dropped and not can_show_bias(input.pairs))
       .map(input => input.bit)
     repetitive = scarce.filter(input => can_show_bias(input.pairs)).map(input => input.bit)
     if not dropped.is_empty() {
