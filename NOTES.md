@@ -1,8 +1,6 @@
 # Notes
 
 ## Open questions
-- Should equal hashes that also crowd a table be one finding, or two? Case 1 of the ticket for listed keys expects one for `mix(1237 * x + y)`, with x from 0 to 1 and y from 0 to 1,999. It gets two, both fair, since its 763 repeats also make 1,285 keys collide in a table where random placement gives 834. Any other family gets both for those keys, and the ticket asks for listed keys to be treated like any family. To drop the second would take either a rule for listed keys alone, or a change to reports that list none.
-- Should a listed row that doesn't fit the fields refuse the whole call? The ticket doesn't say. Building its key would break rule 7, and leaving it out would break rule 1, so for now it does.
 - Should a multiplier be named if every pair that follows it has a shared key? Rule 9 would say so, but such pairs can blame the wrong one: if y is 0 to 100 and the builder clamps it to 99, they make `99 * x + y` look like `100 * x + y`. So for now it isn't named, and just the families show its collisions. Two fields' order is still reported from such pairs, to keep rule 6.
 
 ## Rules that must always hold
@@ -29,7 +27,7 @@
 - A family's tables are the smallest power of two that it fills to at most three quarters, and the next two. Prime tables have the next prime up.
 - A narrow hash is compared with random placement in the whole table. If it has too few bits to reach all of the buckets, it crowds that table, however random it is.
 - A family with no grade is still measured, but has no findings. Patterns and bits don't depend on `min_keys`, so a tiny key type can still be graded poor.
-- A family has at most one finding for equal hashes, and one for its worst table. The text shows those of the listed keys and of the three slowest other families, and counts the rest.
+- A family has at most one finding for equal hashes, and one for its worst table. So equal hashes that also crowd a table are two findings. The text shows those of the listed keys and of the three slowest other families, and counts the rest.
 - A counter or a stride goes outward from the resting value, below before above, until both ends have run out. A stride is left out if it was already given, is greater than a width's largest value, or reaches no second value of a range.
 - Sparse bits include a key that's two flips from the resting key even if each flip alone is out of range.
 - Repeated fields count outward from the value nearest 0 that they all hold. If no two fields share a value, the swapped and repeated families are listed with no keys.
@@ -50,5 +48,5 @@
 - A narrow hash of a key with very few values may collide by luck, so rule 6 needs enough pairs to rule that out. One pair is enough for 30 bits, and two for 15.
 - The whole key space's limit counts combinations of values, even if some build equal keys. The report counts distinct keys. A sample is called a sample even if it happens to reach every key.
 - Listed keys are the last family, if any row is listed. No limit cuts them short, and they count toward the report's grade. Examining keys on their own ignores the listed rows, even those that wouldn't fit.
-- A listed row is refused if it has too few or too many values, or a value outside its field's width or range. The fields are checked first, and then the rows, before any key is built. The failure names the first such row, counting from 0.
+- A listed row is refused if it has too few or too many values, or a value outside its field's width or range. That refuses the whole call. The fields are checked first, and then the rows, before any key is built. The failure names the first such row, counting from 0.
 - An empty list of fields is refused, and so are two fields with the same name. A range whose least value is above its greatest is refused as the field is made.

@@ -27,7 +27,7 @@ test "listed keys show a flaw that no other family reaches" {
   expect listed_rows.has(finding.example.first.key) and listed_rows.has(finding.example.second.key)
   expect report.text().contains("Equal hashes on listed keys: 763 of 4,000 keys repeat a hash")
 
-  // So many equal hashes also crowd a table. NOTES.md asks whether that should be a finding.
+  // So many equal hashes also crowd a table. That's a second finding.
   expect report.findings is [_, crowded] and crowded.flaw is :crowded_table(:listed_keys, _)
 }
 
