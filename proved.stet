@@ -16,6 +16,7 @@ import ./src/families { Family, families_for }
 import ./src/fields { fits }
 import ./src/findings { tells_of }
 import ./src/key_space { coverage_of, has_every_row }
+import ./src/keys { Bit, all_have }
 import ./src/mixing { is_idle_at_rest }
 import ./src/patterns { covers }
 
@@ -61,6 +62,25 @@ spec fn counts_are_right(
   hashes: Map<Record, u64>,
 ) -> Bool {
   spread.key_count == keys.size and spread.describes(keys.keys().map(key => hash_in(hashes, key)))
+}
+
+// Whether each key that's generated for a report's families has a bit of its hash set, or if not
+// `is_set`, has it clear.
+spec fn keys_all_have(
+  bit: Bit,
+  is_set: Bool,
+  report: Report<Record>,
+  fields: [Field],
+  records: Map<List<Int>, Record>,
+  hashes: Map<Record, u64>,
+  options: Options,
+) -> Bool {
+  every one in report.families {
+    rows = one.family.rows(fields, one.family.limit(options), options.seed, options.listed_rows)
+    keys = Set.of(rows.map(row => record_in(records, row)))
+    one.family is :listed_keys
+      or all_have(keys.keys().map(key => hash_in(hashes, key)), bit, is_set)
+  }
 }
 
 pub fn examine_any_keys(
@@ -156,6 +176,12 @@ pub fn examine_any_hash(
     prove if succeeds and result.coverage == :every_key {
       coverage_of(fields, options.key_space_limit) is :every_key
     }
+
+    prove if succeeds and result.coverage == :every_key {
+      Family.whole_key_space.rows(
+        fields, options.key_space_limit, options.seed, options.listed_rows,
+      ) returns _
+    }
   }
 
   // No field is left out of the search for ignored fields, or for an ignored order.
@@ -194,19 +220,9 @@ pub fn examine_any_hash(
     every finding in result.findings {
       if finding.flaw is :stuck_hash_bits(bits) {
         every bit in bits {
-          0 <= bit < 64 and any is_set: Bool {
-            every one in result.families {
-              one.family is :listed_keys
-                or every row in one.family.rows(
-                  fields,
-                  one.family.limit(options),
-                  options.seed,
-                  options.listed_rows,
-                ) {
-                  ((hash_in(hashes, record_in(records, row)) >> bit) & 1 == 1) == is_set
-                }
-            }
-          }
+          0 <= bit < 64
+            and (keys_all_have(bit, false, result, fields, records, hashes, options)
+              or keys_all_have(bit, true, result, fields, records, hashes, options))
         }
       }
     }

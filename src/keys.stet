@@ -84,6 +84,13 @@ pub spec fn hashes_of<K: Key + Copy + Owned>(keys: Set<K>, hash: pure fn(K) -> u
   keys.keys().map(key => hash(key))
 }
 
+// Whether each of these hashes has a bit set, or if not `is_set`, has it clear.
+pub spec fn all_have(hashes: [u64], bit: Bit, is_set: Bool) -> Bool {
+  opaque
+
+  every hash in hashes { has_bit(hash, bit) == is_set }
+}
+
 // Whether an example, if there is one, was taken from these keys.
 pub spec fn DistinctKeys.has_pair(self, example: Pair<K>?) -> Bool {
   if example is some(pair) { @items.has(pair.first) and @items.has(pair.second) }

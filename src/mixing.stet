@@ -176,11 +176,10 @@ fn measure_bit<K: Key + Copy + Owned>(
 
   var pairs = keys.disjoint_pairs(candidates, hash, options.hash_bits)
   input = summarize(field.name, bit, pairs, options.hash_bits)
-  if not has_changed_key {
-    return InputBit { ..input, is_dropped: not changes_small_key(at, bit, fields, build, options) }
+  if not input.is_ignored() {
+    is_dropped = not has_changed_key and not changes_small_key(at, bit, fields, build, options)
+    return InputBit { ..input, is_dropped }
   }
-
-  if not input.is_ignored() { return input }
 
   change = flip_in_small_keys(at, bit, fields, build, hash, shared, options) else return input
   pairs.push(change)

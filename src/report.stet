@@ -131,6 +131,14 @@ pub fn examine<K: Key + Copy + Owned>(
       and any one in result.families { one.family == :whole_key_space }
   }
 
+  claim if succeeds {
+    every finding in result.findings {
+      if finding.flaw is :stuck_hash_bits(bits) {
+        every bit in bits { is_steady(bit, result.families) }
+      }
+    }
+  }
+
   families = spread_families(fields, build, hash, options)
   shared = if families.first_where(one => one.family is :whole_key_space) is some(whole) {
     find_shared_keys(fields, build, whole.spread.key_count, options.key_space_limit)
@@ -160,10 +168,16 @@ fn steady_bits<K: Key + Copy + Owned>(families: [FamilySpread<K>]) -> List<Int> 
   List.filled_by(64, bit => bit).filter(bit => is_steady(bit, families))
 }
 
-pub fn is_steady<K: Key + Copy + Owned>(bit: Int, families: [FamilySpread<K>]) -> Bool {
-  0 <= bit < 64 and [false, true].any(is_set => {
-    families.all(one => one.family is :listed_keys or one.spread.always_has(bit, is_set))
-  })
+fn is_steady<K: Key + Copy + Owned>(bit: Int, families: [FamilySpread<K>]) -> Bool {
+  0 <= bit < 64 and (always_have(families, bit, false) or always_have(families, bit, true))
+}
+
+fn always_have<K: Key + Copy + Owned>(
+  families: [FamilySpread<K>],
+  bit: keys.Bit,
+  is_set: Bool,
+) -> Bool {
+  families.all(one => one.family is :listed_keys or one.spread.always_has(bit, is_set))
 }
 
 // Returns what the measurements show to be wrong, with the poor findings first.

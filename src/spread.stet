@@ -1,7 +1,7 @@
 // Measures and grades how one set of keys spreads.
 
 import ./baseline { Measure }
-import ./keys { DistinctKeys, Pair, has_bit, repeats_in }
+import ./keys { DistinctKeys, Pair, all_have, has_bit, repeats_in }
 import ./options { Options }
 import ./shapes
 import ./tables { Table }
@@ -61,11 +61,10 @@ pub fn Spread.always_has(self, bit: Int, is_set: Bool) -> Bool {
 }
 
 // Whether `always_has` is only said of bits that these hashes all agree on.
-pub spec fn Spread.knows_bits_of(self, hashes: [u64]) -> Bool {
-  opaque
-
-  every hash in hashes {
-    every bit in 0..64 { not @always_has(bit, not has_bit(hash, bit)) }
+spec fn Spread.knows_bits_of(self, hashes: [u64]) -> Bool {
+  every bit in 0..64 {
+    (if @always_has(bit, false) { all_have(hashes, bit, false) })
+      and if @always_has(bit, true) { all_have(hashes, bit, true) }
   }
 }
 
