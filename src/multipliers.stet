@@ -263,7 +263,6 @@ pub type Screen {
 
 pub fn Screen.new(seed: u64) -> Screen { Screen { rng: random.new(seed) } }
 
-// The breakers go back to the key builder, which may only be given values that fit.
 pub spec fn Screen.suits(self, fields: [Field]) -> Bool {
   every row in @breakers { fits(row, fields) }
 }

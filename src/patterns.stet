@@ -199,6 +199,7 @@ fn best_multiplier<K: Key + Copy + Owned>(
   picked_from = multipliers_for(earlier, later, fields).size
   var screen = Screen(options.seed), near_miss: PatternResult<K>? = none
   for multiplier in shortlist.unbroken {
+    // The rows that the screen keeps go back to the key builder, so they have to fit.
     invariant screen.suits(fields)
 
     if not screen.passes(multiplier, fields, build, hash, shared, options) { continue }

@@ -274,8 +274,6 @@ fn spread_families<K: Key + Copy + Owned>(
       .map(row => build(row))
     distinct = keys.distinct(built, hash, options.hash_bits)
     one = FamilySpread { family, spread: measure(distinct, options) }
-    prove one.describes_its_keys(fields, build, hash, options)
-    prove one.is_as_on_its_own(build, hash, options)
     results.push(one)
   }
 

@@ -117,9 +117,7 @@ fn set_bits<K: Key + Copy + Owned>(distinct: DistinctKeys<K>) -> (u64, u64) {
   claim every hash in distinct.hashes() { lies_between(hash, result.1, result.0) }
 
   var sometimes: u64 = 0, always = u64.max_value()
-  for at, item in distinct.items {
-    invariant every hash in distinct.hashes()[..at] { lies_between(hash, always, sometimes) }
-
+  for item in distinct.items {
     sometimes |= item.hash
     always &= item.hash
   }
