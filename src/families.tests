@@ -1,3 +1,4 @@
+import /tests/helpers { fields_of }
 import ./fields { Width }
 
 const small: List<Field> = [Field.signed("x", 3), Field.unsigned("flag", 1)]
@@ -39,7 +40,7 @@ test "a lone field gets no swaps, and no stride that's too long for it" {
 type Widths = List<Width> where 1 <= it.size <= 5
 
 test "every value fits its field" (widths: Widths, step: Stride, extra: u8, seed: u64) {
-  fields = List.filled_by(widths.size, at => Field { name: "f{at}", width: widths[at] })
+  fields = fields_of(widths)
   for family in families_for(fields, Options { strides: [step] }) {
     rows = family.rows(fields, 1 + Int(extra), seed)
     expect rows.size <= 1 + Int(extra)
@@ -111,8 +112,7 @@ test "with room to spare, each family has every key of its kind, and no other" (
   narrow: NarrowWidths,
   seed: u64,
 ) {
-  fields = List.filled_by(narrow.size, at => Field { name: "f{at}", width: narrow[at] })
-  expect_every_kind(fields, seed)
+  expect_every_kind(fields_of(narrow), seed)
 }
 
 type Least = Int where -9 <= it <= 9

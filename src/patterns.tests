@@ -1,4 +1,5 @@
 import /tests/hashes { sound }
+import /tests/helpers { values_of }
 import ./fields { Width }
 
 fn two_fields(left: Width, right: Width) -> List<Field> {
@@ -116,10 +117,6 @@ type Shift = Int where -5 <= it <= 5
 fn short_field(name: Str, base: Int, shift: Shift, span: Span) -> Field {
   least = base.saturating_add(shift)
   Field.between(name, least, least.saturating_add(span))
-}
-
-fn values_of(field: Field) -> List<Int> {
-  List.filled_by(Int(field.values().span()) + 1, at => field.values().least + at)
 }
 
 test "each pattern is found in just the ranges that hold two keys which follow it" (

@@ -2,8 +2,8 @@
 
 import keyspread { FamilySpread, Field, HashBits, Options, Pair, Stride, Width }
 import random
-import ./hashes { fields_of, report_on, sound }
-import ./listed_keys { is_on_listed_keys }
+import ./hashes { sound }
+import ./helpers { fields_of, flaws, is_on_listed_keys, report_on }
 
 type Widths = List<Width> where 1 <= it.size <= 3
 type Few = Int where 1 <= it <= 200
@@ -137,7 +137,7 @@ test "an ignored field is always found" (others: Widths, width: Width, seed: u64
   fields = fields_of([width].list() + others)
   report =
     report_on(fields, key => sound(key[1..]), Options { keys_per_family: 1, trials: 64, seed })
-  expect report.findings.map(finding => finding.flaw) == [:ignored_field("f0")]
+  expect flaws(report) == [:ignored_field("f0")]
 }
 
 test "two fields whose order is ignored are always found" (

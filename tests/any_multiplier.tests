@@ -1,10 +1,9 @@
 // Checks which multiplier is named, for generated fields, multipliers and hashes.
 
 import keyspread { Field, HashBits, Options, Width }
-import ./hashes { fields_of, report_on, sound, xy }
-import ./multipliers { named }
+import ./hashes { hash_of_total, sound }
+import ./helpers { Factor, fields_of, named, report_on, values_of, xy }
 
-type Factor = Int where 2 <= it <= 1024
 type Others = List<Width> where it.size <= 3
 type Trials = Int where 1 <= it <= 32
 
@@ -22,15 +21,10 @@ test "any multiplier is named, wherever its fields are, if two keys can collide 
     fields_of([a_width, b_width].list() + others).sorted_by(field => sound([field.name[1]], seed))
   a = fields.find_where(field => field.name == "f0") else panic("f0 is a field")
   b = fields.find_where(field => field.name == "f1") else panic("f1 is a field")
+  rest = List.filled_by(fields.size, at => at).filter(at => at != a and at != b)
   report = report_on(
     fields,
-    key => {
-      total = i128(k) * key[a] + key[b]
-      var parts = copy key
-      parts[a] = Int.wrap(total)
-      parts[b] = Int.wrap(total >> 64)
-      sound(parts)
-    },
+    key => hash_of_total(k, key[a], key[b], rest.map(at => key[at])),
     Options { keys_per_family: 1, trials, seed },
   )
 
@@ -43,10 +37,6 @@ test "any multiplier is named, wherever its fields are, if two keys can collide 
 
 type Narrow = Width where it.bits <= 5
 type Small = Int where 1 <= it <= 40
-
-fn values_of(field: Field) -> List<Int> {
-  List.filled_by(Int(field.values().span()) + 1, at => field.values().least + at)
-}
 
 // Whether some two keys have the same k * a + b, and all such keys collide. `a` is 0 or 1.
 fn always_collides(k: Int, a: Int, hashes: Map<List<Int>, u64>) -> Bool {

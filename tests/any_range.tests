@@ -1,8 +1,8 @@
 // Checks the rules on whole reports, for generated ranges.
 
 import keyspread { Field, Options, Stride, Width }
-import ./hashes { report_on, sound }
-import ./multipliers { named }
+import ./hashes { hash_of_total, sound }
+import ./helpers { Factor, few_keys, flaws, named, report_on }
 
 type Few = Int where 1 <= it <= 64
 
@@ -13,8 +13,8 @@ fn Bounds.greatest(self) -> Int { Int(min(i128(@least) + @span, i128(Int.max_val
 fn Bounds.field(self, name: Str) -> Field { Field.between(name, @least, @greatest()) }
 fn Bounds.has(self, value: Int) -> Bool { @least <= value <= @greatest() }
 
-fn few_keys(seed: u64) -> Options {
-  Options { keys_per_family: 1, key_space_limit: 1, trials: 64, seed }
+fn quick_options(seed: u64) -> Options {
+  Options { ..few_keys, key_space_limit: 1, trials: 64, seed }
 }
 
 test "the builder is never given a value outside its range" (
@@ -65,9 +65,9 @@ test "a sound hash of ranges is never blamed" (a: Bounds, b: Bounds, size: Few, 
 }
 
 test "an ignored range is found, unless it's a constant" (a: Bounds, b: Bounds, seed: u64) {
-  report = report_on([a.field("a"), b.field("b")], key => sound(key[1..]), few_keys(seed))
-  flaws = report.findings.map(finding => finding.flaw)
-  expect if a.least == a.greatest() { flaws.is_empty() } else { flaws == [:ignored_field("a")] }
+  report = report_on([a.field("a"), b.field("b")], key => sound(key[1..]), quick_options(seed))
+  found = flaws(report)
+  expect if a.least == a.greatest() { found.is_empty() } else { found == [:ignored_field("a")] }
 }
 
 test "an ignored order is found just when two ranges share two values" (
@@ -75,15 +75,13 @@ test "an ignored order is found just when two ranges share two values" (
   b: Bounds,
   seed: u64,
 ) {
-  report = report_on([a.field("a"), b.field("b")], key => sound(key.sorted()), few_keys(seed))
+  report = report_on([a.field("a"), b.field("b")], key => sound(key.sorted()), quick_options(seed))
   if max(a.least, b.least) < min(a.greatest(), b.greatest()) {
     expect report.findings.any(finding => finding.flaw == :always_collides(:swapped("a", "b")))
   } else {
     expect report.findings.is_empty()
   }
 }
-
-type Factor = Int where 2 <= it <= 1024
 
 test "a multiplier is named just when two keys in range can collide by it" (
   a: Bounds,
@@ -97,11 +95,8 @@ test "a multiplier is named just when two keys in range can collide by it" (
   b = Bounds { ..drawn, span: each(drawn.span, u64(factor), u64(factor - 1)) }
   report = report_on(
     [a.field("a"), b.field("b")],
-    key => {
-      total = i128(k) * key[0] + key[1]
-      sound([Int.wrap(total), Int.wrap(total >> 64)])
-    },
-    Options { ..few_keys(seed), trials },
+    key => hash_of_total(k, key[0], key[1]),
+    Options { ..quick_options(seed), trials },
   )
 
   if a.least < a.greatest() and i128(b.greatest()) - b.least >= factor {
@@ -125,7 +120,7 @@ test "when every key is said to be tried, the counts are those of a list of ever
     for y in b.least..=b.greatest() { all.push(sound([x, y]) % u64(hashes)) }
   }
 
-  options = Options { ..few_keys(seed), key_space_limit }
+  options = Options { ..quick_options(seed), key_space_limit }
   report = report_on([a.field("a"), b.field("b")], key => sound(key) % u64(hashes), options)
   spread = report.spread_of(:whole_key_space) else panic("the key has ranges")
   if all.size <= key_space_limit {

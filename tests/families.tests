@@ -1,5 +1,6 @@
 import keyspread { Field, HashTooWide, InvalidFields, Options }
-import ./hashes { mix_int, report_on, sound, xy }
+import ./hashes { mix_int, sound }
+import ./helpers { named, report_on, xy }
 
 test "a sound hash is good on every family" {
   report = report_on(xy, key => sound(key))

@@ -1,9 +1,6 @@
 import keyspread { Field, Flaw, Options, Report }
-import ./hashes { mix, mix_int, report_on, sound, xy }
-
-const few_keys = Options { keys_per_family: 1 }
-
-fn flaws(report: Report<List<Int>>) -> List<Flaw> { report.findings.map(finding => finding.flaw) }
+import ./hashes { mix, mix_int, sound }
+import ./helpers { few_keys, flaws, report_on, wide_xy, xy }
 
 test "a sound hash has no findings" {
   report = report_on(xy, key => sound(key))
@@ -153,8 +150,6 @@ test "a field isn't called ignored because a huge value in another drowns it" {
   expect report.spread_of(:counter("y"))?.grade == :good
   expect flaws(report).has(:sometimes_collides(:changed("y"))) and report.grade() == :poor
 }
-
-const wide_xy: List<Field> = [Field.signed("x", 64), Field.signed("y", 64)]
 
 fn clamping_hash(key: [Int]) -> u64 { sound(key.map(value => value.clamp(-1_000_000, 1_000_000))) }
 

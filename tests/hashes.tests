@@ -1,22 +1,5 @@
 // Hashes for the tests to examine.
 
-import keyspread { Field, Options, Report, Width }
-
-pub const xy: List<Field> = [Field.signed("x", 32), Field.signed("y", 32)]
-
-pub fn fields_of(widths: [Width]) -> List<Field> {
-  List.filled_by(widths.size, at => Field { name: "f{at}", width: widths[at] })
-}
-
-// Examines a hash whose key is just the list of its fields' values.
-pub fn report_on(
-  fields: [Field],
-  hash: pure fn([Int]) -> u64,
-  options: Options = Options {},
-) -> Report<List<Int>> {
-  keyspread.examine(fields, values => values.list(), key => hash(key), options)
-}
-
 // SplitMix64's finalizer, which passes for random.
 pub fn mix(value: u64) -> u64 {
   var state = value +% 0x9e37_79b9_7f4a_7c15
@@ -32,4 +15,12 @@ pub fn sound(values: [Int], seed: u64 = 0) -> u64 {
   var state = mix(seed)
   for value in values { state = mix(state ^ u64.wrap(value)) }
   state
+}
+
+pub fn chained(first: Int, second: Int) -> u64 { mix(mix_int(first) ^ u64.wrap(second)) }
+
+// A sound hash of k * a + b and any other fields. The total has 128 bits, so that it never wraps.
+pub fn hash_of_total(k: Int, a: Int, b: Int, others: [Int] = []) -> u64 {
+  total = i128(k) * a + b
+  sound([Int.wrap(total), Int.wrap(total >> 64)] + others)
 }

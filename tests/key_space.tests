@@ -1,8 +1,8 @@
 // Checks the family of the whole key space, and what the report says of it.
 
 import keyspread { Family, Field, Options }
-import ./hashes { mix_int, report_on, sound, xy }
-import ./ranges { chained, date_report }
+import ./hashes { chained, mix_int, sound }
+import ./helpers { date_report, report_on, xy }
 
 const square: List<Field> = [Field.between("x", 0, 1999), Field.between("y", 0, 1999)]
 

@@ -1,8 +1,8 @@
 // Checks the family of the keys that a user lists, and what the report says of it.
 
 import keyspread { Field, Flaw, HashTooWide, InvalidFields, InvalidRow, Options, Report, Spread }
-import ./hashes { mix_int, report_on, sound, xy }
-import ./ranges { chained, date_report }
+import ./hashes { chained, mix_int, sound }
+import ./helpers { date_report, report_on, xy }
 
 // Every x below `x_count`, with every y below `y_count`.
 fn block(x_count: Size, y_count: Size) -> List<List<Int>> {
@@ -11,10 +11,6 @@ fn block(x_count: Size, y_count: Size) -> List<List<Int>> {
 
 fn listed_in(report: Report<List<Int>>) -> Spread<List<Int>> {
   report.spread_of(:listed_keys) else panic("some rows were listed")
-}
-
-pub fn is_on_listed_keys(flaw: Flaw) -> Bool {
-  flaw is :equal_hashes(:listed_keys) | :crowded_table(:listed_keys, _)
 }
 
 test "listed keys show a flaw that no other family reaches" {

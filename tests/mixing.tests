@@ -1,7 +1,6 @@
 import keyspread { Field, Options }
-import ./hashes { mix_int, report_on, sound, xy }
-
-const few_keys = Options { keys_per_family: 1 }
+import ./hashes { mix_int, sound }
+import ./helpers { few_keys, report_on, xy }
 
 test "under the identity, each bit flips just itself" {
   report = report_on([Field.signed("id", 64)], key => u64.wrap(key[0]), few_keys)

@@ -1,16 +1,8 @@
 // Checks what's said of hashes that combine two fields as k * a + b.
 
 import keyspread { Field, Flaw, Options, Report }
-import ./hashes { mix_int, report_on, sound, xy }
-
-const few_keys = Options { keys_per_family: 1 }
-
-// Lists what the findings say of multipliers, as in "Always 31 * x + y".
-pub fn named<K: Key + Copy + Owned>(report: Report<K>) -> List<Text> {
-  report.findings.filter(finding => finding.explanation.contains(" * ")).map(finding => {
-    finding.explanation.cut_text(" had ").0.replace("collides: keys with the same ", "")
-  })
-}
+import ./hashes { mix_int, sound }
+import ./helpers { few_keys, named, report_on, wide_xy, xy }
 
 fn int_fields(count: Size) -> List<Field> { List.filled_by(count, at => Field.signed("f{at}", 32)) }
 
@@ -129,8 +121,7 @@ test "of the multipliers that sometimes fit a hash's low byte, just the one near
 }
 
 test "a multiplier of clamped fields sometimes collides, which is fair" {
-  fields = [Field.signed("x", 64), Field.signed("y", 64)]
-  report = report_on(fields, key => {
+  report = report_on(wide_xy, key => {
     [x, y] = key.map(value => value.clamp(-1_000_000, 1_000_000)) else panic("there are two fields")
     mix_int(101 * x + y)
   }, few_keys)

@@ -1,7 +1,8 @@
 // Checks that each experiment follows the options.
 
 import keyspread { Options, Report }
-import ./hashes { report_on, sound, xy }
+import ./hashes { sound }
+import ./helpers { report_on, xy }
 
 fn symmetric_report(seed: u64) -> Report<List<Int>> {
   report_on(xy, key => sound(key.sorted()), Options { keys_per_family: 64, trials: 16, seed })

@@ -1,7 +1,6 @@
 import keyspread { Field, Options, Pattern, Report }
-import ./hashes { mix_int, report_on, sound, xy }
-
-const few_keys = Options { keys_per_family: 1 }
+import ./hashes { mix_int, sound }
+import ./helpers { few_keys, report_on, xy }
 
 fn always_colliding(fields: [Field], hash: pure fn([Int]) -> u64) -> List<Pattern> {
   report_on(fields, hash, few_keys).patterns

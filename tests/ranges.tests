@@ -1,34 +1,8 @@
 // Checks what's said of hashes whose fields are described by their ranges.
 
 import keyspread { Family, Field, Flaw, Options, Report }
-import ./hashes { mix, mix_int, report_on, sound }
-import ./multipliers { named }
-
-pub const date_fields: List<Field> = [
-  Field.between("year", 1970, 2069),
-  Field.between("month", 1, 12),
-  Field.between("day", 1, 31),
-]
-
-fn build_date(values: [Int]) -> List<Int> {
-  require 1970 <= values[0] <= 2069 and 1 <= values[1] <= 12 and 1 <= values[2] <= 31
-
-  values.list()
-}
-
-// Examines a hash that takes every month to have this many days.
-pub fn date_report(days: Int, options: Options = Options {}) -> Report<List<Int>> {
-  keyspread.examine(
-    date_fields,
-    build_date,
-    date => mix_int(12 * days * date[0] + days * date[1] + date[2]),
-    options,
-  )
-}
-
-pub fn chained(first: Int, second: Int) -> u64 { mix(mix_int(first) ^ u64.wrap(second)) }
-
-fn flaws(report: Report<List<Int>>) -> List<Flaw> { report.findings.map(finding => finding.flaw) }
+import ./hashes { chained, mix_int, sound }
+import ./helpers { date_fields, date_report, flaws, named, report_on }
 
 // Returns a finding's two keys, in order.
 fn example_of(report: Report<List<Int>>, flaw: Flaw) -> List<List<Int>> {

@@ -4,8 +4,7 @@
 import keyspread { Field, Options, Report }
 import random
 import ./hashes { mix_int, sound }
-import ./multipliers { named }
-import ./ranges { date_fields }
+import ./helpers { date_fields, flaws, named }
 
 // What a builder does with a day that's past the end of its month.
 type Calendar = clamps | rolls_over
@@ -54,8 +53,8 @@ test "each multiplier that two real dates can collide by is named" {
 
 test "an ignored field of real dates has one finding, and none for its bits or patterns" {
   (per_year, per_month, name) = each((0, 31, "year"), (31, 0, "month"))
-  flaws = each(Calendar.all).report(per_year, per_month).findings.map(finding => finding.flaw)
-  on_field = flaws.filter(flaw => match flaw {
+  report = each(Calendar.all).report(per_year, per_month)
+  on_field = flaws(report).filter(flaw => match flaw {
     :ignored_field(field) | :ignored_bits(field, _) | :weak_input_bits(field, _) => field == name
     :always_collides(pattern) | :sometimes_collides(pattern) => pattern.field_names().has(name)
     else => false

@@ -2,7 +2,8 @@
 
 import keyspread { Field, Options, Report, Width }
 import /src/wording { bits_text }
-import ./hashes { fields_of, report_on, sound }
+import ./hashes { sound }
+import ./helpers { fields_of, report_on }
 
 type Widths = List<Width> where 1 <= it.size <= 4
 type Trials = Int where 1 <= it <= 64

@@ -1,7 +1,8 @@
 // Checks which hash bits are called stuck.
 
 import keyspread { Field, Options, Report }
-import ./hashes { mix_int, report_on, sound }
+import ./hashes { mix_int, sound }
+import ./helpers { report_on }
 
 fn stuck_in(report: Report<List<Int>>) -> List<Int> {
   report.findings.flat_map(finding => match finding.flaw {

@@ -1,6 +1,6 @@
 import keyspread { Field, Options }
-import ./hashes { mix_int, report_on }
-import ./ranges { chained }
+import ./hashes { chained, mix_int }
+import ./helpers { report_on, wide_xy }
 
 test "a report gives the grade, each finding with its keys, and the families" {
   options = Options { hash_bits: 16, indexings: [:low_bits], strides: [256, 4096] }
@@ -58,8 +58,6 @@ test "bits that couldn't be judged are named" {
   expect text.contains("Not judged: bit 0 of id never changed the key.")
   expect text.contains("Not judged: bits 1-3 of id gave too few keys to show a bias.")
 }
-
-const wide_xy: List<Field> = [Field.signed("x", 64), Field.signed("y", 64)]
 
 test "the bits of fields that the builder clamps aren't said never to change the key" {
   report = keyspread.examine(

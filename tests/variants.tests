@@ -1,8 +1,8 @@
 // Checks what's said of a key that has several kinds, of which just one holds x and y.
 
 import keyspread { Field, Options, Report, Width }
-import ./hashes { mix, mix_int, sound, xy }
-import ./multipliers { named }
+import ./hashes { hash_of_total, mix, mix_int, sound }
+import ./helpers { Factor, named, xy }
 
 type Event = click(Int, Int) | other(Int)
 
@@ -47,7 +47,6 @@ test "a sound hash of 32 kinds is good" {
 }
 
 type Kinds = Int where 1 <= it <= 32
-type Factor = Int where 2 <= it <= 1024
 type Trials = Int where 1 <= it <= 32
 
 test "a multiplier that's named for a plain key is named in any one of up to 32 kinds" (
@@ -80,11 +79,7 @@ test "a multiplier that's named for a plain key is named in any one of up to 32 
       key = positions.map(at => values[at])
       if key[0] == click_kind or is_in_every_key { key } else { key[..1].list() }
     },
-    key => {
-      if key[0] != click_kind { return sound(key[..1]) }
-      total = i128(k) * key[1] + key[2]
-      sound([Int.wrap(total), Int.wrap(total >> 64)])
-    },
+    key => if key[0] == click_kind { hash_of_total(k, key[1], key[2]) } else { sound(key[..1]) },
     Options { keys_per_family: 1, key_space_limit: 1, trials, seed },
   )
 

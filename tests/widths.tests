@@ -1,7 +1,8 @@
 // Pins the reports on keys that have only widths. A user's test may rely on what a seed gives.
 
 import keyspread { Options, Width }
-import ./hashes { fields_of, mix_int, report_on, sound }
+import ./hashes { mix_int, sound }
+import ./helpers { fields_of, report_on }
 
 fn careless_hash(style: Int, key: [Int]) -> u64 {
   match style {
