@@ -44,7 +44,8 @@ fn always_collides(k: Int, a: Int, hashes: Map<List<Int>, u64>) -> Bool {
   groups.size < hashes.size and groups.all(group => group.all(one => one.value == group[0].value))
 }
 
-// Works out from every key's hash what should be named, slowly and by the ticket's words.
+// Works out slowly, from every key's hash, what should be named. Of the multipliers that always
+// collide, that's the one nearest 0, then the positive one, then the one of the earlier field.
 fn should_name(hashes: Map<List<Int>, u64>) -> List<Text> {
   // These are an ignored field, the sum and the difference.
   for (k, a) in [(0, 0), (0, 1), (1, 0), (-1, 0)] {

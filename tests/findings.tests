@@ -1,6 +1,6 @@
 import keyspread { Field, Flaw, Options, Report }
 import ./hashes { mix, mix_int, sound }
-import ./helpers { few_keys, flaws, report_on, wide_xy, xy }
+import ./helpers { few_keys, flaws, report_on, xy }
 
 test "a sound hash has no findings" {
   report = report_on(xy, key => sound(key))
@@ -56,12 +56,6 @@ test "bits that a shift pushes out are ignored, and the rest aren't blamed" {
   expect finding.example.first.hash == finding.example.second.hash
 }
 
-test "a narrow hash has stuck bits until its width is given" {
-  report = report_on(xy, key => sound(key) >> 4, few_keys)
-  expect flaws(report) == [:stuck_hash_bits([60, 61, 62, 63])]
-  expect report_on(xy, key => sound(key) >> 4, Options { hash_bits: 60 }).grade() == :good
-}
-
 test "a field that's added after the mixing has weak bits, and the other doesn't" {
   fields = [Field.unsigned("id", 32), Field.unsigned("kind", 3)]
   report = report_on(fields, key => mix_int(key[0]) +% u64(key[1]), few_keys)
@@ -103,12 +97,6 @@ test "a weak field is still found beside another field's ignored bits" {
     is [:ignored_bits("f0", _), :sometimes_collides(:changed("f0")), :weak_input_bits("f1", _)]
 }
 
-test "stuck bits are found, from just one to all but one" {
-  live = each(1, 2, 3, 8, 63)
-  report = report_on(xy, key => sound(key) >> (64 - live), few_keys)
-  expect flaws(report).has(:stuck_hash_bits(List.filled_by(64 - live, bit => live + bit)))
-}
-
 test "a product's weak bits are found, though a quarter of its keys share a hash" {
   report = report_on(wide_and_narrow, key => u64(key[0] * key[1]), few_keys)
   expect flaws(report).has(:weak_input_bits("f0", List.filled_by(32, bit => bit)))
@@ -128,76 +116,8 @@ test "a 31-bit hash that ignores the order of two flags is poor" {
     == [:always_collides(:swapped("a", "b")), :always_collides(:same_sum("a", "b"))]
 }
 
-test "a hash that's just a parity bit has stuck bits" {
-  report = report_on([Field.unsigned("id", 32)], key => u64(key[0].count_ones() % 2), few_keys)
-  expect flaws(report).has(:stuck_hash_bits(List.filled_by(63, bit => 1 + bit)))
-}
-
-test "a 32-bit hash of only 64 keys has stuck bits" {
-  report = report_on([Field.unsigned("square", 6)], key => sound(key) >> 32)
-  expect flaws(report).has(:stuck_hash_bits(List.filled_by(32, bit => 32 + bit)))
-}
-
 test "a field isn't called ignored because its few pairs happen to collide" {
   options = Options { trials: each(1024, 1), seed: u64(each(0..8)) }
   report = report_on([Field.unsigned("suit", 2)], key => u64(key[0].count_ones() % 2), options)
   expect not flaws(report).has(:ignored_field("suit"))
-}
-
-test "a field isn't called ignored because a huge value in another drowns it" {
-  fields = [Field.unsigned("x", 62), Field.unsigned("y", 16)]
-  report = report_on(fields, key => mix_int(key[0].saturating_mul(1 << 16).saturating_add(key[1])))
-  expect report.spread_of(:counter("y"))?.grade == :good
-  expect flaws(report).has(:sometimes_collides(:changed("y"))) and report.grade() == :poor
-}
-
-fn clamping_hash(key: [Int]) -> u64 { sound(key.map(value => value.clamp(-1_000_000, 1_000_000))) }
-
-test "a hash that clamps its fields has weak bits and crowded tables, and ignores nothing" {
-  report = report_on(wide_xy, clamping_hash)
-  expect not flaws(report).any(flaw => flaw is :ignored_bits(_, _) | :ignored_field(_))
-  expect not report.mixing.any(input => input.is_ignored())
-  for name in ["x", "y"] {
-    weak = Flaw.weak_input_bits(name, List.filled_by(63, bit => bit))
-    expect report.findings.first_where(finding => finding.flaw == weak)?.grade == :fair
-  }
-
-  expect report.grade() == :poor and report.findings[0].flaw is :crowded_table(_, _)
-}
-
-test "bits that don't count in small keys either are ignored" {
-  report = report_on([Field.unsigned("id", 16)], key => mix_int(key[0] & 15))
-  expect flaws(report).has(:ignored_bits("id", List.filled_by(12, bit => 4 + bit)))
-  expect report.grade() == :poor
-}
-
-test "bits that only count in small keys are explained by the pairs that were tried" {
-  report = report_on(wide_xy, clamping_hash, few_keys)
-  finding = report.findings.first_where(one => one.flaw is :weak_input_bits("x", _))
-    else panic("x has weak bits")
-  expect finding.explanation
-    == "Weak input: bits 0-62 of x. Flipping bits 0-62 only changed the hash once small keys were "
-      + "tried. Bit 0 changed it in 1 of 1,025 pairs."
-  expect finding.example.has_same_hash()
-  expect finding.example.first.key[0] ^ finding.example.second.key[0] == 1
-}
-
-test "a hash bit that only small keys change isn't stuck" {
-  // Random keys only give two hashes. In one trial, luck explains 43 stuck bits, but not 59.
-  (top_bit, is_stuck) = each((4, true), (20, false))
-  report = report_on(wide_xy[..1], key => u64(key[0].clamp(0, 1 << top_bit)), few_keys)
-  higher_bits = Flaw.stuck_hash_bits(List.filled_by(63 - top_bit, bit => top_bit + 1 + bit))
-  found = flaws(report).filter(flaw => flaw is :stuck_hash_bits(_))
-  expect found == List.filled(Int(is_stuck), higher_bits)
-}
-
-test "a field isn't called ignored if it only counts while all the others are 0" {
-  fields = List.filled_by(16, at => Field.unsigned("f{at}", 2))
-  report = report_on(
-    fields,
-    key => if key[1..].all(value => value == 0) { sound(key) } else { sound(key[1..]) },
-    Options { keys_per_family: 1, trials: 8 },
-  )
-  expect flaws(report) == [:sometimes_collides(:changed("f0")), :weak_input_bits("f0", [0, 1])]
-  expect not report.text().contains("Not judged: bits 0-1 of f0")
 }

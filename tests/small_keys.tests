@@ -1,9 +1,9 @@
 // Checks what's said of hashes that treat small keys better than large ones.
 
-import keyspread { Field, Options, Report, Width }
+import keyspread { Field, Flaw, Options, Report, Width }
 import /src/wording { bits_text }
-import ./hashes { sound }
-import ./helpers { fields_of, report_on }
+import ./hashes { mix_int, sound }
+import ./helpers { few_keys, fields_of, flaws, report_on, wide_xy }
 
 type Widths = List<Width> where 1 <= it.size <= 4
 type Trials = Int where 1 <= it <= 64
@@ -133,4 +133,53 @@ test "the bits that are said never to change the key are just those that the bui
       Int(not dropped.is_empty()),
       "Not judged: {bits_text(dropped)} of f0 never changed the key.",
     )
+}
+
+test "a field isn't called ignored because a huge value in another drowns it" {
+  fields = [Field.unsigned("x", 62), Field.unsigned("y", 16)]
+  report = report_on(fields, key => mix_int(key[0].saturating_mul(1 << 16).saturating_add(key[1])))
+  expect report.spread_of(:counter("y"))?.grade == :good
+  expect flaws(report).has(:sometimes_collides(:changed("y"))) and report.grade() == :poor
+}
+
+test "a field isn't called ignored if it only counts while all the others are 0" {
+  fields = List.filled_by(16, at => Field.unsigned("f{at}", 2))
+  report = report_on(
+    fields,
+    key => if key[1..].all(value => value == 0) { sound(key) } else { sound(key[1..]) },
+    Options { keys_per_family: 1, trials: 8 },
+  )
+  expect flaws(report) == [:sometimes_collides(:changed("f0")), :weak_input_bits("f0", [0, 1])]
+  expect not report.text().contains("Not judged: bits 0-1 of f0")
+}
+
+fn clamping_hash(key: [Int]) -> u64 { sound(key.map(value => value.clamp(-1_000_000, 1_000_000))) }
+
+test "a hash that clamps its fields has weak bits and crowded tables, and ignores nothing" {
+  report = report_on(wide_xy, clamping_hash)
+  expect not flaws(report).any(flaw => flaw is :ignored_bits(_, _) | :ignored_field(_))
+  expect not report.mixing.any(input => input.is_ignored())
+  for name in ["x", "y"] {
+    weak = Flaw.weak_input_bits(name, List.filled_by(63, bit => bit))
+    expect report.findings.first_where(finding => finding.flaw == weak)?.grade == :fair
+  }
+
+  expect report.grade() == :poor and report.findings[0].flaw is :crowded_table(_, _)
+}
+
+test "bits that only count in small keys are explained by the pairs that were tried" {
+  report = report_on(wide_xy, clamping_hash, few_keys)
+  finding = report.findings.first_where(one => one.flaw is :weak_input_bits("x", _))
+    else panic("x has weak bits")
+  expect finding.explanation
+    == "Weak input: bits 0-62 of x. Flipping bits 0-62 only changed the hash once small keys were "
+      + "tried. Bit 0 changed it in 1 of 1,025 pairs."
+  expect finding.example.has_same_hash()
+  expect finding.example.first.key[0] ^ finding.example.second.key[0] == 1
+}
+
+test "bits that don't count in small keys either are ignored" {
+  report = report_on([Field.unsigned("id", 16)], key => mix_int(key[0] & 15))
+  expect flaws(report).has(:ignored_bits("id", List.filled_by(12, bit => 4 + bit)))
+  expect report.grade() == :poor
 }

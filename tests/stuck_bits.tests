@@ -1,8 +1,8 @@
 // Checks which hash bits are called stuck.
 
-import keyspread { Field, Options, Report }
+import keyspread { Field, Flaw, Options, Report }
 import ./hashes { mix_int, sound }
-import ./helpers { report_on }
+import ./helpers { few_keys, flaws, report_on, wide_xy, xy }
 
 fn stuck_in(report: Report<List<Int>>) -> List<Int> {
   report.findings.flat_map(finding => match finding.flaw {
@@ -65,4 +65,35 @@ test "a hash bit isn't stuck if it differs between families, but listed keys hav
   })
 
   expect stuck_in(report) == if drawn[1] == 1 { [0, 1].list() } else { [] }
+}
+
+test "a narrow hash has stuck bits until its width is given" {
+  report = report_on(xy, key => sound(key) >> 4, few_keys)
+  expect flaws(report) == [:stuck_hash_bits([60, 61, 62, 63])]
+  expect report_on(xy, key => sound(key) >> 4, Options { hash_bits: 60 }).grade() == :good
+}
+
+test "stuck bits are found, from just one to all but one" {
+  live = each(1, 2, 3, 8, 63)
+  report = report_on(xy, key => sound(key) >> (64 - live), few_keys)
+  expect flaws(report).has(:stuck_hash_bits(List.filled_by(64 - live, bit => live + bit)))
+}
+
+test "a hash that's just a parity bit has stuck bits" {
+  report = report_on([Field.unsigned("id", 32)], key => u64(key[0].count_ones() % 2), few_keys)
+  expect flaws(report).has(:stuck_hash_bits(List.filled_by(63, bit => 1 + bit)))
+}
+
+test "a 32-bit hash of only 64 keys has stuck bits" {
+  report = report_on([Field.unsigned("square", 6)], key => sound(key) >> 32)
+  expect flaws(report).has(:stuck_hash_bits(List.filled_by(32, bit => 32 + bit)))
+}
+
+test "a hash bit that only small keys change isn't stuck" {
+  // Random keys only give two hashes. In one trial, luck explains 43 stuck bits, but not 59.
+  (top_bit, is_stuck) = each((4, true), (20, false))
+  report = report_on(wide_xy[..1], key => u64(key[0].clamp(0, 1 << top_bit)), few_keys)
+  higher_bits = Flaw.stuck_hash_bits(List.filled_by(63 - top_bit, bit => top_bit + 1 + bit))
+  found = flaws(report).filter(flaw => flaw is :stuck_hash_bits(_))
+  expect found == List.filled(Int(is_stuck), higher_bits)
 }

@@ -1,4 +1,4 @@
-// Pins the reports on keys that have only widths. A user's test may rely on what a seed gives.
+// Pins the reports that some seeds give, since a user's test may rely on them.
 
 import keyspread { Options, Width }
 import ./hashes { mix_int, sound }
