@@ -67,3 +67,10 @@ test "one pair of equal hashes is fair for 64 bits, and luck for 32" {
   spread = examine_keys(multiples(1000, 1), key => mix_int(key % 999) >> (64 - hash_bits), options)
   expect spread.hash_collisions.observed == 1.0 and spread.grade == grade
 }
+
+test "a spread says which hash bits all of its keys agree on" {
+  spread = examine_keys([4, 5, 6, 6], key => u64(key), Options { hash_bits: 3 })
+  expect spread.key_count == 3 and spread.sometimes_set == 7 and spread.always_set == 4
+  expect spread.always_has(2, true) and spread.always_has(3, false)
+  expect not spread.always_has(0, true) and not spread.always_has(0, false)
+}
