@@ -5,9 +5,8 @@ import ./baseline
 import ./fields { Field, random_values, resting_row }
 import ./flips { can_flip, flip_near }
 import ./keys { Bit, HashBits, Pair, has_bit }
-import ./options { Options }
 import ./ranges { CutBits }
-import ./shared_keys { SharedKeys }
+import ./setup { Setup }
 
 // With the resting key, that makes 257 small keys.
 const small_keys_per_width = 4
@@ -119,32 +118,30 @@ spec fn InputBit.is_measured_with(self, hash: pure fn(K) -> u64, hash_bits: Hash
 }
 
 pub fn measure_mixing<K: Key + Copy + Owned>(
-  fields: [Field],
+  setup: Setup<K>,
   build: pure fn([Int]) -> K,
   hash: pure fn(K) -> u64,
-  shared: SharedKeys<K>,
-  options: Options,
 ) -> List<InputBit<K>> {
-  claim if keys.always_fits(hash, options.hash_bits) { succeeds }
+  claim if keys.always_fits(hash, setup.hash_bits) { succeeds }
   claim if succeeds {
-    every input in result { input.is_measured_with(hash, options.hash_bits) }
+    every input in result { input.is_measured_with(hash, setup.hash_bits) }
   }
 
   claim if succeeds {
-    every input in result { input.is_fairly_judged(fields, build, hash) }
+    every input in result { input.is_fairly_judged(setup.fields, build, hash) }
   }
 
-  var rng = random.new(options.seed), results = List<InputBit<K>>()
-  for at, field in fields {
-    invariant every input in results { input.is_measured_with(hash, options.hash_bits) }
-    invariant every input in results { input.is_fairly_judged(fields, build, hash) }
+  var rng = random.new(setup.seed), results = List<InputBit<K>>()
+  for at, field in setup.fields {
+    invariant every input in results { input.is_measured_with(hash, setup.hash_bits) }
+    invariant every input in results { input.is_fairly_judged(setup.fields, build, hash) }
 
     for bit in 0..field.width.bits {
-      invariant every input in results { input.is_measured_with(hash, options.hash_bits) }
-      invariant every input in results { input.is_fairly_judged(fields, build, hash) }
+      invariant every input in results { input.is_measured_with(hash, setup.hash_bits) }
+      invariant every input in results { input.is_fairly_judged(setup.fields, build, hash) }
 
       if not can_flip(field, bit) { continue }
-      results.push(measure_bit(at, bit, fields, build, hash, shared, options, edit rng))
+      results.push(measure_bit(at, bit, setup, build, hash, edit rng))
     }
   }
 
@@ -154,39 +151,34 @@ pub fn measure_mixing<K: Key + Copy + Owned>(
 fn measure_bit<K: Key + Copy + Owned>(
   at: Int,
   bit: Int,
-  fields: [Field],
+  setup: Setup<K>,
   build: pure fn([Int]) -> K,
   hash: pure fn(K) -> u64,
-  shared: SharedKeys<K>,
-  options: Options,
   edit rng: random.Rng,
 ) -> InputBit<K> {
-  require 0 <= at < fields.size and 0 <= bit < fields[at].width.bits
-  claim if keys.always_fits(hash, options.hash_bits) { succeeds }
-  claim if succeeds { result.is_fairly_judged(fields, build, hash) }
-  claim if succeeds { result.is_measured_with(hash, options.hash_bits) }
+  require 0 <= at < setup.fields.size and 0 <= bit < setup.fields[at].width.bits
+  claim if keys.always_fits(hash, setup.hash_bits) { succeeds }
+  claim if succeeds { result.is_fairly_judged(setup.fields, build, hash) }
+  claim if succeeds { result.is_measured_with(hash, setup.hash_bits) }
 
-  field = fields[at]
+  field = setup.fields[at]
   var candidates = List<(K, K)>(), has_changed_key = false
-  for _ in 0..options.trials {
-    (before, after) = flipped_keys(at, bit, fields, build, 64, edit rng) else break
+  for _ in 0..setup.trials {
+    (before, after) = flipped_keys(at, bit, setup.fields, build, 64, edit rng) else break
     has_changed_key = has_changed_key or before != after
-    if not shared.leaves_out(before, after) { candidates.push((before, after)) }
+    if not setup.leaves_out(before, after) { candidates.push((before, after)) }
   }
 
-  var pairs = keys.disjoint_pairs(candidates, hash, options.hash_bits)
-  input = summarize(field.name, bit, pairs, options.hash_bits)
+  var pairs = keys.disjoint_pairs(candidates, hash, setup.hash_bits)
+  input = summarize(field.name, bit, pairs, setup.hash_bits)
   if not input.is_ignored() {
-    is_dropped = not has_changed_key and not changes_small_key(at, bit, fields, build, options)
+    is_dropped = not has_changed_key and not changes_small_key(at, bit, setup, build)
     return InputBit { ..input, is_dropped }
   }
 
-  change = flip_in_small_keys(at, bit, fields, build, hash, shared, options) else return input
+  change = flip_in_small_keys(at, bit, setup, build, hash) else return input
   pairs.push(change)
-  InputBit {
-    ..summarize(field.name, bit, pairs, options.hash_bits),
-    only_counts_in_small_keys: true,
-  }
+  InputBit { ..summarize(field.name, bit, pairs, setup.hash_bits), only_counts_in_small_keys: true }
 }
 
 // Whether flipping a bit of the field at `at` changes the resting key or another small one. With a
@@ -194,16 +186,15 @@ fn measure_bit<K: Key + Copy + Owned>(
 fn changes_small_key<K: Key + Copy + Owned>(
   at: Int,
   bit: Int,
-  fields: [Field],
+  setup: Setup<K>,
   build: pure fn([Int]) -> K,
-  options: Options,
 ) -> Bool {
-  require 0 <= at < fields.size and 0 <= bit < fields[at].width.bits
+  require 0 <= at < setup.fields.size and 0 <= bit < setup.fields[at].width.bits
 
-  var rng = random.new(options.seed)
+  var rng = random.new(setup.seed)
   for attempt in 0..small_key_count {
     bits = attempt.ceil_div(small_keys_per_width)
-    (before, after) = flipped_keys(at, bit, fields, build, bits, edit rng) else break
+    (before, after) = flipped_keys(at, bit, setup.fields, build, bits, edit rng) else break
     if before != after { return true }
   }
 
@@ -216,29 +207,27 @@ fn changes_small_key<K: Key + Copy + Owned>(
 pub fn flip_in_small_keys<K: Key + Copy + Owned>(
   at: Int,
   bit: Int,
-  fields: [Field],
+  setup: Setup<K>,
   build: pure fn([Int]) -> K,
   hash: pure fn(K) -> u64,
-  shared: SharedKeys<K>,
-  options: Options,
 ) -> Pair<K>? {
-  require 0 <= at < fields.size and 0 <= bit < fields[at].width.bits
-  claim if keys.always_fits(hash, options.hash_bits) { succeeds }
+  require 0 <= at < setup.fields.size and 0 <= bit < setup.fields[at].width.bits
+  claim if keys.always_fits(hash, setup.hash_bits) { succeeds }
   claim if succeeds and result is some(pair) {
-    pair.is_hashed_by(hash) and pair.fits(options.hash_bits) and not pair.has_same_hash()
+    pair.is_hashed_by(hash) and pair.fits(setup.hash_bits) and not pair.has_same_hash()
   }
 
-  claim if succeeds and result is none { is_idle_at_rest(at, bit, fields, build, hash) }
+  claim if succeeds and result is none { is_idle_at_rest(at, bit, setup.fields, build, hash) }
 
-  flips_at_rest = fields[at].flip(fields[at].values().resting(), bit) is not none
-  var rng = random.new(options.seed)
+  flips_at_rest = setup.fields[at].flip(setup.fields[at].values().resting(), bit) is not none
+  var rng = random.new(setup.seed)
   for attempt in 0..small_key_count {
-    invariant attempt == 0 or is_idle_at_rest(at, bit, fields, build, hash)
+    invariant attempt == 0 or is_idle_at_rest(at, bit, setup.fields, build, hash)
 
     bits = attempt.ceil_div(small_keys_per_width)
-    (before, after) = try flipped_keys(at, bit, fields, build, bits, edit rng)
-    if not (attempt == 0 and flips_at_rest) and shared.leaves_out(before, after) { continue }
-    if keys.told_apart(before, after, hash, options.hash_bits) is some(pair) { return pair }
+    (before, after) = try flipped_keys(at, bit, setup.fields, build, bits, edit rng)
+    if not (attempt == 0 and flips_at_rest) and setup.leaves_out(before, after) { continue }
+    if keys.told_apart(before, after, hash, setup.hash_bits) is some(pair) { return pair }
   }
 
   none

@@ -5,9 +5,8 @@ import random
 import ./baseline
 import ./fields { Field, FieldBits, fits, random_values, resting_row, with_values }
 import ./keys { Hashed }
-import ./options { Options }
 import ./ranges { Range }
-import ./shared_keys { SharedKeys }
+import ./setup { Setup }
 
 const largest_factor = 1024
 
@@ -73,24 +72,22 @@ pub data Shortlist {
 pub fn shortlist_for<K: Key + Copy + Owned>(
   earlier: Int,
   later: Int,
-  fields: [Field],
+  setup: Setup<K>,
   build: pure fn([Int]) -> K,
   hash: pure fn(K) -> u64,
-  shared: SharedKeys<K>,
-  options: Options,
 ) -> Shortlist {
-  require 0 <= earlier < later < fields.size
-  claim if keys.always_fits(hash, options.hash_bits) { succeeds }
+  require 0 <= earlier < later < setup.fields.size
+  claim if keys.always_fits(hash, setup.hash_bits) { succeeds }
   claim if succeeds {
-    every one in result.unbroken { one.applies_to(fields) }
+    every one in result.unbroken { one.applies_to(setup.fields) }
   }
 
-  claim if succeeds and result.standout is some(one) { one.applies_to(fields) }
+  claim if succeeds and result.standout is some(one) { one.applies_to(setup.fields) }
 
-  starts = survey_starts(earlier, later, fields, build, options)
-  forward = survey(earlier, later, starts, fields, build, hash, shared, options)
-  backward = survey(later, earlier, starts, fields, build, hash, shared, options)
-  surveyed = multipliers_for(earlier, later, fields).map(one => {
+  starts = survey_starts(earlier, later, setup, build)
+  forward = survey(earlier, later, starts, setup, build, hash)
+  backward = survey(later, earlier, starts, setup, build, hash)
+  surveyed = multipliers_for(earlier, later, setup.fields).map(one => {
     (one, if one.a == earlier { forward.of(one.k) } else { backward.of(one.k) })
   })
 
@@ -137,11 +134,11 @@ fn Tally.add<K: Key + Copy + Owned>(
   first: Hashed<K>,
   second: Hashed<K>,
   halfway: (u64, u64),
-  shared: SharedKeys<K>,
+  setup: Setup<K>,
 ) {
   require 0 <= attempt < survey_attempts
 
-  if shared.leaves_out(first.key, second.key) {
+  if setup.leaves_out(first.key, second.key) {
     @was_left_out = true
   } else if first.hash != second.hash {
     @has_differed = true
@@ -163,18 +160,19 @@ data Column<K: Key + Copy + Owned> { lower: Hashed<K>, upper: Hashed<K> }
 fn survey_starts<K: Key + Copy + Owned>(
   a: Int,
   b: Int,
-  fields: [Field],
+  setup: Setup<K>,
   build: pure fn([Int]) -> K,
-  options: Options,
 ) -> List<List<Int>> {
-  require 0 <= a < fields.size and 0 <= b < fields.size
-  claim result.size <= survey_attempts and every row in result { fits(row, fields) }
+  require 0 <= a < setup.fields.size and 0 <= b < setup.fields.size
+  claim result.size <= survey_attempts and every row in result { fits(row, setup.fields) }
 
-  var rng = random.new(options.seed), starts = List<List<Int>>()
+  var rng = random.new(setup.seed), starts = List<List<Int>>()
   for attempt in 0..draws_for_rare_keys {
-    if starts.size >= min(options.trials, survey_attempts) { break }
-    row = start_row(fields, attempt, edit rng)
-    if counts_in(row, a, fields, build) and counts_in(row, b, fields, build) { starts.push(row) }
+    if starts.size >= min(setup.trials, survey_attempts) { break }
+    row = start_row(setup.fields, attempt, edit rng)
+    if counts_in(row, a, setup.fields, build) and counts_in(row, b, setup.fields, build) {
+      starts.push(row)
+    }
   }
 
   starts
@@ -204,31 +202,30 @@ fn survey<K: Key + Copy + Owned>(
   a: Int,
   b: Int,
   starts: [List<Int>],
-  fields: [Field],
+  setup: Setup<K>,
   build: pure fn([Int]) -> K,
   hash: pure fn(K) -> u64,
-  shared: SharedKeys<K>,
-  options: Options,
 ) -> Tallies {
-  require 0 <= a < fields.size and 0 <= b < fields.size
-  require starts.size <= survey_attempts and every start in starts { start.size == fields.size }
-  claim if keys.always_fits(hash, options.hash_bits) { succeeds }
+  require 0 <= a < setup.fields.size and 0 <= b < setup.fields.size
+  require starts.size <= survey_attempts
+    and every start in starts { start.size == setup.fields.size }
+  claim if keys.always_fits(hash, setup.hash_bits) { succeeds }
 
-  reach = reach_of(fields[b].values())
+  reach = reach_of(setup.fields[b].values())
   lows = List.filled_by(min(spacing, reach), at => at)
   offsets = lows + List.filled_by(reach.ceil_div(spacing), at => reach - spacing * at)
 
   var tallies = Tallies { items: [Tally {}; 2 * largest_factor + 1] }
-  if fields[a].values().is_constant() { return tallies }
+  if setup.fields[a].values().is_constant() { return tallies }
   for attempt, start in starts {
-    (a_value, a_next) = fields[a].values().step_near(start[a], 1)
-    (b_value, _) = fields[b].values().step_near(start[b], reach)
+    (a_value, a_next) = setup.fields[a].values().step_near(start[a], 1)
+    (b_value, _) = setup.fields[b].values().step_near(start[b], reach)
     columns = offsets.map(offset => {
       lower = build(with_values(copy start, a, b, (a_value, b_value + offset)))
       upper = build(with_values(copy start, a, b, (a_next, b_value + offset)))
       Column {
-        lower: keys.hashed(lower, hash, options.hash_bits),
-        upper: keys.hashed(upper, hash, options.hash_bits),
+        lower: keys.hashed(lower, hash, setup.hash_bits),
+        upper: keys.hashed(upper, hash, setup.hash_bits),
       }
     })
 
@@ -239,9 +236,9 @@ fn survey<K: Key + Copy + Owned>(
         near = columns[low]
         far = columns[high]
         tallies.of(distance)
-          .add(attempt, near.upper, far.lower, (near.lower.hash, far.upper.hash), shared)
+          .add(attempt, near.upper, far.lower, (near.lower.hash, far.upper.hash), setup)
         tallies.of(-distance)
-          .add(attempt, near.lower, far.upper, (near.upper.hash, far.lower.hash), shared)
+          .add(attempt, near.lower, far.upper, (near.upper.hash, far.lower.hash), setup)
       }
     }
   }
@@ -271,24 +268,22 @@ pub spec fn Screen.suits(self, fields: [Field]) -> Bool {
 pub fn Screen.passes<K: Key + Copy + Owned>(
   edit self,
   one: Multiplier,
-  fields: [Field],
+  setup: Setup<K>,
   build: pure fn([Int]) -> K,
   hash: pure fn(K) -> u64,
-  shared: SharedKeys<K>,
-  options: Options,
 ) -> Bool {
-  require one.applies_to(fields) and @breakers.all(row => row.size == fields.size)
-  claim if keys.always_fits(hash, options.hash_bits) { succeeds }
-  claim if (old self).suits(fields) { @suits(fields) }
+  require one.applies_to(setup.fields) and @breakers.all(row => row.size == setup.fields.size)
+  claim if keys.always_fits(hash, setup.hash_bits) { succeeds }
+  claim if (old self).suits(setup.fields) { @suits(setup.fields) }
 
   var has_collided = false
   for attempt in 0..tries_per_multiplier {
-    start = @breakers.get(attempt) else start_row(fields, attempt, edit @rng, @widest_cut)
+    start = @breakers.get(attempt) else start_row(setup.fields, attempt, edit @rng, @widest_cut)
     bits = some_width(attempt, edit @rng, @widest_cut)
-    rows = one.rows_from(start, fields, bits, edit @rng)
+    rows = one.rows_from(start, setup.fields, bits, edit @rng)
     (first, second) = (build(rows.0), build(rows.1))
-    if first == second or shared.leaves_out(first, second) { continue }
-    if keys.told_apart(first, second, hash, options.hash_bits) is not none {
+    if first == second or setup.leaves_out(first, second) { continue }
+    if keys.told_apart(first, second, hash, setup.hash_bits) is not none {
       @breakers = [rows.0, rows.1]
       return false
     }

@@ -9,9 +9,8 @@ import ./multipliers {
   Factor, Multiplier, Screen, can_offset, draws_for_rare_keys, multipliers_for, offsetting_values,
   shortlist_for,
 }
-import ./options { Options }
 import ./ranges { Range }
-import ./shared_keys { SharedKeys }
+import ./setup { Setup }
 
 // That makes 1,024 pairs in a search for an exception to a pattern.
 const tries_per_width = 16
@@ -98,30 +97,31 @@ pub spec fn covers(patterns: [Pattern], fields: [Field]) -> Bool {
 }
 
 pub fn try_patterns<K: Key + Copy + Owned>(
-  fields: [Field],
+  setup: Setup<K>,
   build: pure fn([Int]) -> K,
   hash: pure fn(K) -> u64,
-  shared: SharedKeys<K>,
-  options: Options,
 ) -> List<PatternResult<K>> {
-  claim if keys.always_fits(hash, options.hash_bits) { succeeds }
-  claim if succeeds { covers(result.map(one => one.pattern), fields) }
+  claim if keys.always_fits(hash, setup.hash_bits) { succeeds }
+  claim if succeeds { covers(result.map(one => one.pattern), setup.fields) }
   claim if succeeds {
     every one in result {
       if one.example is some(pair) { pair.is_hashed_by(hash) }
     }
   }
 
-  var rng = random.new(options.seed), results = List<PatternResult<K>>()
-  wanted = patterns_for(fields)
+  var rng = random.new(setup.seed), results = List<PatternResult<K>>()
+  wanted = patterns_for(setup.fields)
   for at, placed in wanted {
     invariant results.map(one => one.pattern) == wanted[..at].map(done => done.pattern)
 
-    var one = try_pattern(placed, fields, build, hash, shared, options, edit rng)
+    var one = try_pattern(placed, setup, build, hash, edit rng)
 
     // An ignored order has to be reported, even if only shared keys can show it.
-    if placed.pattern is :swapped(_, _) and not shared.keys.is_empty() and one.is_unsettled() {
-      with_shared = try_pattern(placed, fields, build, hash, SharedKeys {}, options, edit rng)
+    if placed.pattern is :swapped(_, _)
+        and not setup.shared_keys.is_empty()
+        and one.is_unsettled() {
+      with_shared =
+        try_pattern(placed, Setup { ..setup, shared_keys: Set() }, build, hash, edit rng)
       if with_shared.always_collides() and with_shared.collisions.is_excessive() {
         one = with_shared
       }
@@ -130,21 +130,19 @@ pub fn try_patterns<K: Key + Copy + Owned>(
     results.push(one)
   }
 
-  results + try_multipliers(results, fields, build, hash, shared, options, edit rng)
+  results + try_multipliers(results, setup, build, hash, edit rng)
 }
 
 // Returns at most one result for every two fields, and only if it collides beyond luck. `others`
 // has the results of the other patterns.
 fn try_multipliers<K: Key + Copy + Owned>(
   others: [PatternResult<K>],
-  fields: [Field],
+  setup: Setup<K>,
   build: pure fn([Int]) -> K,
   hash: pure fn(K) -> u64,
-  shared: SharedKeys<K>,
-  options: Options,
   edit rng: random.Rng,
 ) -> List<PatternResult<K>> {
-  claim if keys.always_fits(hash, options.hash_bits) { succeeds }
+  claim if keys.always_fits(hash, setup.hash_bits) { succeeds }
   claim if succeeds {
     every one in result {
       if one.example is some(pair) { pair.is_hashed_by(hash) }
@@ -155,20 +153,18 @@ fn try_multipliers<K: Key + Copy + Owned>(
   broken = Set.of(others.filter(one => one.has_failed()).map(one => one.pattern))
 
   // No multiplier is to blame if the hash ignores a field, or the key builder drops it.
-  is_used = List.filled_by(fields.size, at => {
-    placed = PlacedPattern { pattern: :changed(fields[at].name), left: at, right: at }
-    broken.has(placed.pattern)
-      or find_exception(placed, fields, build, hash, shared, options) is not none
+  is_used = List.filled_by(setup.fields.size, at => {
+    placed = PlacedPattern { pattern: :changed(setup.fields[at].name), left: at, right: at }
+    broken.has(placed.pattern) or find_exception(placed, setup, build, hash) is not none
   })
 
   var results = List<PatternResult<K>>()
-  for (earlier, later) in field_pairs(fields) {
-    (a, b) = (fields[earlier].name, fields[later].name)
+  for (earlier, later) in field_pairs(setup.fields) {
+    (a, b) = (setup.fields[earlier].name, setup.fields[later].name)
     if not (is_used[earlier] and is_used[later]) { continue }
     if certain.has(:same_sum(a, b)) or certain.has(:same_difference(a, b)) { continue }
 
-    one = best_multiplier(earlier, later, fields, build, hash, shared, options, edit rng)
-      else continue
+    one = best_multiplier(earlier, later, setup, build, hash, edit rng) else continue
     if one.collisions.is_excessive() { results.push(one) }
   }
 
@@ -180,38 +176,36 @@ fn try_multipliers<K: Key + Copy + Owned>(
 fn best_multiplier<K: Key + Copy + Owned>(
   earlier: Int,
   later: Int,
-  fields: [Field],
+  setup: Setup<K>,
   build: pure fn([Int]) -> K,
   hash: pure fn(K) -> u64,
-  shared: SharedKeys<K>,
-  options: Options,
   edit rng: random.Rng,
 ) -> PatternResult<K>? {
-  require 0 <= earlier < later < fields.size
-  claim if keys.always_fits(hash, options.hash_bits) { succeeds }
+  require 0 <= earlier < later < setup.fields.size
+  claim if keys.always_fits(hash, setup.hash_bits) { succeeds }
   claim if succeeds and result is some(one) and one.example is some(pair) {
     pair.is_hashed_by(hash)
   }
 
-  shortlist = shortlist_for(earlier, later, fields, build, hash, shared, options)
+  shortlist = shortlist_for(earlier, later, setup, build, hash)
   if shortlist.unbroken.is_empty() and shortlist.standout is none { return none }
 
-  picked_from = multipliers_for(earlier, later, fields).size
-  var screen = Screen(options.seed), near_miss: PatternResult<K>? = none
+  picked_from = multipliers_for(earlier, later, setup.fields).size
+  var screen = Screen(setup.seed), near_miss: PatternResult<K>? = none
   for multiplier in shortlist.unbroken {
     // The rows that the screen keeps go back to the key builder, so they have to fit.
-    invariant screen.suits(fields)
+    invariant screen.suits(setup.fields)
 
-    if not screen.passes(multiplier, fields, build, hash, shared, options) { continue }
-    placed = place(multiplier, fields)
-    one = try_pattern(placed, fields, build, hash, shared, options, edit rng, picked_from)
+    if not screen.passes(multiplier, setup, build, hash) { continue }
+    placed = place(multiplier, setup.fields)
+    one = try_pattern(placed, setup, build, hash, edit rng, picked_from)
     if one.always_collides() { return one }
     if near_miss is none { near_miss = one }
   }
 
   if near_miss is not none { return near_miss }
-  placed = place(try shortlist.standout, fields)
-  try_pattern(placed, fields, build, hash, shared, options, edit rng, picked_from)
+  placed = place(try shortlist.standout, setup.fields)
+  try_pattern(placed, setup, build, hash, edit rng, picked_from)
 }
 
 fn place(multiplier: Multiplier, fields: [Field]) -> PlacedPattern {
@@ -229,38 +223,36 @@ fn place(multiplier: Multiplier, fields: [Field]) -> PlacedPattern {
 // collide by luck, since a narrow key type has no fresh pairs to measure it on.
 fn try_pattern<K: Key + Copy + Owned>(
   placed: PlacedPattern,
-  fields: [Field],
+  setup: Setup<K>,
   build: pure fn([Int]) -> K,
   hash: pure fn(K) -> u64,
-  shared: SharedKeys<K>,
-  options: Options,
   edit rng: random.Rng,
   picked_from: Int = 1,
 ) -> PatternResult<K> {
-  require placed.applies_to(fields)
-  claim if keys.always_fits(hash, options.hash_bits) { succeeds }
+  require placed.applies_to(setup.fields)
+  claim if keys.always_fits(hash, setup.hash_bits) { succeeds }
   claim if succeeds { result.pattern == placed.pattern }
   claim if succeeds and result.example is some(pair) { pair.is_hashed_by(hash) }
 
   // A few trials would all build equal keys if a multiplier's fields seldom count.
   fewest_draws = if placed.pattern is :same_weighted_sum(_, _, _) { draws_for_rare_keys } else { 0 }
   var candidates = List<(K, K)>()
-  for _ in 0..max(options.trials, fewest_draws) {
-    if candidates.size == options.trials { break }
-    rows = related_rows(placed, fields, edit rng) else break
+  for _ in 0..max(setup.trials, fewest_draws) {
+    if candidates.size == setup.trials { break }
+    rows = related_rows(placed, setup.fields, edit rng) else break
     (first, second) = (build(rows.0), build(rows.1))
-    if first != second and not shared.leaves_out(first, second) { candidates.push((first, second)) }
+    if first != second and not setup.leaves_out(first, second) { candidates.push((first, second)) }
   }
 
-  var pairs = keys.disjoint_pairs(candidates, hash, options.hash_bits)
+  var pairs = keys.disjoint_pairs(candidates, hash, setup.hash_bits)
   if not pairs.is_empty()
       and pairs.all(pair => pair.has_same_hash())
-      and find_exception(placed, fields, build, hash, shared, options) is some(exception) {
+      and find_exception(placed, setup, build, hash) is some(exception) {
     pairs.push(exception)
   }
 
   colliding = pairs.count(pair => pair.has_same_hash())
-  collisions = baseline.colliding_pairs(colliding, pairs.size, options.hash_bits)
+  collisions = baseline.colliding_pairs(colliding, pairs.size, setup.hash_bits)
   PatternResult {
     pattern: placed.pattern,
     pairs: pairs.size,
@@ -273,35 +265,31 @@ fn try_pattern<K: Key + Copy + Owned>(
 // The trials may be few, and they leave the other fields' values huge, so this tries every width.
 fn find_exception<K: Key + Copy + Owned>(
   placed: PlacedPattern,
-  fields: [Field],
+  setup: Setup<K>,
   build: pure fn([Int]) -> K,
   hash: pure fn(K) -> u64,
-  shared: SharedKeys<K>,
-  options: Options,
 ) -> Pair<K>? {
-  require placed.applies_to(fields)
-  claim if keys.always_fits(hash, options.hash_bits) { succeeds }
+  require placed.applies_to(setup.fields)
+  claim if keys.always_fits(hash, setup.hash_bits) { succeeds }
   claim if succeeds and result is some(pair) {
     pair.is_hashed_by(hash) and not pair.has_same_hash()
   }
 
-  var rng = random.new(options.seed)
+  var rng = random.new(setup.seed)
   for bits in 1..=64 {
     for attempt in 0..tries_per_width {
       // Even when they're cut to one bit, many fields are seldom all at rest.
-      rows = try related_rows(placed, fields, edit rng, bits, others_rest: attempt == 0)
+      rows = try related_rows(placed, setup.fields, edit rng, bits, others_rest: attempt == 0)
       (first, second) = (build(rows.0), build(rows.1))
-      if shared.leaves_out(first, second) { continue }
-      if keys.told_apart(first, second, hash, options.hash_bits) is some(pair) { return pair }
+      if setup.leaves_out(first, second) { continue }
+      if keys.told_apart(first, second, hash, setup.hash_bits) is some(pair) { return pair }
     }
   }
 
   // To call a field ignored is to say so of each of its bits.
   if placed.pattern is :changed(_) {
-    for bit in 0..fields[placed.left].width.bits {
-      if flip_in_small_keys(placed.left, bit, fields, build, hash, shared, options) is some(pair) {
-        return pair
-      }
+    for bit in 0..setup.fields[placed.left].width.bits {
+      if flip_in_small_keys(placed.left, bit, setup, build, hash) is some(pair) { return pair }
     }
   }
 

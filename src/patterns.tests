@@ -1,6 +1,7 @@
 import /tests/hashes { sound }
 import /tests/helpers { values_of }
 import ./fields { Width }
+import ./options { Options }
 
 fn two_fields(left: Width, right: Width) -> List<Field> {
   [Field { name: "a", width: left }, Field { name: "b", width: right }]
@@ -12,7 +13,7 @@ fn results_for(
   hash: pure fn([Int]) -> u64,
   options: Options,
 ) -> List<PatternResult<List<Int>>> {
-  try_patterns(fields, values => values.list(), key => hash(key), SharedKeys {}, options)
+  try_patterns(Setup(fields, Set<List<Int>>(), options), values => values.list(), key => hash(key))
 }
 
 // Hashes all that a pattern in a and b leaves the same, so that just its own pairs collide.
@@ -139,11 +140,9 @@ test "each pattern is found in just the ranges that hold two keys which follow i
   ]
   for pattern in all {
     results = try_patterns(
-      fields,
+      Setup(fields, Set<List<Int>>(), Options { trials: 64, seed }),
       values => if rows.has(values.list()) { values.list() } else { panic("out of range") },
       key => hash_blind_to(pattern, key),
-      SharedKeys {},
-      Options { trials: 64, seed },
     )
     expect results.any(one => one.pattern == pattern and one.always_collides())
       == (Set.of(rows.map(row => hash_blind_to(pattern, row))).size < rows.size)

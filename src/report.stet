@@ -13,7 +13,8 @@ import ./keys
 import ./mixing { InputBit, measure_mixing, unflippable_fields }
 import ./options { Options }
 import ./patterns { PatternResult, covers, try_patterns }
-import ./shared_keys { SharedKeys, find_shared_keys }
+import ./setup { Setup }
+import ./shared_keys { find_shared_keys }
 import ./spread { Grade, Spread, measure }
 import ./wording { bits_text, number_text }
 
@@ -140,14 +141,15 @@ pub fn examine<K: Key + Copy + Owned>(
   }
 
   families = spread_families(fields, build, hash, options)
-  shared = if families.first_where(one => one.family is :whole_key_space) is some(whole) {
+  shared_keys = if families.first_where(one => one.family is :whole_key_space) is some(whole) {
     find_shared_keys(fields, build, whole.spread.key_count, options.key_space_limit)
   } else {
-    SharedKeys<K> {}
+    Set<K>()
   }
 
-  patterns = try_patterns(fields, build, hash, shared, options)
-  mixing = measure_mixing(fields, build, hash, shared, options)
+  setup = Setup(fields, shared_keys, options)
+  patterns = try_patterns(setup, build, hash)
+  mixing = measure_mixing(setup, build, hash)
   findings = all_findings(families, patterns, mixing, options.hash_bits, steady_bits(families))
   Report {
     options,

@@ -6,13 +6,6 @@ import ./fields { Field }
 import ./key_space { all_rows, combinations_of }
 import ./options { Count }
 
-// The keys that are left out in judging patterns, multipliers and bits.
-pub data SharedKeys<K: Key + Copy + Owned> { keys: Set<K> = Set() }
-
-pub fn SharedKeys.leaves_out(self, first: K, second: K) -> Bool {
-  not @keys.is_empty() and (@keys.has(first) or @keys.has(second))
-}
-
 // Finds the shared keys, given how many distinct keys the whole key space's family has. It gives
 // none unless that family has every key, and at most a tenth of the combinations build shared keys.
 pub fn find_shared_keys<K: Key + Copy + Owned>(
@@ -20,13 +13,13 @@ pub fn find_shared_keys<K: Key + Copy + Owned>(
   build: pure fn([Int]) -> K,
   key_count: Size,
   key_space_limit: Count,
-) -> SharedKeys<K> {
-  combinations = combinations_of(fields, key_space_limit) else return SharedKeys {}
+) -> Set<K> {
+  combinations = combinations_of(fields, key_space_limit) else return Set()
   most_sharing = combinations / 10
 
   // The count often settles it, with no need to build every key again.
   repeats = combinations - key_count
-  if repeats == 0 or repeats > most_sharing { return SharedKeys {} }
+  if repeats == 0 or repeats > most_sharing { return Set() }
 
   var seen = Set<K>(), keys = Set<K>()
   for row in all_rows(fields) {
@@ -35,5 +28,5 @@ pub fn find_shared_keys<K: Key + Copy + Owned>(
   }
 
   // Each shared key is built once, and then once for each of its repeats.
-  if keys.size + repeats <= most_sharing { SharedKeys { keys } } else { SharedKeys {} }
+  if keys.size + repeats <= most_sharing { keys } else { Set() }
 }
