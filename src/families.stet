@@ -243,15 +243,15 @@ fn swapped_rows(fields: [Field], count: Count, seed: u64) -> List<List<Int>> {
   claim every row in result { fits(row, fields) }
 
   pairs = field_pairs(fields).filter_map(((first, second)) => {
-    fields[first].values().overlap(fields[second].values()).map(shared => (first, second, shared))
+    fields[first].values().overlap(fields[second].values()).map(overlap => (first, second, overlap))
   })
 
   if pairs.is_empty() { return [] }
   var rng = random.new(seed), rows = List<List<Int>>()
   for _ in 0..count / 2 {
-    (first, second, shared) = pairs[rng.below(pairs.size)]
+    (first, second, overlap) = pairs[rng.below(pairs.size)]
     var row = random_values(fields, edit rng)
-    for at in [first, second] { row[at] = shared.draw(edit rng) }
+    for at in [first, second] { row[at] = overlap.draw(edit rng) }
     rows.push(row)
     row.swap(first, second)
     rows.push(row)
@@ -275,12 +275,12 @@ fn repeated_rows(fields: [Field], count: Count) -> List<List<Int>> {
     invariant every row in rows { fits(row, fields) }
 
     // Values may reach one further than their radius.
-    groups.retain(group => distance - 1 <= group.shared.radius())
+    groups.retain(group => distance - 1 <= group.overlap.radius())
     for offset in [-distance, distance] {
       for group in groups {
         if rows.size == count { return rows.keys() }
-        value = group.shared.resting().checked_add(offset) else continue
-        if group.shared.can_hold(value) { rows.add(row_with(fields, group.positions, value)) }
+        value = group.overlap.resting().checked_add(offset) else continue
+        if group.overlap.can_hold(value) { rows.add(row_with(fields, group.positions, value)) }
       }
     }
   }
@@ -289,11 +289,11 @@ fn repeated_rows(fields: [Field], count: Count) -> List<List<Int>> {
 }
 
 // Some fields that count together, and the values that all of them hold.
-data Group { positions: List<Int>, shared: Range }
+data Group { positions: List<Int>, overlap: Range }
 
 spec fn Group.is_held_by(self, fields: [Field]) -> Bool {
   every at in 0..fields.size {
-    if @positions.has(at) { fields[at].values().includes(@shared) }
+    if @positions.has(at) { fields[at].values().includes(@overlap) }
   }
 }
 
@@ -302,7 +302,7 @@ fn group_of(fields: [Field], positions: [Int]) -> Group? {
   require every at in positions { 0 <= at < fields.size }
   claim if result is some(group) { group.is_held_by(fields) }
 
-  var shared = Range(Int.min_value(), Int.max_value())
-  for at in positions { shared = try shared.overlap(fields[at].values()) }
-  Group { positions, shared }
+  var overlap = Range(Int.min_value(), Int.max_value())
+  for at in positions { overlap = try overlap.overlap(fields[at].values()) }
+  Group { positions, overlap }
 }

@@ -166,7 +166,7 @@ fn measure_bit<K: Key + Copy + Owned>(
   for _ in 0..setup.trials {
     (before, after) = flipped_keys(at, bit, setup.fields, build, 64, edit rng) else break
     has_changed_key = has_changed_key or before != after
-    if not setup.leaves_out(before, after) { candidates.push((before, after)) }
+    if setup.is_pair(before, after) { candidates.push((before, after)) }
   }
 
   var pairs = keys.disjoint_pairs(candidates, hash, setup.hash_bits)
@@ -226,7 +226,8 @@ pub fn flip_in_small_keys<K: Key + Copy + Owned>(
 
     bits = attempt.ceil_div(small_keys_per_width)
     (before, after) = try flipped_keys(at, bit, setup.fields, build, bits, edit rng)
-    if not (attempt == 0 and flips_at_rest) and setup.leaves_out(before, after) { continue }
+    counts = (attempt == 0 and flips_at_rest) or setup.is_pair(before, after)
+    if not counts { continue }
     if keys.told_apart(before, after, hash, setup.hash_bits) is some(pair) { return pair }
   }
 

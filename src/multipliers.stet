@@ -128,6 +128,8 @@ fn Tally.may_hold(self) -> Bool { (@has_collided or @was_left_out) and not @has_
 fn Tally.cancellations(self) -> Int { @cancelled_in.count_ones() }
 
 // `halfway` has the hashes of the two keys that take just one of the steps from first to second.
+// This needs more than `Setup.is_pair` tells: a shared key leaves the multiplier in doubt, and
+// steps that build equal keys have still canceled out.
 fn Tally.add<K: Key + Copy + Owned>(
   edit self,
   attempt: Int,
@@ -138,7 +140,7 @@ fn Tally.add<K: Key + Copy + Owned>(
 ) {
   require 0 <= attempt < survey_attempts
 
-  if setup.leaves_out(first.key, second.key) {
+  if setup.has_shared_key(first.key, second.key) {
     @was_left_out = true
   } else if first.hash != second.hash {
     @has_differed = true
@@ -282,7 +284,7 @@ pub fn Screen.passes<K: Key + Copy + Owned>(
     bits = some_width(attempt, edit @rng, @widest_cut)
     rows = one.rows_from(start, setup.fields, bits, edit @rng)
     (first, second) = (build(rows.0), build(rows.1))
-    if first == second or setup.leaves_out(first, second) { continue }
+    if not setup.is_pair(first, second) { continue }
     if keys.told_apart(first, second, hash, setup.hash_bits) is not none {
       @breakers = [rows.0, rows.1]
       return false

@@ -241,7 +241,7 @@ fn try_pattern<K: Key + Copy + Owned>(
     if candidates.size == setup.trials { break }
     rows = related_rows(placed, setup.fields, edit rng) else break
     (first, second) = (build(rows.0), build(rows.1))
-    if first != second and not setup.leaves_out(first, second) { candidates.push((first, second)) }
+    if setup.is_pair(first, second) { candidates.push((first, second)) }
   }
 
   var pairs = keys.disjoint_pairs(candidates, hash, setup.hash_bits)
@@ -281,7 +281,7 @@ fn find_exception<K: Key + Copy + Owned>(
       // Even when they're cut to one bit, many fields are seldom all at rest.
       rows = try related_rows(placed, setup.fields, edit rng, bits, others_rest: attempt == 0)
       (first, second) = (build(rows.0), build(rows.1))
-      if setup.leaves_out(first, second) { continue }
+      if not setup.is_pair(first, second) { continue }
       if keys.told_apart(first, second, hash, setup.hash_bits) is some(pair) { return pair }
     }
   }
@@ -395,12 +395,12 @@ fn related_values(
   (left, right) = ranges_to_draw(pattern, whole_left, whole_right, bits)
 
   // Every pattern makes all of these draws. Skipping some would change the report for each seed.
-  shared = left.overlap(right).map(both => (both.draw(edit rng), both.draw(edit rng)))
+  in_both = left.overlap(right).map(overlap => (overlap.draw(edit rng), overlap.draw(edit rng)))
   stepped = equal_steps(left, right, edit rng)
 
   match pattern {
-    :changed(_) | :repeated(_, _) => shared.map(((a, b)) => ((a, a), (b, b)))
-    :swapped(_, _) => shared.map(((a, b)) => ((a, b), (b, a)))
+    :changed(_) | :repeated(_, _) => in_both.map(((a, b)) => ((a, a), (b, b)))
+    :swapped(_, _) => in_both.map(((a, b)) => ((a, b), (b, a)))
     :same_sum(_, _) => stepped.map(((low, high)) => ((high.0, low.1), (low.0, high.1)))
     :same_difference(_, _) => stepped
     :negated(_, _) => stepped.map(((_, high)) => (high, (-high.0, -high.1)))
@@ -424,8 +424,8 @@ fn ranges_to_draw(pattern: Pattern, left: Range, right: Range, bits: FieldBits) 
 
   match pattern {
     // A value that goes in both fields has to fit both, which it may only do far from 0.
-    :swapped(_, _) | :repeated(_, _) if left.overlap(right) is some(shared) =>
-      (left.cut(bits, shared.resting()), right.cut(bits, shared.resting()))
+    :swapped(_, _) | :repeated(_, _) if left.overlap(right) is some(overlap) =>
+      (left.cut(bits, overlap.resting()), right.cut(bits, overlap.resting()))
     :negated(_, _) => (like_signed(left).cut(bits), like_signed(right).cut(bits))
     else => (left.cut(bits), right.cut(bits))
   }

@@ -19,6 +19,12 @@ pub fn Setup.new(fields: [Field], take shared_keys: Set<K>, options: Options) ->
   Setup { fields, shared_keys, hash_bits, trials, seed }
 }
 
-pub fn Setup.leaves_out(self, first: K, second: K) -> Bool {
+// Whether two built keys count as a pair. Equal keys say nothing about a hash, and a shared key may
+// not have the values that it was built from.
+pub fn Setup.is_pair(self, first: K, second: K) -> Bool {
+  first != second and not @has_shared_key(first, second)
+}
+
+pub fn Setup.has_shared_key(self, first: K, second: K) -> Bool {
   not @shared_keys.is_empty() and (@shared_keys.has(first) or @shared_keys.has(second))
 }
