@@ -181,8 +181,8 @@ fn measure_bit<K: Key + Copy + Owned>(
   InputBit { ..summarize(field.name, bit, pairs, setup.hash_bits), only_counts_in_small_keys: true }
 }
 
-// Whether flipping a bit of the field at `at` changes the resting key or another small one. With a
-// key builder that clamps huge values, it changes no others.
+// Whether flipping a bit of the field at `at` changes a small key. With a key builder that clamps
+// huge values, it changes no others.
 fn changes_small_key<K: Key + Copy + Owned>(
   at: Int,
   bit: Int,
@@ -191,19 +191,15 @@ fn changes_small_key<K: Key + Copy + Owned>(
 ) -> Bool {
   require 0 <= at < setup.fields.size and 0 <= bit < setup.fields[at].width.bits
 
-  var rng = random.new(setup.seed)
-  for attempt in 0..small_key_count {
-    bits = attempt.ceil_div(small_keys_per_width)
-    (before, after) = flipped_keys(at, bit, setup.fields, build, bits, edit rng) else break
-    if before != after { return true }
-  }
+  has_changed = search_small_keys(at, bit, setup, build, (before, after, _) => {
+    if before != after { some(true) } else { none }
+  })
 
-  false
+  has_changed else false
 }
 
 // Looks for a small key whose hash changes when a bit of the field at `at` is flipped, since a hash
-// that saturates on huge values only uses the bit there. It tries the resting key, and then
-// random keys with the fields cut to every width. A flip of the resting key is never left out.
+// that saturates on huge values only uses the bit there.
 pub fn flip_in_small_keys<K: Key + Copy + Owned>(
   at: Int,
   bit: Int,
@@ -219,16 +215,46 @@ pub fn flip_in_small_keys<K: Key + Copy + Owned>(
 
   claim if succeeds and result is none { is_idle_at_rest(at, bit, setup.fields, build, hash) }
 
-  flips_at_rest = setup.fields[at].flip(setup.fields[at].values().resting(), bit) is not none
+  search_small_keys(at, bit, setup, build, (before, after, is_resting_key) => {
+    // A bit that changes the resting key's hash is never called ignored, even if a key is shared.
+    if is_resting_key or setup.is_pair(before, after) {
+      keys.told_apart(before, after, hash, setup.hash_bits)
+    } else {
+      none
+    }
+  })
+}
+
+// Flips a bit of the field at `at` in each small key, until `find` returns something. The small
+// keys are the resting key, and then random keys with the fields cut to every width.
+fn search_small_keys<K: Key + Copy + Owned, T: Owned, E>(
+  at: Int,
+  bit: Int,
+  setup: Setup<K>,
+  build: pure fn([Int]) -> K,
+  find: pure fn(before: K, after: K, is_resting_key: Bool) -> T? fails E,
+) -> T? fails E {
+  require 0 <= at < setup.fields.size and 0 <= bit < setup.fields[at].width.bits
+
+  // The search never gives up without trying the resting key.
+  spec resting = resting_row(setup.fields)
+  spec finds_none_at_rest = if setup.fields[at].flip(resting[at], bit) is some(flipped) {
+    find(build(resting), build(resting[..at] + [flipped] + resting[at + 1..]), true) returns none
+  }
+
+  claim if succeeds and result is none { finds_none_at_rest }
+
+  // If the resting key can't flip this bit, a nearby key takes its place.
+  field = setup.fields[at]
+  flips_at_rest = field.flip(field.values().resting(), bit) is not none
+
   var rng = random.new(setup.seed)
   for attempt in 0..small_key_count {
-    invariant attempt == 0 or is_idle_at_rest(at, bit, setup.fields, build, hash)
+    invariant attempt == 0 or finds_none_at_rest
 
     bits = attempt.ceil_div(small_keys_per_width)
     (before, after) = try flipped_keys(at, bit, setup.fields, build, bits, edit rng)
-    counts = (attempt == 0 and flips_at_rest) or setup.is_pair(before, after)
-    if not counts { continue }
-    if keys.told_apart(before, after, hash, setup.hash_bits) is some(pair) { return pair }
+    if find(before, after, attempt == 0 and flips_at_rest) is some(found) { return found }
   }
 
   none
