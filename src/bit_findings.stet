@@ -16,8 +16,8 @@ pub fn of_mixing<K: Key + Copy + Owned>(
   claim every finding in result { finding.only_lists_stuck(steady) }
 
   names = Set.of(inputs.map(input => input.field))
-  used = inputs.filter(input => input.flips.any(count => count > 0))
-  widely_used = used.filter(input => not input.only_counts_in_small_keys)
+  used = inputs.filter(input => input.effect() is :changes_hash | :changes_hash_of_small_keys)
+  widely_used = used.filter(input => input.effect() is :changes_hash)
   all_bits = List.filled_by(hash_bits, bit => bit)
   stuck = stuck_bits(used, all_bits, steady)
   live = all_bits.filter(bit => not stuck.has(bit))
@@ -74,7 +74,7 @@ fn stuck_bits<K: Key + Copy + Owned>(
   // A bit that only counts in small keys can show that a hash bit changes, but its many collisions
   // are no sign that the others are stuck.
   trials = inputs
-      .filter(input => not input.only_counts_in_small_keys)
+      .filter(input => input.effect() is :changes_hash)
       .map(input => input.independent_pairs)
       .max()
     else return []
@@ -108,7 +108,8 @@ fn of_weak_input_bits<K: Key + Copy + Owned>(
 
   weak = inputs.filter(input => {
     input.field == name
-      and (input.only_counts_in_small_keys or hash_bits.any(bit => input.is_biased(bit)))
+      and (input.effect() is :changes_hash_of_small_keys
+        or hash_bits.any(bit => input.is_biased(bit)))
   })
 
   (evidence, example) = try (small_keys_evidence(weak) else worst_bias(weak, hash_bits))
@@ -150,7 +151,7 @@ fn of_weak_hash_bits<K: Key + Copy + Owned>(
 fn small_keys_evidence<K: Key + Copy + Owned>(inputs: [InputBit<K>]) -> (Text, Pair<K>)? {
   claim if result is some((_, example)) { has_example(inputs, example) }
 
-  rare = inputs.filter(input => input.only_counts_in_small_keys)
+  rare = inputs.filter(input => input.effect() is :changes_hash_of_small_keys)
   input = try rare.first()
   evidence = "Flipping {bits_text(rare.map(one => one.bit))} only changed the hash once small keys "
     + "were tried. Bit {input.bit} changed it in 1 of {input.pairs.with_commas()} pairs."

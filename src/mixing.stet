@@ -66,6 +66,36 @@ pub fn InputBit.is_ignored(self) -> Bool {
 // Whether enough independent pairs were tried for even the plainest bias to show.
 pub fn InputBit.has_enough_pairs(self) -> Bool { baseline.can_show_bias(@independent_pairs) }
 
+// How far the flips of an input bit were seen to reach.
+pub type Effect =
+  // They never changed the key.
+  | dropped
+  // No pair's hashes differed. That's an ignored bit, if there were enough pairs to rule out luck.
+  | changes_only_keys
+  | changes_hash_of_small_keys
+  | changes_hash
+
+internal fn InputBit.effect(self) -> Effect {
+  if @is_dropped { return :dropped }
+  if @only_counts_in_small_keys { return :changes_hash_of_small_keys }
+  if @flips.any(count => count > 0) { :changes_hash } else { :changes_only_keys }
+}
+
+// Why nothing can be said of an input bit's bias.
+pub type Unjudged = never_changed_key | too_few_keys | too_few_hashes
+
+internal fn InputBit.why_unjudged(self) -> Unjudged? {
+  match @effect() {
+    :dropped => :never_changed_key
+    // Such a bit is weak, however few its pairs.
+    :changes_hash_of_small_keys => none
+    :changes_only_keys | :changes_hash => {
+      if @has_enough_pairs() { return none }
+      if baseline.can_show_bias(@pairs) { :too_few_hashes } else { :too_few_keys }
+    }
+  }
+}
+
 // Whether this bit flips a bit of the hash too seldom or too often.
 pub fn InputBit.is_biased(self, hash_bit: Int) -> Bool {
   require 0 <= hash_bit < @flips.size
@@ -171,14 +201,16 @@ fn measure_bit<K: Key + Copy + Owned>(
 
   var pairs = keys.disjoint_pairs(candidates, hash, setup.hash_bits)
   input = summarize(field.name, bit, pairs, setup.hash_bits)
-  if not input.is_ignored() {
-    is_dropped = not has_changed_key and not changes_small_key(at, bit, setup, build)
-    return InputBit { ..input, is_dropped }
+
+  // If the random keys show no change to the hash, or none to the key, small keys get a say.
+  if input.is_ignored() and flip_in_small_keys(at, bit, setup, build, hash) is some(change) {
+    pairs.push(change)
+    with_change = summarize(field.name, bit, pairs, setup.hash_bits)
+    return InputBit { ..with_change, only_counts_in_small_keys: true }
   }
 
-  change = flip_in_small_keys(at, bit, setup, build, hash) else return input
-  pairs.push(change)
-  InputBit { ..summarize(field.name, bit, pairs, setup.hash_bits), only_counts_in_small_keys: true }
+  changes_key = has_changed_key or changes_small_key(at, bit, setup, build)
+  InputBit { ..input, is_dropped: not changes_key }
 }
 
 // Whether flipping a bit of the field at `at` changes a small key. With a key builder that clamps

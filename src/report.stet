@@ -4,13 +4,12 @@ part report_text
 
 import unicode
 import unicode/wrapping
-import ./baseline { can_show_bias }
 import ./families { Family, families_for }
 import ./fields { Field }
 import ./findings { Finding, of_family, of_mixing, of_patterns, tells_of }
 import ./key_space { Coverage, coverage_of, has_range }
 import ./keys
-import ./mixing { InputBit, measure_mixing, unflippable_fields }
+import ./mixing { InputBit, Unjudged, measure_mixing, unflippable_fields }
 import ./options { Options }
 import ./patterns { PatternResult, covers, try_patterns }
 import ./setup { Setup }

@@ -80,30 +80,24 @@ fn finding_text<K: Key + Copy + Owned>(finding: Finding<K>, show: fn(K) -> Text)
 // Says which bits couldn't be judged, so that silence about them isn't taken for a pass.
 fn unjudged_notes<K: Key + Copy + Owned>(inputs: [InputBit<K>]) -> List<Text> {
   var notes = List<Text>()
-  for name, scarce in inputs
-      .filter(input => not input.has_enough_pairs() and not input.only_counts_in_small_keys)
+  for name, unjudged in inputs
+      .filter(input => input.why_unjudged() is not none)
       .group_by(input => input.field) {
-    dropped = scarce.filter(input => input.is_dropped).map(input => input.bit)
-    rare = scarce
-      .filter(input => not input.is_dropped and not can_show_bias(input.pairs))
-      .map(input => input.bit)
-    repetitive = scarce.filter(input => can_show_bias(input.pairs)).map(input => input.bit)
-    if not dropped.is_empty() {
-      notes.push("Not judged: {bits_text(dropped)} of {name} never changed the key.")
-    }
-
-    if not rare.is_empty() {
-      notes.push("Not judged: {bits_text(rare)} of {name} gave too few keys to show a bias.")
-    }
-
-    if not repetitive.is_empty() {
-      notes.push(
-        "Not judged: {bits_text(repetitive)} of {name} gave too few hashes to show a bias."
-      )
+    for reason in Unjudged.all {
+      bits = unjudged.filter(input => input.why_unjudged() == reason).map(input => input.bit)
+      if not bits.is_empty() {
+        notes.push("Not judged: {bits_text(bits)} of {name} {reason_text(reason)}.")
+      }
     }
   }
 
   notes
+}
+
+table reason_text(reason: Unjudged) -> Str {
+  :never_changed_key => "never changed the key"
+  :too_few_keys      => "gave too few keys to show a bias"
+  :too_few_hashes    => "gave too few hashes to show a bias"
 }
 
 fn Report.families_text(self) -> Text {
