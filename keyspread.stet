@@ -11,7 +11,6 @@ import ./src/key_space
 import ./src/keys
 import ./src/listed_rows { validate_rows }
 import ./src/mixing
-import ./src/multipliers
 import ./src/options
 import ./src/patterns
 import ./src/ranges
@@ -19,6 +18,7 @@ import ./src/report
 import ./src/shapes
 import ./src/spread
 import ./src/tables
+import ./src/weighted_sums
 
 // What a caller provides.
 pub type Field = fields.Field
@@ -49,7 +49,7 @@ pub type Shape = shapes.Shape
 pub type BucketCount = shapes.BucketCount
 pub type Occupancy = tables.Occupancy
 pub type Pattern = patterns.Pattern
-pub type Factor = multipliers.Factor
+pub type Factor = weighted_sums.Factor
 pub type PatternResult<K: Key + Copy + Owned> = patterns.PatternResult<K>
 pub type InputBit<K: Key + Copy + Owned> = mixing.InputBit<K>
 pub type Measure = baseline.Measure

@@ -18,7 +18,7 @@ import ./src/findings { tells_of }
 import ./src/key_space { coverage_of, has_every_row }
 import ./src/keys { Bit, all_have }
 import ./src/mixing { is_idle_at_rest }
-import ./src/patterns { covers }
+import ./src/pattern_search { covers }
 
 pub data Record { id: Int, name: Text }
 

@@ -1,14 +1,20 @@
 // Looks for a k such that keys with the same k * a + b collide, where a and b are two fields. There
-// are too many to measure each as a pattern, so this only picks the few that are worth measuring.
+// are too many to measure each as a pattern, so the search narrows them down in steps.
+//
+// 1. `try_multipliers` takes every two fields, unless a plainer flaw explains their collisions.
+// 2. `shortlist_for` surveys all of their multipliers at once, on a few pairs each.
+// 3. A `Screen` tries each one that the survey didn't break on more pairs, nearest 0 first.
+// 4. `best_multiplier` measures each one that the screen didn't break, until one always collides.
+//    If none does, it falls back on one that sometimes collides.
+// 5. `try_multipliers` keeps that result if luck doesn't explain it.
 
 import random
 import ./baseline
-import ./fields { Field, FieldBits, fits, random_values, resting_row, with_values }
+import ./fields { Field, FieldBits, field_pairs, fits, random_values, resting_row, with_values }
 import ./keys { Hashed }
-import ./ranges { Range }
+import ./patterns { PatternResult, PlacedPattern, find_exception, try_pattern }
 import ./setup { Setup }
-
-const largest_factor = 1024
+import ./weighted_sums { Factor, can_offset, largest_factor, offsetting_values, reach_of }
 
 // The square root of largest_factor, which makes a survey take the fewest keys.
 const spacing = 32
@@ -24,28 +30,107 @@ const small_bits = 32
 
 // How many rows are drawn, at most, to find keys in which two fields count. If those are one of 32
 // kinds of key, the chance of missing them all is less than one in a trillion.
-pub const draws_for_rare_keys = 1024
-
-pub type Factor = Int where -largest_factor <= it <= largest_factor
+const draws_for_rare_keys = 1024
 
 // Stands for k * a + b, with the positions of the two fields.
-pub data Multiplier { k: Factor, a: Int, b: Int }
+data Multiplier { k: Factor, a: Int, b: Int }
 
-pub inline fn Multiplier.applies_to(self, fields: [Field]) -> Bool {
+inline fn Multiplier.applies_to(self, fields: [Field]) -> Bool {
   0 <= @a < fields.size
     and 0 <= @b < fields.size
     and can_offset(@k, fields[@a].values(), fields[@b].values())
 }
 
-// Whether a can take a step, and b has two values that are k apart to make up for it.
-pub inline fn can_offset(k: Factor, a: Range, b: Range) -> Bool {
-  not a.is_constant() and 2 <= k.abs() <= reach_of(b)
+// Returns at most one result for every two fields, and only if it collides beyond luck. `others`
+// has the results of the other patterns.
+pub fn try_multipliers<K: Key + Copy + Owned>(
+  others: [PatternResult<K>],
+  setup: Setup<K>,
+  build: pure fn([Int]) -> K,
+  hash: pure fn(K) -> u64,
+  edit rng: random.Rng,
+) -> List<PatternResult<K>> {
+  claim if keys.always_fits(hash, setup.hash_bits) { succeeds }
+  claim if succeeds {
+    every one in result {
+      if one.example is some(pair) { pair.is_hashed_by(hash) }
+    }
+  }
+
+  certain = Set.of(others.filter(one => one.always_collides()).map(one => one.pattern))
+  broken = Set.of(others.filter(one => one.has_failed()).map(one => one.pattern))
+
+  // No multiplier is to blame if the hash ignores a field, or the key builder drops it.
+  is_used = List.filled_by(setup.fields.size, at => {
+    placed = PlacedPattern { pattern: :changed(setup.fields[at].name), left: at, right: at }
+    broken.has(placed.pattern) or find_exception(placed, setup, build, hash) is not none
+  })
+
+  var results = List<PatternResult<K>>()
+  for (earlier, later) in field_pairs(setup.fields) {
+    (a, b) = (setup.fields[earlier].name, setup.fields[later].name)
+    if not (is_used[earlier] and is_used[later]) { continue }
+    if certain.has(:same_sum(a, b)) or certain.has(:same_difference(a, b)) { continue }
+
+    one = best_multiplier(earlier, later, setup, build, hash, edit rng) else continue
+    if one.collisions.is_excessive() { results.push(one) }
+  }
+
+  results
 }
 
-fn reach_of(values: Range) -> Int { min(values.longest_step(), largest_factor) }
+// Measures the first of two fields' multipliers that never fails. If they all do, it returns the
+// first that came close, or else the one that stood out.
+fn best_multiplier<K: Key + Copy + Owned>(
+  earlier: Int,
+  later: Int,
+  setup: Setup<K>,
+  build: pure fn([Int]) -> K,
+  hash: pure fn(K) -> u64,
+  edit rng: random.Rng,
+) -> PatternResult<K>? {
+  require 0 <= earlier < later < setup.fields.size
+  claim if keys.always_fits(hash, setup.hash_bits) { succeeds }
+  claim if succeeds and result is some(one) and one.example is some(pair) {
+    pair.is_hashed_by(hash)
+  }
+
+  shortlist = shortlist_for(earlier, later, setup, build, hash)
+  if shortlist.unbroken.is_empty() and shortlist.standout is none { return none }
+
+  // A few trials would all build equal keys if a multiplier's fields seldom count.
+  most_draws = max(setup.trials, draws_for_rare_keys)
+  picked_from = multipliers_for(earlier, later, setup.fields).size
+  var screen = Screen(setup.seed), near_miss: PatternResult<K>? = none
+  for multiplier in shortlist.unbroken {
+    // The rows that the screen keeps go back to the key builder, so they have to fit.
+    invariant screen.suits(setup.fields)
+
+    if not screen.passes(multiplier, setup, build, hash) { continue }
+    placed = place(multiplier, setup.fields)
+    one = try_pattern(placed, most_draws, setup, build, hash, edit rng, picked_from)
+    if one.always_collides() { return one }
+    if near_miss is none { near_miss = one }
+  }
+
+  if near_miss is not none { return near_miss }
+  placed = place(try shortlist.standout, setup.fields)
+  try_pattern(placed, most_draws, setup, build, hash, edit rng, picked_from)
+}
+
+fn place(multiplier: Multiplier, fields: [Field]) -> PlacedPattern {
+  require multiplier.applies_to(fields)
+
+  Multiplier { k, a, b } = multiplier
+  PlacedPattern {
+    pattern: :same_weighted_sum(k, fields[a].name, fields[b].name),
+    left: a,
+    right: b,
+  }
+}
 
 // Lists the multipliers that two fields can follow, with the one to name in a tie first.
-pub fn multipliers_for(earlier: Int, later: Int, fields: [Field]) -> List<Multiplier> {
+fn multipliers_for(earlier: Int, later: Int, fields: [Field]) -> List<Multiplier> {
   require 0 <= earlier < later < fields.size
   claim every one in result { one.applies_to(fields) }
 
@@ -62,14 +147,14 @@ pub fn multipliers_for(earlier: Int, later: Int, fields: [Field]) -> List<Multip
 }
 
 // What a survey of two fields' multipliers leaves to be tried.
-pub data Shortlist {
+data Shortlist {
   // Those that no pair of keys broke, with the one to name in a tie first.
   unbroken: List<Multiplier>,
   // One that stands out for making some keys collide.
   standout: Multiplier?,
 }
 
-pub fn shortlist_for<K: Key + Copy + Owned>(
+fn shortlist_for<K: Key + Copy + Owned>(
   earlier: Int,
   later: Int,
   setup: Setup<K>,
@@ -250,7 +335,7 @@ fn survey<K: Key + Copy + Owned>(
 
 // Tries multipliers on more pairs, one after another. A survey's steps are too short and too few to
 // tell them apart if the hash drops low bits, or gives most keys the same value.
-pub type Screen {
+type Screen {
   rng: random.Rng,
   // A key that breaks one multiplier tends to break the next, so the last two are tried first.
   // Otherwise a hash that's nearly constant would need a long search for each of thousands.
@@ -260,14 +345,14 @@ pub type Screen {
   widest_cut: FieldBits = small_bits,
 }
 
-pub fn Screen.new(seed: u64) -> Screen { Screen { rng: random.new(seed) } }
+fn Screen.new(seed: u64) -> Screen { Screen { rng: random.new(seed) } }
 
-pub spec fn Screen.suits(self, fields: [Field]) -> Bool {
+spec fn Screen.suits(self, fields: [Field]) -> Bool {
   every row in @breakers { fits(row, fields) }
 }
 
 // Whether a multiplier had some pairs of keys, and all of them collided.
-pub fn Screen.passes<K: Key + Copy + Owned>(
+fn Screen.passes<K: Key + Copy + Owned>(
   edit self,
   one: Multiplier,
   setup: Setup<K>,
@@ -330,32 +415,4 @@ fn Multiplier.rows_from(
   (a, b) = (fields[@a].values(), fields[@b].values())
   (before, after) = offsetting_values(@k, (start[@a], start[@b]), a, b, bits, edit rng)
   (with_values(start, @a, @b, before), with_values(start, @a, @b, after))
-}
-
-// Draws two values of (a, b) with the same k * a + b. The first is `start` if the fields have room,
-// and the step to the second is no longer than `bits` allows, or else 1.
-pub fn offsetting_values(
-  k: Factor,
-  start: (Int, Int),
-  a: Range,
-  b: Range,
-  bits: FieldBits,
-  edit rng: random.Rng,
-) -> ((Int, Int), (Int, Int)) {
-  require can_offset(k, a, b)
-
-  spec before = result.0
-  spec after = result.1
-
-  claim a.holds(before.0) and a.holds(after.0) and b.holds(before.1) and b.holds(after.1)
-  claim before != after and k * before.0 + before.1 == k * after.0 + after.1
-
-  longest = min(a.cut(bits).radius(), b.cut(bits).radius() / k.abs())
-  var step = 1 + rng.below(longest / 2 + 1)
-  if rng.chance(0.5) { step = -step }
-  if (a.step_near(start.0, step).0, b.step_near(start.1, -k * step).0) != start { step = -step }
-
-  (a_before, a_after) = a.step_near(start.0, step)
-  (b_before, b_after) = b.step_near(start.1, -k * step)
-  ((a_before, b_before), (a_after, b_after))
 }

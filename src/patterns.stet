@@ -1,16 +1,13 @@
-// Looks for ways to change a key that leave its hash the same.
+// The patterns that relate two keys, and how to draw and measure the pairs that follow one.
 
 import random
 import ./baseline { Measure }
-import ./fields { Field, FieldBits, field_pairs, fits, random_values, resting_row, with_values }
+import ./fields { Field, FieldBits, fits, random_values, resting_row, with_values }
 import ./keys { Pair }
 import ./mixing { flip_in_small_keys }
-import ./multipliers {
-  Factor, Multiplier, Screen, can_offset, draws_for_rare_keys, multipliers_for, offsetting_values,
-  shortlist_for,
-}
 import ./ranges { Range }
 import ./setup { Setup }
+import ./weighted_sums { Factor, can_offset, offsetting_values }
 
 // That makes 1,024 pairs in a search for an exception to a pattern.
 const tries_per_width = 16
@@ -70,10 +67,12 @@ pub fn PatternResult.collision_rate(self) -> F64 {
 pub fn PatternResult.always_collides(self) -> Bool { @collision_rate() == 1.0 }
 
 // Whether some pair didn't collide.
-fn PatternResult.has_failed(self) -> Bool { @pairs > 0 and not @always_collides() }
+internal fn PatternResult.has_failed(self) -> Bool { @pairs > 0 and not @always_collides() }
 
 // Whether no pair broke the pattern, but there were too few to rule out luck.
-fn PatternResult.is_unsettled(self) -> Bool { not @has_failed() and not @collisions.is_excessive() }
+internal fn PatternResult.is_unsettled(self) -> Bool {
+  not @has_failed() and not @collisions.is_excessive()
+}
 
 pub fn Pattern.field_names(self) -> List<Text> {
   match self {
@@ -87,142 +86,11 @@ pub fn Pattern.field_names(self) -> List<Text> {
   }
 }
 
-// Whether these patterns change each field, and swap every two.
-pub spec fn covers(patterns: [Pattern], fields: [Field]) -> Bool {
-  every later in 0..fields.size {
-    patterns.has(:changed(fields[later].name)) and every earlier in 0..later {
-      patterns.has(:swapped(fields[earlier].name, fields[later].name))
-    }
-  }
-}
-
-pub fn try_patterns<K: Key + Copy + Owned>(
-  setup: Setup<K>,
-  build: pure fn([Int]) -> K,
-  hash: pure fn(K) -> u64,
-) -> List<PatternResult<K>> {
-  claim if keys.always_fits(hash, setup.hash_bits) { succeeds }
-  claim if succeeds { covers(result.map(one => one.pattern), setup.fields) }
-  claim if succeeds {
-    every one in result {
-      if one.example is some(pair) { pair.is_hashed_by(hash) }
-    }
-  }
-
-  var rng = random.new(setup.seed), results = List<PatternResult<K>>()
-  wanted = patterns_for(setup.fields)
-  for at, placed in wanted {
-    invariant results.map(one => one.pattern) == wanted[..at].map(done => done.pattern)
-
-    var one = try_pattern(placed, setup, build, hash, edit rng)
-
-    // An ignored order has to be reported, even if only shared keys can show it.
-    if placed.pattern is :swapped(_, _)
-        and not setup.shared_keys.is_empty()
-        and one.is_unsettled() {
-      with_shared =
-        try_pattern(placed, Setup { ..setup, shared_keys: Set() }, build, hash, edit rng)
-      if with_shared.always_collides() and with_shared.collisions.is_excessive() {
-        one = with_shared
-      }
-    }
-
-    results.push(one)
-  }
-
-  results + try_multipliers(results, setup, build, hash, edit rng)
-}
-
-// Returns at most one result for every two fields, and only if it collides beyond luck. `others`
-// has the results of the other patterns.
-fn try_multipliers<K: Key + Copy + Owned>(
-  others: [PatternResult<K>],
-  setup: Setup<K>,
-  build: pure fn([Int]) -> K,
-  hash: pure fn(K) -> u64,
-  edit rng: random.Rng,
-) -> List<PatternResult<K>> {
-  claim if keys.always_fits(hash, setup.hash_bits) { succeeds }
-  claim if succeeds {
-    every one in result {
-      if one.example is some(pair) { pair.is_hashed_by(hash) }
-    }
-  }
-
-  certain = Set.of(others.filter(one => one.always_collides()).map(one => one.pattern))
-  broken = Set.of(others.filter(one => one.has_failed()).map(one => one.pattern))
-
-  // No multiplier is to blame if the hash ignores a field, or the key builder drops it.
-  is_used = List.filled_by(setup.fields.size, at => {
-    placed = PlacedPattern { pattern: :changed(setup.fields[at].name), left: at, right: at }
-    broken.has(placed.pattern) or find_exception(placed, setup, build, hash) is not none
-  })
-
-  var results = List<PatternResult<K>>()
-  for (earlier, later) in field_pairs(setup.fields) {
-    (a, b) = (setup.fields[earlier].name, setup.fields[later].name)
-    if not (is_used[earlier] and is_used[later]) { continue }
-    if certain.has(:same_sum(a, b)) or certain.has(:same_difference(a, b)) { continue }
-
-    one = best_multiplier(earlier, later, setup, build, hash, edit rng) else continue
-    if one.collisions.is_excessive() { results.push(one) }
-  }
-
-  results
-}
-
-// Measures the first of two fields' multipliers that never fails. If they all do, it returns the
-// first that came close, or else the one that stood out.
-fn best_multiplier<K: Key + Copy + Owned>(
-  earlier: Int,
-  later: Int,
-  setup: Setup<K>,
-  build: pure fn([Int]) -> K,
-  hash: pure fn(K) -> u64,
-  edit rng: random.Rng,
-) -> PatternResult<K>? {
-  require 0 <= earlier < later < setup.fields.size
-  claim if keys.always_fits(hash, setup.hash_bits) { succeeds }
-  claim if succeeds and result is some(one) and one.example is some(pair) {
-    pair.is_hashed_by(hash)
-  }
-
-  shortlist = shortlist_for(earlier, later, setup, build, hash)
-  if shortlist.unbroken.is_empty() and shortlist.standout is none { return none }
-
-  picked_from = multipliers_for(earlier, later, setup.fields).size
-  var screen = Screen(setup.seed), near_miss: PatternResult<K>? = none
-  for multiplier in shortlist.unbroken {
-    // The rows that the screen keeps go back to the key builder, so they have to fit.
-    invariant screen.suits(setup.fields)
-
-    if not screen.passes(multiplier, setup, build, hash) { continue }
-    placed = place(multiplier, setup.fields)
-    one = try_pattern(placed, setup, build, hash, edit rng, picked_from)
-    if one.always_collides() { return one }
-    if near_miss is none { near_miss = one }
-  }
-
-  if near_miss is not none { return near_miss }
-  placed = place(try shortlist.standout, setup.fields)
-  try_pattern(placed, setup, build, hash, edit rng, picked_from)
-}
-
-fn place(multiplier: Multiplier, fields: [Field]) -> PlacedPattern {
-  require multiplier.applies_to(fields)
-
-  Multiplier { k, a, b } = multiplier
-  PlacedPattern {
-    pattern: :same_weighted_sum(k, fields[a].name, fields[b].name),
-    left: a,
-    right: b,
-  }
-}
-
 // Measures one pattern. If it was picked as the likeliest of many, each of them had a chance to
 // collide by luck, since a narrow key type has no fresh pairs to measure it on.
-fn try_pattern<K: Key + Copy + Owned>(
+pub fn try_pattern<K: Key + Copy + Owned>(
   placed: PlacedPattern,
+  most_draws: Size,
   setup: Setup<K>,
   build: pure fn([Int]) -> K,
   hash: pure fn(K) -> u64,
@@ -234,10 +102,8 @@ fn try_pattern<K: Key + Copy + Owned>(
   claim if succeeds { result.pattern == placed.pattern }
   claim if succeeds and result.example is some(pair) { pair.is_hashed_by(hash) }
 
-  // A few trials would all build equal keys if a multiplier's fields seldom count.
-  fewest_draws = if placed.pattern is :same_weighted_sum(_, _, _) { draws_for_rare_keys } else { 0 }
   var candidates = List<(K, K)>()
-  for _ in 0..max(setup.trials, fewest_draws) {
+  for _ in 0..most_draws {
     if candidates.size == setup.trials { break }
     rows = related_rows(placed, setup.fields, edit rng) else break
     (first, second) = (build(rows.0), build(rows.1))
@@ -263,7 +129,7 @@ fn try_pattern<K: Key + Copy + Owned>(
 
 // Looks harder for two keys that follow a pattern and don't collide, before "always" is said of it.
 // The trials may be few, and they leave the other fields' values huge, so this tries every width.
-fn find_exception<K: Key + Copy + Owned>(
+pub fn find_exception<K: Key + Copy + Owned>(
   placed: PlacedPattern,
   setup: Setup<K>,
   build: pure fn([Int]) -> K,
@@ -297,9 +163,9 @@ fn find_exception<K: Key + Copy + Owned>(
 }
 
 // A pattern, with the positions of its fields. If it has one field, both are that field's.
-data PlacedPattern { pattern: Pattern, left: Int, right: Int }
+pub data PlacedPattern { pattern: Pattern, left: Int, right: Int }
 
-inline fn PlacedPattern.applies_to(self, fields: [Field]) -> Bool {
+pub inline fn PlacedPattern.applies_to(self, fields: [Field]) -> Bool {
   0 <= @left < fields.size and 0 <= @right < fields.size and match @pattern {
     :negated(_, _) => can_negate(fields[@left], fields[@right])
     :same_weighted_sum(k, _, _) => can_offset(k, fields[@left].values(), fields[@right].values())
@@ -309,7 +175,7 @@ inline fn PlacedPattern.applies_to(self, fields: [Field]) -> Bool {
 
 // Whether two fields are tried with both negated. Two widths have to be signed, but with a range
 // it's enough that some two keys follow the pattern.
-fn can_negate(left: Field, right: Field) -> Bool {
+pub fn can_negate(left: Field, right: Field) -> Bool {
   claim if result { left.values().holds(0) and right.values().holds(0) }
 
   (a, b) = (left.values(), right.values())
@@ -318,40 +184,6 @@ fn can_negate(left: Field, right: Field) -> Bool {
   } else {
     a.can_hold(0) and b.can_hold(0) and (a.least < 0 < a.greatest or b.least < 0 < b.greatest)
   }
-}
-
-fn patterns_for(fields: [Field]) -> List<PlacedPattern> {
-  claim every placed in result { placed.applies_to(fields) }
-  claim covers(result.map(placed => placed.pattern), fields)
-
-  var all = List.filled_by(fields.size, at => PlacedPattern {
-    pattern: :changed(fields[at].name),
-    left: at,
-    right: at,
-  })
-
-  pairs = field_pairs(fields)
-  for at, (left, right) in pairs {
-    invariant every done in pairs[..at] {
-      any placed in all {
-        placed.pattern == :swapped(fields[done.0].name, fields[done.1].name)
-      }
-    }
-
-    a = fields[left].name
-    b = fields[right].name
-    var patterns: List<Pattern> = [
-      :swapped(a, b),
-      :repeated(a, b),
-      :same_sum(a, b),
-      :same_difference(a, b),
-    ]
-    if can_negate(fields[left], fields[right]) { patterns.push(:negated(a, b)) }
-
-    all.append(patterns.map(pattern => PlacedPattern { pattern, left, right }))
-  }
-
-  all
 }
 
 // Draws two rows of values that follow a pattern, with the fields cut to `most_bits`. The other

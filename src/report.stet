@@ -11,7 +11,8 @@ import ./key_space { Coverage, coverage_of, has_range }
 import ./keys
 import ./mixing { InputBit, Unjudged, measure_mixing, unflippable_fields }
 import ./options { Options }
-import ./patterns { PatternResult, covers, try_patterns }
+import ./pattern_search { covers, try_patterns }
+import ./patterns { PatternResult }
 import ./setup { Setup }
 import ./shared_keys { find_shared_keys }
 import ./spread { Grade, Spread, measure }
