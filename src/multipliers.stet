@@ -12,7 +12,7 @@ import random
 import ./baseline
 import ./fields { Field, FieldBits, field_pairs, fits, random_values, resting_row, with_values }
 import ./keys { Hashed }
-import ./patterns { PatternResult, PlacedPattern, find_exception, try_pattern }
+import ./patterns { Pattern, PatternResult, PlacedPattern, find_use_of_field, try_pattern }
 import ./setup { Setup }
 import ./weighted_sums { Factor, can_offset, largest_factor, offsetting_values, reach_of }
 
@@ -62,8 +62,8 @@ pub fn try_multipliers<K: Key + Copy + Owned>(
 
   // No multiplier is to blame if the hash ignores a field, or the key builder drops it.
   is_used = List.filled_by(setup.fields.size, at => {
-    placed = PlacedPattern { pattern: :changed(setup.fields[at].name), left: at, right: at }
-    broken.has(placed.pattern) or find_exception(placed, setup, build, hash) is not none
+    broken.has(:changed(setup.fields[at].name))
+      or find_use_of_field(at, setup, build, hash) is not none
   })
 
   var results = List<PatternResult<K>>()
@@ -72,7 +72,11 @@ pub fn try_multipliers<K: Key + Copy + Owned>(
     if not (is_used[earlier] and is_used[later]) { continue }
     if certain.has(:same_sum(a, b)) or certain.has(:same_difference(a, b)) { continue }
 
-    one = best_multiplier(earlier, later, setup, build, hash, edit rng) else continue
+    best = best_multiplier(earlier, later, setup, build, hash, edit rng) else continue
+
+    // Each multiplier had a chance to collide by luck, since a narrow key type has no fresh pairs
+    // to measure the best one on.
+    one = best.as_worst_of(multipliers_for(earlier, later, setup.fields).size)
     if one.collisions.is_excessive() { results.push(one) }
   }
 
@@ -96,37 +100,43 @@ fn best_multiplier<K: Key + Copy + Owned>(
   }
 
   shortlist = shortlist_for(earlier, later, setup, build, hash)
-  if shortlist.unbroken.is_empty() and shortlist.standout is none { return none }
-
-  // A few trials would all build equal keys if a multiplier's fields seldom count.
-  most_draws = max(setup.trials, draws_for_rare_keys)
-  picked_from = multipliers_for(earlier, later, setup.fields).size
   var screen = Screen(setup.seed), near_miss: PatternResult<K>? = none
   for multiplier in shortlist.unbroken {
     // The rows that the screen keeps go back to the key builder, so they have to fit.
     invariant screen.suits(setup.fields)
 
-    if not screen.passes(multiplier, setup, build, hash) { continue }
-    placed = place(multiplier, setup.fields)
-    one = try_pattern(placed, most_draws, setup, build, hash, edit rng, picked_from)
+    if screen.run(multiplier, setup, build, hash) is not :all_collided { continue }
+    one = measure(multiplier, setup, build, hash, edit rng)
     if one.always_collides() { return one }
     if near_miss is none { near_miss = one }
+
+    // The keys that broke this one may only come up at a width that the screen didn't try, and then
+    // thousands more would get past it too.
+    screen.widest_cut = 64
   }
 
   if near_miss is not none { return near_miss }
-  placed = place(try shortlist.standout, setup.fields)
-  try_pattern(placed, most_draws, setup, build, hash, edit rng, picked_from)
+  measure(try shortlist.standout, setup, build, hash, edit rng)
 }
 
-fn place(multiplier: Multiplier, fields: [Field]) -> PlacedPattern {
-  require multiplier.applies_to(fields)
+fn measure<K: Key + Copy + Owned>(
+  multiplier: Multiplier,
+  setup: Setup<K>,
+  build: pure fn([Int]) -> K,
+  hash: pure fn(K) -> u64,
+  edit rng: random.Rng,
+) -> PatternResult<K> {
+  require multiplier.applies_to(setup.fields)
+  claim if keys.always_fits(hash, setup.hash_bits) { succeeds }
+  claim if succeeds and result.example is some(pair) { pair.is_hashed_by(hash) }
 
   Multiplier { k, a, b } = multiplier
-  PlacedPattern {
-    pattern: :same_weighted_sum(k, fields[a].name, fields[b].name),
-    left: a,
-    right: b,
-  }
+  pattern = Pattern.same_weighted_sum(k, setup.fields[a].name, setup.fields[b].name)
+  placed = PlacedPattern { pattern, left: a, right: b }
+
+  // A few trials would all build equal keys if the two fields seldom count.
+  most_draws = max(setup.trials, draws_for_rare_keys)
+  try_pattern(placed, most_draws, setup, build, hash, edit rng)
 }
 
 // Lists the multipliers that two fields can follow, with the one to name in a tie first.
@@ -340,8 +350,7 @@ type Screen {
   // A key that breaks one multiplier tends to break the next, so the last two are tried first.
   // Otherwise a hash that's nearly constant would need a long search for each of thousands.
   breakers: List<List<Int>> = [],
-  // If a multiplier passed and another is still wanted, it was broken by keys that may only come up
-  // at a width that wasn't tried here. Thousands more would pass too, so then every width is tried.
+  // The most bits that the fields are cut to, in the attempts that use smaller values.
   widest_cut: FieldBits = small_bits,
 }
 
@@ -351,14 +360,16 @@ spec fn Screen.suits(self, fields: [Field]) -> Bool {
   every row in @breakers { fits(row, fields) }
 }
 
-// Whether a multiplier had some pairs of keys, and all of them collided.
-fn Screen.passes<K: Key + Copy + Owned>(
+type Screening = all_collided | broken | no_pairs
+
+// Tries a multiplier until a pair of keys breaks it, and keeps that pair's rows for the next one.
+fn Screen.run<K: Key + Copy + Owned>(
   edit self,
   one: Multiplier,
   setup: Setup<K>,
   build: pure fn([Int]) -> K,
   hash: pure fn(K) -> u64,
-) -> Bool {
+) -> Screening {
   require one.applies_to(setup.fields) and @breakers.all(row => row.size == setup.fields.size)
   claim if keys.always_fits(hash, setup.hash_bits) { succeeds }
   claim if (old self).suits(setup.fields) { @suits(setup.fields) }
@@ -372,14 +383,13 @@ fn Screen.passes<K: Key + Copy + Owned>(
     if not setup.is_pair(first, second) { continue }
     if keys.told_apart(first, second, hash, setup.hash_bits) is not none {
       @breakers = [rows.0, rows.1]
-      return false
+      return :broken
     }
 
     has_collided = true
   }
 
-  if has_collided { @widest_cut = 64 }
-  has_collided
+  if has_collided { :all_collided } else { :no_pairs }
 }
 
 // Draws the row that an attempt starts from. The first is the resting key's.

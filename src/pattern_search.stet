@@ -5,7 +5,7 @@ import random
 import ./fields { Field, field_pairs }
 import ./keys
 import ./multipliers { try_multipliers }
-import ./patterns { Pattern, PatternResult, PlacedPattern, can_negate, try_pattern }
+import ./patterns { Pattern, PatternResult, PlacedPattern, can_negate, try_field, try_pattern }
 import ./setup { Setup }
 
 // Whether these patterns change each field, and swap every two.
@@ -31,45 +31,57 @@ pub fn try_patterns<K: Key + Copy + Owned>(
   }
 
   var rng = random.new(setup.seed), results = List<PatternResult<K>>()
-  wanted = patterns_for(setup.fields)
+  for at in 0..setup.fields.size {
+    invariant results.map(one => one.pattern) == changes_of(setup.fields[..at])
+
+    results.push(try_field(at, setup, build, hash, edit rng))
+  }
+
+  wanted = two_field_patterns(setup.fields)
   for at, placed in wanted {
-    invariant results.map(one => one.pattern) == wanted[..at].map(done => done.pattern)
+    invariant results.map(one => one.pattern)
+      == changes_of(setup.fields) + wanted[..at].map(done => done.pattern)
 
-    var one = try_pattern(placed, setup.trials, setup, build, hash, edit rng)
-
-    // An ignored order has to be reported, even if only shared keys can show it.
-    if placed.pattern is :swapped(_, _)
-        and not setup.shared_keys.is_empty()
-        and one.is_unsettled() {
-      with_shared = try_pattern(
-        placed,
-        setup.trials,
-        Setup { ..setup, shared_keys: Set() },
-        build,
-        hash,
-        edit rng,
-      )
-      if with_shared.always_collides() and with_shared.collisions.is_excessive() {
-        one = with_shared
-      }
-    }
-
-    results.push(one)
+    results.push(match placed.pattern {
+      :swapped(_, _) => try_swap(placed, setup, build, hash, edit rng)
+      else => try_pattern(placed, setup.trials, setup, build, hash, edit rng)
+    })
   }
 
   results + try_multipliers(results, setup, build, hash, edit rng)
 }
 
-fn patterns_for(fields: [Field]) -> List<PlacedPattern> {
+spec fn changes_of(fields: [Field]) -> [Pattern] {
+  fields.map(field => Pattern.changed(field.name))
+}
+
+// An ignored order has to be reported, even if only shared keys can show it. So if the other keys
+// leave a swap unsettled, it's tried again with none left out.
+fn try_swap<K: Key + Copy + Owned>(
+  placed: PlacedPattern,
+  setup: Setup<K>,
+  build: pure fn([Int]) -> K,
+  hash: pure fn(K) -> u64,
+  edit rng: random.Rng,
+) -> PatternResult<K> {
+  require placed.applies_to(setup.fields)
+  claim if keys.always_fits(hash, setup.hash_bits) { succeeds }
+  claim if succeeds { result.pattern == placed.pattern }
+  claim if succeeds and result.example is some(pair) { pair.is_hashed_by(hash) }
+
+  first_try = try_pattern(placed, setup.trials, setup, build, hash, edit rng)
+  if setup.shared_keys.is_empty() or not first_try.is_unsettled() { return first_try }
+
+  with_every_key = Setup { ..setup, shared_keys: Set() }
+  retry = try_pattern(placed, setup.trials, with_every_key, build, hash, edit rng)
+  if retry.always_collides() and retry.collisions.is_excessive() { retry } else { first_try }
+}
+
+fn two_field_patterns(fields: [Field]) -> List<PlacedPattern> {
   claim every placed in result { placed.applies_to(fields) }
-  claim covers(result.map(placed => placed.pattern), fields)
+  claim covers(changes_of(fields) + result.map(placed => placed.pattern), fields)
 
-  var all = List.filled_by(fields.size, at => PlacedPattern {
-    pattern: :changed(fields[at].name),
-    left: at,
-    right: at,
-  })
-
+  var all = List<PlacedPattern>()
   pairs = field_pairs(fields)
   for at, (left, right) in pairs {
     invariant every done in pairs[..at] {

@@ -3,7 +3,7 @@
 import random
 import ./baseline { Measure }
 import ./fields { Field, FieldBits, fits, random_values, resting_row, with_values }
-import ./keys { Pair }
+import ./keys { HashBits, Pair }
 import ./mixing { flip_in_small_keys }
 import ./ranges { Range }
 import ./setup { Setup }
@@ -55,7 +55,7 @@ pub type PatternResult<K: Key + Copy + Owned> {
 }
   claim if @example is some(pair) { pair.first.hash == pair.second.hash }
   claim if @example is none {
-    @collisions.observed == 0.0 and not @collisions.is_excessive()
+    @collisions.observed == 0.0 and @collisions.chance == 1.0 and not @collisions.is_excessive()
   }
 
 // Returns the share of the pairs that collided, from 0 to 1.
@@ -74,6 +74,11 @@ internal fn PatternResult.is_unsettled(self) -> Bool {
   not @has_failed() and not @collisions.is_excessive()
 }
 
+// Allows for this pattern having been picked as the likeliest of many.
+internal fn PatternResult.as_worst_of(take self, count: Int) -> PatternResult<K> {
+  PatternResult { ..self, collisions: @collisions.as_worst_of(count) }
+}
+
 pub fn Pattern.field_names(self) -> List<Text> {
   match self {
     :changed(name) => [name]
@@ -86,8 +91,7 @@ pub fn Pattern.field_names(self) -> List<Text> {
   }
 }
 
-// Measures one pattern. If it was picked as the likeliest of many, each of them had a chance to
-// collide by luck, since a narrow key type has no fresh pairs to measure it on.
+// Measures a pattern in two fields.
 pub fn try_pattern<K: Key + Copy + Owned>(
   placed: PlacedPattern,
   most_draws: Size,
@@ -95,12 +99,56 @@ pub fn try_pattern<K: Key + Copy + Owned>(
   build: pure fn([Int]) -> K,
   hash: pure fn(K) -> u64,
   edit rng: random.Rng,
-  picked_from: Int = 1,
 ) -> PatternResult<K> {
   require placed.applies_to(setup.fields)
   claim if keys.always_fits(hash, setup.hash_bits) { succeeds }
   claim if succeeds { result.pattern == placed.pattern }
   claim if succeeds and result.example is some(pair) { pair.is_hashed_by(hash) }
+
+  var pairs = draw_pairs(placed, most_draws, setup, build, hash, edit rng)
+  if all_collide(pairs) and find_exception(placed, setup, build, hash) is some(exception) {
+    pairs.push(exception)
+  }
+
+  summarize(placed.pattern, pairs, setup.hash_bits)
+}
+
+// Measures the keys that differ only in the field at `at`.
+pub fn try_field<K: Key + Copy + Owned>(
+  at: Int,
+  setup: Setup<K>,
+  build: pure fn([Int]) -> K,
+  hash: pure fn(K) -> u64,
+  edit rng: random.Rng,
+) -> PatternResult<K> {
+  require 0 <= at < setup.fields.size
+  claim if keys.always_fits(hash, setup.hash_bits) { succeeds }
+  claim if succeeds { result.pattern == :changed(setup.fields[at].name) }
+  claim if succeeds and result.example is some(pair) { pair.is_hashed_by(hash) }
+
+  placed = change_of(at, setup.fields)
+  var pairs = draw_pairs(placed, setup.trials, setup, build, hash, edit rng)
+  if all_collide(pairs) and find_use_of_field(at, setup, build, hash) is some(exception) {
+    pairs.push(exception)
+  }
+
+  summarize(placed.pattern, pairs, setup.hash_bits)
+}
+
+// Draws keys that follow a pattern, until it has a pair for each trial or runs out of draws.
+fn draw_pairs<K: Key + Copy + Owned>(
+  placed: PlacedPattern,
+  most_draws: Size,
+  setup: Setup<K>,
+  build: pure fn([Int]) -> K,
+  hash: pure fn(K) -> u64,
+  edit rng: random.Rng,
+) -> List<Pair<K>> {
+  require placed.applies_to(setup.fields)
+  claim if keys.always_fits(hash, setup.hash_bits) { succeeds }
+  claim if succeeds {
+    every pair in result { pair.is_hashed_by(hash) }
+  }
 
   var candidates = List<(K, K)>()
   for _ in 0..most_draws {
@@ -110,26 +158,30 @@ pub fn try_pattern<K: Key + Copy + Owned>(
     if setup.is_pair(first, second) { candidates.push((first, second)) }
   }
 
-  var pairs = keys.disjoint_pairs(candidates, hash, setup.hash_bits)
-  if not pairs.is_empty()
-      and pairs.all(pair => pair.has_same_hash())
-      and find_exception(placed, setup, build, hash) is some(exception) {
-    pairs.push(exception)
-  }
+  keys.disjoint_pairs(candidates, hash, setup.hash_bits)
+}
 
+fn all_collide<K: Key + Copy + Owned>(pairs: [Pair<K>]) -> Bool {
+  not pairs.is_empty() and pairs.all(pair => pair.has_same_hash())
+}
+
+fn summarize<K: Key + Copy + Owned>(
+  pattern: Pattern,
+  pairs: [Pair<K>],
+  hash_bits: HashBits,
+) -> PatternResult<K> {
   colliding = pairs.count(pair => pair.has_same_hash())
-  collisions = baseline.colliding_pairs(colliding, pairs.size, setup.hash_bits)
   PatternResult {
-    pattern: placed.pattern,
+    pattern,
     pairs: pairs.size,
-    collisions: collisions.as_worst_of(picked_from),
+    collisions: baseline.colliding_pairs(colliding, pairs.size, hash_bits),
     example: pairs.first_where(pair => pair.has_same_hash()),
   }
 }
 
 // Looks harder for two keys that follow a pattern and don't collide, before "always" is said of it.
 // The trials may be few, and they leave the other fields' values huge, so this tries every width.
-pub fn find_exception<K: Key + Copy + Owned>(
+fn find_exception<K: Key + Copy + Owned>(
   placed: PlacedPattern,
   setup: Setup<K>,
   build: pure fn([Int]) -> K,
@@ -152,11 +204,27 @@ pub fn find_exception<K: Key + Copy + Owned>(
     }
   }
 
+  none
+}
+
+// Looks for two keys that differ only in the field at `at`, and don't collide.
+pub fn find_use_of_field<K: Key + Copy + Owned>(
+  at: Int,
+  setup: Setup<K>,
+  build: pure fn([Int]) -> K,
+  hash: pure fn(K) -> u64,
+) -> Pair<K>? {
+  require 0 <= at < setup.fields.size
+  claim if keys.always_fits(hash, setup.hash_bits) { succeeds }
+  claim if succeeds and result is some(pair) {
+    pair.is_hashed_by(hash) and not pair.has_same_hash()
+  }
+
+  if find_exception(change_of(at, setup.fields), setup, build, hash) is some(pair) { return pair }
+
   // To call a field ignored is to say so of each of its bits.
-  if placed.pattern is :changed(_) {
-    for bit in 0..setup.fields[placed.left].width.bits {
-      if flip_in_small_keys(placed.left, bit, setup, build, hash) is some(pair) { return pair }
-    }
+  for bit in 0..setup.fields[at].width.bits {
+    if flip_in_small_keys(at, bit, setup, build, hash) is some(pair) { return pair }
   }
 
   none
@@ -171,6 +239,12 @@ pub inline fn PlacedPattern.applies_to(self, fields: [Field]) -> Bool {
     :same_weighted_sum(k, _, _) => can_offset(k, fields[@left].values(), fields[@right].values())
     else => true
   }
+}
+
+fn change_of(at: Int, fields: [Field]) -> PlacedPattern {
+  require 0 <= at < fields.size
+
+  PlacedPattern { pattern: :changed(fields[at].name), left: at, right: at }
 }
 
 // Whether two fields are tried with both negated. Two widths have to be signed, but with a range
