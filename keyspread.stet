@@ -5,6 +5,7 @@ pub module
 
 import ./src/baseline
 import ./src/families
+import ./src/family_spreads
 import ./src/fields { validate }
 import ./src/findings
 import ./src/key_space
@@ -41,7 +42,7 @@ pub type Flaw = findings.Flaw
 pub type Pair<K: Key + Copy + Owned> = keys.Pair<K>
 pub type Hashed<K: Key + Copy + Owned> = keys.Hashed<K>
 pub type Family = families.Family
-pub type FamilySpread<K: Key + Copy + Owned> = report.FamilySpread<K>
+pub type FamilySpread<K: Key + Copy + Owned> = family_spreads.FamilySpread<K>
 pub type Coverage = key_space.Coverage
 pub type Spread<K: Key + Copy + Owned> = spread.Spread<K>
 pub type Table<K: Key + Copy + Owned> = tables.Table<K>

@@ -5,7 +5,7 @@ part of findings
 // An ignored input bit would make every hash bit look weak, and a stuck hash bit would do the same
 // to every input bit. So those are reported first, and then set aside. So is an input bit that only
 // counts in small keys. Only the hash bits in `steady` may be called stuck.
-pub fn of_mixing<K: Key + Copy + Owned>(
+fn of_mixing<K: Key + Copy + Owned>(
   inputs: [InputBit<K>],
   hash_bits: Size,
   steady: [Int],
@@ -49,7 +49,7 @@ pub spec fn Finding.only_lists_ignored(self, inputs: [InputBit<K>]) -> Bool {
 }
 
 // Whether each bit that the finding lists as stuck is one of these.
-pub spec fn Finding.only_lists_stuck(self, steady: [Int]) -> Bool {
+spec fn Finding.only_lists_stuck(self, steady: [Int]) -> Bool {
   if @flaw is :stuck_hash_bits(bits) {
     every bit in bits { steady.has(bit) }
   }
@@ -80,6 +80,22 @@ fn stuck_bits<K: Key + Copy + Owned>(
     else return []
   stuck = hash_bits.filter(bit => steady.has(bit) and inputs.all(input => input.flips[bit] == 0))
   if baseline.stuck_bits(stuck.size, trials, hash_bits.size).is_excessive() { stuck } else { [] }
+}
+
+// Returns the hash bits that are the same in all of the keys that were generated for the families.
+// Single flips can't show that, since none leads from 1 to 2, or from 2023 to 2024.
+fn steady_bits<K: Key + Copy + Owned>(families: [FamilySpread<K>]) -> List<Int> {
+  claim every bit in result { is_steady(bit, families) }
+
+  List.filled_by(64, bit => bit).filter(bit => is_steady(bit, families))
+}
+
+pub fn is_steady<K: Key + Copy + Owned>(bit: Int, families: [FamilySpread<K>]) -> Bool {
+  0 <= bit < 64 and (always_have(families, bit, false) or always_have(families, bit, true))
+}
+
+fn always_have<K: Key + Copy + Owned>(families: [FamilySpread<K>], bit: Bit, is_set: Bool) -> Bool {
+  families.all(one => one.family is :listed_keys or one.spread.always_has(bit, is_set))
 }
 
 fn of_ignored_bits<K: Key + Copy + Owned>(name: Str, inputs: [InputBit<K>]) -> Finding<K>? {

@@ -4,7 +4,8 @@ part bit_findings
 
 import ./baseline { Measure }
 import ./families { Family }
-import ./keys { Pair }
+import ./family_spreads { FamilySpread }
+import ./keys { Bit, Pair }
 import ./mixing { InputBit }
 import ./patterns { Pattern, PatternResult }
 import ./shapes { Shape }
@@ -57,9 +58,74 @@ pub spec fn Finding.example_collides(self) -> Bool {
   }
 }
 
+// Returns what the measurements show to be wrong, with the poor findings first.
+pub fn all_findings<K: Key + Copy + Owned>(
+  families: [FamilySpread<K>],
+  patterns: [PatternResult<K>],
+  mixing: [InputBit<K>],
+  hash_bits: Size,
+) -> List<Finding<K>> {
+  require every input in mixing { input.flips.size == hash_bits }
+  claim every finding in result { is_from(finding.example, families, patterns, mixing) }
+  claim every finding in result { finding.only_lists_ignored(mixing) }
+  claim every finding in result {
+    if finding.flaw is :stuck_hash_bits(bits) {
+      every bit in bits { is_steady(bit, families) }
+    }
+  }
+
+  claim has_poor_first(result)
+  claim every one in patterns { tells_of(result, one) }
+  claim every one in families { reflects(result, one.spread.grade) }
+
+  var findings = of_patterns(patterns)
+
+  // An ignored field has one finding, and not another for its bits.
+  ignored_fields: List<Text> =
+    findings.filter_map(finding => if finding.flaw is :ignored_field(name) { name } else { none })
+  other_bits = mixing.filter(input => not ignored_fields.has(input.field))
+  findings.append(of_mixing(other_bits, hash_bits, steady_bits(families)))
+  for at, one in families {
+    invariant every done in families[..at] { reflects(findings, done.spread.grade) }
+
+    findings.append(of_family(one.family, one.spread))
+  }
+
+  findings.sort_by(finding => finding.grade != :poor)
+  findings
+}
+
+pub spec fn has_poor_first<K: Key + Copy + Owned>(findings: [Finding<K>]) -> Bool {
+  every later in 0..findings.size {
+    every earlier in 0..later {
+      if findings[later].grade is :poor { findings[earlier].grade is :poor }
+    }
+  }
+}
+
+// Whether a family's grade, if it's fair or poor, is also the grade of a finding.
+pub spec fn reflects<K: Key + Copy + Owned>(findings: [Finding<K>], grade: Grade?) -> Bool {
+  if grade is some(:fair | :poor) {
+    any finding in findings { grade == finding.grade }
+  }
+}
+
+spec fn is_from<K: Key + Copy + Owned>(
+  example: Pair<K>,
+  families: [FamilySpread<K>],
+  patterns: [PatternResult<K>],
+  mixing: [InputBit<K>],
+) -> Bool {
+  (any one in patterns { one.example == example })
+    or (any input in mixing { input.examples.has(example) })
+    or any one in families {
+      one.spread.example == example or any filled in one.spread.tables { filled.example == example }
+    }
+}
+
 // Leaves out the patterns that only echo a plainer flaw. Two ignored fields can also be swapped,
 // and swapping (1, -1) also negates it.
-pub fn of_patterns<K: Key + Copy + Owned>(results: [PatternResult<K>]) -> List<Finding<K>> {
+fn of_patterns<K: Key + Copy + Owned>(results: [PatternResult<K>]) -> List<Finding<K>> {
   claim every finding in result {
     any one in results { one.example == finding.example }
   }
@@ -148,7 +214,7 @@ fn of_pattern<K: Key + Copy + Owned>(one: PatternResult<K>) -> Finding<K> {
 }
 
 // A family that has too few keys for a grade has no findings either.
-pub fn of_family<K: Key + Copy + Owned>(family: Family, spread: Spread<K>) -> List<Finding<K>> {
+fn of_family<K: Key + Copy + Owned>(family: Family, spread: Spread<K>) -> List<Finding<K>> {
   claim every finding in result {
     spread.example == finding.example or any one in spread.tables { one.example == finding.example }
   }

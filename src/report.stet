@@ -5,8 +5,9 @@ part report_text
 import unicode
 import unicode/wrapping
 import ./families { Family, families_for }
+import ./family_spreads { FamilySpread, spread_families }
 import ./fields { Field }
-import ./findings { Finding, of_family, of_mixing, of_patterns, tells_of }
+import ./findings { Finding, all_findings, has_poor_first, is_steady, reflects }
 import ./key_space { Coverage, coverage_of, has_range }
 import ./keys
 import ./mixing { InputBit, Unjudged, measure_mixing, unflippable_fields }
@@ -15,47 +16,8 @@ import ./pattern_search { covers, try_patterns }
 import ./patterns { PatternResult }
 import ./setup { Setup }
 import ./shared_keys { find_shared_keys }
-import ./spread { Grade, Spread, measure }
+import ./spread { Grade, Spread }
 import ./wording { bits_text, number_text }
-
-pub data FamilySpread<K: Key + Copy + Owned> { family: Family, spread: Spread<K> }
-
-// Whether the spread is that of the distinct keys that are built from the family's rows.
-spec fn FamilySpread.describes_its_keys(
-  self,
-  fields: [Field],
-  build: pure fn([Int]) -> K,
-  hash: pure fn(K) -> u64,
-  options: Options,
-) -> Bool {
-  rows = @family.rows(fields, @family.limit(options), options.seed, options.listed_rows)
-  built = rows.map(row => build(row))
-
-  // A caller's proof knows nothing of the rows or their set unless these calls are known to return.
-  @family.rows(fields, @family.limit(options), options.seed, options.listed_rows) returns _
-    and Set.of(built) returns _
-    and @spread.describes(keys.hashes_of(Set.of(built), hash))
-}
-
-// Whether the spread, if it's that of the listed keys, is what measuring just those keys gives.
-spec fn FamilySpread.is_as_on_its_own(
-  self,
-  build: pure fn([Int]) -> K,
-  hash: pure fn(K) -> u64,
-  options: Options,
-) -> Bool {
-  opaque
-
-  if @family is :listed_keys {
-    keys.distinct(
-      options.listed_rows.map(row => build(row)),
-      hash,
-      options.hash_bits,
-    ) returns distinct
-      and measure(distinct, options) returns _
-      and identical(@spread, measure(distinct, options))
-  }
-}
 
 pub type Report<K: Key + Copy + Owned> {
   pub readonly options: Options,
@@ -72,14 +34,6 @@ pub type Report<K: Key + Copy + Owned> {
 }
   claim has_poor_first(@findings)
   claim every one in @families { one.spread.has_tables_for(@options) }
-
-spec fn has_poor_first<K: Key + Copy + Owned>(findings: [Finding<K>]) -> Bool {
-  every later in 0..findings.size {
-    every earlier in 0..later {
-      if findings[later].grade is :poor { findings[earlier].grade is :poor }
-    }
-  }
-}
 
 // Returns the grade of the worst finding. With no findings it's good, or none if every family had
 // too few keys.
@@ -141,16 +95,11 @@ pub fn examine<K: Key + Copy + Owned>(
   }
 
   families = spread_families(fields, build, hash, options)
-  shared_keys = if families.first_where(one => one.family is :whole_key_space) is some(whole) {
-    find_shared_keys(fields, build, whole.spread.key_count, options.key_space_limit)
-  } else {
-    Set<K>()
-  }
-
+  shared_keys = find_shared_keys(families, fields, build, options.key_space_limit)
   setup = Setup(fields, shared_keys, options)
   patterns = try_patterns(setup, build, hash)
   mixing = measure_mixing(setup, build, hash)
-  findings = all_findings(families, patterns, mixing, options.hash_bits, steady_bits(families))
+  findings = all_findings(families, patterns, mixing, options.hash_bits)
   Report {
     options,
     findings,
@@ -160,124 +109,4 @@ pub fn examine<K: Key + Copy + Owned>(
     mixing,
     unflippable_fields: unflippable_fields(fields),
   }
-}
-
-// Returns the hash bits that are the same in all of the keys that were generated for the families.
-// Single flips can't show that, since none leads from 1 to 2, or from 2023 to 2024.
-fn steady_bits<K: Key + Copy + Owned>(families: [FamilySpread<K>]) -> List<Int> {
-  claim every bit in result { is_steady(bit, families) }
-
-  List.filled_by(64, bit => bit).filter(bit => is_steady(bit, families))
-}
-
-fn is_steady<K: Key + Copy + Owned>(bit: Int, families: [FamilySpread<K>]) -> Bool {
-  0 <= bit < 64 and (always_have(families, bit, false) or always_have(families, bit, true))
-}
-
-fn always_have<K: Key + Copy + Owned>(
-  families: [FamilySpread<K>],
-  bit: keys.Bit,
-  is_set: Bool,
-) -> Bool {
-  families.all(one => one.family is :listed_keys or one.spread.always_has(bit, is_set))
-}
-
-// Returns what the measurements show to be wrong, with the poor findings first.
-fn all_findings<K: Key + Copy + Owned>(
-  families: [FamilySpread<K>],
-  patterns: [PatternResult<K>],
-  mixing: [InputBit<K>],
-  hash_bits: Size,
-  steady: [Int],
-) -> List<Finding<K>> {
-  require every input in mixing { input.flips.size == hash_bits }
-  claim every finding in result { is_from(finding.example, families, patterns, mixing) }
-  claim every finding in result { finding.only_lists_ignored(mixing) }
-  claim every finding in result { finding.only_lists_stuck(steady) }
-  claim has_poor_first(result)
-  claim every one in patterns { tells_of(result, one) }
-  claim every one in families { reflects(result, one.spread.grade) }
-
-  var findings = of_patterns(patterns)
-
-  // An ignored field has one finding, and not another for its bits.
-  ignored_fields: List<Text> =
-    findings.filter_map(finding => if finding.flaw is :ignored_field(name) { name } else { none })
-  other_bits = mixing.filter(input => not ignored_fields.has(input.field))
-  findings.append(of_mixing(other_bits, hash_bits, steady))
-  for at, one in families {
-    invariant every done in families[..at] { reflects(findings, done.spread.grade) }
-
-    findings.append(of_family(one.family, one.spread))
-  }
-
-  findings.sort_by(finding => finding.grade != :poor)
-  findings
-}
-
-// Whether a family's grade, if it's fair or poor, is also the grade of a finding.
-spec fn reflects<K: Key + Copy + Owned>(findings: [Finding<K>], grade: Grade?) -> Bool {
-  if grade is some(:fair | :poor) {
-    any finding in findings { grade == finding.grade }
-  }
-}
-
-spec fn is_from<K: Key + Copy + Owned>(
-  example: keys.Pair<K>,
-  families: [FamilySpread<K>],
-  patterns: [PatternResult<K>],
-  mixing: [InputBit<K>],
-) -> Bool {
-  (any one in patterns { one.example == example })
-    or (any input in mixing { input.examples.has(example) })
-    or any one in families {
-      one.spread.example == example or any filled in one.spread.tables { filled.example == example }
-    }
-}
-
-fn spread_families<K: Key + Copy + Owned>(
-  fields: [Field],
-  build: pure fn([Int]) -> K,
-  hash: pure fn(K) -> u64,
-  options: Options,
-) -> List<FamilySpread<K>> {
-  claim if keys.always_fits(hash, options.hash_bits) { succeeds }
-  claim if succeeds {
-    every one in result {
-      one.spread.is_hashed_by(hash)
-        and one.spread.has_tables_for(options)
-        and (one.spread.grade is none) == (one.spread.key_count < options.min_keys)
-    }
-  }
-
-  claim if succeeds {
-    every one in result { one.describes_its_keys(fields, build, hash, options) }
-  }
-
-  claim if succeeds {
-    families_for(fields, options) returns _
-      and result.map(one => one.family) == families_for(fields, options)
-  }
-
-  claim if succeeds {
-    every one in result { one.is_as_on_its_own(build, hash, options) }
-  }
-
-  claim if succeeds and has_range(fields) {
-    any one in result { one.family == :whole_key_space }
-  }
-
-  families = families_for(fields, options)
-  var results = List<FamilySpread<K>>()
-  for at, family in families {
-    invariant results.map(one => one.family) == families[..at]
-
-    built = family.rows(fields, family.limit(options), options.seed, options.listed_rows)
-      .map(row => build(row))
-    distinct = keys.distinct(built, hash, options.hash_bits)
-    one = FamilySpread { family, spread: measure(distinct, options) }
-    results.push(one)
-  }
-
-  results
 }
