@@ -177,8 +177,8 @@ pub fn disjoint_pairs<K: Key + Copy + Owned>(
   var used = Set<K>(), pairs = List<Pair<K>>()
   used.reserve(2 * candidates.size)
   for (first, second) in candidates {
-    if first == second or used.has(first) or used.has(second) { continue }
-    used.add(first)
+    if first == second or used.has(second) { continue }
+    if not used.add(first) { continue }
     used.add(second)
     pairs.push(Pair {
       first: hashed(first, hash, hash_bits),
