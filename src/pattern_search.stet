@@ -31,28 +31,18 @@ pub fn try_patterns<K: Key + Copy + Owned>(
   }
 
   var rng = random.new(setup.seed), results = List<PatternResult<K>>()
-  for at in 0..setup.fields.size {
-    invariant results.map(one => one.pattern) == changes_of(setup.fields[..at])
-
-    results.push(try_field(at, setup, build, hash, edit rng))
-  }
-
-  wanted = two_field_patterns(setup.fields)
+  wanted = patterns_for(setup.fields)
   for at, placed in wanted {
-    invariant results.map(one => one.pattern)
-      == changes_of(setup.fields) + wanted[..at].map(done => done.pattern)
+    invariant results.map(one => one.pattern) == wanted[..at].map(done => done.pattern)
 
     results.push(match placed.pattern {
+      :changed(_) => try_field(placed.left, setup, build, hash, edit rng)
       :swapped(_, _) => try_swap(placed, setup, build, hash, edit rng)
       else => try_pattern(placed, setup.trials, setup, build, hash, edit rng)
     })
   }
 
   results + try_multipliers(results, setup, build, hash, edit rng)
-}
-
-spec fn changes_of(fields: [Field]) -> [Pattern] {
-  fields.map(field => Pattern.changed(field.name))
 }
 
 // An ignored order has to be reported, even if only shared keys can show it. So if the other keys
@@ -77,11 +67,16 @@ fn try_swap<K: Key + Copy + Owned>(
   if retry.always_collides() and retry.collisions.is_excessive() { retry } else { first_try }
 }
 
-fn two_field_patterns(fields: [Field]) -> List<PlacedPattern> {
+fn patterns_for(fields: [Field]) -> List<PlacedPattern> {
   claim every placed in result { placed.applies_to(fields) }
-  claim covers(changes_of(fields) + result.map(placed => placed.pattern), fields)
+  claim covers(result.map(placed => placed.pattern), fields)
 
-  var all = List<PlacedPattern>()
+  var all = List.filled_by(fields.size, at => PlacedPattern {
+    pattern: :changed(fields[at].name),
+    left: at,
+    right: at,
+  })
+
   pairs = field_pairs(fields)
   for at, (left, right) in pairs {
     invariant every done in pairs[..at] {

@@ -85,13 +85,12 @@ test "a pattern doesn't always collide if just one key of tiny fields breaks it"
   options = Options { trials: each(1, 64), seed }
   rows = smallest_keys(left, right)
   odd = rows[Int(pick) % rows.size]
-  changes = fields.map(field => Pattern.changed(field.name))
-  for at, pattern in changes + two_field_patterns(fields).map(placed => placed.pattern) {
-    usual = hash_blind_to(pattern, odd)
-    if rows.count(key => hash_blind_to(pattern, key) == usual) < 2 { continue }
+  for at, placed in patterns_for(fields) {
+    usual = hash_blind_to(placed.pattern, odd)
+    if rows.count(key => hash_blind_to(placed.pattern, key) == usual) < 2 { continue }
     results = results_for(
       fields,
-      key => if key == odd { ~usual } else { hash_blind_to(pattern, key) },
+      key => if key == odd { ~usual } else { hash_blind_to(placed.pattern, key) },
       options,
     )
     expect not results[at].always_collides()
