@@ -12,10 +12,10 @@ must terminate
 import ./keyspread {
   Field, Grade, HashTooWide, InvalidFields, InvalidRow, Options, Pair, Report, Spread,
 }
-import ./src/families { Family, families_for }
+import ./src/families { Family, families_for, rows_for }
 import ./src/fields { fits }
 import ./src/findings { tells_of }
-import ./src/key_space { coverage_of, has_every_row }
+import ./src/key_space { has_every_row }
 import ./src/keys { Bit, all_have }
 import ./src/mixing { is_idle_at_rest }
 import ./src/pattern_search { covers }
@@ -76,8 +76,7 @@ spec fn keys_all_have(
   options: Options,
 ) -> Bool {
   every one in report.families {
-    rows = one.family.rows(fields, one.family.limit(options), options.seed, options.listed_rows)
-    keys = Set.of(rows.map(row => record_in(records, row)))
+    keys = Set.of(rows_for(one.family, fields, options).map(row => record_in(records, row)))
     one.family is :listed_keys
       or all_have(keys.keys().map(key => hash_in(hashes, key)), bit, is_set)
   }
@@ -130,14 +129,8 @@ pub fn examine_any_hash(
 
   claim if succeeds {
     every one in result.families {
-      counts_are_right(
-        one.spread,
-        Set.of(
-          one.family.rows(fields, one.family.limit(options), options.seed, options.listed_rows)
-            .map(row => record_in(records, row))
-        ),
-        hashes,
-      )
+      keys = Set.of(rows_for(one.family, fields, options).map(row => record_in(records, row)))
+      counts_are_right(one.spread, keys, hashes)
     }
   }
 
@@ -166,22 +159,7 @@ pub fn examine_any_hash(
   // If every key is said to have been tried, a family that's counted above has every row that fits.
   claim if succeeds and result.coverage == :every_key {
     (any one in result.families { one.family == :whole_key_space })
-      and has_every_row(
-        Family.whole_key_space.rows(
-          fields, options.key_space_limit, options.seed, options.listed_rows,
-        ),
-        fields,
-      )
-  } by {
-    prove if succeeds and result.coverage == :every_key {
-      coverage_of(fields, options.key_space_limit) is :every_key
-    }
-
-    prove if succeeds and result.coverage == :every_key {
-      Family.whole_key_space.rows(
-        fields, options.key_space_limit, options.seed, options.listed_rows,
-      ) returns _
-    }
+      and has_every_row(rows_for(:whole_key_space, fields, options), fields)
   }
 
   // No field is left out of the search for ignored fields, or for an ignored order.

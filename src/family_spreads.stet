@@ -1,6 +1,6 @@
 // Builds each family's keys, and measures how they spread.
 
-import ./families { Family, families_for }
+import ./families { Family, families_for, rows_for }
 import ./fields { Field }
 import ./key_space { has_range }
 import ./keys
@@ -17,11 +17,11 @@ pub spec fn FamilySpread.describes_its_keys(
   hash: pure fn(K) -> u64,
   options: Options,
 ) -> Bool {
-  rows = @family.rows(fields, @family.limit(options), options.seed, options.listed_rows)
+  rows = rows_for(@family, fields, options)
   built = rows.map(row => build(row))
 
   // A caller's proof knows nothing of the rows or their set unless these calls are known to return.
-  @family.rows(fields, @family.limit(options), options.seed, options.listed_rows) returns _
+  rows_for(@family, fields, options) returns _
     and Set.of(built) returns _
     and @spread.describes(keys.hashes_of(Set.of(built), hash))
 }
@@ -78,13 +78,15 @@ pub fn spread_families<K: Key + Copy + Owned>(
     any one in result { one.family == :whole_key_space }
   }
 
+  // A proof knows nothing of that family's rows unless this call is known to return.
+  claim if succeeds and has_range(fields) { rows_for(:whole_key_space, fields, options) returns _ }
+
   families = families_for(fields, options)
   var results = List<FamilySpread<K>>()
   for at, family in families {
     invariant results.map(one => one.family) == families[..at]
 
-    built = family.rows(fields, family.limit(options), options.seed, options.listed_rows)
-      .map(row => build(row))
+    built = rows_for(family, fields, options).map(row => build(row))
     distinct = keys.distinct(built, hash, options.hash_bits)
     one = FamilySpread { family, spread: measure(distinct, options) }
     results.push(one)

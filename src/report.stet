@@ -4,11 +4,11 @@ part report_text
 
 import unicode
 import unicode/wrapping
-import ./families { Family, families_for }
+import ./families { Family, families_for, rows_for }
 import ./family_spreads { FamilySpread, spread_families }
 import ./fields { Field }
 import ./findings { Finding, all_findings, has_poor_first, is_steady, reflects }
-import ./key_space { Coverage, coverage_of, has_range }
+import ./key_space { Coverage, coverage_of, has_every_row, has_range }
 import ./keys
 import ./mixing { InputBit, Unjudged, measure_mixing, unflippable_fields }
 import ./options { Options }
@@ -84,6 +84,11 @@ pub fn examine<K: Key + Copy + Owned>(
   claim if succeeds and result.coverage is not none {
     result.coverage == coverage_of(fields, options.key_space_limit)
       and any one in result.families { one.family == :whole_key_space }
+  }
+
+  claim if succeeds and result.coverage == :every_key {
+    rows_for(:whole_key_space, fields, options) returns _
+      and has_every_row(rows_for(:whole_key_space, fields, options), fields)
   }
 
   claim if succeeds {
