@@ -271,7 +271,11 @@ fn search_small_keys<K: Key + Copy + Owned, T: Owned, E>(
   // The search never gives up without trying the resting key.
   spec resting = resting_row(setup.fields)
   spec finds_none_at_rest = if setup.fields[at].flip(resting[at], bit) is some(flipped) {
-    find(build(resting), build(resting[..at] + [flipped] + resting[at + 1..]), true) returns none
+    any first: K, second: K {
+      first == build(resting)
+        and second == build(resting[..at] + [flipped] + resting[at + 1..])
+        and find(first, second, true) returns none
+    }
   }
 
   claim if succeeds and result is none { finds_none_at_rest }

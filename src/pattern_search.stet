@@ -5,7 +5,9 @@ import random
 import ./fields { Field, field_pairs }
 import ./keys
 import ./multipliers { try_multipliers }
-import ./patterns { Pattern, PatternResult, PlacedPattern, can_negate, try_field, try_pattern }
+import ./patterns {
+  Pattern, PatternResult, PlacedPattern, can_negate, change_of, try_field, try_pattern,
+}
 import ./setup { Setup }
 
 // Whether these patterns change each field, and swap every two.
@@ -36,7 +38,7 @@ pub fn try_patterns<K: Key + Copy + Owned>(
     invariant results.map(one => one.pattern) == wanted[..at].map(done => done.pattern)
 
     results.push(match placed.pattern {
-      :changed(_) => try_field(placed.left, setup, build, hash, edit rng)
+      :changed(_) => try_field(placed, setup, build, hash, edit rng)
       :swapped(_, _) => try_swap(placed, setup, build, hash, edit rng)
       else => try_pattern(placed, setup.trials, setup, build, hash, edit rng)
     })
@@ -71,12 +73,7 @@ fn patterns_for(fields: [Field]) -> List<PlacedPattern> {
   claim every placed in result { placed.applies_to(fields) }
   claim covers(result.map(placed => placed.pattern), fields)
 
-  var all = List.filled_by(fields.size, at => PlacedPattern {
-    pattern: :changed(fields[at].name),
-    left: at,
-    right: at,
-  })
-
+  var all = List.filled_by(fields.size, at => change_of(at, fields))
   pairs = field_pairs(fields)
   for at, (left, right) in pairs {
     invariant every done in pairs[..at] {

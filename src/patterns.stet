@@ -113,22 +113,21 @@ pub fn try_pattern<K: Key + Copy + Owned>(
   summarize(placed.pattern, pairs, setup.hash_bits)
 }
 
-// Measures the keys that differ only in the field at `at`.
+// Measures the keys that differ in just one field, with a longer search for an exception.
 pub fn try_field<K: Key + Copy + Owned>(
-  at: Int,
+  placed: PlacedPattern,
   setup: Setup<K>,
   build: pure fn([Int]) -> K,
   hash: pure fn(K) -> u64,
   edit rng: random.Rng,
 ) -> PatternResult<K> {
-  require 0 <= at < setup.fields.size
+  require placed.applies_to(setup.fields) and placed.pattern is :changed(_)
   claim if keys.always_fits(hash, setup.hash_bits) { succeeds }
-  claim if succeeds { result.pattern == :changed(setup.fields[at].name) }
+  claim if succeeds { result.pattern == placed.pattern }
   claim if succeeds and result.example is some(pair) { pair.is_hashed_by(hash) }
 
-  placed = change_of(at, setup.fields)
   var pairs = draw_pairs(placed, setup.trials, setup, build, hash, edit rng)
-  if all_collide(pairs) and find_use_of_field(at, setup, build, hash) is some(exception) {
+  if all_collide(pairs) and find_use_of_field(placed.left, setup, build, hash) is some(exception) {
     pairs.push(exception)
   }
 
@@ -241,7 +240,7 @@ pub inline fn PlacedPattern.applies_to(self, fields: [Field]) -> Bool {
   }
 }
 
-fn change_of(at: Int, fields: [Field]) -> PlacedPattern {
+pub fn change_of(at: Int, fields: [Field]) -> PlacedPattern {
   require 0 <= at < fields.size
 
   PlacedPattern { pattern: :changed(fields[at].name), left: at, right: at }
