@@ -223,6 +223,20 @@ pub fn examine_any_hash(
   )
 }
 
+// The claims above share `rows_for` with the code, so they couldn't catch a slip in it.
+pub proof fn rows_follow_the_options(family: Family, fields: [Field], options: Options) {
+  require family.applies_to(fields)
+
+  spec count = if family is :whole_key_space {
+    options.key_space_limit
+  } else {
+    options.keys_per_family
+  }
+
+  claim rows_for(family, fields, options)
+    == family.rows(fields, count, options.seed, options.listed_rows)
+}
+
 pub fn examine_any_listed_keys(
   fields: [Field],
   records: Map<List<Int>, Record>,
@@ -251,7 +265,20 @@ pub fn examine_any_listed_keys(
     options,
   )
   sample = options.listed_rows.map(row => record_in(records, row))
-  (report, keyspread.examine_keys(sample, key => hash_in(hashes, key), options))
+  on_their_own = keyspread.examine_keys(sample, key => hash_in(hashes, key), options)
+
+  // The report says this through an opaque function, which the prover would otherwise open last.
+  prove every one in report.families {
+    if one.family is :listed_keys { identical(one.spread, on_their_own) }
+  } by {
+    unfold one.is_as_on_its_own(
+      values => record_in(records, values),
+      key => hash_in(hashes, key),
+      options,
+    )
+  }
+
+  (report, on_their_own)
 }
 
 spec fn severity(grade: Grade) -> Int {

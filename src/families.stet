@@ -123,9 +123,6 @@ pub fn Family.rows(
 // The rows that a report builds a family's keys from.
 pub fn rows_for(family: Family, fields: [Field], options: Options) -> List<List<Int>> {
   require family.applies_to(fields)
-
-  // The code and the claims about a report both call this, so its own claims have to pin it down.
-  claim result == family.rows(fields, family.limit(options), options.seed, options.listed_rows)
   claim if family is :whole_key_space
       and coverage_of(fields, options.key_space_limit) is :every_key {
     has_every_row(result, fields)

@@ -85,6 +85,9 @@ pub fn spread_families<K: Key + Copy + Owned>(
   var results = List<FamilySpread<K>>()
   for at, family in families {
     invariant results.map(one => one.family) == families[..at]
+    invariant if families[..at].has(:whole_key_space) {
+      rows_for(:whole_key_space, fields, options) returns _
+    }
 
     built = rows_for(family, fields, options).map(row => build(row))
     distinct = keys.distinct(built, hash, options.hash_bits)
