@@ -49,7 +49,7 @@ pub spec fn Finding.only_lists_ignored(self, inputs: [InputBit<K>]) -> Bool {
 }
 
 // Whether each bit that the finding lists as stuck is one of these.
-spec fn Finding.only_lists_stuck(self, steady: [Int]) -> Bool {
+pub spec fn Finding.only_lists_stuck(self, steady: [Int]) -> Bool {
   if @flaw is :stuck_hash_bits(bits) {
     every bit in bits { steady.has(bit) }
   }
